@@ -1,0 +1,92 @@
+// Flat geometry in whole millimeters, so that comparisons are exact. Where there's cloth, x runs
+// along it and y across it, which makes every seam level.
+
+pub data Point { x: Int, y: Int }
+
+// The numbers from `low` to `high`, including both. A span of y is called a band.
+pub data Span { low: Int, high: Int }
+
+pub fn Span.length(self) -> Int { @high - @low }
+
+pub fn Span.has(self, value: Int) -> Bool { @low <= value <= @high }
+
+// The smallest span that has all of the values.
+pub fn Span.around(values: [Int]) -> Span {
+  require not values.is_empty()
+
+  claim every value in values { result.low <= value <= result.high }
+  claim values.has(result.low) and values.has(result.high)
+
+  Span {
+    low: values.min() else panic("there are values"),
+    high: values.max() else panic("there are values"),
+  }
+}
+
+pub data Segment { from: Point, to: Point }
+
+pub fn Segment.band(self) -> Span { Span { low: min(@from.y, @to.y), high: max(@from.y, @to.y) } }
+
+fn Segment.point_at(self, y: Int) -> Point {
+  require @from.y != @to.y and @band().has(y)
+
+  claim result.y == y
+
+  run = (@to.x - @from.x).mul_div(y - @from.y, @to.y - @from.y, :half_even)
+  Point { x: @from.x + (run else panic("a part of the run fits as the whole does")), y }
+}
+
+// The part of the segment that's in the band, even if that's only one point.
+pub fn Segment.clip(self, band: Span) -> Segment? {
+  require band.low <= band.high
+
+  claim (result is none) == (max(@from.y, @to.y) < band.low or min(@from.y, @to.y) > band.high)
+  claim if result is some(kept) { band.has(kept.from.y) and band.has(kept.to.y) }
+  claim if result is some(kept) and band.has(@from.y) { kept.from == @from }
+  claim if result is some(kept) and band.has(@to.y) { kept.to == @to }
+
+  if @band().high < band.low or @band().low > band.high { return none }
+  Segment { from: @slide_into(band, @from), to: @slide_into(band, @to) }
+}
+
+fn Segment.slide_into(self, band: Span, end: Point) -> Point {
+  if end.y < band.low { return @point_at(band.low) }
+  if end.y > band.high { return @point_at(band.high) }
+  end
+}
+
+// Which side of a level line to look at. It matters where the line runs through a corner of a
+// shape, or along one of its sides.
+pub type Side = above | below
+
+// The spans of x, from left to right, that a closed outline covers on one side of the line at `y`.
+pub fn spans_beside(outline: [Segment], y: Int, side: Side) -> List<Span> {
+  beside = match side {
+    :above => y + 1
+    :below => y - 1
+  }
+
+  crossings = outline
+    .filter(segment => segment.band().has(y) and segment.band().has(beside))
+    .map(segment => segment.point_at(y).x)
+    .sorted()
+
+  crossings.chunks(2)
+    .map(pair => Span { low: pair[0], high: pair[1] })
+    .filter(span => span.length() > 0)
+}
+
+// The spans of x, from left to right, where a closed outline covers both sides of the line at `y`.
+pub fn spans_through(outline: [Segment], y: Int) -> List<Span> {
+  lower_spans = spans_beside(outline, y, :below)
+  spans_beside(outline, y, :above)
+    .flat_map(upper => lower_spans.map(lower => {
+      Span { low: max(upper.low, lower.low), high: min(upper.high, lower.high) }
+    }))
+    .filter(span => span.length() > 0)
+}
+
+// Joins each point to the next, and the last to the first.
+pub fn polygon(points: [Point]) -> List<Segment> {
+  List.filled_by(points.size, i => Segment { from: points[i], to: points[(i + 1) % points.size] })
+}
