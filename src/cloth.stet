@@ -1,0 +1,61 @@
+// The roll of cloth, and how strips of it are lapped to cover a sail.
+import ./geometry { Span }
+
+// In millimeters, like every length.
+pub type Width = Int where 50 <= it <= 100_000
+pub type Overlap = Int where 0 <= it <= 50_000
+
+pub data Cloth { width: Width, overlap: Overlap }
+  where 2 * overlap <= width, "the overlap can't be more than half the cloth's width"
+
+// The distance from one seam to the next.
+pub fn Cloth.pitch(self) -> Int { @width - @overlap }
+
+// Covers the band `sail` with strips, from the bottom up. Each strip but the first begins at a
+// seam, and the strip before it carries on past that seam by the overlap. The seams are in step
+// with the line at `first_seam`, which may be off the sail.
+pub fn Cloth.strips(self, sail: Span, first_seam: Int) -> List<Span> {
+  require sail.low < sail.high
+
+  // No strip is wider than the cloth.
+  claim every strip in result { 0 < strip.high - strip.low <= @width }
+
+  // Nothing is left bare.
+  claim every y in sail.low..=sail.high {
+    any strip in result { strip.low <= y <= strip.high }
+  }
+
+  claim result.size > 0 and result[0].low == sail.low and result[result.size - 1].high == sail.high
+
+  // Neighbors share exactly the overlap, and the seams follow at the width less the overlap.
+  claim every i in 1..result.size { result[i - 1].high - result[i].low == @overlap }
+  claim every i in 2..result.size { result[i].low - result[i - 1].low == @width - @overlap }
+
+  var strips = List<Span>(), low = sail.low
+  var seam = sail.low + 1 + (first_seam - sail.low - 1).floor_mod(@pitch())
+
+  // A tip that fits in the overlap is already covered, so it gets no seam.
+  while seam + @overlap < sail.high {
+    invariant low < seam <= low + @pitch() and low < sail.high
+    invariant every strip in strips { 0 < strip.high - strip.low <= @width }
+    invariant every y in sail.low..low {
+      any strip in strips { strip.low <= y <= strip.high }
+    }
+
+    invariant every i in 1..strips.size { strips[i - 1].high - strips[i].low == @overlap }
+    invariant every i in 2..strips.size { strips[i].low - strips[i - 1].low == @pitch() }
+    invariant if strips.size > 1 { low - strips[strips.size - 1].low == @pitch() }
+    invariant if strips.last() is some(last) {
+      strips[0].low == sail.low and last.high == low + @overlap and seam == low + @pitch()
+    } else {
+      low == sail.low
+    }
+
+    strips.push(Span { low, high: seam + @overlap })
+    low = seam
+    seam += @pitch()
+  }
+
+  strips.push(Span { low, high: sail.high })
+  strips
+}

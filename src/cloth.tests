@@ -1,0 +1,22 @@
+fn strips_up_to(top: Int, first_seam: Int) -> List<(Int, Int)> {
+  Cloth { width: 100, overlap: 10 }.strips(Span { low: 0, high: top }, first_seam)
+    .map(strip => (strip.low, strip.high))
+}
+
+test "seams follow on both sides of the first, even if that's off the sail" {
+  expect strips_up_to(250, each(130, -50, 940)) == [(0, 50), (40, 140), (130, 230), (220, 250)]
+}
+
+test "a first seam along the bottom leaves no empty strip below it" {
+  expect strips_up_to(150, 0) == [(0, 100), (90, 150)]
+}
+
+test "a tip that fits in the overlap needs no strip of its own" {
+  expect strips_up_to(100, 0) == [(0, 100)]
+  expect strips_up_to(101, 0) == [(0, 100), (90, 101)]
+}
+
+test "the first seam is where it was put" (cloth: Cloth, first_seam: i16, below: u16, above: u16) {
+  sail = Span { low: Int(first_seam) - below - 1, high: cloth.overlap + first_seam + above + 1 }
+  expect cloth.strips(sail, first_seam)[1..].any(strip => strip.low == first_seam)
+}
