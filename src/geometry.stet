@@ -10,6 +10,8 @@ pub fn Span.length(self) -> Int { @high - @low }
 
 pub fn Span.has(self, value: Int) -> Bool { @low <= value <= @high }
 
+pub fn Span.meets(self, other: Span) -> Bool { @low <= other.high and other.low <= @high }
+
 // The smallest span that has all of the values.
 pub fn Span.around(values: [Int]) -> Span {
   require not values.is_empty()
@@ -89,4 +91,44 @@ pub fn spans_through(outline: [Segment], y: Int) -> List<Span> {
 // Joins each point to the next, and the last to the first.
 pub fn polygon(points: [Point]) -> List<Segment> {
   List.filled_by(points.size, i => Segment { from: points[i], to: points[(i + 1) % points.size] })
+}
+
+// A line with a name, such as an edge of the sail.
+pub data Line { name: Text, segments: List<Segment> }
+
+pub fn joined(lines: [Line]) -> List<Segment> { lines.flat_map(line => line.segments) }
+
+// The span of x that the segments cover.
+pub fn reach(segments: [Segment]) -> Span {
+  Span.around(segments.map(segment => segment.from.x) + segments.map(segment => segment.to.x))
+}
+
+// This is negative for an outline that runs clockwise.
+pub fn area(outline: [Segment]) -> Int {
+  outline.sum(segment => segment.from.x * segment.to.y - segment.to.x * segment.from.y) / 2
+}
+
+// 1 if the point is to the left of the segment's line, -1 if it's to the right, and 0 if it's on
+// it.
+fn Segment.side_of(self, point: Point) -> Int {
+  ((@to.x - @from.x) * (point.y - @from.y) - (@to.y - @from.y) * (point.x - @from.x)).sign()
+}
+
+fn Segment.touches(self, other: Segment) -> Bool {
+  @band().meets(other.band())
+    and @side_of(other.from) * @side_of(other.to) <= 0
+    and other.side_of(@from) * other.side_of(@to) <= 0
+    and reach([self]).meets(reach([other]))
+}
+
+// Whether two sides of a closed outline touch, other than those that follow one another.
+pub fn is_tangled(outline: [Segment]) -> Bool {
+  for i, segment in outline {
+    end = if i == 0 { outline.size - 1 } else { outline.size }
+    for j in i + 2..end {
+      if segment.touches(outline[j]) { return true }
+    }
+  }
+
+  false
 }

@@ -46,3 +46,11 @@ test "a line may pass through corners" {
   expect spans_through(diamond, 0) == [span(-10, 10)]
   expect spans_beside(diamond, 10, :below).is_empty()
 }
+
+test "an outline is tangled if it crosses or touches itself" {
+  expect not is_tangled(notched())
+  expect is_tangled(shape([(0, 0), (10, 10), (10, 0), (0, 10)]))
+  expect is_tangled(shape([(0, 0), (10, 0), (10, 10), (5, 0), (0, 10)]))
+}
+
+expect area(notched()) == 500

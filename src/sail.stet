@@ -1,0 +1,107 @@
+// The sail's outline: where its corners are, and how its edges bow.
+import ./axes { Axes, Vector }
+import ./geometry { Line, Segment }
+
+// The floor runs 100 m each way from its middle.
+pub type Distance = Int where -100_000 <= it <= 100_000
+
+// A percentage of the way along an edge. Much nearer to an end, the curve would overhang it.
+pub type Deepest = Int where 30 <= it <= 70
+
+// A positive depth is a round, which adds cloth, and a negative one is a hollow.
+pub data Bow { depth: Distance = 0, deepest_at: Deepest = 50 }
+
+// `bow` shapes the edge that runs from this corner to the next.
+pub data Corner { x: Distance, y: Distance, bow: Bow = Bow {} }
+
+pub fn Corner.place(self) -> Vector { Vector { x: F64(@x), y: F64(@y) } }
+
+// The corners run counterclockwise from the tack, and each edge has the number of its first corner.
+pub data Sail { corners: List<Corner> }
+  where 3 <= corners.size <= 4, "a sail has three or four corners"
+
+pub const tack = 0
+pub const leech = 1
+
+pub fn Sail.corner_name(self, corner: Size) -> Text {
+  if @corners.size == 3 { return ["tack", "clew", "head"][corner] }
+  ["tack", "clew", "peak", "throat"][corner]
+}
+
+pub fn Sail.edge_name(self, edge: Size) -> Text {
+  if @corners.size == 3 { return ["foot", "leech", "luff"][edge] }
+  ["foot", "leech", "head", "luff"][edge]
+}
+
+// The corner at which an edge ends.
+pub fn Sail.end_of(self, edge: Size) -> Size { (edge + 1) % @corners.size }
+
+// The straight step from one end of an edge to the other.
+pub fn Sail.chord(self, edge: Size) -> Vector {
+  @corners[@end_of(edge)].place() - @corners[edge].place()
+}
+
+// Places along an edge, from end to end. The edge is a parabola, which is close to the curve that a
+// fairing batten takes.
+pub fn Sail.curve(self, edge: Size) -> List<Vector> {
+  (start, end) = (@corners[edge].place(), @corners[@end_of(edge)].place())
+  bow = @corners[edge].bow
+  outward = -@chord(edge).perpendicular().normalize_or_zero()
+
+  // The deepest place is halfway from the middle of the chord to the control point.
+  deepest = start.mix(end, F64(bow.deepest_at) / 100) + outward * F64(bow.depth)
+  control = deepest * 2 - start.mix(end, 0.5)
+
+  // n straight steps stray from it by depth / n², so this many keep within a quarter of a
+  // millimeter.
+  steps = (4 * bow.depth.abs()).isqrt() + 1
+  var places = List.filled_by(steps, step => {
+    share = F64(step) / F64(steps)
+    start.mix(control, share).mix(control.mix(end, share), share)
+  })
+
+  places.push(end)
+  places
+}
+
+// The edges in order, as measured from these axes.
+pub fn Sail.edges(self, baseline: Axes) -> List<Line> {
+  List.filled_by(@corners.size, edge => {
+    points = @curve(edge).map(place => baseline.measure(place))
+    segments = List.filled_by(points.size - 1, i => Segment { from: points[i], to: points[i + 1] })
+    Line { name: @edge_name(edge), segments }
+  })
+}
+
+pub fn Sail.outline(self, baseline: Axes) -> List<Segment> { geometry.joined(@edges(baseline)) }
+
+// This follows the curve.
+pub fn Sail.edge_length(self, edge: Size) -> F64 {
+  places = @curve(edge)
+  var length = 0.0
+  for i in 1..places.size { length += (places[i] - places[i - 1]).length() }
+  length
+}
+
+// In square millimeters.
+pub fn Sail.area(self) -> Int { geometry.area(@outline(Axes.floor())) }
+
+pub table Flaw | message: LogLine {
+  corners_meet | "two corners are in the same place"
+  tangled      | "the edges cross"
+  flat         | "the sail is flat or inside out"
+}
+
+// Why no cloth could be cut to this outline.
+pub fn Sail.flaw(self) -> Flaw? {
+  var perimeter = 0.0
+  for edge in 0..@corners.size {
+    if @chord(edge).length() == 0 { return :corners_meet }
+    perimeter += @edge_length(edge)
+  }
+
+  if geometry.is_tangled(@outline(Axes.floor())) { return :tangled }
+
+  // This leaves 4 mm in every direction, so rounding can't flatten the sail at any seam angle.
+  if F64(@area()) < 2 * perimeter { :flat } else { none }
+}

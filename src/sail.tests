@@ -1,0 +1,41 @@
+fn sail_of(corners: [(Distance, Distance)]) -> Sail {
+  Sail { corners: corners.map(((x, y)) => Corner { x, y }) }
+}
+
+fn triangle() -> Sail { sail_of([(0, 0), (3000, 0), (0, 4000)]) }
+
+fn bowed(edge: Size, bow: Bow) -> Sail {
+  var shape = triangle()
+  shape.corners[edge].bow = bow
+  shape
+}
+
+test "a straight-edged sail is a triangle" {
+  expect triangle().outline(Axes.floor()).size == 3
+  expect triangle().area() == 6_000_000 and triangle().edge_length(leech) == 5000
+  expect triangle().edges(Axes.floor()).map(edge => edge.name) == ["foot", "leech", "luff"]
+}
+
+test "a round adds a parabola's area, and a hollow takes it away" {
+  depth: Distance = each(300, -300)
+  added = bowed(leech, Bow { depth }).area() - 6_000_000
+
+  // That's within half a millimeter, all along the leech.
+  expect (added - 2 * 5000 * depth / 3).abs() < 2500
+}
+
+test "a bow is as deep as asked, where it was asked" {
+  deepest_at: Deepest = each(30, 50, 70)
+  foot = bowed(0, Bow { depth: 91, deepest_at }).edges(Axes.floor())[0]
+  lowest = foot.segments.min_by(segment => segment.to.y) else panic("the foot has segments")
+  expect lowest.to == geometry.Point { x: 30 * deepest_at, y: -91 }
+}
+
+test "an outline that can't be cut has a flaw" {
+  expect triangle().flaw() is none
+  expect sail_of([(0, 0), (0, 0), (0, 4000)]).flaw() == :corners_meet
+  expect sail_of([(0, 0), (-3000, 0), (0, 4000)]).flaw() == :flat
+  expect sail_of([(0, 0), (1, 2000), (0, 4000)]).flaw() == :flat
+  expect sail_of([(0, 0), (3000, 0), (0, 4000), (1000, 4000)]).flaw() == :tangled
+  expect bowed(leech, Bow { depth: -1500 }).flaw() == :tangled
+}
