@@ -103,6 +103,20 @@ pub fn reach(segments: [Segment]) -> Span {
   Span.around(segments.map(segment => segment.from.x) + segments.map(segment => segment.to.x))
 }
 
+// The span of y that the segments cover.
+pub fn height(segments: [Segment]) -> Span {
+  claim every segment in segments { result.has(segment.from.y) and result.has(segment.to.y) }
+
+  Span.around(segments.map(segment => segment.from.y) + segments.map(segment => segment.to.y))
+}
+
+// The parts of the segments that are in the band.
+pub fn clip(segments: [Segment], band: Span) -> List<Segment> {
+  claim every kept in result { band.has(kept.from.y) and band.has(kept.to.y) }
+
+  segments.filter_map(segment => segment.clip(band))
+}
+
 // This is negative for an outline that runs clockwise.
 pub fn area(outline: [Segment]) -> Int {
   outline.sum(segment => segment.from.x * segment.to.y - segment.to.x * segment.from.y) / 2

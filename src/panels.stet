@@ -1,0 +1,102 @@
+// Cuts a sail's outline into panels. The outline is measured along and across the cloth.
+import ./cloth { Cloth }
+import ./geometry { Line, Point, Segment, Span }
+
+// Where two panels lap. `overlap` is the band that both cover. The seam's line is the bottom of
+// that band, and `stretches` are the parts of it on the sail. A hollow edge can leave more than
+// one.
+pub data Seam { overlap: Span, stretches: List<Span> }
+
+pub fn Seam.length(self) -> Int { @stretches.sum(stretch => stretch.length()) }
+
+// All of the sail that lies in one strip of cloth.
+pub data Panel {
+  strip: Span,
+  reach: Span,        // along the cloth
+  edges: List<Line>,  // its share of each of the sail's edges, which may be nothing
+  lower: Seam?,
+  upper: Seam?,
+}
+
+pub fn Panel.length(self) -> Int { @reach.length() }
+
+// This includes both overlaps.
+pub fn Panel.width(self) -> Int { @strip.length() }
+
+// A point as it's marked on this panel's cloth, from the left end and the lower selvedge.
+pub fn Panel.mark(self, point: Point) -> Point {
+  claim result.x == point.x - @reach.low and result.y == point.y - @strip.low
+
+  Point { x: point.x - @reach.low, y: point.y - @strip.low }
+}
+
+// The panels from the bottom up. The edges have to make a closed, counterclockwise outline.
+pub fn cut(edges: [Line], roll: Cloth, first_seam: Int) -> List<Panel> {
+  // No panel is wider than the cloth, and no cut strays off it.
+  claim every panel in result { 0 < panel.strip.high - panel.strip.low <= roll.width }
+  claim every panel in result {
+    every edge in panel.edges { stays_in(edge, panel.strip) }
+  }
+
+  // Every point that's level with some of the outline is in a panel's strip.
+  claim every side in geometry.joined(edges) {
+    every y in min(side.from.y, side.to.y)..=max(side.from.y, side.to.y) {
+      any panel in result { panel.strip.low <= y <= panel.strip.high }
+    }
+  }
+
+  // Neighbors have the same seam, and its overlap is all of the cloth that they share.
+  claim every i in 1..result.size {
+    result[i].lower is some(seam)
+      and result[i - 1].upper == some(seam)
+      and seam.overlap.low == result[i].strip.low
+      and seam.overlap.high == result[i - 1].strip.high
+  }
+
+  outline = geometry.joined(edges)
+  strips = roll.strips(geometry.height(outline), first_seam)
+  List.filled_by(strips.size, i => {
+    shares = edges.map(edge => share_of(edge, strips[i]))
+    Panel {
+      strip: strips[i],
+      reach: geometry.reach(geometry.joined(shares)),
+      edges: shares,
+      lower: if i > 0 { seam_between(strips[i - 1], strips[i], outline) } else { none },
+      upper: if i + 1 < strips.size {
+        seam_between(strips[i], strips[i + 1], outline)
+      } else {
+        none
+      },
+    }
+  })
+}
+
+pub spec fn stays_in(line: Line, band: Span) -> Bool {
+  every side in line.segments {
+    band.low <= side.from.y <= band.high and band.low <= side.to.y <= band.high
+  }
+}
+
+fn seam_between(lower: Span, upper: Span, outline: [Segment]) -> Seam {
+  Seam {
+    overlap: Span { low: upper.low, high: lower.high },
+    stretches: geometry.spans_through(outline, upper.low),
+  }
+}
+
+fn share_of(edge: Line, strip: Span) -> Line {
+  claim stays_in(result, strip)
+
+  sides = edge.segments.filter(side => bounds_cloth(side, strip))
+  Line { name: edge.name, segments: geometry.clip(sides, strip) }
+}
+
+// Whether the strip has some of the sail that's beside this side, which is to its left. A corner
+// that only touches the strip from outside mustn't lengthen the panel.
+fn bounds_cloth(side: Segment, strip: Span) -> Bool {
+  Span { low, high } = side.band()
+  if low < high { return low < strip.high and strip.low < high }
+
+  sail_is_above = side.from.x < side.to.x
+  if sail_is_above { strip.low <= low < strip.high } else { strip.low < low <= strip.high }
+}
