@@ -29,7 +29,7 @@ pub data Segment { from: Point, to: Point }
 
 pub fn Segment.band(self) -> Span { Span { low: min(@from.y, @to.y), high: max(@from.y, @to.y) } }
 
-fn Segment.point_at(self, y: Int) -> Point {
+pub fn Segment.point_at(self, y: Int) -> Point {
   require @from.y != @to.y and @band().has(y)
 
   claim result.y == y

@@ -83,6 +83,19 @@ pub fn Sail.edge_length(self, edge: Size) -> F64 {
   length
 }
 
+// The place that's this share of the way along an edge's curve.
+pub fn Sail.place_along(self, edge: Size, share: F64) -> Vector {
+  places = @curve(edge)
+  var remaining = share * @edge_length(edge)
+  for i in 1..places.size {
+    step = (places[i] - places[i - 1]).length()
+    if remaining < step { return places[i - 1].mix(places[i], remaining / step) }
+    remaining -= step
+  }
+
+  @corners[@end_of(edge)].place()
+}
+
 // In square millimeters.
 pub fn Sail.area(self) -> Int { geometry.area(@outline(Axes.floor())) }
 

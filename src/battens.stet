@@ -1,0 +1,95 @@
+// Battens, their pockets, and the seams that those pockets cross.
+import ./axes { Axes, Vector }
+import ./geometry { Point, Span }
+import ./panels { Panel }
+import ./sail { Sail, leech }
+
+// Thousandths of the way up the leech, so that a batten keeps its place when a corner moves.
+pub type Height = Int where 1 <= it <= 999
+pub type Length = Int where 1 <= it <= 100_000
+
+// The angle from square to the leech. At a quarter turn, the batten would lie along it.
+pub type Tilt = Int where -900 < it < 900
+
+pub data Batten { height: Height, length: Length, tilt: Tilt = 0, pocket_width: Length = 50 }
+
+// Runs from the leech along the middle of the batten.
+fn Batten.baseline(self, shape: Sail) -> Axes {
+  inward = shape.chord(leech).perpendicular().normalize() else panic("the leech has a length")
+  Axes {
+    origin: shape.place_along(leech, F64(@height) / 1000),
+    along: inward.rotate(axes.direction(@tilt)),
+  }
+}
+
+// The four corners of the pocket, or none if it doesn't run from the leech into the sail. Each of
+// its long sides stops early if it reaches another edge, as a full-length batten's does.
+pub fn Batten.pocket_corners(self, shape: Sail) -> List<Vector>? {
+  baseline = @baseline(shape)
+  edges = shape.edges(baseline)
+  right = -(@pocket_width / 2)
+  left = right + @pocket_width
+  (right_side, left_side) = (try @pocket_side(edges, right), try @pocket_side(edges, left))
+  corners = [
+    Point { x: right_side.low, y: right },
+    Point { x: right_side.high, y: right },
+    Point { x: left_side.high, y: left },
+    Point { x: left_side.low, y: left },
+  ]
+
+  corners.map(corner => baseline.place(corner))
+}
+
+fn Batten.pocket_side(self, edges: [geometry.Line], y: Int) -> Span? {
+  // The sail is to the leech's left, so the line enters it where the leech runs down.
+  entry = try edges[leech].segments.first_where(side => side.to.y <= y < side.from.y)
+  start = entry.point_at(y).x
+  on_sail = try geometry.spans_beside(geometry.joined(edges), y, :above)
+    .first_where(span => span.low == start)
+
+  if start < @length { Span { low: start, high: min(on_sail.high, @length) } } else { none }
+}
+
+// A pocket lies on the upper seam of the panel at index `panel`, for the span of x in `along`.
+pub data Crossing { panel: Size, along: Span }
+
+// A pocket that's measured along and across the cloth, as the panels are.
+pub data Pocket { corners: List<Point>, crossings: List<Crossing> }
+
+// All of the pocket is to one side of the seam, and none of it even touches the overlap.
+pub spec fn is_clear_of(corners: [Point], overlap: Span) -> Bool {
+  (every corner in corners { corner.y < overlap.low })
+    or every corner in corners { corner.y > overlap.high }
+}
+
+// A seam is marked just when the pocket isn't clear of it.
+pub spec fn is_rightly_marked(pocket: Pocket, cut: [Panel]) -> Bool {
+  every i in 0..cut.size {
+    (cut[i].upper is some(seam) and not is_clear_of(pocket.corners, seam.overlap))
+      == any crossing in pocket.crossings { crossing.panel == i }
+  }
+}
+
+pub fn Pocket.on(cut: [Panel], corners: [Point]) -> Pocket {
+  require not corners.is_empty()
+
+  claim result.corners == corners and is_rightly_marked(result, cut)
+
+  band = Span.around(corners.map(corner => corner.y))
+  sides = geometry.polygon(corners)
+  var crossings = List<Crossing>()
+  for index, panel in cut {
+    invariant every crossing in crossings { crossing.panel < index }
+    invariant every i in 0..index {
+      (cut[i].upper is some(seam) and band.meets(seam.overlap))
+        == any crossing in crossings { crossing.panel == i }
+    }
+
+    if panel.upper is some(seam) and band.meets(seam.overlap) {
+      along = geometry.reach(geometry.clip(sides, seam.overlap))
+      crossings.push(Crossing { panel: index, along })
+    }
+  }
+
+  Pocket { corners, crossings }
+}

@@ -1,0 +1,65 @@
+import ./cloth { Cloth }
+import ./sail { Corner }
+
+// Its leech is upright, so a batten with no tilt is level.
+fn oblong() -> Sail {
+  corners: List<(sail.Distance, sail.Distance)> = [(0, 0), (2000, 0), (2000, 4000), (0, 4000)]
+  Sail { corners: corners.map(((x, y)) => Corner { x, y }) }
+}
+
+fn corners_on(shape: Sail, batten: Batten) -> List<Point> {
+  corners = batten.pocket_corners(shape) else panic("the pocket is off the sail")
+  corners.map(place => Axes.floor().measure(place))
+}
+
+fn corners_of(batten: Batten) -> List<(Int, Int)> {
+  corners_on(oblong(), batten).map(point => (point.x, point.y))
+}
+
+// The overlaps are from 1000 to 1020, from 2000 to 2020 and from 3000 to 3020.
+fn crossings_of(batten: Batten) -> List<(Int, Int, Int)> {
+  cut = panels.cut(oblong().edges(Axes.floor()), Cloth { width: 1020, overlap: 20 }, 0)
+  pocket = Pocket.on(cut, corners_on(oblong(), batten))
+  pocket.crossings.map(crossing => (Int(crossing.panel), crossing.along.low, crossing.along.high))
+}
+
+test "a pocket runs in from the leech" {
+  expect corners_of(Batten { height: 400, length: 600 })
+    == [(2000, 1625), (1400, 1625), (1400, 1575), (2000, 1575)]
+}
+
+test "a batten that's too long for the sail stops at the luff" {
+  expect corners_of(Batten { height: 400, length: 9000 })
+    == [(2000, 1625), (0, 1625), (0, 1575), (2000, 1575)]
+}
+
+test "both sides of a tilted pocket reach the leech" {
+  expect corners_of(Batten { height: 500, length: 1000, tilt: 450 })
+    == [(2000, 2035), (1275, 1311), (1311, 1275), (2000, 1965)]
+}
+
+test "a pocket starts on the curve of a round leech" {
+  var shape = oblong()
+  shape.corners[leech].bow.depth = 300
+  expect corners_on(shape, Batten { height: 500, length: 600 })[0] == Point { x: 2300, y: 2025 }
+}
+
+test "a pocket can't hang off the end of the leech" {
+  expect Batten { height: each(1, 999), length: 600 }.pocket_corners(oblong()) is none
+}
+
+test "a pocket is marked as soon as its side touches an overlap" {
+  expect crossings_of(Batten { height: 240, length: 600, pocket_width: 78 }).is_empty()
+  expect crossings_of(Batten { height: 240, length: 600, pocket_width: 80 }) == [(0, 1400, 2000)]
+  expect crossings_of(Batten { height: 265, length: 600, pocket_width: 80 }) == [(0, 1400, 2000)]
+  expect crossings_of(Batten { height: 265, length: 600, pocket_width: 78 }).is_empty()
+}
+
+test "a pocket that's all inside an overlap is marked" {
+  expect crossings_of(Batten { height: 252, length: 600, pocket_width: 4 }) == [(0, 1400, 2000)]
+}
+
+test "a long, tilted pocket is marked at each seam" {
+  expect crossings_of(Batten { height: 625, length: 2500, tilt: 450 })
+    == [(0, 465, 555), (1, 1465, 1555)]
+}
