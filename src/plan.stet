@@ -1,0 +1,84 @@
+// A design with its panels and pockets worked out. The screen and the saved list both show a Plan,
+// so its claims are the program's rules.
+import ./battens { Pocket }
+import ./design { Design }
+import ./geometry { Line }
+import ./panels { Panel }
+
+pub type Plan {
+  pub readonly design: Design,
+  // These three are measured from the design's cloth axes.
+  pub readonly edges: List<Line>,
+  pub readonly panels: List<Panel>,
+  pub readonly pockets: List<Pocket>,
+}
+  // No panel, with its overlaps, is wider than the cloth.
+  claim every panel in @panels { panel.strip.high - panel.strip.low <= @design.cloth.width }
+  claim every panel in @panels {
+    every edge in panel.edges { panels.stays_in(edge, panel.strip) }
+  }
+
+  // Every point of the sail belongs to a panel.
+  claim every side in geometry.joined(@edges) {
+    every y in min(side.from.y, side.to.y)..=max(side.from.y, side.to.y) {
+      any panel in @panels { panel.strip.low <= y <= panel.strip.high }
+    }
+  }
+
+  // Neighbors have the same seam, and so list the same length for it.
+  claim every i in 1..@panels.size {
+    @panels[i].lower is not none and @panels[i].lower == @panels[i - 1].upper
+  }
+
+  // Each batten has a pocket, which is marked at every seam that it crosses.
+  claim @pockets.size == @design.battens.size
+  claim every pocket in @pockets { battens.is_rightly_marked(pocket, @panels) }
+
+// Why a design can't be built.
+pub data Refusal { reason: LogLine }
+
+pub fn Plan.of(take drawn: Design) -> Plan {
+  claim if succeeds { result.design == old drawn }
+
+  if drawn.sail.flaw() is some(flaw) { fail Refusal { reason: flaw.message } }
+
+  baseline = drawn.cloth_axes()
+  edges = drawn.sail.edges(baseline)
+  cut = panels.cut(edges, drawn.cloth, drawn.first_seam.offset)
+
+  var pockets = List<Pocket>()
+  for index, batten in drawn.battens {
+    invariant pockets.size == index
+    invariant every pocket in pockets { battens.is_rightly_marked(pocket, cut) }
+
+    corners = batten.pocket_corners(drawn.sail)
+      else fail Refusal { reason: "the pocket of batten {index + 1} is off the sail" }
+    pockets.push(Pocket.on(cut, corners.map(place => baseline.measure(place))))
+  }
+
+  Plan { design: drawn, edges, panels: cut, pockets }
+}
+
+// The length of cloth that the panels take if they're cut end to end.
+pub fn Plan.cloth_length(self) -> Int { @panels.sum(panel => panel.length()) }
+
+// Panels, seams and battens are numbered from 1. This names the upper seam of the panel at an
+// index.
+pub fn seam_name(panel: Size) -> Text { "{panel + 1}/{panel + 2}" }
+
+// A line for each pocket that crosses any seam.
+pub fn Plan.warnings(self) -> List<Text> {
+  var lines = List<Text>()
+  for index, pocket in @pockets {
+    names = pocket.crossings.map(crossing => seam_name(crossing.panel))
+
+    // A pocket is in one piece, so its seams are consecutive.
+    match names {
+      [] => {}
+      [only] => lines.push("Batten {index + 1} crosses seam {only}")
+      [first, .., last] => lines.push("Batten {index + 1} crosses seams {first} to {last}")
+    }
+  }
+
+  lines
+}

@@ -1,0 +1,77 @@
+import ./battens { Batten }
+import ./design { Angle, FirstSeam }
+import ./sail { Bow, Corner, Sail }
+import ./samples { plain_design, random_plan }
+
+fn starter_at(angle: Angle) -> Plan {
+  Plan.of(Design { ..Design.starter(), first_seam: FirstSeam { angle } })
+}
+
+test "the starter's pockets are clear until its seams are swung" {
+  expect Plan.of(Design.starter()).warnings().is_empty()
+
+  // Level seams are at 0, 895 and 1790, and the first batten slopes down from just above that.
+  expect starter_at(0).warnings() == ["Batten 1 crosses seam 3/4"]
+}
+
+test "a warning names all of a pocket's seams" {
+  var drawn = plain_design()
+  drawn.battens = [Batten { height: 200, length: 300 }, Batten { height: 500, length: 600 }]
+  expect Plan.of(drawn).warnings() == ["Batten 2 crosses seam 1/2"]
+
+  drawn.cloth.width = 220
+  expect Plan.of(drawn).warnings()
+    == ["Batten 1 crosses seam 2/3", "Batten 2 crosses seams 4/5 to 6/7"]
+}
+
+test "a design with a flaw or a stray pocket is refused" {
+  var drawn = plain_design()
+  drawn.battens = [Batten { height: 1, length: 300 }]
+  expect Plan.of(drawn) fails Refusal { .. }
+
+  drawn.battens.clear()
+  drawn.sail.corners[1].x = 0
+  expect Plan.of(drawn) fails Refusal { .. }
+}
+
+test "both panels have cloth all along their seam" (seed: u32) {
+  for panel in random_plan(seed).panels {
+    cuts = geometry.joined(panel.edges)
+    if panel.lower is some(seam) {
+      expect covers(geometry.spans_beside(cuts, seam.overlap.low, :above), seam, slack: 0)
+    }
+
+    // This line meets a cut between its two marks, so its ends are rounded a second time.
+    if panel.upper is some(seam) {
+      expect covers(geometry.spans_beside(cuts, seam.overlap.low, :below), seam, slack: 1)
+    }
+  }
+}
+
+fn covers(spans: [geometry.Span], seam: panels.Seam, slack: Int) -> Bool {
+  seam.stretches.all(stretch => {
+    spans.any(span => span.low - slack <= stretch.low and stretch.high <= span.high + slack)
+  })
+}
+
+test "any design at all is either planned or refused" (drawn: Design) {
+  made = Plan.of(drawn) catch Refusal(_) { return }
+  expect not made.panels.is_empty()
+}
+
+test "so is a sail of a few millimeters, where rounding matters most" (
+  places: [(i8, i8, i8); 4],
+  has_four: Bool,
+  first_seam: FirstSeam,
+) {
+  corners = places[..if has_four { 4 } else { 3 }].map(((x, y, depth)) => Corner {
+    x,
+    y,
+    bow: Bow { depth: depth / 8 },
+  })
+
+  var drawn = Design { ..plain_design(), sail: Sail { corners }, first_seam }
+  drawn.cloth.width = 50
+  made = Plan.of(drawn) catch Refusal(_) { return }
+  expect not made.panels.is_empty()
+}
