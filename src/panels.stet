@@ -23,12 +23,9 @@ pub fn Panel.length(self) -> Int { @reach.length() }
 // This includes both overlaps.
 pub fn Panel.width(self) -> Int { @strip.length() }
 
-// A point as it's marked on this panel's cloth, from the left end and the lower selvedge.
-pub fn Panel.mark(self, point: Point) -> Point {
-  claim result.x == point.x - @reach.low and result.y == point.y - @strip.low
-
-  Point { x: point.x - @reach.low, y: point.y - @strip.low }
-}
+// A panel is marked from the left end of its cloth, and from the lower selvedge.
+pub fn Panel.along(self, x: Int) -> Int { x - @reach.low }
+pub fn Panel.across(self, y: Int) -> Int { y - @strip.low }
 
 // The panels from the bottom up. The edges have to make a closed, counterclockwise outline.
 pub fn cut(edges: [Line], roll: Cloth, first_seam: Int) -> List<Panel> {

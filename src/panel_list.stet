@@ -1,0 +1,105 @@
+// The numbered list of panels that the sailmaker takes to the floor.
+import ./axes
+import ./geometry { Point, Segment, Span }
+import ./panels { Panel, Seam }
+import ./plan { Plan, seam_name }
+import ./units
+
+const instructions = """
+  HOW TO MARK A PANEL
+  Roll out the cloth from left to right, with the same face up for every panel.
+  Measure "along" from its left end, and "across" from the selvedge nearest you.
+  Strike a line along the cloth at the panel's width, and one at its upper seam.
+  Join the marks under each name in order. Cut on the sail's edges and on the
+  width line. Pockets are only drawn. The overlaps are included, but no hem is.
+  Lay each panel's lower seam on the upper seam of the one before, ends matched.
+  """
+
+pub fn text(made: Plan) -> Text {
+  var sections: List<Text> = [summary(made), warnings(made), instructions]
+  for index in 0..made.panels.size { sections.push(panel_section(made, index)) }
+  sections.join("\n\n") + "\n"
+}
+
+fn summary(made: Plan) -> Text {
+  (shape, roll) = (made.design.sail, made.design.cloth)
+  edges = List.filled_by(shape.corners.size, edge => {
+    "{shape.edge_name(edge)} {axes.nearest(shape.edge_length(edge))}"
+  })
+
+  """
+    PANEL LIST (millimeters)
+    Sail: {edges.join(", ")}, area {units.square_meters(shape.area())}
+    Cloth: {roll.width} wide, {roll.overlap} overlap, laid at {units.degrees(made.design.first_seam.angle)}
+    Cut: {made.panels.size.with_noun("panel", "panels")} from {units.meters(made.cloth_length())} of cloth
+    """
+}
+
+fn warnings(made: Plan) -> Text {
+  lines = made.warnings().map(warning => "! {warning}")
+  if lines.is_empty() { "No pocket crosses a seam." } else { lines.join("\n") }
+}
+
+fn panel_section(made: Plan, index: Size) -> Text {
+  panel = made.panels[index]
+  var lines: List<Text> = ["PANEL {index + 1}: {panel.length()} long, {panel.width()} wide"]
+  if panel.lower is some(seam) { lines += seam_lines(made, panel, "Lower", seam, index - 1) }
+  if panel.upper is some(seam) { lines += seam_lines(made, panel, "Upper", seam, index) }
+
+  lines.push(table_row("", "along", "across"))
+  for edge in panel.edges { lines += mark_rows(panel, edge.name, edge.segments) }
+  for batten, pocket in made.pockets {
+    lines += mark_rows(panel, "pocket {batten + 1}", sides_on(panel, pocket.corners))
+  }
+
+  lines.join("\n")
+}
+
+// Starting at a corner that's off the panel keeps a line from being listed in two halves.
+fn sides_on(panel: Panel, corners: [Point]) -> List<Segment> {
+  start = corners.find_where(corner => not panel.strip.has(corner.y)) else 0
+  geometry.clip(geometry.polygon(corners[start..] + corners[..start]), panel.strip)
+}
+
+// `below` is the index of the lower of the seam's two panels.
+fn seam_lines(made: Plan, panel: Panel, side: Str, seam: Seam, below: Size) -> List<Text> {
+  name = seam_name(below)
+  across = panel.across(seam.overlap.low)
+  stretches = seam.stretches.map(stretch => along(panel, stretch)).join(" and ")
+  var lines: List<Text> = [
+    "  {side} seam {name}: {seam.length()} long, {across} across, {stretches}",
+  ]
+  for batten, pocket in made.pockets {
+    if pocket.crossings.first_where(crossing => crossing.panel == below) is some(crossing) {
+      lines.push("  ! Batten {batten + 1} crosses seam {name}, {along(panel, crossing.along)}")
+    }
+  }
+
+  lines
+}
+
+fn along(panel: Panel, span: Span) -> Text {
+  "{panel.along(span.low)} to {panel.along(span.high)} along"
+}
+
+// The name is repeated wherever the line leaves the panel and comes back.
+fn mark_rows(panel: Panel, name: Str, segments: [Segment]) -> List<Text> {
+  var rows = List<Text>()
+  for i, segment in segments {
+    if i == 0 or segments[i - 1].to != segment.from {
+      rows.push(mark_row(panel, name, segment.from))
+    }
+
+    if segment.to != segment.from { rows.push(mark_row(panel, "", segment.to)) }
+  }
+
+  rows
+}
+
+fn mark_row(panel: Panel, name: Str, point: Point) -> Text {
+  table_row(name, "{panel.along(point.x)}", "{panel.across(point.y)}")
+}
+
+fn table_row(name: Str, first: Str, second: Str) -> Text {
+  "  {name.pad_end(10)} {first.pad_start(7)} {second.pad_start(7)}"
+}
