@@ -47,7 +47,8 @@ fn Batten.pocket_side(self, edges: [geometry.Line], y: Int) -> Span? {
   on_sail = try geometry.spans_beside(geometry.joined(edges), y, :above)
     .first_where(span => span.low == start)
 
-  if start < @length { Span { low: start, high: min(on_sail.high, @length) } } else { none }
+  end = min(on_sail.high, @length)
+  if start < end { Span { low: start, high: end } } else { none }
 }
 
 // A pocket lies on the upper seam of the panel at index `panel`, for the span of x in `along`.

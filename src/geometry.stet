@@ -73,19 +73,18 @@ pub fn spans_beside(outline: [Segment], y: Int, side: Side) -> List<Span> {
     .map(segment => segment.point_at(y).x)
     .sorted()
 
-  crossings.chunks(2)
-    .map(pair => Span { low: pair[0], high: pair[1] })
-    .filter(span => span.length() > 0)
+  crossings.chunks(2).map(pair => Span { low: pair[0], high: pair[1] })
 }
 
 // The spans of x, from left to right, where a closed outline covers both sides of the line at `y`.
+// Next to a sharp corner, a span can round to a single point.
 pub fn spans_through(outline: [Segment], y: Int) -> List<Span> {
   lower_spans = spans_beside(outline, y, :below)
   spans_beside(outline, y, :above)
     .flat_map(upper => lower_spans.map(lower => {
       Span { low: max(upper.low, lower.low), high: min(upper.high, lower.high) }
     }))
-    .filter(span => span.length() > 0)
+    .filter(span => span.low <= span.high)
 }
 
 // Joins each point to the next, and the last to the first.

@@ -44,7 +44,8 @@ test "a line along a side isn't through the shape there" {
 test "a line may pass through corners" {
   diamond = shape([(0, -10), (10, 0), (0, 10), (-10, 0)])
   expect spans_through(diamond, 0) == [span(-10, 10)]
-  expect spans_beside(diamond, 10, :below).is_empty()
+  expect spans_beside(diamond, 10, :below) == [span(0, 0)]
+  expect spans_through(diamond, 10).is_empty()
 }
 
 test "an outline is tangled if it crosses or touches itself" {

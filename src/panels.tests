@@ -38,3 +38,8 @@ test "a level edge along a seam belongs to the panel that has the sail beside it
   expect sizes(all) == [(5000, 1020), (400, 1000)]
   expect all[1].lower.map(seam => seam.length()) == 400
 }
+
+test "a seam at the very tip of a corner still has a place" {
+  all = panels_of([(0, 0), (100, 900), (-100, 900)], 1)
+  expect all[0].upper.map(seam => seam.stretches) == some([Span { low: 0, high: 0 }])
+}

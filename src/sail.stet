@@ -52,9 +52,10 @@ pub fn Sail.curve(self, edge: Size) -> List<Vector> {
   deepest = start.mix(end, F64(bow.deepest_at) / 100) + outward * F64(bow.depth)
   control = deepest * 2 - start.mix(end, 0.5)
 
-  // n straight steps stray from it by depth / n², so this many keep within a quarter of a
-  // millimeter.
-  steps = (4 * bow.depth.abs()).isqrt() + 1
+  // n straight steps stray from an even bow by depth / n², and from a lopsided one by up to that
+  // over `evenness` percent. This many keep within a quarter of a millimeter.
+  evenness = 100 - 4 * (bow.deepest_at - 50).abs()
+  steps = (4 * bow.depth.abs() * 100 / evenness).isqrt() + 1
   var places = List.filled_by(steps, step => {
     share = F64(step) / F64(steps)
     start.mix(control, share).mix(control.mix(end, share), share)

@@ -26,9 +26,29 @@ test "a round adds a parabola's area, and a hollow takes it away" {
 
 test "a bow is as deep as asked, where it was asked" {
   deepest_at: Deepest = each(30, 50, 70)
-  foot = bowed(0, Bow { depth: 91, deepest_at }).edges(Axes.floor())[0]
-  lowest = foot.segments.min_by(segment => segment.to.y) else panic("the foot has segments")
-  expect lowest.to == geometry.Point { x: 30 * deepest_at, y: -91 }
+  foot = bowed(0, Bow { depth: 91, deepest_at }).curve(0)
+  expect foot.all(place => place.y >= -91.001)
+  expect distance_to(foot, Vector { x: F64(30 * deepest_at), y: -91 }) <= 0.25
+}
+
+test "a lopsided bow is followed closely at its tight end" {
+  foot = bowed(0, Bow { depth: 100, deepest_at: 30 }).curve(0)
+  for step in 0..=1000 {
+    t = F64(step) / 1000
+    belly = 4 * t * (1 - t)
+    expect distance_to(foot, Vector { x: 3000 * t - 600 * belly, y: -100 * belly }) <= 0.25
+  }
+}
+
+fn distance_to(curve: [Vector], place: Vector) -> F64 {
+  var least = F64.infinity()
+  for i in 1..curve.size {
+    (from, step) = (curve[i - 1], curve[i] - curve[i - 1])
+    share = ((place - from).dot(step) / step.length_squared()).clamp(0, 1)
+    least = min(least, (from + step * share - place).length())
+  }
+
+  least
 }
 
 test "an outline that can't be cut has a flaw" {
