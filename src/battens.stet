@@ -51,8 +51,8 @@ fn Batten.pocket_side(self, edges: [geometry.Line], y: Int) -> Span? {
   if start < end { Span { low: start, high: end } } else { none }
 }
 
-// A pocket lies on the upper seam of the panel at index `panel`, for the span of x in `along`.
-pub data Crossing { panel: Size, along: Span }
+// A pocket lies on the upper seam of the panel at index `panel`, within these spans of x and y.
+pub data Crossing { panel: Size, along: Span, across: Span }
 
 // A pocket that's measured along and across the cloth, as the panels are.
 pub data Pocket { corners: List<Point>, crossings: List<Crossing> }
@@ -87,8 +87,9 @@ pub fn Pocket.on(cut: [Panel], corners: [Point]) -> Pocket {
     }
 
     if panel.upper is some(seam) and band.meets(seam.overlap) {
-      along = geometry.reach(geometry.clip(sides, seam.overlap))
-      crossings.push(Crossing { panel: index, along })
+      on_seam = geometry.clip(sides, seam.overlap)
+      (along, across) = (geometry.reach(on_seam), geometry.height(on_seam))
+      crossings.push(Crossing { panel: index, along, across })
     }
   }
 

@@ -15,19 +15,19 @@ pub data Design { sail: Sail, battens: List<Batten>, cloth: Cloth, first_seam: F
 pub fn Design.starter() -> Design {
   corners = [
     Corner { x: 0, y: 0, bow: Bow { depth: 100 } },
-    Corner { x: 3000, y: 100, bow: Bow { depth: 400, deepest_at: 55 } },
-    Corner { x: 0, y: 6000, bow: Bow { depth: 60, deepest_at: 60 } },
+    Corner { x: 2700, y: 400, bow: Bow { depth: 400, deepest_at: 55 } },
+    Corner { x: 0, y: 5800, bow: Bow { depth: 60, deepest_at: 60 } },
   ]
 
   Design {
     sail: Sail { corners },
     battens: [
-      Batten { height: 270, length: 900 },
-      Batten { height: 530, length: 1000 },
-      Batten { height: 790, length: 800 },
+      Batten { height: 220, length: 900 },
+      Batten { height: 510, length: 1000 },
+      Batten { height: 800, length: 800 },
     ],
     cloth: Cloth { width: 910, overlap: 15 },
-    first_seam: FirstSeam { angle: 270 },
+    first_seam: FirstSeam { angle: 266 },
   }
 }
 

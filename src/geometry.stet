@@ -8,6 +8,8 @@ pub data Span { low: Int, high: Int }
 
 pub fn Span.length(self) -> Int { @high - @low }
 
+pub fn Span.middle(self) -> Int { @low + @length() / 2 }
+
 pub fn Span.has(self, value: Int) -> Bool { @low <= value <= @high }
 
 pub fn Span.meets(self, other: Span) -> Bool { @low <= other.high and other.low <= @high }

@@ -10,8 +10,8 @@ fn starter_at(angle: Angle) -> Plan {
 test "the starter's pockets are clear until its seams are swung" {
   expect Plan.of(Design.starter()).warnings().is_empty()
 
-  // Level seams are at 0, 895 and 1790, and the first batten slopes down from just above that.
-  expect starter_at(0).warnings() == ["Batten 1 crosses seam 3/4"]
+  // Level seams come every 895, and the top batten slopes down across the one at 4475.
+  expect starter_at(0).warnings() == ["Batten 3 crosses seam 5/6"]
 }
 
 test "a warning names all of a pocket's seams" {

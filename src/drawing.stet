@@ -1,0 +1,127 @@
+// The picture of the sail.
+import extra/tui { Frame, Style }
+import ./axes { Axes, Vector }
+import ./dots { Dots, dots_per_column, dots_per_row }
+import ./geometry { Point, Span }
+import ./plan { Plan }
+import ./sail { Sail }
+
+pub const warning_style = Style { color: :red, bold: true }
+
+const seam_style = Style { color: :cyan }
+const pocket_style = Style { color: :green }
+
+// Maps the floor to the dots of a frame.
+data Camera { target: Vector, center: Vector, scale: F64 }
+
+fn Camera.fit(shape: Sail, frame: Frame) -> Camera {
+  outline = shape.outline(Axes.floor())
+  (xs, ys) = (geometry.reach(outline), geometry.height(outline))
+
+  // Rounding the bounds outward keeps the picture still while a corner moves a little.
+  var grid = 1
+  while grid * 32 < max(xs.length(), ys.length()) { grid *= 2 }
+  low = Vector { x: F64(xs.low.floor_div(grid)), y: F64(ys.low.floor_div(grid)) } * F64(grid)
+  high = Vector { x: F64(xs.high.ceil_div(grid)), y: F64(ys.high.ceil_div(grid)) } * F64(grid)
+
+  room = Vector { x: F64(frame.columns * dots_per_column), y: F64(frame.rows * dots_per_row) } - 1
+  scales = room / (high - low)
+  Camera { target: low.mix(high, 0.5), center: room / 2, scale: min(scales.x, scales.y) }
+}
+
+fn Camera.dot(self, place: Vector) -> Vector {
+  step = (place - @target) * @scale
+  @center + Vector { x: step.x, y: -step.y }
+}
+
+data Label { dot: Vector, text: Text, style: Style }
+
+// Lines and the labels that go on top of them.
+type Picture { camera: Camera, grid: Dots, labels: List<Label> = [] }
+
+fn Picture.line(edit self, places: [Vector], style: Style) {
+  for i in 1..places.size {
+    @grid.line(@camera.dot(places[i - 1]), @camera.dot(places[i]), style)
+  }
+}
+
+fn Picture.label(edit self, place: Vector, text: Str, style: Style) {
+  @labels.push(Label { dot: @camera.dot(place), text, style })
+}
+
+fn Picture.paint(self, edit frame: Frame) {
+  @grid.paint(edit frame)
+  for label in @labels {
+    (column, row) = dots.cell_of(label.dot)
+
+    // A label at the very edge of the sail is nudged into the frame, so that it's never lost.
+    start = max(min(column - label.text.size / 2, frame.columns - label.text.size), 0)
+    frame.put(start, max(min(row, frame.rows - 1), 0), label.text, label.style)
+  }
+}
+
+pub fn draw(edit frame: Frame, made: Plan) {
+  var picture = Picture {
+    camera: Camera.fit(made.design.sail, frame),
+    grid: Dots.new(frame.columns, frame.rows),
+  }
+
+  draw_seams(edit picture, made)
+  number_panels(edit picture, made)
+  draw_outline(edit picture, made.design.sail)
+
+  // These come last, so that nothing can hide a crossing's mark.
+  draw_pockets(edit picture, made)
+  picture.paint(edit frame)
+}
+
+fn draw_seams(edit picture: Picture, made: Plan) {
+  baseline = made.design.cloth_axes()
+  for panel in made.panels {
+    seam = panel.lower else continue
+    for stretch in seam.stretches {
+      picture.line(level_line(baseline, stretch, seam.overlap.low), seam_style)
+    }
+  }
+}
+
+fn level_line(baseline: Axes, xs: Span, y: Int) -> List<Vector> {
+  [xs.low, xs.high].map(x => baseline.place(Point { x, y }))
+}
+
+fn number_panels(edit picture: Picture, made: Plan) {
+  baseline = made.design.cloth_axes()
+  outline = geometry.joined(made.edges)
+  for index, panel in made.panels {
+    number = "{index + 1}"
+
+    // On a narrower panel, the number would seem to belong to a neighbor.
+    size = Vector { x: F64(number.size * dots_per_column + 1), y: F64(dots_per_row) }
+    needed = size.dot(baseline.along.perpendicular().abs())
+    if F64(panel.width()) * picture.camera.scale < needed { continue }
+
+    y = panel.strip.middle()
+    spans = geometry.spans_through(outline, y)
+    widest = spans.max_by(span => span.length()) else continue
+    picture.label(baseline.place(Point { x: widest.middle(), y }), number, seam_style)
+  }
+}
+
+fn draw_outline(edit picture: Picture, shape: Sail) {
+  for edge in 0..shape.corners.size { picture.line(shape.curve(edge), Style {}) }
+}
+
+fn draw_pockets(edit picture: Picture, made: Plan) {
+  baseline = made.design.cloth_axes()
+  for pocket in made.pockets {
+    style = if pocket.crossings.is_empty() { pocket_style } else { warning_style }
+    for side in geometry.polygon(pocket.corners) {
+      picture.line([baseline.place(side.from), baseline.place(side.to)], style)
+    }
+
+    for crossing in pocket.crossings {
+      middle = Point { x: crossing.along.middle(), y: crossing.across.middle() }
+      picture.label(baseline.place(middle), "X", Style { ..warning_style, reverse: true })
+    }
+  }
+}
