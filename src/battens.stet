@@ -57,6 +57,12 @@ pub data Crossing { panel: Size, along: Span, across: Span }
 // A pocket that's measured along and across the cloth, as the panels are.
 pub data Pocket { corners: List<Point>, crossings: List<Crossing> }
 
+pub fn Pocket.crossing_above(self, panel: Size) -> Crossing? {
+  claim (result is not none) == any crossing in @crossings { crossing.panel == panel }
+
+  @crossings.first_where(crossing => crossing.panel == panel)
+}
+
 // All of the pocket is to one side of the seam, and none of it even touches the overlap.
 pub spec fn is_clear_of(corners: [Point], overlap: Span) -> Bool {
   (every corner in corners { corner.y < overlap.low })

@@ -3,10 +3,12 @@ import extra/tui { Frame, Style }
 import ./axes { Axes, Vector }
 import ./dots { Dots, dots_per_column, dots_per_row }
 import ./geometry { Point, Span }
+import ./parts { Part }
 import ./plan { Plan }
 import ./sail { Sail }
 
 pub const warning_style = Style { color: :red, bold: true }
+pub const selected_style = Style { color: :yellow, bold: true }
 
 const seam_style = Style { color: :cyan }
 const pocket_style = Style { color: :green }
@@ -60,18 +62,19 @@ fn Picture.paint(self, edit frame: Frame) {
   }
 }
 
-pub fn draw(edit frame: Frame, made: Plan) {
+pub fn draw(edit frame: Frame, made: Plan, selected: Part) {
   var picture = Picture {
     camera: Camera.fit(made.design.sail, frame),
     grid: Dots.new(frame.columns, frame.rows),
   }
 
   draw_seams(edit picture, made)
+  if selected is :seams { draw_first_seam(edit picture, made) }
   number_panels(edit picture, made)
-  draw_outline(edit picture, made.design.sail)
+  draw_outline(edit picture, made.design.sail, selected)
 
   // These come last, so that nothing can hide a crossing's mark.
-  draw_pockets(edit picture, made)
+  draw_pockets(edit picture, made, selected)
   picture.paint(edit frame)
 }
 
@@ -83,6 +86,15 @@ fn draw_seams(edit picture: Picture, made: Plan) {
       picture.line(level_line(baseline, stretch, seam.overlap.low), seam_style)
     }
   }
+}
+
+// It runs on past the sail like a chalk line, so it shows even where it only grazes a corner.
+fn draw_first_seam(edit picture: Picture, made: Plan) {
+  xs = geometry.reach(geometry.joined(made.edges))
+  picture.line(
+    level_line(made.design.cloth_axes(), xs, made.design.first_seam.offset),
+    selected_style,
+  )
 }
 
 fn level_line(baseline: Axes, xs: Span, y: Int) -> List<Vector> {
@@ -107,14 +119,25 @@ fn number_panels(edit picture: Picture, made: Plan) {
   }
 }
 
-fn draw_outline(edit picture: Picture, shape: Sail) {
+fn draw_outline(edit picture: Picture, shape: Sail, selected: Part) {
   for edge in 0..shape.corners.size { picture.line(shape.curve(edge), Style {}) }
+  if selected is :edge(edge) { picture.line(shape.curve(edge), selected_style) }
+  if selected is :corner(corner) {
+    picture.label(shape.corners[corner].place(), "O", selected_style)
+  }
 }
 
-fn draw_pockets(edit picture: Picture, made: Plan) {
+fn draw_pockets(edit picture: Picture, made: Plan, selected: Part) {
   baseline = made.design.cloth_axes()
-  for pocket in made.pockets {
-    style = if pocket.crossings.is_empty() { pocket_style } else { warning_style }
+  for index, pocket in made.pockets {
+    style = if selected == :batten(index) {
+      selected_style
+    } else if pocket.crossings.is_empty() {
+      pocket_style
+    } else {
+      warning_style
+    }
+
     for side in geometry.polygon(pocket.corners) {
       picture.line([baseline.place(side.from), baseline.place(side.to)], style)
     }

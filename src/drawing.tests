@@ -4,7 +4,7 @@ import ./samples { plain_design, random_plan }
 
 fn picture_of(made: Plan, size: (Int, Int)) -> Text {
   var frame = Frame.new(size)
-  draw(edit frame, made)
+  draw(edit frame, made, :cloth)
   frame.text()
 }
 
