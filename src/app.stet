@@ -30,20 +30,39 @@ pub fn App.select_next(edit self, sign: Int, is_wanted: fn(Part) -> Bool) {
 }
 
 pub fn App.turn(edit self, dial: Dial, sign: Int) {
-  step = @step
-  @change((edit drawn) => dial.turn(edit drawn, sign, step))
+  var drawn = copy @plan.design
+  dial.turn(edit drawn, sign, @step) catch refusal { return @refuse(refusal.reason) }
+  @change_to(drawn, @selected)
+}
+
+pub fn App.add_batten(edit self) {
+  var drawn = copy @plan.design
+  index = drawn.add_batten()
+  @change_to(drawn, :batten(index))
+}
+
+pub fn App.delete_batten(edit self) {
+  :batten(index) = @selected else return @refuse("no batten is selected")
+  var drawn = copy @plan.design
+  _ = drawn.battens.remove(index)
+  next: Part = if drawn.battens.is_empty() { :seams } else { :batten(max(index - 1, 0)) }
+  @change_to(drawn, next)
+}
+
+pub fn App.toggle_throat(edit self) {
+  var drawn = copy @plan.design
+  drawn.sail.toggle_throat()
+  last = drawn.sail.corners.size - 1
+  @change_to(drawn, :corner(last))
 }
 
 // Makes an edit, unless the sail couldn't be built afterward.
-fn App.change(edit self, apply: fn(edit Design) fails Refusal) {
-  var drawn = copy @plan.design
-  changed = {
-    apply(edit drawn)
-    Plan.of(drawn)
-  } catch refusal {
-    @notice = Notice { text: "Not changed: {refusal.reason}.", is_trouble: true }
-    return
-  }
-
+fn App.change_to(edit self, take drawn: Design, selected: Part) {
+  changed = Plan.of(drawn) catch refusal { return @refuse(refusal.reason) }
   @plan = Frozen.of(changed)
+  @selected = selected
+}
+
+fn App.refuse(edit self, reason: LogLine) {
+  @notice = Notice { text: "Not changed: {reason}.", is_trouble: true }
 }

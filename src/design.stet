@@ -2,6 +2,7 @@
 import ./axes { Axes, half_turn }
 import ./battens { Batten }
 import ./cloth { Cloth }
+import ./geometry { Span }
 import ./sail { Bow, Corner, Distance, Sail }
 
 pub type Angle = Int where -half_turn < it <= half_turn
@@ -34,4 +35,17 @@ pub fn Design.starter() -> Design {
 // Runs from the tack, along the length of the cloth.
 pub fn Design.cloth_axes(self) -> Axes {
   Axes { origin: @sail.corners[sail.tack].place(), along: axes.direction(@first_seam.angle) }
+}
+
+// Adds a batten in the middle of the longest bare stretch of the leech, and returns its index. It's
+// like the top batten, if there is one.
+pub fn Design.add_batten(edit self) -> Size {
+  stops = (@battens.map(batten => Int(batten.height)) + [1, 999]).sorted()
+  gaps = List.filled_by(stops.size - 1, i => Span { low: stops[i], high: stops[i + 1] })
+  height: battens.Height = (gaps.max_by(gap => gap.length()) else panic("there's a gap")).middle()
+
+  pattern = @battens.max_by(batten => batten.height) else Batten { height, length: 800 }
+  index = @battens.find_where(batten => batten.height > height) else @battens.size
+  @battens.insert(index, Batten { ..pattern, height })
+  index
 }

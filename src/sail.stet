@@ -22,6 +22,7 @@ pub data Sail { corners: List<Corner> }
 
 pub const tack = 0
 pub const leech = 1
+pub const throat = 3
 
 pub fn Sail.corner_name(self, corner: Size) -> Text {
   if @corners.size == 3 { return ["tack", "clew", "head"][corner] }
@@ -95,6 +96,19 @@ pub fn Sail.place_along(self, edge: Size, share: F64) -> Vector {
   }
 
   @corners[@end_of(edge)].place()
+}
+
+// Adds a throat near the top of the luff, or takes it away. The luff keeps its bow either way.
+pub fn Sail.toggle_throat(edit self) {
+  top = @corners[2]
+  if @corners.size == 4 {
+    @corners = [@corners[0], @corners[1], Corner { ..top, bow: @corners[throat].bow }]
+    return
+  }
+
+  place = Axes.floor().measure(top.place() + @chord(2) / 4)
+  added = Corner { x: place.x, y: place.y, bow: top.bow }
+  @corners = [@corners[0], @corners[1], Corner { ..top, bow: Bow {} }, added]
 }
 
 // In square millimeters.

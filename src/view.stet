@@ -62,6 +62,9 @@ fn editing_keys(edit state: App) {
     if ui.is_pressed(dial_keys[index].up) { state.turn(dial, 1) }
   }
 
+  if ui.is_pressed(:char('a')) { state.add_batten() }
+  if ui.is_pressed(:char('d')) { state.delete_batten() }
+  if ui.is_pressed(:char('t')) { state.toggle_throat() }
   if ui.is_pressed(:char('1')) { state.step = :fine }
   if ui.is_pressed(:char('2')) { state.step = :medium }
   if ui.is_pressed(:char('3')) { state.step = :coarse }
@@ -144,6 +147,7 @@ fn status_line(state: App) {
     ("c", "corner"),
     ("e", "edge"),
     ("b", "batten"),
+    ("a", "add"),
     ("w", "cloth"),
     ("q", "quit"),
   ])

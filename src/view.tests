@@ -80,3 +80,21 @@ test "no keys break a screen of any size" (choices: List<u8>, columns: u8, rows:
     expect parts.parts_of(state.plan.design).has(state.selected)
   }
 }
+
+test "a new batten goes in the widest gap, and is selected" {
+  (state, _) = after("bbda")
+  expect state.plan.design.battens.map(batten => batten.height) == [220, 510, 800]
+  expect state.selected == :batten(1)
+}
+
+test "every batten can be deleted, and one added again" {
+  expect design_after("bdddd").battens.is_empty()
+  expect design_after("bdddba").battens.map(batten => batten.height) == [500]
+  expect screen_after("d").contains("no batten is selected")
+}
+
+test "a throat makes a sail of four corners, and can be taken away again" {
+  expect screen_after("t").contains("Corner: throat")
+  expect screen_after("teee").contains("Edge: head")
+  expect design_after("teeeet") == Design.starter()
+}
