@@ -2,6 +2,7 @@
 import ./design { Design }
 import ./parts { Dial, Part, Step, parts_of }
 import ./plan { Plan, Refusal }
+import ./sail
 
 // What the last key did, if that needs saying.
 pub data Notice { text: Text, is_trouble: Bool = false }
@@ -54,6 +55,18 @@ pub fn App.toggle_throat(edit self) {
   drawn.sail.toggle_throat()
   last = drawn.sail.corners.size - 1
   @change_to(drawn, :corner(last))
+}
+
+// The edge that the seams are judged against. Unless another is selected, it's the leech, which
+// carries the most load.
+pub fn App.reference_edge(self) -> Size {
+  if @selected is :edge(edge) { edge } else { sail.leech }
+}
+
+pub fn App.align_seams(edit self, angle: Int) {
+  var drawn = copy @plan.design
+  drawn.align_seams(@reference_edge(), angle)
+  @change_to(drawn, @selected)
 }
 
 // Makes an edit, unless the sail couldn't be built afterward.

@@ -8,6 +8,7 @@ pub type Vector = Vec2<F64>
 
 // Angles are kept in tenths of a degree, counterclockwise.
 pub const half_turn = 1800
+pub const quarter_turn = 900
 
 pub fn direction(angle: Int) -> Vector {
   radians = (F64(angle) / 10).to_radians()

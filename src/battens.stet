@@ -1,5 +1,5 @@
 // Battens, their pockets, and the seams that those pockets cross.
-import ./axes { Axes, Vector }
+import ./axes { Axes, Vector, quarter_turn }
 import ./geometry { Point, Span }
 import ./panels { Panel }
 import ./sail { Sail, leech }
@@ -9,7 +9,7 @@ pub type Height = Int where 1 <= it <= 999
 pub type Length = Int where 1 <= it <= 100_000
 
 // The angle from square to the leech. At a quarter turn, the batten would lie along it.
-pub type Tilt = Int where -900 < it < 900
+pub type Tilt = Int where -quarter_turn < it < quarter_turn
 
 pub data Batten { height: Height, length: Length, tilt: Tilt = 0, pocket_width: Length = 50 }
 

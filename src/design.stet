@@ -1,5 +1,5 @@
 // All that the sailmaker decides. Everything else is worked out from this.
-import ./axes { Axes, half_turn }
+import ./axes { Axes, half_turn, quarter_turn }
 import ./battens { Batten }
 import ./cloth { Cloth }
 import ./geometry { Span }
@@ -48,4 +48,17 @@ pub fn Design.add_batten(edit self) -> Size {
   index = @battens.find_where(batten => batten.height > height) else @battens.size
   @battens.insert(index, Batten { ..pattern, height })
   index
+}
+
+// The angle between an edge and the length of the cloth, up to a quarter turn. The edge stretches
+// least when this is 0.
+pub fn Design.angle_to_cloth(self, edge: Size) -> Int {
+  apart = (axes.angle_of(@sail.chord(edge)) - @first_seam.angle).floor_mod(half_turn)
+  min(apart, half_turn - apart)
+}
+
+// Swings the seams to this angle from an edge. They point aft, so that panel 1 is the lowest.
+pub fn Design.align_seams(edit self, edge: Size, angle: Int) {
+  line = axes.angle_of(@sail.chord(edge)) + angle
+  @first_seam.angle = (line + quarter_turn).floor_mod(half_turn) - quarter_turn
 }

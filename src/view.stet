@@ -2,6 +2,7 @@
 import extra/term_ui as ui
 import extra/tui { Key, Run, Style }
 import ./app { App }
+import ./axes
 import ./drawing { selected_style, warning_style }
 import ./parts { Step }
 import ./plan { Plan }
@@ -65,6 +66,8 @@ fn editing_keys(edit state: App) {
   if ui.is_pressed(:char('a')) { state.add_batten() }
   if ui.is_pressed(:char('d')) { state.delete_batten() }
   if ui.is_pressed(:char('t')) { state.toggle_throat() }
+  if ui.is_pressed(:char('p')) { state.align_seams(0) }
+  if ui.is_pressed(:char('x')) { state.align_seams(axes.quarter_turn) }
   if ui.is_pressed(:char('1')) { state.step = :fine }
   if ui.is_pressed(:char('2')) { state.step = :medium }
   if ui.is_pressed(:char('3')) { state.step = :coarse }
@@ -86,6 +89,12 @@ fn selected_part(state: App) {
     for index, dial in state.selected.dials() {
       (name, value) = dial.reading(drawn)
       reading(dial_keys[index].label, name, value)
+    }
+
+    if state.selected is :seams | :edge(_) {
+      edge = state.reference_edge()
+      angle = units.degrees(drawn.angle_to_cloth(edge))
+      reading("p x", "cloth", "{angle} to the {drawn.sail.edge_name(edge)}")
     }
 
     reading("123", "steps", state.step.name)

@@ -98,3 +98,12 @@ test "a throat makes a sail of four corners, and can be taken away again" {
   expect screen_after("teee").contains("Edge: head")
   expect design_after("teeeet") == Design.starter()
 }
+
+test "the seams can be laid along an edge, or square to it" {
+  expect screen_after("").contains("90.0° to the leech")
+  expect screen_after("p").contains(" 0.0° to the leech")
+  expect design_after("p").first_seam.angle == -634
+  expect design_after("px") == Design.starter()
+  expect design_after("ep").first_seam.angle == 84
+  expect screen_after("ep{right}").contains(" 0.0° to the foot")
+}
