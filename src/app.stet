@@ -7,12 +7,17 @@ import ./sail
 // What the last key did, if that needs saying.
 pub data Notice { text: Text, is_trouble: Bool = false }
 
+// A design to go back to, and the part to show when we do.
+data Version { design: Design, selected: Part }
+
+// The screen copies the App for each key, so what's large is Frozen.
 pub type App {
-  // The screen copies the App for each key, and a Plan can be large.
   pub readonly plan: Frozen<Plan>,
   pub readonly selected: Part = :seams,
   pub step: Step = :coarse,
   pub notice: Notice? = none,
+  past: List<Frozen<Version>> = [],
+  future: List<Frozen<Version>> = [],
 }
 
 pub fn App.new(take opened: Plan) -> App { App { plan: Frozen.of(opened) } }
@@ -72,8 +77,33 @@ pub fn App.align_seams(edit self, angle: Int) {
 // Makes an edit, unless the sail couldn't be built afterward.
 fn App.change_to(edit self, take drawn: Design, selected: Part) {
   changed = Plan.of(drawn) catch refusal { return @refuse(refusal.reason) }
+  if changed.design == @plan.design { return }
+
+  @past.push(@version())
+  @future.clear()
   @plan = Frozen.of(changed)
   @selected = selected
+}
+
+pub fn App.undo(edit self) {
+  earlier = @past.pop() else return @refuse("there's nothing to undo")
+  @future.push(@version())
+  @restore(earlier.value)
+}
+
+pub fn App.redo(edit self) {
+  later = @future.pop() else return @refuse("there's nothing to redo")
+  @past.push(@version())
+  @restore(later.value)
+}
+
+fn App.version(self) -> Frozen<Version> {
+  Frozen.of(Version { design: @plan.design, selected: @selected })
+}
+
+fn App.restore(edit self, version: Version) {
+  @plan = Frozen.of(Plan.of(version.design) catch _ { panic("this design was planned before") })
+  @selected = version.selected
 }
 
 fn App.refuse(edit self, reason: LogLine) {

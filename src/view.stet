@@ -68,6 +68,8 @@ fn editing_keys(edit state: App) {
   if ui.is_pressed(:char('t')) { state.toggle_throat() }
   if ui.is_pressed(:char('p')) { state.align_seams(0) }
   if ui.is_pressed(:char('x')) { state.align_seams(axes.quarter_turn) }
+  if ui.is_pressed(:char('u')) { state.undo() }
+  if ui.is_pressed(:char('r')) { state.redo() }
   if ui.is_pressed(:char('1')) { state.step = :fine }
   if ui.is_pressed(:char('2')) { state.step = :medium }
   if ui.is_pressed(:char('3')) { state.step = :coarse }

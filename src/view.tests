@@ -107,3 +107,15 @@ test "the seams can be laid along an edge, or square to it" {
   expect design_after("ep").first_seam.angle == 84
   expect screen_after("ep{right}").contains(" 0.0° to the foot")
 }
+
+test "edits are undone and redone in order, and a new edit ends the redoing" {
+  edits = "{left}bdt"
+  expect design_after(edits + "u") == design_after("{left}bd")
+  expect design_after(edits + "uuu") == Design.starter()
+  expect design_after(edits + "uuurrr") == design_after(edits)
+  expect screen_after(edits + "uar").contains("nothing to redo")
+}
+
+test "a key that changes nothing leaves nothing to undo" {
+  expect screen_after("xdu").contains("nothing to undo")
+}
