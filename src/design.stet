@@ -1,4 +1,5 @@
 // All that the sailmaker decides. Everything else is worked out from this.
+import json { Json }
 import ./axes { Axes, half_turn, quarter_turn }
 import ./battens { Batten }
 import ./cloth { Cloth }
@@ -11,6 +12,8 @@ pub type Angle = Int where -half_turn < it <= half_turn
 pub data FirstSeam { angle: Angle, offset: Distance = 0 }
 
 pub data Design { sail: Sail, battens: List<Batten>, cloth: Cloth, first_seam: FirstSeam }
+
+pub Design is Json { is_saved = true }
 
 // A crosscut mainsail for a dinghy, so that there's something to reshape.
 pub fn Design.starter() -> Design {
