@@ -16,11 +16,19 @@ pub type App {
   pub readonly selected: Part = :seams,
   pub step: Step = :coarse,
   pub notice: Notice? = none,
+  pub is_quitting: Bool = false,
   past: List<Frozen<Version>> = [],
   future: List<Frozen<Version>> = [],
 }
 
 pub fn App.new(take opened: Plan) -> App { App { plan: Frozen.of(opened) } }
+
+// Takes up the unsaved changes of an earlier run, as an edit that can be undone.
+pub fn App.recover(edit self, draft: Design) {
+  if draft == @plan.design { return }
+  @change_to(draft, :seams)
+  @notice = Notice { text: "Recovered your unsaved changes. Press u to undo them." }
+}
 
 // Selects the next part that's wanted, going forward if `sign` is 1 and back if it's -1.
 pub fn App.select_next(edit self, sign: Int, is_wanted: fn(Part) -> Bool) {

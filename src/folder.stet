@@ -38,6 +38,8 @@ fn read_plan(path: Path, name: Str) -> Plan? {
   }
 }
 
+pub fn Folder.list_path(self) -> Path { "{@path}/panels.txt" }
+
 pub fn Folder.has_saved(self, drawn: Design) -> Bool { @saved == some(drawn) }
 
 // Whether the design has work in it that isn't saved. An untouched starter has none.
@@ -63,7 +65,7 @@ pub fn Folder.discard_draft(edit self) {
 // saved beside an older list.
 pub fn Folder.save(edit self, made: Plan) {
   @keep_draft(made.design)
-  io.save("{@path}/panels.txt", panel_list.text(made))
+  io.save(@list_path(), panel_list.text(made))
   io.save("{@path}/design.json", to_json(made.design))
   @saved = made.design
   @discard_draft()

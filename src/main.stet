@@ -1,27 +1,31 @@
-// loft
+// loft FOLDER
 //
-// Shows a screen on the terminal until the user quits.
+// Opens the sail in FOLDER on the terminal, until the sailmaker quits.
 import cli
 import io
 import screen_io { ScreenIo }
 import terminal
 import extra/term_ui as ui
 import ./app { App }
-import ./design { Design }
-import ./plan { Plan }
+import ./folder { Folder }
 import ./view
 
-// Draws a sail, and lays out its cloth panels.
-data Options is cli.Cli {}
+// Draws a sail and lays out its cloth panels. The sail and its panel list are saved in FOLDER.
+data Options { folder: cli.File }
+
+Options is cli.Cli { folder as "FOLDER" }
 
 // How long the program has to finish after a signal such as SIGTERM.
 const time_to_stop = 5s
 
+data State { app: App, folder: Folder }
+
 // Takes over the terminal, runs the view until it ends, and then puts the terminal back.
-fn run_on_screen(edit app: App) -> ui.Ending {
+fn run_on_screen(edit state: State) -> ui.Ending {
+  options = ui.Options { uses_mouse: false, uses_alt: false }
   (ending, received) = terminal.full_screen(time_to_stop, screen => with ScreenIo = screen.io() {
-    ui.run(edit app, (edit draft, edit provider) => with ui.View = edit provider {
-      view.show(edit draft)
+    ui.run(edit state, options, (edit next, edit provider) => with ui.View = edit provider {
+      view.show(edit next.app, edit next.folder)
     })
   })
 
@@ -30,16 +34,43 @@ fn run_on_screen(edit app: App) -> ui.Ending {
   ending
 }
 
+// A quit comes after a save or a choice not to save. Any other ending keeps the work as a draft.
+fn finish(edit state: State, ending: ui.Ending) -> u8 {
+  if ending is :quit {
+    state.folder.discard_draft() catch e {
+      return io.report(1, "loft: can't remove the draft: {e}")
+    }
+
+    return 0
+  }
+
+  drawn = state.app.plan.design
+  state.folder.keep_draft(drawn) catch e {
+    Console.print(folder.to_json(drawn))
+    return io.report(1, "loft: can't keep your changes, so the design is printed above: {e}")
+  }
+
+  130  // as a shell reports Ctrl-C
+}
+
 fn main() -> u8 {
-  _ = cli.read<Options>("loft") catch e { return cli.report(e) }
-  var app = App.new(Plan.of(Design.starter()))
-  ending = run_on_screen(edit app) catch e {
+  options = cli.read<Options>("loft") catch e { return cli.report(e) }
+  path = options.folder.path()
+  io.make_folders(path) catch e { return io.report(1, "loft: {e}") }
+
+  // Two copies of the program would save over each other's work.
+  _lock = io.lock("{path}/", wait: 100ms) catch e {
+    if e.reason is :busy { return io.report(1, "loft: that sail is already open") }
+    return io.report(1, "loft: {e}")
+  }
+
+  (opened, contents) = folder.open(path) catch e { return io.report(1, "loft: {e.message}") }
+  var state = State { app: App.new(contents.plan), folder: opened }
+  if contents.draft is some(draft) { state.app.recover(draft.design) }
+
+  ending = run_on_screen(edit state) catch e {
     return io.report(1, "loft: can't use the terminal: {e}")
   }
 
-  // Save the user's work however it ended, but act on what they chose only after a quit.
-  match ending {
-    :quit => 0
-    :interrupted => 130  // as a shell reports Ctrl-C
-  }
+  finish(edit state, ending)
 }

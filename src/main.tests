@@ -1,38 +1,107 @@
-// These tests run the real main on a fake terminal. Time is simulated, so waiting takes no time.
-import sockets { FakeSignals }
-import system { FakeEnv, FakeLog, FakeStdin, FakeStdout }
-import unix { FakeTerminal }
-
-with Env = FakeEnv.new(),
-  Log = FakeLog.new(),
-  Signals = FakeSignals.new(),
-  Stdin = FakeStdin { input: [], stays_open: true },
-  Stdout, Console = FakeStdout.new(),
-  Terminal = FakeTerminal.new()
-
-test "q quits, and the terminal is put back" {
-  // If the q were lost, the program would rightly keep running.
-  run_as_written()
-  Stdin.after(1s, "c")
-  Stdin.after(2s, "q")
-  expect main() == 0 and Terminal.mode is :normal
-  expect Stdout.out.contains("Loft")
+// These tests run the real main on a simulated machine.
+import extra/tui
+import server/scenarios {
+  HostProcess, becomes_true, main_host, read_file, run_command, start_command, write_file,
 }
 
-test "Ctrl-C isn't a success" {
-  run_as_written()
-  Stdin.after(1s, "\x03")
-  expect main() == 130
+const right = "\x1b[C"
+
+fn screen(loft: HostProcess) -> Text {
+  var pane = tui.Pane.new(80, 24, 0)
+  _ = pane.push(loft.terminal_output().bytes)
+  pane.frame(0).text()
 }
 
-test "the terminal is put back after SIGTERM" {
-  run_as_written()  // If the signal were lost, the program would rightly keep running.
-  Signals.after(1s, :term)
-  _ = main()
-  expect Terminal.mode is :normal and Signals.exit_signal == :term
+// Types the keys, and waits for the screen to show the text.
+fn press(loft: HostProcess, keys: Str, expected: Str) {
+  loft.type_text(keys)
+  expect becomes_true(2s, () => screen(loft).contains(expected))
 }
 
-test "it says so if there's no terminal" {
-  Terminal.attached = false
-  expect main() == 1 and Log.lines.any(line => line.contains("can't use the terminal"))
+fn open_jib(expected: Str) -> HostProcess {
+  loft = start_command("jib", has_terminal: true)
+  press(loft, "", expected)
+  loft
+}
+
+fn swung_jib() -> HostProcess {
+  loft = open_jib("26.6°")
+  press(loft, right, "31.6°")
+  loft
+}
+
+fn leave(loft: HostProcess, keys: Str) -> Int? {
+  loft.type_text(keys)
+  loft.wait_for_exit(2s)
+}
+
+test "a sail is saved with its list, and opens again" with scenarios {
+  scenarios.run(main, autostart: false, () => {
+    expect leave(swung_jib(), each("sq", "qs")) == 0
+    expect read_file("jib/panels.txt") is some(list) and list.contains("laid at 31.6°")
+    expect read_file("jib/draft.json") is none
+    expect leave(open_jib("31.6°"), "q") == 0
+  })
+}
+
+test "changes are dropped only when that's chosen" with scenarios {
+  scenarios.run(main, autostart: false, () => {
+    loft = swung_jib()
+    expect becomes_true(2s, () => read_file("jib/draft.json") is not none)
+    press(loft, "q", "Save your changes?")
+    expect leave(loft, "n") == 0
+    expect leave(open_jib("26.6°"), "q") == 0
+  })
+}
+
+test "unsaved changes come back after Ctrl-C, a hangup or a kill" with scenarios {
+  scenarios.run(main, autostart: false, () => {
+    first = swung_jib()
+    match each("Ctrl-C", "hangup", "kill") {
+      "Ctrl-C" => expect leave(first, "\x03") == 130
+      "hangup" => first.signal(:hup)
+      else => {
+        expect becomes_true(2s, () => read_file("jib/draft.json") is not none)
+        first.signal(:kill)
+      }
+    }
+
+    expect first.wait_for_exit(2s) is not none
+    second = open_jib("Recovered")
+    press(second, "", "31.6°")
+    press(second, "u", "26.6°")
+    expect leave(second, "q") == 0 and read_file("jib/draft.json") is none
+  })
+}
+
+test "on a full disk it doesn't quit, and prints the design if it's stopped" with scenarios {
+  scenarios.run(main, autostart: false, () => {
+    loft = open_jib("26.6°")
+    main_host().edit_disk(disk => disk.free_bytes = 0)
+    press(loft, "{right}qs", "Not saved")
+    expect leave(loft, "\x03") == 1 and loft.terminal_output().contains(`"angle": 316`)
+  })
+}
+
+test "a sail can't be open twice at once" with scenarios {
+  scenarios.run(main, autostart: false, () => {
+    first = swung_jib()
+    expect open_jib("already open").wait_for_exit(2s) == 1
+    expect leave(first, "qs") == 0
+  })
+}
+
+test "a file that isn't a design is left alone" with scenarios {
+  scenarios.run(main, autostart: false, () => {
+    write_file("jib/design.json", "shopping list")
+    expect open_jib("can't open design.json").wait_for_exit(2s) == 1
+    expect read_file("jib/design.json") == "shopping list"
+  })
+}
+
+test "it says so if there's no terminal" with scenarios {
+  scenarios.run(main, autostart: false, () => {
+    ended = run_command("jib")
+    expect ended.exit_code == 1 and ended.stderr.contains("can't use the terminal")
+  })
 }

@@ -1,14 +1,16 @@
 // What the screen shows, and what each key does.
 import extra/term_ui as ui
 import extra/tui { Key, Run, Style }
-import ./app { App }
+import ./app { App, Notice }
 import ./axes
 import ./drawing { selected_style, warning_style }
+import ./folder { Folder }
 import ./parts { Step }
 import ./plan { Plan }
 import ./units
 
 const sidebar_width = 38
+const draft_interval = 1s
 
 // More than this would crowd out the panels. The picture and the list still show them all.
 const max_warnings_shown = 4
@@ -25,13 +27,13 @@ const dial_keys: List<DialKeys> = [
   DialKeys { label: ", .", down: :char(','), up: :char('.') },
 ]
 
-pub fn show(edit state: App) {
+pub fn show(edit state: App, edit files: Folder) {
   ui.intercept_keys(_ => {
     state.notice = none
     false
   })
 
-  title_bar(state)
+  title_bar(state, files)
   ui.row(gap: 1, () => {
     ui.canvas((edit frame) => drawing.draw(edit frame, state.plan.value, state.selected))
     ui.column(width: :fixed(sidebar_width), () => {
@@ -44,7 +46,44 @@ pub fn show(edit state: App) {
   status_line(state)
   selection_keys(edit state)
   editing_keys(edit state)
-  if ui.is_pressed(:char('q')) { ui.quit() }
+  saving(edit state, edit files)
+}
+
+fn saving(edit state: App, edit files: Folder) {
+  if ui.is_pressed(:char('s')) { _ = save(edit state, edit files) }
+  if ui.is_pressed(:char('q')) {
+    if files.is_behind(state.plan.design) { state.is_quitting = true } else { ui.quit() }
+  }
+
+  if state.is_quitting { quit_dialog(edit state, edit files) }
+  if ui.every("draft", draft_interval) {
+    files.keep_draft(state.plan.design) catch e {
+      state.notice = Notice { text: "Not saved as a draft: {e}", is_trouble: true }
+    }
+  }
+}
+
+// Returns whether it worked.
+fn save(edit state: App, edit files: Folder) -> Bool {
+  files.save(state.plan.value) catch e {
+    state.notice = Notice { text: "Not saved: {e}", is_trouble: true }
+    return false
+  }
+
+  state.notice = Notice { text: "Saved. The panel list is in {files.list_path().display()}" }
+  true
+}
+
+fn quit_dialog(edit state: App, edit files: Folder) {
+  ui.dialog("quit", "Save your changes?", () => {
+    key_hints([("s", "save and quit"), ("n", "don't save"), ("Esc", "go back")])
+    if ui.is_pressed(:char('n')) { ui.quit() }
+    if ui.is_pressed(:escape) { state.is_quitting = false }
+    if ui.is_pressed(:char('s')) or ui.is_pressed(:char('y')) {
+      state.is_quitting = false
+      if save(edit state, edit files) { ui.quit() }
+    }
+  })
 }
 
 fn selection_keys(edit state: App) {
@@ -75,12 +114,13 @@ fn editing_keys(edit state: App) {
   if ui.is_pressed(:char('3')) { state.step = :coarse }
 }
 
-fn title_bar(state: App) {
+fn title_bar(state: App, files: Folder) {
   made = state.plan
   area = units.square_meters(made.design.sail.area())
   count = made.panels.size.with_noun("panel", "panels")
+  status = if files.has_saved(made.design) { "saved" } else { "unsaved" }
   ui.row(gap: 1, padding: (1, 0), style: Style { reverse: true }, () => {
-    ui.label("Sail Panel Loft", width: :fill)
+    ui.label("Sail Panel Loft: {files.path.display()} ({status})", width: :fill)
     ui.label("{area}, {count}, {units.meters(made.cloth_length())} of cloth")
   })
 }

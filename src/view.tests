@@ -1,4 +1,5 @@
 // A Session runs the view with no terminal.
+import system { FakeDisk }
 import ./design { Design }
 
 const up = "\x1b[A"
@@ -7,10 +8,15 @@ const right = "\x1b[C"
 const left = "\x1b[D"
 const shift_tab = "\x1b[Z"
 
+with Fs, Disk, FileInfo, FileControl = FakeDisk.new()
+
 fn new_app() -> App { App.new(Plan.of(Design.starter())) }
 
 fn render(edit session: ui.Session, edit state: App) -> Text {
-  session.render((edit provider) => with ui.View = edit provider { show(edit state) }).text()
+  var files = folder.open(".").0
+  session
+    .render((edit provider) => with ui.View = edit provider { show(edit state, edit files) })
+    .text()
 }
 
 // Returns the state and the text on the screen after these keys are typed.
@@ -118,4 +124,9 @@ test "edits are undone and redone in order, and a new edit ends the redoing" {
 
 test "a key that changes nothing leaves nothing to undo" {
   expect screen_after("xdu").contains("nothing to undo")
+}
+
+test "Esc goes back from quitting" {
+  expect screen_after("aq").contains("Save your changes?")
+  expect not screen_after("aq\x1bc").contains("Save your changes?")
 }
