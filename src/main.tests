@@ -105,3 +105,12 @@ test "it says so if there's no terminal" with scenarios {
     expect ended.exit_code == 1 and ended.stderr.contains("can't use the terminal")
   })
 }
+
+test "the terminal is put back after a quit or SIGTERM" with scenarios {
+  scenarios.run(main, autostart: false, () => {
+    loft = open_jib("26.6°")
+    if each(true, false) { loft.type_text("q") } else { loft.signal(:term) }
+    expect loft.wait_for_exit(2s) is not none
+    expect screen(loft).is_blank()
+  })
+}
