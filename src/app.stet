@@ -1,5 +1,6 @@
-// The state of the editor, and what the sailmaker can do to it. It knows nothing of the screen.
+// The state of the editor, and what the sailmaker can do to it.
 import ./design { Design }
+import ./pages { Page }
 import ./parts { Dial, Part, Step, parts_of }
 import ./plan { Plan, Refusal }
 import ./sail
@@ -17,6 +18,7 @@ pub type App {
   pub step: Step = :coarse,
   pub notice: Notice? = none,
   pub is_quitting: Bool = false,
+  pub page: Page? = none,
   past: List<Frozen<Version>> = [],
   future: List<Frozen<Version>> = [],
 }

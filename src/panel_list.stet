@@ -7,12 +7,12 @@ import ./units
 
 const instructions = """
   HOW TO MARK A PANEL
-  Roll out the cloth from left to right, with the same face up for every panel.
-  Measure "along" from its left end, and "across" from the selvedge nearest you.
-  Strike a line along the cloth at the panel's width, and one at its upper seam.
-  Join the marks under each name in order. Cut on the sail's edges and on the
-  width line. Pockets are only drawn. The overlaps are included, but no hem is.
-  Lay each panel's lower seam on the upper seam of the one before, ends matched.
+  Unroll the cloth from left to right, with the same face up each time.
+  Measure "along" from its left end, and "across" from the near selvedge.
+  Strike a line at the panel's width, and another at its upper seam.
+  Join the marks under each name in order. Cut on the sail's edges and
+  the width line, but only draw the pockets. Nothing is added for a hem.
+  Lay each lower seam on the previous panel's upper seam, ends matched.
   """
 
 pub fn text(made: Plan) -> Text {

@@ -6,6 +6,8 @@ import ./axes
 import ./drawing { selected_style, warning_style }
 import ./folder { Folder }
 import ./parts { Step }
+import ./pages { Page }
+import ./panel_list
 import ./plan { Plan }
 import ./units
 
@@ -16,6 +18,18 @@ const draft_interval = 1s
 const max_warnings_shown = 4
 
 const muted = Style { dim: true }
+
+const main_keys = [
+  ("f", "seam"),
+  ("c", "corner"),
+  ("e", "edge"),
+  ("b", "batten"),
+  ("w", "cloth"),
+  ("l", "list"),
+  ("s", "save"),
+  ("q", "quit"),
+  ("?", "help"),
+]
 
 data DialKeys { label: Text, down: Key, up: Key }
 
@@ -46,7 +60,17 @@ pub fn show(edit state: App, edit files: Folder) {
   status_line(state)
   selection_keys(edit state)
   editing_keys(edit state)
+  reading_pages(edit state)
   saving(edit state, edit files)
+}
+
+fn reading_pages(edit state: App) {
+  if ui.is_pressed(:char('?')) { state.page = Page.of("Keys", pages.help) }
+  if ui.is_pressed(:char('l')) {
+    state.page = Page.of("Panel list", panel_list.text(state.plan.value))
+  }
+
+  if state.page is some(page) and page.show() { state.page = none }
 }
 
 fn saving(edit state: App, edit files: Folder) {
@@ -193,15 +217,7 @@ fn status_line(state: App) {
     return ui.text(notice.text, style: if notice.is_trouble { warning_style } else { Style {} })
   }
 
-  key_hints([
-    ("f", "seam"),
-    ("c", "corner"),
-    ("e", "edge"),
-    ("b", "batten"),
-    ("a", "add"),
-    ("w", "cloth"),
-    ("q", "quit"),
-  ])
+  key_hints(main_keys)
 }
 
 fn key_hints(hints: [(Str, Str)]) {

@@ -6,6 +6,7 @@ const up = "\x1b[A"
 const down = "\x1b[B"
 const right = "\x1b[C"
 const left = "\x1b[D"
+const end_key = "\x1b[F"
 const shift_tab = "\x1b[Z"
 
 with Fs, Disk, FileInfo, FileControl = FakeDisk.new()
@@ -129,4 +130,15 @@ test "a key that changes nothing leaves nothing to undo" {
 test "Esc goes back from quitting" {
   expect screen_after("aq").contains("Save your changes?")
   expect not screen_after("aq\x1bc").contains("Save your changes?")
+}
+
+test "the help fits on the screen, and no key edits the sail behind it" {
+  expect pages.help.lines().all(line => screen_after("?").contains(line))
+  expect design_after("?a{right}t") == Design.starter()
+  expect screen_after("?q") == screen_after("")
+}
+
+test "the list can be read before it's saved" {
+  expect screen_after("l").contains("PANEL 1: 2765 long, 866 wide")
+  expect screen_after("l{end_key}").contains("PANEL 7")
 }
