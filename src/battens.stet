@@ -22,10 +22,18 @@ fn Batten.baseline(self, shape: Sail) -> Axes {
   }
 }
 
+// Which way the leech runs where the batten meets it. The sail is to the left of that.
+fn Batten.leech_heading(self, shape: Sail) -> Vector {
+  share = F64(@height) / 1000
+  shape.place_along(leech, share + 0.0005) - shape.place_along(leech, share - 0.0005)
+}
+
 // The four corners of the pocket, or none if it doesn't run from the leech into the sail. Each of
 // its long sides stops early if it reaches another edge, as a full-length batten's does.
 pub fn Batten.pocket_corners(self, shape: Sail) -> List<Vector>? {
   baseline = @baseline(shape)
+  if @leech_heading(shape).cross(baseline.along) <= 0 { return none }
+
   edges = shape.edges(baseline)
   right = -(@pocket_width / 2)
   left = right + @pocket_width

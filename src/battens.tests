@@ -48,6 +48,12 @@ test "a pocket can't hang off the end of the leech" {
   expect Batten { height: each(1, 999), length: 600 }.pocket_corners(oblong()) is none
 }
 
+test "a batten can't point out of a deeply rounded leech" {
+  var shape = oblong()
+  shape.corners[leech].bow.depth = 1000
+  expect Batten { height: 100, length: 600, tilt: 800 }.pocket_corners(shape) is none
+}
+
 test "a pocket is marked as soon as its side touches an overlap" {
   expect crossings_of(Batten { height: 240, length: 600, pocket_width: 78 }).is_empty()
   expect crossings_of(Batten { height: 240, length: 600, pocket_width: 80 }) == [(0, 1400, 2000)]

@@ -75,3 +75,16 @@ test "so is a sail of a few millimeters, where rounding matters most" (
   made = Plan.of(drawn) catch Refusal(_) { return }
   expect not made.panels.is_empty()
 }
+
+test "swinging the seams doesn't move a pocket" (seed: u32, angle: Angle) {
+  before = random_plan(seed)
+  swung = Plan.of(Design { ..before.design, first_seam: FirstSeam { angle } })
+  for i, pocket in before.pockets {
+    for j, corner in pocket.corners {
+      moved = swung.design.cloth_axes().place(swung.pockets[i].corners[j])
+
+      // Each is rounded by up to 0.71 mm.
+      expect (moved - before.design.cloth_axes().place(corner)).length() < 1.42
+    }
+  }
+}
