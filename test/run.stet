@@ -1,7 +1,6 @@
-// Types into the built program, PROGRAM, on a terminal of its own, and checks what it draws.
-//
-// Keep this to starting, a key or two and quitting. Test whole screens with a ui.Session.
+// Types into the built program, PROGRAM, on a terminal of its own, and checks what it saves.
 import exec
+import io
 import net
 import settings
 import tasks
@@ -10,12 +9,13 @@ import extra/tui
 // Plays the program's output on `screen`, which is a terminal emulator, until that shows `text`.
 fn wait_for(terminal: net.Conn, edit screen: tui.Pane, text: Str) {
   while not screen.frame(0).text().contains(text) {
-    output = tasks.limit_waits(10s, () => terminal.next()) catch _ { none }
+    output = tasks.limit_waits(60s, () => terminal.next()) catch _ { none }
     _ = screen.push(output else panic("it didn't show {text}, but {screen.frame(0).text()}"))
   }
 }
 
-fn main() {
+// Opens the sail in jib/, swings its seams to `angle` with one key, and returns the list it saves.
+fn swing_and_save(angle: Str) -> Text {
   program = settings.program("PROGRAM") else panic("PROGRAM isn't set")
   options = exec.Start {
     input: :terminal,
@@ -29,11 +29,33 @@ fn main() {
   terminal = Exec.stream(child, :input) else panic("it has no terminal")
   var screen = tui.Pane.new(80, 24, 0)
   wait_for(terminal, edit screen, "First seam")
-  terminal.add("c".bytes)
-  wait_for(terminal, edit screen, "Corner: tack")
+  terminal.add("\x1b[C".bytes)
+  wait_for(terminal, edit screen, angle)
+  terminal.add("s".bytes)
+  wait_for(terminal, edit screen, "Saved.")
   terminal.add("q".bytes)
 
   // Read to the end, since it can't end while the terminal's buffer is full.
   while tasks.limit_waits(10s, () => terminal.next()) is not none {}
   if not exec.wait_for_end(child) is :exited(0) { panic("it didn't end cleanly") }
+  io.read_text("jib/panels.txt")
+}
+
+// It fills the floor and bows far past it, in the narrowest cloth with the widest overlap.
+fn largest_design() -> Text {
+  corners = [(-1, -1), (1, -1), (1, 1), (-1, 1)].map(((x, y)) => {
+    `{"bow":{"depth":100000,"deepest_at":30},` + "\"x\":{x * 100_000},\"y\":{y * 100_000}}"
+  })
+
+  battens = List.filled_by(40, i => `{"length":100000,"height":` + "{100 + 20 * i}}")
+  `{"cloth":{"width":50,"overlap":25},"first_seam":{"angle":850},"sail":{"corners":[`
+    + "{corners.join(",")}]},\"battens\":[{battens.join(",")}]}"
+}
+
+fn main() {
+  if not swing_and_save("31.6°").contains("laid at 31.6°") { panic("the list isn't the sail's") }
+
+  // 400 m takes a strip for each 25 mm, except that the last 25 mm is an overlap.
+  io.save("jib/design.json", largest_design())
+  if swing_and_save("90.0°").count("\nPANEL ") != 15_999 { panic("panels are missing") }
 }
