@@ -59,17 +59,12 @@ fn Batten.pocket_side(self, edges: [geometry.Line], y: Int) -> Span? {
   if start < end { Span { low: start, high: end } } else { none }
 }
 
-// A pocket lies on the upper seam of the panel at index `panel`, within these spans of x and y.
-pub data Crossing { panel: Size, along: Span, across: Span }
+// The spans of x and y within which a pocket lies on a seam.
+pub data Crossing { along: Span, across: Span }
 
-// A pocket that's measured along and across the cloth, as the panels are.
-pub data Pocket { corners: List<Point>, crossings: List<Crossing> }
-
-pub fn Pocket.crossing_above(self, panel: Size) -> Crossing? {
-  claim (result is not none) == any crossing in @crossings { crossing.panel == panel }
-
-  @crossings.first_where(crossing => crossing.panel == panel)
-}
+// A pocket that's measured along and across the cloth, as the panels are. Each crossing is under
+// the index of the panel below its seam, and they're in order.
+pub data Pocket { corners: List<Point>, crossings: Map<Size, Crossing> }
 
 // All of the pocket is to one side of the seam, and none of it even touches the overlap.
 pub spec fn is_clear_of(corners: [Point], overlap: Span) -> Bool {
@@ -81,7 +76,7 @@ pub spec fn is_clear_of(corners: [Point], overlap: Span) -> Bool {
 pub spec fn is_rightly_marked(pocket: Pocket, cut: [Panel]) -> Bool {
   every i in 0..cut.size {
     (cut[i].upper is some(seam) and not is_clear_of(pocket.corners, seam.overlap))
-      == any crossing in pocket.crossings { crossing.panel == i }
+      == pocket.crossings.has(i)
   }
 }
 
@@ -92,18 +87,19 @@ pub fn Pocket.on(cut: [Panel], corners: [Point]) -> Pocket {
 
   band = Span.around(corners.map(corner => corner.y))
   sides = geometry.polygon(corners)
-  var crossings = List<Crossing>()
+  var crossings = Map<Size, Crossing>()
   for index, panel in cut {
-    invariant every crossing in crossings { crossing.panel < index }
+    invariant every below, _ in crossings { below < index }
     invariant every i in 0..index {
-      (cut[i].upper is some(seam) and band.meets(seam.overlap))
-        == any crossing in crossings { crossing.panel == i }
+      (cut[i].upper is some(seam) and band.meets(seam.overlap)) == crossings.has(i)
     }
 
     if panel.upper is some(seam) and band.meets(seam.overlap) {
       on_seam = geometry.clip(sides, seam.overlap)
-      (along, across) = (geometry.reach(on_seam), geometry.height(on_seam))
-      crossings.push(Crossing { panel: index, along, across })
+      crossings[index] = Crossing {
+        along: geometry.reach(on_seam),
+        across: geometry.height(on_seam),
+      }
     }
   }
 

@@ -20,7 +20,7 @@ fn corners_of(batten: Batten) -> List<(Int, Int)> {
 fn crossings_of(batten: Batten) -> List<(Int, Int, Int)> {
   cut = panels.cut(oblong().edges(Axes.floor()), Cloth { width: 1020, overlap: 20 }, 0)
   pocket = Pocket.on(cut, corners_on(oblong(), batten))
-  pocket.crossings.map(crossing => (Int(crossing.panel), crossing.along.low, crossing.along.high))
+  pocket.crossings.map((below, crossing) => (Int(below), crossing.along.low, crossing.along.high))
 }
 
 test "a pocket runs in from the leech" {

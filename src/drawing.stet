@@ -142,7 +142,7 @@ fn draw_pockets(edit picture: Picture, made: Plan, selected: Part) {
       picture.line([baseline.place(side.from), baseline.place(side.to)], style)
     }
 
-    for crossing in pocket.crossings {
+    for _, crossing in pocket.crossings {
       middle = Point { x: crossing.along.middle(), y: crossing.across.middle() }
       picture.label(baseline.place(middle), "X", Style { ..warning_style, reverse: true })
     }

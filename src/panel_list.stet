@@ -70,7 +70,7 @@ fn seam_lines(made: Plan, panel: Panel, side: Str, seam: Seam, below: Size) -> L
     "  {side} seam {name}: {seam.length()} long, {across} across, {stretches}",
   ]
   for batten, pocket in made.pockets {
-    if pocket.crossing_above(below) is some(crossing) {
+    if pocket.crossings.get(below) is some(crossing) {
       lines.push("  ! Batten {batten + 1} crosses seam {name}, {along(panel, crossing.along)}")
     }
   }

@@ -70,7 +70,7 @@ pub fn seam_name(panel: Size) -> Text { "{panel + 1}/{panel + 2}" }
 pub fn Plan.warnings(self) -> List<Text> {
   var lines = List<Text>()
   for index, pocket in @pockets {
-    names = pocket.crossings.map(crossing => seam_name(crossing.panel))
+    names = pocket.crossings.map((below, _) => seam_name(below))
 
     // A pocket is in one piece, so its seams are consecutive.
     match names {

@@ -199,7 +199,7 @@ fn panel_table(made: Plan) {
       panel = made.panels[index]
       seam_length = if panel.upper is some(seam) { "{seam.length()}" } else { "" }
       line = table_row("{index + 1}", "{panel.length()}", "{panel.width()}", seam_length)
-      if made.pockets.any(pocket => pocket.crossing_above(index) is not none) {
+      if made.pockets.any(pocket => pocket.crossings.has(index)) {
         ui.label("{line} X", style: warning_style)
       } else {
         ui.label(line)
