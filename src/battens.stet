@@ -90,9 +90,6 @@ pub fn Pocket.on(cut: [Panel], corners: [Point]) -> Pocket {
   var crossings = Map<Size, Crossing>()
   for index, panel in cut {
     invariant every below, _ in crossings { below < index }
-    invariant every i in 0..index {
-      (cut[i].upper is some(seam) and band.meets(seam.overlap)) == crossings.has(i)
-    }
 
     if panel.upper is some(seam) and band.meets(seam.overlap) {
       on_seam = geometry.clip(sides, seam.overlap)

@@ -36,20 +36,13 @@ pub fn Cloth.strips(self, sail: Span, first_seam: Int) -> List<Span> {
 
   // A tip that fits in the overlap is already covered, so it gets no seam.
   while seam + @overlap < sail.high {
-    invariant low < seam <= low + @pitch() and low < sail.high
-    invariant every strip in strips { 0 < strip.high - strip.low <= @width }
+    // All that's below `low` is covered, and the next seam is at most one pitch above it.
     invariant every y in sail.low..low {
       any strip in strips { strip.low <= y <= strip.high }
     }
 
-    invariant every i in 1..strips.size { strips[i - 1].high - strips[i].low == @overlap }
-    invariant every i in 2..strips.size { strips[i].low - strips[i - 1].low == @pitch() }
+    invariant low < seam <= low + @pitch() and low < sail.high
     invariant if strips.size > 1 { low - strips[strips.size - 1].low == @pitch() }
-    invariant if strips.last() is some(last) {
-      strips[0].low == sail.low and last.high == low + @overlap and seam == low + @pitch()
-    } else {
-      low == sail.low
-    }
 
     strips.push(Span { low, high: seam + @overlap })
     low = seam

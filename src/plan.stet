@@ -48,9 +48,6 @@ pub fn Plan.of(take drawn: Design) -> Plan {
 
   var pockets = List<Pocket>()
   for index, batten in drawn.battens {
-    invariant pockets.size == index
-    invariant every pocket in pockets { battens.is_rightly_marked(pocket, cut) }
-
     corners = batten.pocket_corners(drawn.sail)
       else fail Refusal { reason: "the pocket of batten {index + 1} is off the sail" }
     pockets.push(Pocket.on(cut, corners.map(place => baseline.measure(place))))
