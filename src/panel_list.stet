@@ -13,6 +13,7 @@ const instructions = """
   Join the marks under each name in order. Cut on the sail's edges and
   the width line, but only draw the pockets. Nothing is added for a hem.
   Lay each lower seam on the previous panel's upper seam, ends matched.
+  A hollow edge can break a seam into stretches, and a panel into pieces.
   """
 
 pub fn text(made: Plan) -> Text {

@@ -185,3 +185,16 @@ test "the pieces sew together into the sail that was drawn" (seed: u32) {
     }
   }
 }
+
+test "a seam that a hollow interrupts is listed in stretches" {
+  var drawn = plain_design()
+  drawn.sail.corners[0].bow.depth = -200
+  drawn.first_seam.offset = 150
+
+  // The parabola is 150 deep at 450 and 1350. Its slope there is only 2 in 9, so rounding its marks
+  // to whole millimeters moves those ends by 2.
+  list = text(Plan.of(drawn))
+  expect list.contains(
+    "Upper seam 1/2: 792 long, 150 across, 0 to 452 along and 1348 to 1688 along"
+  )
+}
