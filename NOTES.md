@@ -14,3 +14,24 @@
 4. A batten pocket that crosses a seam is always marked, on the screen and in the list.
 5. If I mark the panels as listed and lap them at their seams, I get the sail that I drew.
 6. I never lose a drawing unless I choose to.
+
+## Other rules
+- A seam's line is the lower edge of the upper panel. The lower panel runs past it by the overlap.
+- The first seam swings about the tack, and can slide away from it. The others follow on both sides.
+- A tip of the sail that fits in an overlap gets no panel of its own. Any wider sliver does.
+- A strip that a hollow edge parts is still one panel, whose length includes the gap. Its seam is
+  listed in stretches, and the seam's length leaves the gap out.
+- Marks are rounded to whole millimeters. Where a seam meets an edge at a shallow angle, that moves
+  its end by several, and by the same amount on both panels.
+- The cloth needed is the sum of the panels' lengths, with no nesting.
+- A bowed edge is a parabola, which is deepest between 30% and 70% of the way along.
+- A pocket has four straight sides. It starts on the leech, and stops early at any other edge.
+- A pocket crosses a seam if it so much as touches the overlap.
+- An edit is refused, with the reason, if the edges would cross, the sail would be flat or inside
+  out, or a pocket would be off the sail. A file with such a sail is refused and left alone.
+- No coordinate, bow, batten or cloth width is over 100 m. Cloth is at least 50 mm wide, and the
+  overlap is at most half of its width.
+- Unsaved changes go to `draft.json` every second, and at Ctrl-C or a signal. The next run recovers
+  them. Quitting with unsaved changes asks first.
+- `panels.txt` is written only by a save, which replaces it.
+- A folder is made when it's first opened, and only one copy of the program can have it open.
