@@ -1,5 +1,6 @@
 // Designs that the tests of several modules share.
 import random
+import ./axes { quarter_turn }
 import ./battens { Batten }
 import ./cloth { Cloth }
 import ./design { Design, FirstSeam }
@@ -35,28 +36,49 @@ fn random_design(edit rng: random.Rng) -> Design {
     },
   })
 
-  slats = List.filled_by(rng.below(5), _ => Batten {
-    height: between(edit rng, 1, 999),
-    length: between(edit rng, 1, 4000),
-    tilt: between(edit rng, -800, 800),
-    pocket_width: between(edit rng, 1, 120),
-  })
-
-  Design {
+  var drawn = Design {
     sail: Sail { corners },
-    battens: slats,
+    battens: [],
     cloth: Cloth { width: between(edit rng, 200, 1500), overlap: between(edit rng, 0, 60) },
     first_seam: FirstSeam {
       angle: between(edit rng, -1799, 1800),
       offset: rng.below(2) * between(edit rng, -9000, 9000),
     },
   }
+
+  // Sailmakers lay seams along an edge or square to it, which is where rounding matters most.
+  if rng.below(3) == 0 {
+    drawn.align_seams(rng.below(corners.size), rng.below(2) * quarter_turn)
+  }
+
+  drawn
+}
+
+// About half of these run the full width of the sail, and a few are wider than a panel.
+fn random_batten(edit rng: random.Rng) -> Batten {
+  widest = if rng.below(8) == 0 { 2000 } else { 120 }
+  Batten {
+    height: between(edit rng, 1, 999),
+    length: between(edit rng, 1, 6000),
+    tilt: rng.below(2) * between(edit rng, -800, 800),
+    pocket_width: between(edit rng, 1, widest),
+  }
 }
 
 // A Design that's generated field by field is nearly always tangled, so this starts from a sail.
-pub fn random_plan(seed: u32) -> Plan {
-  var rng = random.new(seed)
+fn bare_plan(edit rng: random.Rng) -> Plan {
   loop {
     return Plan.of(random_design(edit rng)) catch _ { continue }
   }
+}
+
+// Battens are tried one at a time, or few sails would have many.
+pub fn random_plan(seed: u32) -> Plan {
+  var rng = random.new(seed)
+  var drawn = bare_plan(edit rng).design
+  drawn.battens = List
+    .filled_by(rng.below(13), _ => random_batten(edit rng))
+    .filter(batten => batten.pocket_corners(drawn.sail) is not none)
+
+  Plan.of(drawn) catch _ { panic("each pocket is on the sail") }
 }
