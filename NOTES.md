@@ -26,6 +26,8 @@
 - The cloth needed is the sum of the panels' lengths, with no nesting.
 - A bowed edge is a parabola, which is deepest between 30% and 70% of the way along.
 - A pocket has four straight sides. It starts on the leech, and stops early at any other edge.
+- A pocket can run past a panel's end, by rounding or where its straight end spans a hollow. That
+  part of it is marked at the panel's end, and so is that part of a crossing.
 - A pocket crosses a seam if it so much as touches the overlap.
 - An edit is refused, with the reason, if the edges would cross, the sail would be flat or inside
   out, or a pocket would be off the sail. A file with such a sail is refused and left alone.

@@ -14,6 +14,8 @@ pub fn Span.has(self, value: Int) -> Bool { @low <= value <= @high }
 
 pub fn Span.meets(self, other: Span) -> Bool { @low <= other.high and other.low <= @high }
 
+pub fn Span.nearest(self, value: Int) -> Int { value.clamp(@low, @high) }
+
 // The smallest span that has all of the values.
 pub fn Span.around(values: [Int]) -> Span {
   require not values.is_empty()
@@ -57,6 +59,20 @@ fn Segment.slide_into(self, band: Span, end: Point) -> Point {
   if end.y < band.low { return @point_at(band.low) }
   if end.y > band.high { return @point_at(band.high) }
   end
+}
+
+// The same segment with x and y swapped.
+fn Segment.transposed(self) -> Segment {
+  Segment { from: Point { x: @from.y, y: @from.x }, to: Point { x: @to.y, y: @to.x } }
+}
+
+// Keeps the part of the segment that's in a span of x, and presses the rest flat against the span's
+// ends. Just moving its ends would tilt the part that's kept.
+pub fn Segment.press_into(self, xs: Span) -> List<Segment> {
+  from = Point { x: xs.nearest(@from.x), y: @from.y }
+  to = Point { x: xs.nearest(@to.x), y: @to.y }
+  kept = @transposed().clip(xs)?.transposed() else return [Segment { from, to }]
+  [Segment { from, to: kept.from }, kept, Segment { from: kept.to, to }]
 }
 
 // Which side of a level line to look at. It matters where the line runs through a corner of a

@@ -28,6 +28,12 @@ test "a cut is within half a millimeter of the segment" (run: i16, below: u16, a
   expect 2 * (cut.from.x * (high - low) + run * low).abs() <= high - low
 }
 
+test "pressing a segment into a span doesn't move the part that's already there" {
+  expect segment((-10, 0), (30, 40)).press_into(span(0, 20))
+    == [segment((0, 0), (0, 10)), segment((0, 10), (20, 30)), segment((20, 30), (20, 40))]
+  expect segment((25, 0), (30, 40)).press_into(span(0, 20)) == [segment((20, 0), (20, 40))]
+}
+
 test "a line through a notch meets the shape twice" {
   expect spans_through(notched(), 5) == [span(0, 30)]
   expect spans_through(notched(), 15) == [span(0, 10), span(20, 30)]

@@ -56,10 +56,13 @@ fn panel_section(made: Plan, index: Size) -> Text {
   lines.join("\n")
 }
 
-// Starting at a corner that's off the panel keeps a line from being listed in two halves.
+// A pocket can run past a panel's end, either by rounding or where its straight end spans a hollow.
+// There's no cloth there, so that part is marked at the end.
 fn sides_on(panel: Panel, corners: [Point]) -> List<Segment> {
+  // Starting at a corner that's off the panel keeps a line from being listed in two halves.
   start = corners.find_where(corner => not panel.strip.has(corner.y)) else 0
   geometry.clip(geometry.polygon(corners[start..] + corners[..start]), panel.strip)
+    .flat_map(side => side.press_into(panel.reach))
 }
 
 // `below` is the index of the lower of the seam's two panels.
@@ -72,7 +75,10 @@ fn seam_lines(made: Plan, panel: Panel, side: Str, seam: Seam, below: Size) -> L
   ]
   for batten, pocket in made.pockets {
     if pocket.crossings.get(below) is some(crossing) {
-      lines.push("  ! Batten {batten + 1} crosses seam {name}, {along(panel, crossing.along)}")
+      // This stops at the panel's ends, as the pocket's marks do.
+      Span { low, high } = crossing.along
+      on_panel = Span { low: panel.reach.nearest(low), high: panel.reach.nearest(high) }
+      lines.push("  ! Batten {batten + 1} crosses seam {name}, {along(panel, on_panel)}")
     }
   }
 

@@ -37,46 +37,75 @@ test "the list for a plain sail" {
     """)
 }
 
-data ListedSeam { length: Int, across: Int, start: Int, battens: List<Int> = [] }
+data ListedCrossing { batten: Int, seam: Text, along: Span }
 
-data Piece {
+data ListedSeam {
+  name: Text,
   length: Int,
-  width: Int,
-  seams: List<ListedSeam> = [],
-  cuts: List<(Vector, Vector)> = [],
-  pockets: List<Int> = [],
+  across: Int,
+  stretches: List<Span>,
+  crossings: List<ListedCrossing> = [],
 }
 
-fn read_pieces(list: Str) -> List<Piece> {
-  var pieces = List<Piece>(), previous: Vector? = none
-  for line in list.lines() {
-    numbers = line.words().filter_map(word => word.to_int())
-    if line.starts_with("PANEL") and numbers is [length, width] {
-      pieces.push(Piece { length, width })
-      continue
-    }
+// The marks under one name, which are joined in order.
+data ListedLine { name: Text, marks: List<Vector> = [] }
 
-    if pieces.is_empty() or numbers.is_empty() { continue }
-    edit piece = pieces[pieces.size - 1]
-    mark = Vector { x: F64(numbers[0]), y: F64(numbers[1]) }
-    match line.words().first() else "" {
-      "Lower" | "Upper" => {
-        piece.seams.push(ListedSeam { length: numbers[0], across: numbers[1], start: numbers[2] })
+data Piece { length: Int, width: Int, seams: List<ListedSeam> = [], lines: List<ListedLine> = [] }
+
+fn read_pieces(list: Str) -> List<Piece> {
+  list.split_text("\nPANEL ").list()[1..].map(section => {
+    rows = section.lines()
+    [length, width] = numbers_in(rows[0]) else panic("expected a panel's size")
+    var piece = Piece { length, width }
+    for row in rows[1..] { piece.read_row(row) }
+    piece
+  })
+}
+
+fn numbers_in(row: Str) -> List<Int> { row.words().filter_map(word => word.to_int()) }
+
+fn spans_of(ends: [Int]) -> List<Span> {
+  ends.chunks(2).map(pair => Span { low: pair[0], high: pair[1] })
+}
+
+fn Piece.read_row(edit self, row: Str) {
+  numbers = numbers_in(row)
+  match row.words().list() {
+    ["along", "across"] => {}
+    ["Lower" | "Upper", "seam", name, ..] => @seams.push(ListedSeam {
+      name: name.trim_suffix(":"),
+      length: numbers[0],
+      across: numbers[1],
+      stretches: spans_of(numbers[2..]),
+    })
+    ["!", "Batten", _, "crosses", "seam", name, ..] => @seams[@seams.size - 1].crossings.push(
+      ListedCrossing {
+        batten: numbers[0],
+        seam: name.trim_suffix(","),
+        along: spans_of(numbers[1..])[0],
       }
-      "!" => piece.seams[piece.seams.size - 1].battens.push(numbers[0])
-      "pocket" => {
-        _ = piece.pockets.push_unique(numbers[0])
-        previous = none
-      }
-      "foot" | "leech" | "head" | "luff" => previous = mark
-      else => if previous is some(from) {
-        piece.cuts.push((from, mark))
-        previous = mark
-      }
+    )
+    else => {
+      [.., x, y] = numbers else panic("expected a mark")
+      name = row[..12].trim()
+      if name != "" { @lines.push(ListedLine { name }) }
+      @lines[@lines.size - 1].marks.push(Vector { x: F64(x), y: F64(y) })
     }
   }
+}
 
-  pieces
+// The strokes from mark to mark, for a piece whose cloth begins at `corner`.
+fn ListedLine.strokes(self, corner: Vector) -> List<(Vector, Vector)> {
+  List.filled_by(@marks.size - 1, i => (corner + @marks[i], corner + @marks[i + 1]))
+}
+
+fn Piece.cuts(self, corner: Vector) -> List<(Vector, Vector)> {
+  @lines.filter(line => not line.name.starts_with("pocket")).flat_map(line => line.strokes(corner))
+}
+
+// The numbers of the pockets that have marks on this piece.
+fn Piece.pockets(self) -> List<Int> {
+  Set.of(@lines.flat_map(line => numbers_in(line.name))).keys()
 }
 
 // Where each piece's cloth begins once they're lapped. Only the first is placed by the plan.
@@ -85,7 +114,11 @@ fn sew(made: Plan, pieces: [Piece]) -> List<Vector> {
   var corners: List<Vector> = [corner]
   for i in 1..pieces.size {
     (upper, lower) = (pieces[i - 1].seams[pieces[i - 1].seams.size - 1], pieces[i].seams[0])
-    corner += Vector { x: F64(upper.start - lower.start), y: F64(upper.across - lower.across) }
+    corner += Vector {
+      x: F64(upper.stretches[0].low - lower.stretches[0].low),
+      y: F64(upper.across - lower.across),
+    }
+
     corners.push(corner)
   }
 
@@ -134,18 +167,50 @@ fn is_inside(sides: [(Vector, Vector)], place: Vector) -> Bool {
   to_the_right % 2 == 1
 }
 
-test "every piece fits on the cloth, and every mark is on its piece" (seed: u32) {
-  made = random_plan(seed)
+fn expect_to_fit(made: Plan) {
   pieces = read_pieces(text(made))
   expect pieces.size == made.panels.size
   for piece in pieces {
-    expect piece.width <= made.design.cloth.width and piece.cuts.size >= 2
-    for (from, to) in piece.cuts {
-      for mark in [from, to] {
-        expect 0 <= mark.x <= F64(piece.length) and 0 <= mark.y <= F64(piece.width)
+    expect piece.width <= made.design.cloth.width and piece.cuts(Vector { x: 0, y: 0 }).size >= 2
+    for mark in piece.lines.flat_map(line => line.marks) {
+      expect 0 <= mark.x <= F64(piece.length) and 0 <= mark.y <= F64(piece.width)
+    }
+
+    for seam in piece.seams {
+      for span in seam.stretches + seam.crossings.map(crossing => crossing.along) {
+        expect 0 <= span.low <= span.high <= piece.length
       }
     }
   }
+}
+
+test "every piece fits on the cloth, and every measurement is on its piece" (seed: u32) {
+  expect_to_fit(random_plan(seed))
+}
+
+// At -43.4°, panel 5 was 2899 long, and had a mark for pocket 2 at 2902 along.
+test "full-length pockets stay on their panels as the seams swing" {
+  var drawn = Design.starter()
+  for edit batten in drawn.battens { batten.length = 3000 }
+  for angle in -1784..=1800 by 50 {
+    drawn.first_seam.angle = angle
+    expect_to_fit(Plan.of(drawn))
+  }
+}
+
+test "a wide pocket's end is marked at the panel's, where a hollow luff leaves no cloth for it" {
+  var drawn = plain_design()
+  drawn.sail.corners[2].bow.depth = -200
+  drawn.cloth.width = 220
+  drawn.battens = [Batten { height: 500, length: 3000, tilt: -369, pocket_width: 800 }]
+  made = Plan.of(drawn)
+  expect_to_fit(made)
+
+  // The pocket's end spans the hollow, 16 mm past the left end of panel 6.
+  piece = read_pieces(text(made))[5]
+  marks = piece.lines.filter(line => line.name == "pocket 1").flat_map(line => line.marks)
+  expect marks.map(mark => (mark.x, mark.y)) == [(0, 220), (0, 0), (856, 0), (691, 220)]
+  expect piece.seams[0].crossings.map(crossing => crossing.along) == [Span { low: 0, high: 856 }]
 }
 
 test "neighbors list the same seam, and both warn of a pocket that's on both" (seed: u32) {
@@ -157,8 +222,10 @@ test "neighbors list the same seam, and both warn of a pocket that's on both" (s
     expect upper.length == lower.length
     expect below.width - upper.across == made.design.cloth.overlap and lower.across == 0
 
-    on_both = below.pockets.filter(number => above.pockets.has(number))
-    expect upper.battens == on_both and lower.battens == on_both
+    on_both = below.pockets().filter(number => above.pockets().has(number))
+    for seam in [upper, lower] {
+      expect seam.crossings.map(crossing => crossing.batten) == on_both
+    }
   }
 }
 
@@ -166,10 +233,7 @@ test "the pieces sew together into the sail that was drawn" (seed: u32) {
   made = random_plan(seed)
   pieces = read_pieces(text(made))
   corners = sew(made, pieces)
-  sewn = List.filled_by(pieces.size, i => {
-    pieces[i].cuts.map(((from, to)) => (from + corners[i], to + corners[i]))
-  })
-
+  sewn = List.filled_by(pieces.size, i => pieces[i].cuts(corners[i]))
   model = model_outline(made.design)
   for cuts in sewn {
     for (from, to) in cuts { expect is_on(model, from) and is_on(model, to) }
