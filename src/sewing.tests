@@ -1,0 +1,97 @@
+// Reads a panel list as a sailmaker would, and laps its panels at their seams.
+import ./axes { Vector }
+import ./geometry { Span }
+import ./plan { Plan }
+
+pub data ListedCrossing { batten: Int, seam: Text, along: Span }
+
+pub data ListedSeam {
+  name: Text,
+  length: Int,
+  across: Int,
+  stretches: List<Span>,
+  crossings: List<ListedCrossing> = [],
+}
+
+// The marks under one name, which are joined in order.
+pub data ListedLine { name: Text, marks: List<Vector> = [] }
+
+pub data Piece {
+  length: Int,
+  width: Int,
+  seams: List<ListedSeam> = [],
+  lines: List<ListedLine> = [],
+}
+
+pub fn read_pieces(list: Str) -> List<Piece> {
+  list.split_text("\nPANEL ").list()[1..].map(section => {
+    rows = section.lines()
+    [length, width] = numbers_in(rows[0]) else panic("expected a panel's size")
+    var piece = Piece { length, width }
+    for row in rows[1..] { piece.read_row(row) }
+    piece
+  })
+}
+
+fn numbers_in(row: Str) -> List<Int> { row.words().filter_map(word => word.to_int()) }
+
+fn spans_of(ends: [Int]) -> List<Span> {
+  ends.chunks(2).map(pair => Span { low: pair[0], high: pair[1] })
+}
+
+fn Piece.read_row(edit self, row: Str) {
+  numbers = numbers_in(row)
+  match row.words().list() {
+    ["along", "across"] => {}
+    ["Lower" | "Upper", "seam", name, ..] => @seams.push(ListedSeam {
+      name: name.trim_suffix(":"),
+      length: numbers[0],
+      across: numbers[1],
+      stretches: spans_of(numbers[2..]),
+    })
+    ["!", "Batten", _, "crosses", "seam", name, ..] => @seams[@seams.size - 1].crossings.push(
+      ListedCrossing {
+        batten: numbers[0],
+        seam: name.trim_suffix(","),
+        along: spans_of(numbers[1..])[0],
+      }
+    )
+    else => {
+      [.., x, y] = numbers else panic("expected a mark")
+      name = row[..12].trim()
+      if name != "" { @lines.push(ListedLine { name }) }
+      @lines[@lines.size - 1].marks.push(Vector { x: F64(x), y: F64(y) })
+    }
+  }
+}
+
+// The strokes from mark to mark, for a piece whose cloth begins at `corner`.
+fn ListedLine.strokes(self, corner: Vector) -> List<(Vector, Vector)> {
+  List.filled_by(@marks.size - 1, i => (corner + @marks[i], corner + @marks[i + 1]))
+}
+
+pub fn Piece.cuts(self, corner: Vector) -> List<(Vector, Vector)> {
+  @lines.filter(line => not line.name.starts_with("pocket")).flat_map(line => line.strokes(corner))
+}
+
+// The numbers of the pockets that have marks on this piece.
+pub fn Piece.pockets(self) -> List<Int> {
+  Set.of(@lines.flat_map(line => numbers_in(line.name))).keys()
+}
+
+// Where each piece's cloth begins once they're lapped. Only the first is placed by the plan.
+pub fn sew(made: Plan, pieces: [Piece]) -> List<Vector> {
+  var corner = Vector { x: F64(made.panels[0].reach.low), y: F64(made.panels[0].strip.low) }
+  var corners: List<Vector> = [corner]
+  for i in 1..pieces.size {
+    (upper, lower) = (pieces[i - 1].seams[pieces[i - 1].seams.size - 1], pieces[i].seams[0])
+    corner += Vector {
+      x: F64(upper.stretches[0].low - lower.stretches[0].low),
+      y: F64(upper.across - lower.across),
+    }
+
+    corners.push(corner)
+  }
+
+  corners
+}
