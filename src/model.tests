@@ -1,35 +1,86 @@
 // A slow model of a sail, in floats. It shares no geometry with the program.
 import ./axes { Vector }
+import ./battens { Batten, Pocket }
 import ./design { Design }
 
-// The sail as it was drawn, turned about its tack so that the cloth lies level.
-pub fn model_outline(drawn: Design) -> List<(Vector, Vector)> {
+// Places along an edge as it was drawn. The sail is turned about its tack so that the cloth lies
+// level.
+pub fn model_edge(drawn: Design, edge: Size) -> List<Vector> {
   corners = drawn.sail.corners
-  turn = (F64(-drawn.first_seam.angle) / 10).to_radians()
+  (from, to) = (corners[edge], corners[(edge + 1) % corners.size])
+  start = Vector { x: F64(from.x - corners[0].x), y: F64(from.y - corners[0].y) }
+  chord = Vector { x: F64(to.x - from.x), y: F64(to.y - from.y) }
+  outward = Vector { x: chord.y, y: -chord.x } / chord.length()
+  belly = outward * F64(from.bow.depth) + chord * (F64(from.bow.deepest_at - 50) / 100)
+  List.filled_by(201, step => {
+    t = F64(step) / 200
+    turned(start + chord * t + belly * (4 * t * (1 - t)), -drawn.first_seam.angle)
+  })
+}
+
+fn turned(step: Vector, tenths: Int) -> Vector {
+  turn = (F64(tenths) / 10).to_radians()
+  step.rotate(Vector { x: turn.cos(), y: turn.sin() })
+}
+
+// Joins each place to the next.
+pub fn strokes(places: [Vector]) -> List<(Vector, Vector)> {
+  List.filled_by(places.size - 1, i => (places[i], places[i + 1]))
+}
+
+pub fn length_of(places: [Vector]) -> F64 {
+  strokes(places).sum(((from, to)) => (to - from).length())
+}
+
+pub fn model_outline(drawn: Design) -> List<(Vector, Vector)> {
+  List.filled_by(drawn.sail.corners.size, edge => strokes(model_edge(drawn, edge))).join([])
+}
+
+// Where a batten meets the leech, and a step of 1 mm along it.
+pub fn model_batten(drawn: Design, batten: Batten) -> (Vector, Vector) {
+  leech = model_edge(drawn, 1)
+  chord = leech[leech.size - 1] - leech[0]
+  var remaining = length_of(leech) * F64(batten.height) / 1000
+  for (from, to) in strokes(leech) {
+    step = (to - from).length()
+    if remaining <= step {
+      return (from.mix(to, remaining / step), turned(chord / chord.length(), 900 + batten.tilt))
+    }
+
+    remaining -= step
+  }
+
+  panic("a batten is below the head")
+}
+
+pub fn sides_of(pocket: Pocket) -> List<(Vector, Vector)> {
+  places = pocket.corners.map(corner => Vector { x: F64(corner.x), y: F64(corner.y) })
+  strokes(places + places[..1])
+}
+
+// The lower left and upper right of the part of a pocket that's between two levels.
+pub fn model_crossing(pocket: Pocket, low: F64, high: F64) -> (Vector, Vector)? {
   var places = List<Vector>()
-  for i, from in corners {
-    to = corners[(i + 1) % corners.size]
-    start = Vector { x: F64(from.x - corners[0].x), y: F64(from.y - corners[0].y) }
-    chord = Vector { x: F64(to.x - from.x), y: F64(to.y - from.y) }
-    outward = Vector { x: chord.y, y: -chord.x } / chord.length()
-    belly = outward * F64(from.bow.depth) + chord * (F64(from.bow.deepest_at - 50) / 100)
-    for step in 0..200 {
-      t = F64(step) / 200
-      place = start + chord * t + belly * (4 * t * (1 - t))
-      places.push(place.rotate(Vector { x: turn.cos(), y: turn.sin() }))
+  for (from, to) in sides_of(pocket) {
+    if low <= from.y <= high { places.push(from) }
+    for y in [low, high] {
+      if (from.y < y) != (to.y < y) { places.push(from.mix(to, (y - from.y) / (to.y - from.y))) }
     }
   }
 
-  List.filled_by(places.size, i => (places[i], places[(i + 1) % places.size]))
+  var least = try places.first(), most = least
+  for place in places { (least, most) = (least.min(place), most.max(place)) }
+  (least, most)
 }
 
 // Rounding a corner costs 0.7 mm, cutting a side 0.5, and following a curve in steps 0.3.
-const tolerance = 1.5
+pub const tolerance = 1.5
 
-pub fn is_on(sides: [(Vector, Vector)], place: Vector) -> Bool {
+pub fn is_on(sides: [(Vector, Vector)], place: Vector, slack: F64 = tolerance) -> Bool {
   sides.any(((from, to)) => {
+    if from == to { return (from - place).length() <= slack }
     share = ((place - from).dot(to - from) / (to - from).length_squared()).clamp(0, 1)
-    (from.mix(to, share) - place).length() <= tolerance
+    (from.mix(to, share) - place).length() <= slack
   })
 }
 

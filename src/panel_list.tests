@@ -3,9 +3,9 @@ import random
 import ./axes { Vector }
 import ./battens { Batten }
 import ./design { Design }
-import ./model { is_inside, is_on, model_outline }
+import ./model { is_inside, is_on, model_crossing, model_outline, sides_of }
 import ./samples { plain_design, random_plan }
-import ./sewing { read_pieces, sew }
+import ./sewing { Piece, read_pieces, sew }
 
 test "the list for a plain sail" {
   // This tilt takes the batten from square to the leech to level.
@@ -118,6 +118,59 @@ test "the pieces sew together into the sail that was drawn" (seed: u32) {
     place = outline[rng.below(outline.size)].0.mix(outline[rng.below(outline.size)].0, rng.float())
     if not is_on(outline, place) {
       expect is_inside(outline, place) == sewn.any(cuts => is_inside(cuts, place))
+    }
+  }
+}
+
+test "both panels say just where each pocket crosses their seam" (seed: u32) {
+  made = random_plan(seed)
+  pieces = read_pieces(text(made))
+  for i, corner in sew(made, pieces) {
+    for seam in pieces[i].seams {
+      low = corner.y + F64(seam.across)
+      for index, pocket in made.pockets {
+        listed = seam.crossings.filter(crossing => crossing.batten == index + 1)
+        expected = model_crossing(pocket, low, low + F64(made.design.cloth.overlap))
+        expect listed.size == if expected is none { 0 } else { 1 }
+
+        (left, right) = expected else continue
+        expect listed[0].seam == seam.name
+        for (end, x) in [(listed[0].along.low, left.x), (listed[0].along.high, right.x)] {
+          expect (F64(end) - (x - corner.x).clamp(0, F64(pieces[i].length))).abs() < 0.501
+        }
+      }
+    }
+  }
+}
+
+test "each pocket is drawn on the pieces that it covers, and nowhere else" (seed: u32) {
+  made = random_plan(seed)
+  pieces = read_pieces(text(made))
+  for i, corner in sew(made, pieces) {
+    for index, pocket in made.pockets {
+      sides = sides_of(pocket).map(((from, to)) => (from - corner, to - corner))
+      expect_drawn(pieces[i], "pocket {index + 1}", sides)
+    }
+  }
+}
+
+// A side is cut at the panel's width and then at its end, and each cut can move it by 0.5 mm.
+fn expect_drawn(piece: Piece, name: Str, sides: [(Vector, Vector)]) {
+  (length, width) = (F64(piece.length), F64(piece.width))
+  lines = piece.lines.filter(line => line.name == name)
+  drawn = lines.flat_map(line => model.strokes(line.marks[..1] + line.marks))
+  for (from, to) in drawn {
+    for place in [from.mix(to, 0.5), to] {
+      if 0 < place.x < length { expect is_on(sides, place, slack: 1) }
+    }
+  }
+
+  for (from, to) in sides {
+    for step in 0..=20 {
+      place = from.mix(to, F64(step) / 20)
+      if 1 <= place.x <= length - 1 and 0 <= place.y <= width {
+        expect is_on(drawn, place, slack: 1)
+      }
     }
   }
 }

@@ -1,5 +1,6 @@
 import ./battens { Batten }
 import ./design { Angle, FirstSeam }
+import ./model { is_inside, is_on, model_batten, model_edge, model_outline, sides_of, strokes }
 import ./sail { Bow, Corner, Sail }
 import ./samples { plain_design, random_plan }
 
@@ -85,6 +86,34 @@ test "swinging the seams doesn't move a pocket" (seed: u32, angle: Angle) {
 
       // Each is rounded by up to 0.71 mm.
       expect (moved - before.design.cloth_axes().place(corner)).length() < 1.42
+    }
+  }
+}
+
+test "each pocket is where its own batten was put, and is that batten's size" (seed: u32) {
+  made = random_plan(seed)
+  (outline, leech) = (model_outline(made.design), strokes(model_edge(made.design, 1)))
+
+  // A pocket's corner is found on a cut edge, and then rounded again.
+  slack = model.tolerance + 0.71
+  for index, batten in made.design.battens {
+    (start, along) = model_batten(made.design, batten)
+    corners = sides_of(made.pockets[index]).map(side => side.0)
+    expect corners.size == 4
+
+    right = F64(-(batten.pocket_width / 2))
+    left = right + F64(batten.pocket_width)
+    for (mouth, tip, aside) in [(corners[0], corners[1], right), (corners[3], corners[2], left)] {
+      expect is_on(leech, mouth, slack)
+      for end in [mouth, tip] { expect (along.cross(end - start) - aside).abs() <= slack }
+
+      // Only another edge makes it shorter than its batten, and it never passes one.
+      shortfall = F64(batten.length) - along.dot(tip - start)
+      expect shortfall.abs() <= slack or (shortfall > 0 and is_on(outline, tip, slack))
+      for tenth in 0..=10 {
+        place = mouth.mix(tip, F64(tenth) / 10)
+        expect is_inside(outline, place) or is_on(outline, place, slack)
+      }
     }
   }
 }

@@ -1,6 +1,7 @@
 // Reads a panel list as a sailmaker would, and laps its panels at their seams.
 import ./axes { Vector }
 import ./geometry { Span }
+import ./model
 import ./plan { Plan }
 
 pub data ListedCrossing { batten: Int, seam: Text, along: Span }
@@ -67,7 +68,7 @@ fn Piece.read_row(edit self, row: Str) {
 
 // The strokes from mark to mark, for a piece whose cloth begins at `corner`.
 fn ListedLine.strokes(self, corner: Vector) -> List<(Vector, Vector)> {
-  List.filled_by(@marks.size - 1, i => (corner + @marks[i], corner + @marks[i + 1]))
+  model.strokes(@marks.map(mark => corner + mark))
 }
 
 pub fn Piece.cuts(self, corner: Vector) -> List<(Vector, Vector)> {
