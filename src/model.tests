@@ -2,6 +2,7 @@
 import ./axes { Vector }
 import ./battens { Batten, Pocket }
 import ./design { Design }
+import ./plan { Plan }
 
 // Places along an edge as it was drawn. The sail is turned about its tack so that the cloth lies
 // level.
@@ -71,6 +72,29 @@ pub fn model_crossing(pocket: Pocket, low: F64, high: F64) -> (Vector, Vector)? 
   var least = try places.first(), most = least
   for place in places { (least, most) = (least.min(place), most.max(place)) }
   (least, most)
+}
+
+// The numbers of the panels whose upper seam has this pocket on it.
+pub fn model_seams_crossed(made: Plan, pocket: Pocket) -> List<Int> {
+  var numbers = List<Int>()
+  for number in 1..made.panels.size {
+    (below, above) = (made.panels[number - 1].strip, made.panels[number].strip)
+    if model_crossing(pocket, F64(above.low), F64(below.high)) is not none { numbers.push(number) }
+  }
+
+  numbers
+}
+
+pub fn model_warnings(made: Plan) -> List<Text> {
+  var lines = List<Text>()
+  for index, pocket in made.pockets {
+    names = model_seams_crossed(made, pocket).map(number => "{number}/{number + 1}")
+    last = names.last() else continue
+    seams = if names.size == 1 { "seam {last}" } else { "seams {names[0]} to {last}" }
+    lines.push("Batten {index + 1} crosses {seams}")
+  }
+
+  lines
 }
 
 // Rounding a corner costs 0.7 mm, cutting a side 0.5, and following a curve in steps 0.3.

@@ -3,7 +3,9 @@ import random
 import ./axes { Vector }
 import ./battens { Batten }
 import ./design { Design }
-import ./model { is_inside, is_on, model_crossing, model_outline, sides_of }
+import ./model {
+  is_inside, is_on, model_crossing, model_edge, model_outline, model_warnings, sides_of,
+}
 import ./samples { plain_design, random_plan }
 import ./sewing { Piece, read_pieces, sew }
 
@@ -37,6 +39,51 @@ test "the list for a plain sail" {
 
     PANEL 3: 300 long, 400 wide
     """)
+}
+
+test "a bowed edge is measured along its curve" {
+  var drawn = plain_design()
+  drawn.sail.corners[1].bow.depth = 300
+
+  // A parabola that's a tenth as deep as its chord is long is 2.606% longer than that chord.
+  expect text(Plan.of(drawn)).contains("Sail: foot 1800, leech 3078, luff 2400, area 2.76 m²")
+}
+
+fn edge_names(drawn: Design) -> List<Text> {
+  if drawn.sail.corners.size == 3 { return ["foot", "leech", "luff"] }
+  ["foot", "leech", "head", "luff"]
+}
+
+fn number_at(phrase: Str, word: Size) -> F64 {
+  phrase.words().get(word)?.to_float() else panic("expected a number")
+}
+
+test "the head of the list measures the sail that was drawn, and totals its pieces" (seed: u32) {
+  made = random_plan(seed)
+  list = text(made)
+  measures = list.lines()[1].trim_prefix("Sail:").split(',').list()
+  var perimeter = 0.0
+  for edge, name in edge_names(made.design) {
+    length = model.length_of(model_edge(made.design, edge))
+    expect measures[edge].starts_with(" {name} ")
+    expect (number_at(measures[edge], 1) - length).abs() < 1
+    perimeter += length
+  }
+
+  // The area is rounded to 0.01 m², and its outline is within 1 mm of the model's.
+  area = model_outline(made.design).sum(((from, to)) => from.cross(to)) / 2
+  expect (number_at(measures[measures.size - 1], 1) * 1_000_000 - area).abs() <= 5000 + perimeter
+
+  (totals, pieces) = (list.lines()[3], read_pieces(list))
+  spare = axes.nearest(number_at(totals, 4) * 1000) - pieces.sum(piece => piece.length)
+  expect number_at(totals, 1) == F64(pieces.size) and 0 <= spare < 10
+}
+
+test "the head of the list warns of every batten that's on a seam" (seed: u32) {
+  made = random_plan(seed)
+  (list, expected) = (text(made), model_warnings(made))
+  expect list.lines().filter_map(line => line.strip_prefix("! ")).join("\n") == expected.join("\n")
+  expect list.contains("No pocket crosses a seam.") == expected.is_empty()
 }
 
 fn expect_to_fit(made: Plan) {
@@ -118,6 +165,46 @@ test "the pieces sew together into the sail that was drawn" (seed: u32) {
     place = outline[rng.below(outline.size)].0.mix(outline[rng.below(outline.size)].0, rng.float())
     if not is_on(outline, place) {
       expect is_inside(outline, place) == sewn.any(cuts => is_inside(cuts, place))
+    }
+  }
+}
+
+test "each cut has its own edge's name, and the cuts reach both ends of the cloth" (seed: u32) {
+  made = random_plan(seed)
+  pieces = read_pieces(text(made))
+  corners = sew(made, pieces)
+  for edge, name in edge_names(made.design) {
+    curve = model.strokes(model_edge(made.design, edge))
+    for i, piece in pieces {
+      for line in piece.lines.filter(line => line.name == name) {
+        expect line.marks.all(mark => is_on(curve, corners[i] + mark))
+      }
+    }
+  }
+
+  for piece in pieces {
+    ends = piece.cuts(Vector { x: 0, y: 0 }).flat_map(((from, to)) => [from.x, to.x])
+    expect ends.has(0) and ends.has(F64(piece.length))
+  }
+}
+
+test "a seam's stretches are where its line is on the sail, and add up to its length" (seed: u32) {
+  made = random_plan(seed)
+  (pieces, outline) = (read_pieces(text(made)), model_outline(made.design))
+  for i, corner in sew(made, pieces) {
+    numbers = [i, i + 1].filter(number => 1 <= number < pieces.size)
+    expect pieces[i].seams.map(seam => seam.name) == numbers.map(n => "{n}/{n + 1}")
+    for seam in pieces[i].seams {
+      expect seam.length == seam.stretches.sum(stretch => stretch.high - stretch.low)
+      for x in seam.stretches.flat_map(stretch => [stretch.low, stretch.high]) {
+        expect is_on(outline, corner + Vector { x: F64(x), y: F64(seam.across) })
+      }
+
+      for x in 0..=pieces[i].length by 200 {
+        place = corner + Vector { x: F64(x), y: F64(seam.across) }
+        is_sewn = seam.stretches.any(stretch => stretch.low <= x <= stretch.high)
+        expect is_sewn == is_inside(outline, place) or is_on(outline, place)
+      }
     }
   }
 }
