@@ -1,12 +1,15 @@
 import ./battens { Batten }
 import ./design { Design }
+import ./model { model_crossing, sides_of }
 import ./samples { plain_design, random_plan }
 
-fn picture_of(made: Plan, size: (Int, Int)) -> Text {
+fn frame_of(made: Plan, size: (Int, Int), selected: Part) -> Frame {
   var frame = Frame.new(size)
-  draw(edit frame, made, :cloth)
-  frame.text()
+  draw(edit frame, made, selected)
+  frame
 }
+
+fn picture_of(made: Plan, size: (Int, Int)) -> Text { frame_of(made, size, :cloth).text() }
 
 test "a plain sail with a pocket on its first seam" {
   made = Plan.of(Design { ..plain_design(), battens: [Batten { height: 500, length: 700 }] })
@@ -39,4 +42,98 @@ test "each crossing has its own mark when there's room" {
   var drawn = Design { ..plain_design(), battens: [Batten { height: 500, length: 600 }] }
   drawn.cloth.width = 220
   expect picture_of(Plan.of(drawn), (80, 40)).count("X") == 3
+}
+
+data Cell { column: Int, row: Int, glyph: Char, style: Style }
+
+fn inked_cells(frame: Frame) -> List<Cell> {
+  var cells = List<Cell>()
+  for row, runs in frame.runs() {
+    var column = 0
+    for run in runs {
+      for glyph in run.text.chars {
+        if glyph != ' ' { cells.push(Cell { column, row, glyph, style: run.style }) }
+        column += 1
+      }
+    }
+  }
+
+  cells
+}
+
+// Whether the cell has the dot, or comes within `slack` dots of it.
+fn Cell.is_near(self, dot: Vector, slack: F64) -> Bool {
+  step = (dot - Vector { x: F64(2 * @column) + 0.5, y: F64(4 * @row) + 1.5 }).abs()
+  step.x <= 1.001 + slack and step.y <= 2.001 + slack
+}
+
+// Where the picture has a place that's measured along and across the cloth.
+fn Camera.dot_on_cloth(self, made: Plan, place: Vector) -> Vector {
+  baseline = made.design.cloth_axes()
+  @dot(baseline.origin + place.rotate(baseline.along))
+}
+
+test "there's an X at every crossing and nowhere else, whatever is selected" (
+  seed: u32,
+  columns: u8,
+  rows: u8,
+) {
+  made = random_plan(seed)
+  choices = parts.parts_of(made.design)
+  frame = frame_of(made, (256 - Int(columns), 64 - Int(rows) / 4), choices[seed % choices.size])
+  camera = Camera.fit(made.design.sail, frame)
+  var crossings = List<Vector>()
+  for pocket in made.pockets {
+    for panel in made.panels[1..] {
+      low = F64(panel.strip.low)
+      if model_crossing(pocket, low, low + F64(made.design.cloth.overlap)) is some((least, most)) {
+        crossings.push(camera.dot_on_cloth(made, least.mix(most, 0.5)))
+      }
+    }
+  }
+
+  marks = inked_cells(frame).filter(cell => cell.glyph == 'X')
+  slack = model.tolerance * camera.scale
+  for dot in crossings { expect marks.any(mark => mark.is_near(dot, slack)) }
+  for mark in marks { expect crossings.any(dot => mark.is_near(dot, slack)) }
+}
+
+// Another line can take over a cell, so this asks only that there's ink all along.
+fn expect_line(cells: [Cell], from: Vector, to: Vector) {
+  for step in 0..=8 {
+    expect cells.any(cell => cell.is_near(from.mix(to, F64(step) / 8), 0.5))
+  }
+}
+
+test "every pocket and every seam is drawn" (seed: u32) {
+  made = random_plan(seed)
+  frame = frame_of(made, (80, 40), :cloth)
+  (camera, cells) = (Camera.fit(made.design.sail, frame), inked_cells(frame))
+  for (from, to) in made.pockets.flat_map(pocket => sides_of(pocket)) {
+    expect_line(cells, camera.dot_on_cloth(made, from), camera.dot_on_cloth(made, to))
+  }
+
+  for seam in made.panels.filter_map(panel => panel.upper) {
+    for stretch in seam.stretches {
+      ends = [stretch.low, stretch.high].map(x => camera.dot_on_cloth(made, Vector {
+        x: F64(x),
+        y: F64(seam.overlap.low),
+      }))
+
+      expect_line(cells, ends[0], ends[1])
+    }
+  }
+}
+
+test "a pocket is red only if it crosses a seam" {
+  slats = [Batten { height: 500, length: 600 }, Batten { height: 200, length: 300 }]
+  made = Plan.of(Design { ..plain_design(), battens: slats })
+  frame = frame_of(made, (80, 40), :cloth)
+  camera = Camera.fit(made.design.sail, frame)
+  colors = made.pockets.filter_map(pocket => {
+    tip = camera.dot_on_cloth(made, sides_of(pocket)[1].0)
+    inked_cells(frame).first_where(cell => cell.is_near(tip, 0))?.style.color
+  })
+
+  expect colors == [:red, :green]
 }
