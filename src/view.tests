@@ -1,12 +1,17 @@
 // A Session runs the view with no terminal.
 import system { FakeDisk }
+import ./battens { Batten }
 import ./design { Design }
+import ./model { model_seams_crossed, model_warnings }
+import ./samples { plain_design, random_plan }
+import ./sewing { read_pieces }
 
 const up = "\x1b[A"
 const down = "\x1b[B"
 const right = "\x1b[C"
 const left = "\x1b[D"
 const end_key = "\x1b[F"
+const page_down = "\x1b[6~"
 const shift_tab = "\x1b[Z"
 
 with Fs, Disk, FileInfo, FileControl = FakeDisk.new()
@@ -21,8 +26,10 @@ fn render(edit session: ui.Session, edit state: App) -> Text {
 }
 
 // Returns the state and the text on the screen after these keys are typed.
-fn after(keys: Str) -> (App, Text) {
-  var state = new_app(), session = ui.Session.new((80, 24))
+fn after(keys: Str) -> (App, Text) { typed_into(new_app(), keys) }
+
+fn typed_into(take state: App, keys: Str, rows: Int = 24) -> (App, Text) {
+  var session = ui.Session.new((80, rows))
   session.send_keys(keys, uses_alt: false)
   screen = render(edit session, edit state)
   (state, screen)
@@ -141,4 +148,86 @@ test "the help fits on the screen, and no key edits the sail behind it" {
 test "the list can be read before it's saved" {
   expect screen_after("l").contains("PANEL 1: 2765 long, 866 wide")
   expect screen_after("l{end_key}").contains("PANEL 7")
+}
+
+// The lines to the right of the picture, without their borders and padding.
+fn sidebar_of(screen: Str) -> List<Text> {
+  screen.lines().map(line => {
+    chars = line.pad_end(80).char_list()[80 - sidebar_width..].filter(char => char != '│')
+    chars.map(char => "{char}").join("").words().list().join(" ")
+  })
+}
+
+fn warnings_on(screen: Str) -> List<Text> {
+  sidebar_of(screen).filter(line => line.starts_with("X "))
+}
+
+fn table_on(screen: Str) -> List<Text> {
+  table = screen.cut_text("upper seam").1 else panic("expected the table")
+  sidebar_of(table).filter(line => line.get(0)?.is_digit() else false)
+}
+
+// This sail's last batten is clear of its seams, and the others are on the first one.
+fn plan_with_crossings(count: Size) -> Plan {
+  var slats = List.filled(count, Batten { height: 500, length: 600 })
+  slats.push(Batten { height: 200, length: 300 })
+  Plan.of(Design { ..plain_design(), battens: slats })
+}
+
+fn screen_of(take made: Plan, rows: Int = 24) -> Text { typed_into(App.new(made), "", rows).1 }
+
+test "four warnings are shown in full, and a fifth makes it three and a count" {
+  named = [1, 2, 3, 4].map(number => "X Batten {number} crosses seam 1/2")
+  expect warnings_on(screen_of(plan_with_crossings(4))) == named
+  expect warnings_on(screen_of(plan_with_crossings(5))) == named[..3] + ["X and so do 2 more"]
+  expect warnings_on(screen_of(plan_with_crossings(40))) == named[..3] + ["X and so do 37 more"]
+}
+
+test "the screen names or counts every batten that's on a seam" (seed: u32) {
+  made = random_plan(seed)
+  (screen, all) = (screen_of(made), model_warnings(made).map(line => "X {line}"))
+  expected = if all.size <= 4 { all } else { all[..3] + ["X and so do {all.size - 3} more"] }
+  expect sidebar_of(screen).join(" ").contains(expected.join(" "))  // A long one wraps.
+  expect warnings_on(screen).size == expected.size
+  expect screen.contains("No pocket crosses a seam.") == all.is_empty()
+}
+
+test "the table marks the panel whose upper seam has a pocket on it" {
+  expect table_on(screen_of(plan_with_crossings(1)))
+    == ["3 300 400", "2 1050 1020 300", "1 1800 1020 1050 X"]
+}
+
+test "the table agrees with the list, and has an X for each seam that's crossed" (seed: u32) {
+  made = random_plan(seed)
+  crossed = made.pockets.flat_map(pocket => model_seams_crossed(made, pocket))
+  var expected = List<Text>()
+  for index, piece in read_pieces(panel_list.text(made)) {
+    number = index + 1
+    var row = "{number} {piece.length} {piece.width}"
+    for seam in piece.seams {
+      if seam.name == "{number}/{number + 1}" { row += " {seam.length}" }
+    }
+
+    if crossed.has(number) { row += " X" }
+    expected.insert(0, row)
+  }
+
+  expect table_on(screen_of(made, rows: 24 + expected.size)) == expected
+}
+
+test "a long table scrolls down to its first panel" {
+  var state = new_app(), session = ui.Session.new((80, 24))
+  session.send_keys("w" + left.repeat(6))
+  expect not table_on(render(edit session, edit state)).any(row => row.starts_with("1 "))
+
+  session.send_keys(page_down.repeat(3))
+  expect table_on(render(edit session, edit state)).any(row => row.starts_with("1 "))
+}
+
+test "the title totals the sail and its cloth" {
+  expect screen_of(Plan.of(plain_design())).contains("2.16 m², 3 panels, 3.15 m of cloth")
+}
+
+test "a dial says so at the end of its range" {
+  expect screen_after("w" + down.repeat(4)).contains("Not changed: it can't go that far.")
 }
