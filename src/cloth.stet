@@ -11,6 +11,11 @@ pub data Cloth { width: Width, overlap: Overlap }
 // The distance from one seam to the next.
 pub fn Cloth.pitch(self) -> Int { @width - @overlap }
 
+// The line at `y` is a whole number of widths from the first seam, each less the overlap.
+pub spec fn Cloth.is_in_step(self, first_seam: Int, y: Int) -> Bool {
+  (y - first_seam).floor_mod(@width - @overlap) == 0
+}
+
 // Covers the band `sail` with strips, from the bottom up. Each strip but the first begins at a
 // seam, and the strip before it carries on past that seam by the overlap. The seams are in step
 // with the line at `first_seam`, which may be off the sail.
@@ -31,6 +36,13 @@ pub fn Cloth.strips(self, sail: Span, first_seam: Int) -> List<Span> {
   claim every i in 1..result.size { result[i - 1].high - result[i].low == @overlap }
   claim every i in 2..result.size { result[i].low - result[i - 1].low == @width - @overlap }
 
+  // Every seam is in step with the first.
+  claim every i in 1..result.size { @is_in_step(first_seam, result[i].low) }
+
+  // A tip gets a strip of its own only if it doesn't fit in the overlap.
+  claim every i in 1..result.size { result[i - 1].high < result[i].high }
+  claim every i in 1..result.size { result[i - 1].low < result[i].low }
+
   var strips = List<Span>(), low = sail.low
   var seam = sail.low + 1 + (first_seam - sail.low - 1).floor_mod(@pitch())
 
@@ -43,6 +55,9 @@ pub fn Cloth.strips(self, sail: Span, first_seam: Int) -> List<Span> {
 
     invariant low < seam <= low + @pitch() and low < sail.high
     invariant if strips.size > 1 { low - strips[strips.size - 1].low == @pitch() }
+
+    invariant @is_in_step(first_seam, seam)
+    invariant if strips.size > 0 { @is_in_step(first_seam, low) }
 
     strips.push(Span { low, high: seam + @overlap })
     low = seam

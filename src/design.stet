@@ -3,7 +3,7 @@ import json { Json }
 import ./axes { Axes, half_turn, quarter_turn }
 import ./battens { Batten }
 import ./cloth { Cloth }
-import ./geometry { Span }
+import ./geometry { Point, Span }
 import ./sail { Bow, Corner, Distance, Sail }
 
 pub type Angle = Int where -half_turn < it <= half_turn
@@ -38,6 +38,12 @@ pub fn Design.starter() -> Design {
 // Runs from the tack, along the length of the cloth.
 pub fn Design.cloth_axes(self) -> Axes {
   Axes { origin: @sail.corners[sail.tack].place(), along: axes.direction(@first_seam.angle) }
+}
+
+// The corners of a batten's pocket, along and across the cloth, or none if it's off the sail.
+pub fn Design.pocket_on_cloth(self, batten: Batten) -> List<Point>? {
+  baseline = @cloth_axes()
+  (try batten.pocket_corners(@sail)).map(place => baseline.measure(place))
 }
 
 // Adds a batten in the middle of the longest bare stretch of the leech, and returns its index. It's

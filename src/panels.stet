@@ -42,13 +42,8 @@ pub fn cut(edges: [Line], roll: Cloth, first_seam: Int) -> List<Panel> {
     }
   }
 
-  // Neighbors have the same seam, and its overlap is all of the cloth that they share.
-  claim every i in 1..result.size {
-    result[i].lower is some(seam)
-      and result[i - 1].upper == some(seam)
-      and seam.overlap.low == result[i].strip.low
-      and seam.overlap.high == result[i - 1].strip.high
-  }
+  claim share_seams(result)
+  claim follow_first_seam(result, roll, first_seam)
 
   outline = geometry.joined(edges)
   strips = roll.strips(geometry.height(outline), first_seam)
@@ -66,6 +61,29 @@ pub fn cut(edges: [Line], roll: Cloth, first_seam: Int) -> List<Panel> {
       },
     }
   })
+}
+
+// Neighbors have the same seam, and its overlap is all of the cloth that they share. There are no
+// other seams.
+pub spec fn share_seams(all: [Panel]) -> Bool {
+  all.size > 0
+    and all[0].lower is none
+    and all[all.size - 1].upper is none
+    and every i in 1..all.size {
+      all[i].lower is some(seam)
+        and all[i - 1].upper == some(seam)
+        and seam.overlap.low == all[i].strip.low
+        and seam.overlap.high == all[i - 1].strip.high
+    }
+}
+
+// Each seam is in step with the first, comes one step after the last, and laps by just the overlap.
+pub spec fn follow_first_seam(all: [Panel], roll: Cloth, first_seam: Int) -> Bool {
+  every i in 1..all.size {
+    roll.is_in_step(first_seam, all[i].strip.low)
+      and all[i - 1].strip.high - all[i].strip.low == roll.overlap
+      and (i == 1 or all[i].strip.low - all[i - 1].strip.low == roll.width - roll.overlap)
+  }
 }
 
 pub spec fn stays_in(line: Line, band: Span) -> Bool {

@@ -12,6 +12,9 @@ pub type Plan {
   pub readonly panels: List<Panel>,
   pub readonly pockets: List<Pocket>,
 }
+  // The panels are cut from the design's own outline.
+  claim @edges == @design.sail.edges(@design.cloth_axes())
+
   // No panel, with its overlaps, is wider than the cloth.
   claim every panel in @panels { panel.strip.high - panel.strip.low <= @design.cloth.width }
   claim every panel in @panels {
@@ -26,12 +29,17 @@ pub type Plan {
   }
 
   // Neighbors have the same seam, and so list the same length for it.
-  claim every i in 1..@panels.size {
-    @panels[i].lower is not none and @panels[i].lower == @panels[i - 1].upper
+  claim panels.share_seams(@panels)
+
+  // The seams follow the first at the cloth's width, less the overlap.
+  claim panels.follow_first_seam(@panels, @design.cloth, @design.first_seam.offset)
+
+  // Each batten has its own pocket, which is marked at every seam that it crosses.
+  claim @pockets.size == @design.battens.size
+  claim every i, batten in @design.battens {
+    @design.pocket_on_cloth(batten) == some(@pockets[i].corners)
   }
 
-  // Each batten has a pocket, which is marked at every seam that it crosses.
-  claim @pockets.size == @design.battens.size
   claim every pocket in @pockets { battens.is_rightly_marked(pocket, @panels) }
 
 // Why a design can't be built.
@@ -42,15 +50,14 @@ pub fn Plan.of(take drawn: Design) -> Plan {
 
   if drawn.sail.flaw() is some(flaw) { fail Refusal { reason: flaw.message } }
 
-  baseline = drawn.cloth_axes()
-  edges = drawn.sail.edges(baseline)
+  edges = drawn.sail.edges(drawn.cloth_axes())
   cut = panels.cut(edges, drawn.cloth, drawn.first_seam.offset)
 
   var pockets = List<Pocket>()
   for index, batten in drawn.battens {
-    corners = batten.pocket_corners(drawn.sail)
+    corners = drawn.pocket_on_cloth(batten)
       else fail Refusal { reason: "the pocket of batten {index + 1} is off the sail" }
-    pockets.push(Pocket.on(cut, corners.map(place => baseline.measure(place))))
+    pockets.push(Pocket.on(cut, corners))
   }
 
   Plan { design: drawn, edges, panels: cut, pockets }
