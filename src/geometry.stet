@@ -33,12 +33,39 @@ pub data Segment { from: Point, to: Point }
 
 pub fn Segment.band(self) -> Span { Span { low: min(@from.y, @to.y), high: max(@from.y, @to.y) } }
 
+pub spec fn Segment.rise(self) -> Int { (@to.y - @from.y).abs() }
+
+// How far the point is past the segment's line in x. It's multiplied by the rise, to keep it exact.
+pub spec fn Segment.offset_of(self, point: Point) -> Int {
+  opaque
+
+  cross = (point.x - @from.x) * (@to.y - @from.y) - (@to.x - @from.x) * (point.y - @from.y)
+  if @from.y <= @to.y { cross } else { -cross }
+}
+
+// The point is between the segment's ends, and within half a millimeter of it in x.
+pub spec fn Segment.passes_through(self, point: Point) -> Bool {
+  min(@from.x, @to.x) <= point.x <= max(@from.x, @to.x)
+    and min(@from.y, @to.y) <= point.y <= max(@from.y, @to.y)
+    and 2 * @offset_of(point).abs() <= @rise()
+}
+
+// This runs along `whole` from where that enters the band to where it leaves.
+pub spec fn Segment.is_part_of(self, whole: Segment, band: Span) -> Bool {
+  whole.passes_through(@from)
+    and whole.passes_through(@to)
+    and @from.y == min(max(whole.from.y, band.low), band.high)
+    and @to.y == min(max(whole.to.y, band.low), band.high)
+    and (@from.y != whole.from.y or @from == whole.from)
+    and (@to.y != whole.to.y or @to == whole.to)
+}
+
 pub fn Segment.point_at(self, y: Int) -> Point {
   require @from.y != @to.y and @band().has(y)
 
-  claim result.y == y
+  claim result.y == y and @passes_through(result)
 
-  run = (@to.x - @from.x).mul_div(y - @from.y, @to.y - @from.y, :half_even)
+  run = (@to.x - @from.x).mul_div((y - @from.y).abs(), @band().length(), :half_even)
   Point { x: @from.x + (run else panic("a part of the run fits as the whole does")), y }
 }
 
@@ -50,6 +77,7 @@ pub fn Segment.clip(self, band: Span) -> Segment? {
   claim if result is some(kept) { band.has(kept.from.y) and band.has(kept.to.y) }
   claim if result is some(kept) and band.has(@from.y) { kept.from == @from }
   claim if result is some(kept) and band.has(@to.y) { kept.to == @to }
+  claim if result is some(kept) { kept.is_part_of(self, band) }
 
   if @band().high < band.low or @band().low > band.high { return none }
   Segment { from: @slide_into(band, @from), to: @slide_into(band, @to) }
@@ -117,7 +145,16 @@ pub fn joined(lines: [Line]) -> List<Segment> { lines.flat_map(line => line.segm
 
 // The span of x that the segments cover.
 pub fn reach(segments: [Segment]) -> Span {
+  claim is_reach_of(result, segments)
+
   Span.around(segments.map(segment => segment.from.x) + segments.map(segment => segment.to.x))
+}
+
+// The span has both ends of every segment, and nothing to spare.
+pub spec fn is_reach_of(xs: Span, segments: [Segment]) -> Bool {
+  (every segment in segments { xs.has(segment.from.x) and xs.has(segment.to.x) })
+    and (any segment in segments { min(segment.from.x, segment.to.x) == xs.low })
+    and any segment in segments { max(segment.from.x, segment.to.x) == xs.high }
 }
 
 // The span of y that the segments cover.
@@ -130,6 +167,15 @@ pub fn height(segments: [Segment]) -> Span {
 // The parts of the segments that are in the band.
 pub fn clip(segments: [Segment], band: Span) -> List<Segment> {
   claim every kept in result { band.has(kept.from.y) and band.has(kept.to.y) }
+  claim every kept in result {
+    any whole in segments { kept.is_part_of(whole, band) }
+  }
+
+  claim every whole in segments {
+    if whole.band().meets(band) {
+      any kept in result { kept.is_part_of(whole, band) }
+    }
+  }
 
   segments.filter_map(segment => segment.clip(band))
 }

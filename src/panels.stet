@@ -42,6 +42,7 @@ pub fn cut(edges: [Line], roll: Cloth, first_seam: Int) -> List<Panel> {
     }
   }
 
+  claim every panel in result { is_cut_from(panel, edges) }
   claim share_seams(result)
   claim follow_first_seam(result, roll, first_seam)
 
@@ -61,6 +62,34 @@ pub fn cut(edges: [Line], roll: Cloth, first_seam: Int) -> List<Panel> {
       },
     }
   })
+}
+
+// The panel has its whole share of every edge, and is just long enough for them.
+pub spec fn is_cut_from(panel: Panel, edges: [Line]) -> Bool {
+  panel.edges.size == edges.size
+    and (every i, edge in edges { is_share_of(panel.edges[i], edge, panel.strip) })
+    and geometry.is_reach_of(panel.reach, panel.edges.flat_map(edge => edge.segments))
+}
+
+// There's a cut along each side that has sail beside it in the strip, and there are no others.
+pub spec fn is_share_of(share: Line, edge: Line, strip: Span) -> Bool {
+  share.name == edge.name
+    and (every side in edge.segments {
+      if has_sail_in(side, strip) {
+        any kept in share.segments { kept.is_part_of(side, strip) }
+      }
+    })
+    and every kept in share.segments {
+      any side in edge.segments { has_sail_in(side, strip) and kept.is_part_of(side, strip) }
+    }
+}
+
+// The sail is to a side's left, so it's just above a level side that runs right, and just below
+// one that runs left.
+pub spec fn has_sail_in(side: Segment, strip: Span) -> Bool {
+  (from, to) = (side.from, side.to)
+  far = if from.y != to.y { to.y } else if from.x < to.x { from.y + 1 } else { from.y - 1 }
+  min(from.y, far) < strip.high and strip.low < max(from.y, far)
 }
 
 // Neighbors have the same seam, and its overlap is all of the cloth that they share. There are no
@@ -101,6 +130,7 @@ fn seam_between(lower: Span, upper: Span, outline: [Segment]) -> Seam {
 
 fn share_of(edge: Line, strip: Span) -> Line {
   claim stays_in(result, strip)
+  claim is_share_of(result, edge, strip)
 
   sides = edge.segments.filter(side => bounds_cloth(side, strip))
   Line { name: edge.name, segments: geometry.clip(sides, strip) }
@@ -109,6 +139,8 @@ fn share_of(edge: Line, strip: Span) -> Line {
 // Whether the strip has some of the sail that's beside this side, which is to its left. A corner
 // that only touches the strip from outside mustn't lengthen the panel.
 fn bounds_cloth(side: Segment, strip: Span) -> Bool {
+  claim result == has_sail_in(side, strip)
+
   Span { low, high } = side.band()
   if low < high { return low < strip.high and strip.low < high }
 

@@ -28,6 +28,9 @@ pub type Plan {
     }
   }
 
+  // No panel is cut short, or loses any of its share of an edge.
+  claim every panel in @panels { panels.is_cut_from(panel, @edges) }
+
   // Neighbors have the same seam, and so list the same length for it.
   claim panels.share_seams(@panels)
 
