@@ -25,9 +25,13 @@ pub fn Cloth.strips(self, sail: Span, first_seam: Int) -> List<Span> {
   // No strip is wider than the cloth.
   claim every strip in result { 0 < strip.high - strip.low <= @width }
 
-  // Nothing is left bare.
+  // Nothing is left bare, even between one millimeter and the next.
   claim every y in sail.low..=sail.high {
     any strip in result { strip.low <= y <= strip.high }
+  }
+
+  claim every y in sail.low..sail.high {
+    any strip in result { strip.low <= y and y + 1 <= strip.high }
   }
 
   claim result.size > 0 and result[0].low == sail.low and result[result.size - 1].high == sail.high
@@ -50,7 +54,7 @@ pub fn Cloth.strips(self, sail: Span, first_seam: Int) -> List<Span> {
   while seam + @overlap < sail.high {
     // All that's below `low` is covered, and the next seam is at most one pitch above it.
     invariant every y in sail.low..low {
-      any strip in strips { strip.low <= y <= strip.high }
+      any strip in strips { strip.low <= y < strip.high }
     }
 
     invariant low < seam <= low + @pitch() and low < sail.high

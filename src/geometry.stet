@@ -133,6 +133,23 @@ pub fn spans_through(outline: [Segment], y: Int) -> List<Span> {
     .filter(span => span.low <= span.high)
 }
 
+// The segment runs all the way from the line at `row` to the line a millimeter above it.
+pub spec fn Segment.crosses_row(self, row: Int) -> Bool {
+  min(@from.y, @to.y) <= row < max(@from.y, @to.y)
+}
+
+// The outline has a side at or to the left of the point and one at or to its right, and both carry
+// on above it, or both below. That's so of every point inside or on a closed outline, and also of
+// those in a hollow that has some of the shape on each side.
+pub spec fn is_within(outline: [Segment], point: Point) -> Bool {
+  is_flanked(outline, point, point.y) or is_flanked(outline, point, point.y - 1)
+}
+
+pub spec fn is_flanked(outline: [Segment], point: Point, row: Int) -> Bool {
+  (any left in outline { left.crosses_row(row) and left.offset_of(point) >= 0 })
+    and any right in outline { right.crosses_row(row) and right.offset_of(point) <= 0 }
+}
+
 // Joins each point to the next, and the last to the first.
 pub fn polygon(points: [Point]) -> List<Segment> {
   List.filled_by(points.size, i => Segment { from: points[i], to: points[(i + 1) % points.size] })

@@ -23,6 +23,11 @@ pub fn Panel.length(self) -> Int { @reach.length() }
 // This includes both overlaps.
 pub fn Panel.width(self) -> Int { @strip.length() }
 
+// The point is on the oblong of cloth that the panel is cut from.
+pub spec fn Panel.has(self, point: Point) -> Bool {
+  @reach.low <= point.x <= @reach.high and @strip.low <= point.y <= @strip.high
+}
+
 // A panel is marked from the left end of its cloth, and from the lower selvedge.
 pub fn Panel.along(self, x: Int) -> Int { x - @reach.low }
 pub fn Panel.across(self, y: Int) -> Int { y - @strip.low }
@@ -42,6 +47,7 @@ pub fn cut(edges: [Line], roll: Cloth, first_seam: Int) -> List<Panel> {
     }
   }
 
+  claim leave_no_gap(result, geometry.joined(edges))
   claim every panel in result { is_cut_from(panel, edges) }
   claim share_seams(result)
   claim follow_first_seam(result, roll, first_seam)
@@ -62,6 +68,15 @@ pub fn cut(edges: [Line], roll: Cloth, first_seam: Int) -> List<Panel> {
       },
     }
   })
+}
+
+// Each millimeter that the outline rises or falls is all in one panel's strip.
+pub spec fn leave_no_gap(all: [Panel], outline: [Segment]) -> Bool {
+  every side in outline {
+    every row in min(side.from.y, side.to.y)..max(side.from.y, side.to.y) {
+      any panel in all { panel.strip.low <= row < panel.strip.high }
+    }
+  }
 }
 
 // The panel has its whole share of every edge, and is just long enough for them.

@@ -1,8 +1,9 @@
 // A design with its panels and pockets worked out. The screen and the saved list both show a Plan,
 // so its claims are the program's rules.
 import ./battens { Pocket }
+import ./coverage
 import ./design { Design }
-import ./geometry { Line }
+import ./geometry { Line, Point }
 import ./panels { Panel }
 
 pub type Plan {
@@ -21,10 +22,16 @@ pub type Plan {
     every edge in panel.edges { panels.stays_in(edge, panel.strip) }
   }
 
-  // Every point of the sail belongs to a panel.
+  // Every point of the sail belongs to a panel, both across the cloth and along it.
   claim every side in geometry.joined(@edges) {
     every y in min(side.from.y, side.to.y)..=max(side.from.y, side.to.y) {
       any panel in @panels { panel.strip.low <= y <= panel.strip.high }
+    }
+  }
+
+  claim every point: Point {
+    if geometry.is_within(geometry.joined(@edges), point) {
+      any panel in @panels { panel.has(point) }
     }
   }
 
@@ -55,6 +62,13 @@ pub fn Plan.of(take drawn: Design) -> Plan {
 
   edges = drawn.sail.edges(drawn.cloth_axes())
   cut = panels.cut(edges, drawn.cloth, drawn.first_seam.offset)
+  prove every point: Point {
+    if geometry.is_within(geometry.joined(edges), point) {
+      any panel in cut { panel.has(point) }
+    }
+  } by {
+    coverage.point_is_on_a_panel(cut, edges, point)
+  }
 
   var pockets = List<Pocket>()
   for index, batten in drawn.battens {
