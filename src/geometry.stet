@@ -97,6 +97,9 @@ fn Segment.transposed(self) -> Segment {
 // Keeps the part of the segment that's in a span of x, and presses the rest flat against the span's
 // ends. Just moving its ends would tilt the part that's kept.
 pub fn Segment.press_into(self, xs: Span) -> List<Segment> {
+  claim every part in result { xs.has(part.from.x) and xs.has(part.to.x) }
+  claim every part in result { @band().has(part.from.y) and @band().has(part.to.y) }
+
   from = Point { x: xs.nearest(@from.x), y: @from.y }
   to = Point { x: xs.nearest(@to.x), y: @to.y }
   kept = @transposed().clip(xs)?.transposed() else return [Segment { from, to }]

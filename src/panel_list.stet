@@ -59,6 +59,8 @@ fn panel_section(made: Plan, index: Size) -> Text {
 // A pocket can run past a panel's end, either by rounding or where its straight end spans a hollow.
 // There's no cloth there, so that part is marked at the end.
 fn sides_on(panel: Panel, corners: [Point]) -> List<Segment> {
+  claim every side in result { panel.has(side.from) and panel.has(side.to) }
+
   // Starting at a corner that's off the panel keeps a line from being listed in two halves.
   start = corners.find_where(corner => not panel.strip.has(corner.y)) else 0
   geometry.clip(geometry.polygon(corners[start..] + corners[..start]), panel.strip)
@@ -67,6 +69,9 @@ fn sides_on(panel: Panel, corners: [Point]) -> List<Segment> {
 
 // `below` is the index of the lower of the seam's two panels.
 fn seam_lines(made: Plan, panel: Panel, side: Str, seam: Seam, below: Size) -> List<Text> {
+  // The seam has one line, and then there's one for each pocket that crosses it.
+  claim result.size == 1 + made.pockets.count(pocket => pocket.crossings.has(below))
+
   name = seam_name(below)
   across = panel.across(seam.overlap.low)
   stretches = seam.stretches.map(stretch => along(panel, stretch)).join(" and ")
@@ -91,6 +96,8 @@ fn along(panel: Panel, span: Span) -> Text {
 
 // The name is repeated wherever the line leaves the panel and comes back.
 fn mark_rows(panel: Panel, name: Str, segments: [Segment]) -> List<Text> {
+  proved require every side in segments { panel.has(side.from) and panel.has(side.to) }
+
   var rows = List<Text>()
   for i, segment in segments {
     if i == 0 or segments[i - 1].to != segment.from {
@@ -104,6 +111,8 @@ fn mark_rows(panel: Panel, name: Str, segments: [Segment]) -> List<Text> {
 }
 
 fn mark_row(panel: Panel, name: Str, point: Point) -> Text {
+  proved require panel.has(point)  // No mark in the list is off its panel.
+
   table_row(name, "{panel.along(point.x)}", "{panel.across(point.y)}")
 }
 

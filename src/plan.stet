@@ -89,6 +89,11 @@ pub fn seam_name(panel: Size) -> Text { "{panel + 1}/{panel + 2}" }
 
 // A line for each pocket that crosses any seam.
 pub fn Plan.warnings(self) -> List<Text> {
+  claim result.size == @pockets.count(pocket => not pocket.crossings.is_empty())
+  claim every i, pocket in @pockets {
+    pocket.crossings.is_empty() or any line in result { line.starts_with("Batten {i + 1} crosses") }
+  }
+
   var lines = List<Text>()
   for index, pocket in @pockets {
     names = pocket.crossings.map((below, _) => seam_name(below))
