@@ -35,5 +35,6 @@
   overlap is at most half of its width.
 - Unsaved changes go to `draft.json` every second, and at Ctrl-C or a signal. The next run recovers
   them. Quitting with unsaved changes asks first.
-- `panels.txt` is written only by a save, which replaces it.
+- `panels.txt` is written only by a save, which replaces it before it replaces the design. After a
+  save fails, the sail counts as unsaved until one works, even if the changes are undone.
 - A folder is made when it's first opened, and only one copy of the program can have it open.

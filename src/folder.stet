@@ -6,8 +6,14 @@ import ./design { Design }
 import ./panel_list
 import ./plan { Plan, Refusal }
 
-// `saved` and `draft` are what those two files hold.
-pub type Folder { pub readonly path: Path, saved: Design?, draft: Design? }
+// What a file is known to hold. A write that fails may still have changed it.
+type Held = nothing | design(Design) | unknown
+
+fn Held.of(found: Plan?) -> Held {
+  if found is some(made) { :design(made.design) } else { :nothing }
+}
+
+pub type Folder { pub readonly path: Path, saved: Held, draft: Held }
 
 // What a folder held when it was opened. A new one has the starter.
 pub data Contents { plan: Plan, draft: Plan? }
@@ -16,7 +22,7 @@ pub data Unreadable { message: LogLine }
 
 pub fn open(path: Path) -> (Folder, Contents) {
   (saved, draft) = (read_plan(path, "design.json"), read_plan(path, "draft.json"))
-  opened = Folder { path, saved: saved?.design, draft: draft?.design }
+  opened = Folder { path, saved: Held.of(saved), draft: Held.of(draft) }
   (opened, Contents { plan: saved else starter_plan(), draft })
 }
 
@@ -40,34 +46,39 @@ fn read_plan(path: Path, name: Str) -> Plan? {
 
 pub fn Folder.list_path(self) -> Path { "{@path}/panels.txt" }
 
-pub fn Folder.has_saved(self, drawn: Design) -> Bool { @saved == some(drawn) }
+pub fn Folder.has_saved(self, drawn: Design) -> Bool { @saved == :design(drawn) }
 
 // Whether the design has work in it that isn't saved. An untouched starter has none.
-pub fn Folder.is_behind(self, drawn: Design) -> Bool { drawn != (@saved else Design.starter()) }
+pub fn Folder.is_behind(self, drawn: Design) -> Bool {
+  if @saved is :nothing { drawn != Design.starter() } else { not @has_saved(drawn) }
+}
 
 // Brings the draft up to date, or removes it if there are no changes to keep.
 pub fn Folder.keep_draft(edit self, drawn: Design) {
   if not @is_behind(drawn) { return @discard_draft() }
-  if @draft == some(drawn) { return }
+  if @draft == :design(drawn) { return }
 
+  @draft = :unknown
   io.save("{@path}/draft.json", to_json(drawn))
-  @draft = drawn
+  @draft = :design(drawn)
 }
 
 pub fn Folder.discard_draft(edit self) {
-  if @draft is none { return }
+  if @draft is :nothing { return }
 
+  @draft = :unknown
   io.remove("{@path}/draft.json")
-  @draft = none
+  @draft = :nothing
 }
 
 // The order matters. If this is cut short, the draft has the work, and the design never counts as
 // saved beside an older list.
 pub fn Folder.save(edit self, made: Plan) {
   @keep_draft(made.design)
+  @saved = :unknown
   io.save(@list_path(), panel_list.text(made))
   io.save("{@path}/design.json", to_json(made.design))
-  @saved = made.design
+  @saved = :design(made.design)
   @discard_draft()
 }
 

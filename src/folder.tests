@@ -54,3 +54,48 @@ test "a power cut during a save loses no work, and leaves no stale list that loo
     expect io.read_text("jib/panels.txt") == panel_list.text(found.plan)
   }
 }
+
+// The design that the next run would show.
+fn reopened() -> Design {
+  (_, found) = open("jib")
+  (found.draft else found.plan).design
+}
+
+fn swung_design() -> Design {
+  var drawn = plain_design()
+  drawn.first_seam.angle = 450
+  drawn
+}
+
+// A write that fails may still have replaced its file.
+test "after a save fails at any step, the folder doesn't trust what it last wrote" {
+  var jib = new_folder()
+  jib.save(Plan.of(plain_design()))
+
+  Disk.failing_changes = [each(0..24)]
+  jib.save(Plan.of(swung_design())) catch io.Error(_) {}
+  Disk.failing_changes = []
+
+  // She may undo her change before she leaves.
+  drawn = each(swung_design(), plain_design())
+  jib.keep_draft(drawn)
+  expect reopened() == drawn
+  if jib.has_saved(drawn) or not jib.is_behind(drawn) {
+    expect open("jib").1.plan.design == drawn
+    expect io.read_text("jib/panels.txt") == panel_list.text(Plan.of(drawn))
+  }
+}
+
+test "a draft that fails at any step doesn't stop the next from being kept" {
+  designs = [plain_design(), swung_design(), Design.starter()]
+  var jib = new_folder()
+  jib.keep_draft(designs[each(0..3)])
+
+  Disk.failing_changes = [each(0..8)]
+  jib.keep_draft(designs[each(0..3)]) catch io.Error(_) {}
+  Disk.failing_changes = []
+
+  drawn = designs[each(0..3)]
+  jib.keep_draft(drawn)
+  expect reopened() == drawn
+}

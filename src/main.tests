@@ -83,6 +83,35 @@ test "on a full disk it doesn't quit, and prints the design if it's stopped" wit
   })
 }
 
+test "the draft is kept behind a page or a question, too" with scenarios {
+  scenarios.run(main, autostart: false, () => {
+    loft = open_jib("26.6°")
+    loft.type_text(right + each("l", "?", "q"))
+    expect becomes_true(2s, () => read_file("jib/draft.json")?.contains(`"angle": 316`) else false)
+    expect leave(loft, "\x03") == 130
+  })
+}
+
+test "it says when it can't keep a draft, and keeps one once it can" with scenarios {
+  scenarios.run(main, autostart: false, () => {
+    loft = open_jib("26.6°")
+    main_host().edit_disk(disk => disk.free_bytes = 0)
+    press(loft, right, "Not saved as a draft")
+    main_host().edit_disk(disk => disk.free_bytes = 1_000_000)
+    expect becomes_true(2s, () => read_file("jib/draft.json") is not none)
+    expect leave(loft, "qn") == 0
+  })
+}
+
+test "changes can still be dropped on a full disk" with scenarios {
+  scenarios.run(main, autostart: false, () => {
+    loft = open_jib("26.6°")
+    main_host().edit_disk(disk => disk.free_bytes = 0)
+    press(loft, "{right}s", "Not saved")
+    expect leave(loft, "qn") == 0
+  })
+}
+
 test "a sail can't be open twice at once" with scenarios {
   scenarios.run(main, autostart: false, () => {
     first = swung_jib()
