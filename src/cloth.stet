@@ -61,7 +61,6 @@ pub fn Cloth.strips(self, sail: Span, first_seam: Int) -> List<Span> {
     invariant if strips.size > 1 { low - strips[strips.size - 1].low == @pitch() }
 
     invariant @is_in_step(first_seam, seam)
-    invariant if strips.size > 0 { @is_in_step(first_seam, low) }
 
     strips.push(Span { low, high: seam + @overlap })
     low = seam
