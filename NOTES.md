@@ -35,6 +35,7 @@
   overlap is at most half of its width.
 - Unsaved changes go to `draft.json` every second, and at Ctrl-C or a signal. The next run recovers
   them. Quitting with unsaved changes asks first.
-- `panels.txt` is written only by a save, which replaces it before it replaces the design. After a
-  save fails, the sail counts as unsaved until one works, even if the changes are undone.
+- `panels.txt` is written only by a save, which replaces it before it replaces the design. So if a
+  save is cut short and its changes are then dropped, the list can show them until the next save.
+- After a save fails, the open sail counts as unsaved until one works, even if its edits are undone.
 - A folder is made when it's first opened, and only one copy of the program can have it open.

@@ -26,20 +26,38 @@ each one's seams, and its marks as distances along and across the cloth. A pocke
 
 ## What's proved
 
-These hold for every layout that the program works out (src/plan.stet):
+The proofs begin once your sail's outline and its pockets' corners have been worked out and rounded
+to whole millimeters. From there, these hold for every layout (src/plan.stet):
 
-- No panel, with its overlaps, is wider than the cloth, and no cut strays past a panel's width.
-- The panels' strips leave no gap from one side of the sail's outline to the other.
+- No panel, with its overlaps, is wider than the cloth.
+- Every point of that outline or inside it, in whole millimeters, is on the oblong of cloth that
+  some panel is cut from.
+- Each panel has a cut along all of its share of every edge, to within half a millimeter, and along
+  nothing else. It's just long enough for those cuts.
+- The seams are in step with the first seam, at the cloth's width less the overlap, and neighbors
+  lap by exactly the overlap.
 - Neighbors have the very same seam, and so the same length for it.
-- Every batten has a pocket, and a crossing is recorded at a seam unless all of the pocket's corners
-  are clear of the overlap, on one side of it.
+- Every batten has one pocket, which is the one worked out from that batten. A crossing is recorded
+  at a seam unless all of the pocket's corners are clear of the overlap, on one side of it.
+- Every batten that has a crossing gets a warning with its number. Showing it is only tested.
+
+In the list, no mark for a cut or a pocket is for a point off its panel's oblong
+(src/panel_list.stet).
 
 ## What's only tested
 
-- Working out the outline and the pockets from your drawing, each seam's length, and the cuts that
-  end each panel. Tests read the lists for random sails, sew the panels back together, and find
-  the drawn sail to within 1.5 mm, with no point of it left out.
-- That the screen and the list show the layout, including each crossing's mark.
-- The keys, saving, and getting unsaved work back after a crash or a power cut.
+Most of these tests compare random sails with a slow model, src/model.tests.
 
-Overflow and indexes are checked at run time.
+- Working out the outline and the pockets from your drawing, and where each seam starts and ends.
+  Tests read the lists back, sew the panels together, and find the drawn sail to within 1.5 mm, with
+  no point of it left out. Each pocket's corners are within 2.3 mm of its batten's sides and ends.
+- The list's text: the edges' lengths, the totals, the warnings, the seams, each pocket's marks, and
+  where it crosses a seam. No measurement is off its panel.
+- The screen: the picture's pockets, seams and `X` marks, the warnings, and the table of panels.
+- The keys, saving, and getting unsaved work back after a crash, a power cut or a write that fails.
+
+## What's checked at run time
+
+Each edit, and each file that's opened, is checked for edges that cross, a flat sail and a pocket
+that's off the sail. Overflow and indexes are checked too. The proofs cover the calls that finish,
+and don't say that no call panics or that a sound sail is never refused.
