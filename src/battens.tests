@@ -69,3 +69,22 @@ test "a long, tilted pocket is marked at each seam" {
   expect crossings_of(Batten { height: 625, length: 2500, tilt: 450 })
     == [(0, 465, 555), (1, 1465, 1555)]
 }
+
+test "a pocket follows its batten into the throat, and is marked at a seam there" {
+  batten = Batten { height: 500, length: 3000, tilt: -450 }
+  places = batten.pocket_corners(oblong()) else panic("the pocket is off the sail")
+
+  // The cloth lies square to the batten. The throat is 2828 across, and the last seam is at 2806.
+  baseline = Axes { origin: Vector { x: 0, y: 0 }, along: axes.direction(450) }
+  cut = panels.cut(oblong().edges(baseline), Cloth { width: 1020, overlap: 20 }, 2806)
+  pocket = Pocket.on(cut, places.map(place => baseline.measure(place)))
+  expect pocket.crossings.has(cut.size - 2)
+  expect corners_of(batten).has((0, 4000))
+}
+
+test "a pocket's end doesn't span a hollow" {
+  var shape = oblong()
+  shape.corners[3].bow.depth = -400
+  corners = corners_on(shape, Batten { height: 500, length: 3000, pocket_width: 1000 })
+  expect geometry.spans_through(geometry.polygon(corners), 2000) == [Span { low: 400, high: 2000 }]
+}
