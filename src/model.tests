@@ -54,6 +54,36 @@ pub fn model_batten(drawn: Design, batten: Batten) -> (Vector, Vector) {
   panic("a batten is below the head")
 }
 
+// A line runs beside a batten, `aside` to its left. This is how far along the batten it comes in
+// over the leech, and where it next leaves the sail.
+fn model_run(drawn: Design, batten: Batten, aside: F64) -> (F64, F64)? {
+  (start, along) = model_batten(drawn, batten)
+  var entry: F64? = none, exits = List<F64>()
+  for edge in 0..drawn.sail.corners.size {
+    for (from, to) in strokes(model_edge(drawn, edge)) {
+      (before, after) = (along.cross(from - start) - aside, along.cross(to - start) - aside)
+      if (before > 0) == (after > 0) { continue }
+
+      distance = along.dot(from.mix(to, before / (before - after)) - start)
+      if after > 0 { exits.push(distance) } else if edge == 1 { entry = distance }
+    }
+  }
+
+  near = try entry
+  (near, try exits.filter(far => far >= near).min_by(far => far))
+}
+
+// The part of that run that no rounding could take away, as it could where the line grazes an edge.
+pub fn model_sure_run(drawn: Design, batten: Batten, aside: F64) -> (F64, F64)? {
+  var near = -F64.infinity(), far = F64(batten.length)
+  for shift in [-tolerance, 0, tolerance] {
+    (entry, exit) = try model_run(drawn, batten, aside + shift)
+    (near, far) = (max(near, entry), min(far, exit))
+  }
+
+  if near + 2 * tolerance < far { (near, far) } else { none }
+}
+
 pub fn sides_of(pocket: Pocket) -> List<(Vector, Vector)> {
   places = pocket.corners.map(corner => Vector { x: F64(corner.x), y: F64(corner.y) })
   strokes(places + places[..1])

@@ -1,6 +1,8 @@
 import ./battens { Batten }
 import ./design { Angle, FirstSeam }
-import ./model { is_inside, is_on, model_batten, model_edge, model_outline, sides_of, strokes }
+import ./model {
+  is_inside, is_on, model_batten, model_edge, model_outline, model_sure_run, sides_of, strokes,
+}
 import ./sail { Bow, Corner, Sail }
 import ./samples { plain_design, random_plan }
 
@@ -90,12 +92,12 @@ test "swinging the seams doesn't move a pocket" (seed: u32, angle: Angle) {
   }
 }
 
+// A pocket's corner is found on a cut edge, and then rounded again.
+const pocket_slack = model.tolerance + 0.71
+
 test "each pocket is where its own batten was put, and is that batten's size" (seed: u32) {
   made = random_plan(seed)
   (outline, leech) = (model_outline(made.design), strokes(model_edge(made.design, 1)))
-
-  // A pocket's corner is found on a cut edge, and then rounded again.
-  slack = model.tolerance + 0.71
   for index, batten in made.design.battens {
     (start, along) = model_batten(made.design, batten)
     corners = sides_of(made.pockets[index]).map(side => side.0)
@@ -104,15 +106,51 @@ test "each pocket is where its own batten was put, and is that batten's size" (s
     right = F64(-(batten.pocket_width / 2))
     left = right + F64(batten.pocket_width)
     for (mouth, tip, aside) in [(corners[0], corners[1], right), (corners[3], corners[2], left)] {
-      expect is_on(leech, mouth, slack)
-      for end in [mouth, tip] { expect (along.cross(end - start) - aside).abs() <= slack }
+      expect is_on(leech, mouth, pocket_slack)
+      for end in [mouth, tip] {
+        expect (along.cross(end - start) - aside).abs() <= pocket_slack
+      }
 
       // Only another edge makes it shorter than its batten, and it never passes one.
       shortfall = F64(batten.length) - along.dot(tip - start)
-      expect shortfall.abs() <= slack or (shortfall > 0 and is_on(outline, tip, slack))
+      expect shortfall.abs() <= pocket_slack
+        or (shortfall > 0 and is_on(outline, tip, pocket_slack))
       for tenth in 0..=10 {
         place = mouth.mix(tip, F64(tenth) / 10)
-        expect is_inside(outline, place) or is_on(outline, place, slack)
+        expect is_inside(outline, place) or is_on(outline, place, pocket_slack)
+      }
+    }
+  }
+}
+
+test "a pocket has the whole width of its batten, from the leech to its tip or an edge" (
+  seed: u32,
+) {
+  made = random_plan(seed)
+  for index, batten in made.design.battens {
+    (start, along) = model_batten(made.design, batten)
+    sides = sides_of(made.pockets[index])
+    for eighth in -4..=4 {
+      aside = F64(batten.pocket_width * eighth / 8)
+      (near, far) = model_sure_run(made.design, batten, aside) else continue
+      for distance in [near, (near + far) / 2, far] {
+        place = start + along * distance + along.perpendicular() * aside
+        expect is_inside(sides, place) or is_on(sides, place, pocket_slack)
+      }
+    }
+  }
+}
+
+test "no part of a pocket is off the sail, or wider or longer than its batten" (seed: u32) {
+  made = random_plan(seed)
+  outline = model_outline(made.design)
+  for index, batten in made.design.battens {
+    (start, along) = model_batten(made.design, batten)
+    for (from, to) in sides_of(made.pockets[index]) {
+      for place in [from, from.mix(to, 0.5)] {
+        expect is_inside(outline, place) or is_on(outline, place, pocket_slack)
+        expect along.cross(place - start).abs() <= F64(batten.pocket_width) / 2 + pocket_slack
+        expect along.dot(place - start) <= F64(batten.length) + pocket_slack
       }
     }
   }
