@@ -25,9 +25,10 @@
   its end by several, and by the same amount on both panels.
 - The cloth needed is the sum of the panels' lengths, with no nesting.
 - A bowed edge is a parabola, which is deepest between 30% and 70% of the way along.
-- A pocket has four straight sides. It starts on the leech, and stops early at any other edge.
-- A pocket can run past a panel's end, by rounding or where its straight end spans a hollow. That
-  part of it is marked at the panel's end, and so is that part of a crossing.
+- A pocket runs straight in from the leech. Any part of its width that meets an edge stops there, so
+  its ends follow the sail's curves and corners.
+- Rounding can take a pocket past a panel's end. That part of it is marked at the panel's end, and
+  so is that part of a crossing.
 - A pocket crosses a seam if it so much as touches the overlap.
 - An edit is refused, with the reason, if the edges would cross, the sail would be flat or inside
   out, or a pocket would be off the sail. A file with such a sail is refused and left alone.

@@ -1,6 +1,6 @@
 // Battens, their pockets, and the seams that those pockets cross.
 import ./axes { Axes, Vector, quarter_turn }
-import ./geometry { Point, Span }
+import ./geometry { Line, Point, Segment, Side, Span }
 import ./panels { Panel }
 import ./sail { Sail, leech }
 
@@ -28,35 +28,69 @@ fn Batten.leech_heading(self, shape: Sail) -> Vector {
   shape.place_along(leech, share + 0.0005) - shape.place_along(leech, share - 0.0005)
 }
 
-// The four corners of the pocket, or none if it doesn't run from the leech into the sail. Each of
-// its long sides stops early if it reaches another edge, as a full-length batten's does.
+// The corners of the pocket's outline, or none if it doesn't run from the leech into the sail. It
+// follows the leech, and any edge that stops it early, as the luff does a full-length batten's.
 pub fn Batten.pocket_corners(self, shape: Sail) -> List<Vector>? {
   baseline = @baseline(shape)
   if @leech_heading(shape).cross(baseline.along) <= 0 { return none }
 
   edges = shape.edges(baseline)
   right = -(@pocket_width / 2)
-  left = right + @pocket_width
-  (right_side, left_side) = (try @pocket_side(edges, right), try @pocket_side(edges, left))
-  corners = [
-    Point { x: right_side.low, y: right },
-    Point { x: right_side.high, y: right },
-    Point { x: left_side.high, y: left },
-    Point { x: left_side.low, y: left },
-  ]
+  band = Span { low: right, high: right + @pocket_width }
+  for y in [band.low, band.high] {
+    if (try run_from_leech(edges, y, :above)).length() == 0 { return none }
+  }
 
-  corners.map(corner => baseline.place(corner))
+  mouth = geometry.clip(edges[leech].segments, band).filter(is_entry)
+  mouth_xs = geometry.reach(mouth)
+  if mouth_xs.high >= @length { return none }
+
+  xs = Span { low: mouth_xs.low, high: @length }
+  tip = far_edge(edges, band).flat_map(side => side.press_into(xs))
+
+  // The outline begins with the right side, which is where the mouth ends.
+  near = corners_along(mouth)
+  last = near.size - 1
+  (near[last..] + corners_along(tip) + near[..last]).map(corner => baseline.place(corner))
 }
 
-fn Batten.pocket_side(self, edges: [geometry.Line], y: Int) -> Span? {
-  // The sail is to the leech's left, so the line enters it where the leech runs down.
-  entry = try edges[leech].segments.first_where(side => side.to.y <= y < side.from.y)
-  start = entry.point_at(y).x
-  on_sail = try geometry.spans_beside(geometry.joined(edges), y, :above)
-    .first_where(span => span.low == start)
+// The sail is to a side's left, so a level line enters it where the side runs down.
+fn is_entry(side: Segment) -> Bool { side.to.y < side.from.y }
 
-  end = min(on_sail.high, @length)
-  if start < end { Span { low: start, high: end } } else { none }
+// The span of x from where the line at `y` enters over the leech to where it next leaves the sail.
+fn run_from_leech(edges: [Line], y: Int, side: Side) -> Span? {
+  entry = try edges[leech].segments.first_where(part => is_entry(part) and part.leaves(y, side))
+  low = entry.point_at(y).x
+  on_sail = geometry.spans_beside(geometry.joined(edges), y, side).last_where(span => span.has(low))
+    else panic("each crossing is at the end of a span")
+
+  Span { low, high: on_sail.high }
+}
+
+// Where the runs from the leech end, from the bottom of the band to its top. That's a straight line
+// between the levels of the outline's corners, and it can jump at one that grazes a hollow.
+fn far_edge(edges: [Line], band: Span) -> List<Segment> {
+  exits = geometry.clip(geometry.joined(edges).filter(side => not is_entry(side)), band)
+  var levels = exits.flat_map(side => [side.from.y, side.to.y]).sorted()
+  levels.dedup()
+
+  var ends = List<Point>()
+  for i in 1..levels.size {
+    for (y, side) in [(levels[i - 1], Side.above), (levels[i], Side.below)] {
+      run = run_from_leech(edges, y, side) else panic("the leech spans the band")
+      ends.push(Point { x: run.high, y })
+    }
+  }
+
+  geometry.path(ends)
+}
+
+// An end that's square to the batten needs no marks between its two corners.
+fn corners_along(sides: [Segment]) -> List<Point> {
+  points = sides.flat_map(side => [side.from, side.to])
+  var corners = points.chunks_by(point => point.x).flat_map(same => [same[0], same[same.size - 1]])
+  corners.dedup()
+  corners
 }
 
 // The spans of x and y within which a pocket lies on a seam.

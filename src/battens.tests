@@ -88,3 +88,13 @@ test "a pocket's end doesn't span a hollow" {
   corners = corners_on(shape, Batten { height: 500, length: 3000, pocket_width: 1000 })
   expect geometry.spans_through(geometry.polygon(corners), 2000) == [Span { low: 400, high: 2000 }]
 }
+
+test "a batten has to reach past a hollow leech all across its pocket" {
+  var shape = oblong()
+  shape.corners[leech].bow.depth = -400
+
+  // Both long sides start behind the batten's own start, but between them the leech is 6 mm ahead.
+  batten = Batten { height: 500, length: 3, tilt: 30, pocket_width: 2000 }
+  expect batten.pocket_corners(shape) is none
+  expect Batten { ..batten, length: 10 }.pocket_corners(shape) is not none
+}

@@ -110,15 +110,20 @@ pub fn Segment.press_into(self, xs: Span) -> List<Segment> {
 // shape, or along one of its sides.
 pub type Side = above | below
 
-// The spans of x, from left to right, that a closed outline covers on one side of the line at `y`.
-pub fn spans_beside(outline: [Segment], y: Int, side: Side) -> List<Span> {
+// The segment reaches the line at `y`, and carries on to this side of it.
+pub fn Segment.leaves(self, y: Int, side: Side) -> Bool {
   beside = match side {
     :above => y + 1
     :below => y - 1
   }
 
+  @band().has(y) and @band().has(beside)
+}
+
+// The spans of x, from left to right, that a closed outline covers on one side of the line at `y`.
+pub fn spans_beside(outline: [Segment], y: Int, side: Side) -> List<Span> {
   crossings = outline
-    .filter(segment => segment.band().has(y) and segment.band().has(beside))
+    .filter(segment => segment.leaves(y, side))
     .map(segment => segment.point_at(y).x)
     .sorted()
 
@@ -151,6 +156,11 @@ pub spec fn is_within(outline: [Segment], point: Point) -> Bool {
 pub spec fn is_flanked(outline: [Segment], point: Point, row: Int) -> Bool {
   (any left in outline { left.crosses_row(row) and left.offset_of(point) >= 0 })
     and any right in outline { right.crosses_row(row) and right.offset_of(point) <= 0 }
+}
+
+// Joins each point to the next.
+pub fn path(points: [Point]) -> List<Segment> {
+  List.filled_by(points.size - 1, i => Segment { from: points[i], to: points[i + 1] })
 }
 
 // Joins each point to the next, and the last to the first.

@@ -56,8 +56,8 @@ fn panel_section(made: Plan, index: Size) -> Text {
   lines.join("\n")
 }
 
-// A pocket can run past a panel's end, either by rounding or where its straight end spans a hollow.
-// There's no cloth there, so that part is marked at the end.
+// Rounding can take a pocket past a panel's end. There's no cloth there, so that part is marked at
+// the end.
 fn sides_on(panel: Panel, corners: [Point]) -> List<Segment> {
   claim every side in result { panel.has(side.from) and panel.has(side.to) }
 

@@ -117,7 +117,7 @@ test "full-length pockets stay on their panels as the seams swing" {
   }
 }
 
-test "a wide pocket's end is marked at the panel's, where a hollow luff leaves no cloth for it" {
+test "a wide pocket's end is marked along a hollow luff" {
   var drawn = plain_design()
   drawn.sail.corners[2].bow.depth = -200
   drawn.cloth.width = 220
@@ -125,10 +125,13 @@ test "a wide pocket's end is marked at the panel's, where a hollow luff leaves n
   made = Plan.of(drawn)
   expect_to_fit(made)
 
-  // The pocket's end spans the hollow, 16 mm past the left end of panel 6.
+  // A straight end would span the hollow, 16 mm past the left end of panel 6.
   piece = read_pieces(text(made))[5]
   marks = piece.lines.filter(line => line.name == "pocket 1").flat_map(line => line.marks)
-  expect marks.map(mark => (mark.x, mark.y)) == [(0, 220), (0, 0), (856, 0), (691, 220)]
+  expect marks.map(mark => (mark.x, mark.y))
+    == [(6, 220), (6, 158), (4, 75), (0, 0), (856, 0), (691, 220)]
+  expect piece.lines.first_where(line => line.name == "luff") is some(luff)
+    and marks[..4].all(mark => is_on(model.strokes(luff.marks), mark, slack: 0.1))
   expect piece.seams[0].crossings.map(crossing => crossing.along) == [Span { low: 0, high: 856 }]
 }
 

@@ -100,25 +100,23 @@ test "each pocket is where its own batten was put, and is that batten's size" (s
   (outline, leech) = (model_outline(made.design), strokes(model_edge(made.design, 1)))
   for index, batten in made.design.battens {
     (start, along) = model_batten(made.design, batten)
-    corners = sides_of(made.pockets[index]).map(side => side.0)
-    expect corners.size == 4
-
+    sides = sides_of(made.pockets[index])
     right = F64(-(batten.pocket_width / 2))
     left = right + F64(batten.pocket_width)
-    for (mouth, tip, aside) in [(corners[0], corners[1], right), (corners[3], corners[2], left)] {
-      expect is_on(leech, mouth, pocket_slack)
-      for end in [mouth, tip] {
-        expect (along.cross(end - start) - aside).abs() <= pocket_slack
-      }
 
-      // Only another edge makes it shorter than its batten, and it never passes one.
-      shortfall = F64(batten.length) - along.dot(tip - start)
-      expect shortfall.abs() <= pocket_slack
-        or (shortfall > 0 and is_on(outline, tip, pocket_slack))
-      for tenth in 0..=10 {
-        place = mouth.mix(tip, F64(tenth) / 10)
-        expect is_inside(outline, place) or is_on(outline, place, pocket_slack)
-      }
+    // The outline runs in along the right side, and back along the left.
+    for (runs, aside) in [(sides, right), (sides.map(((from, to)) => (to, from)), left)] {
+      expect runs.any(((mouth, tip)) => {
+        // Only another edge makes it shorter than its batten, and it never passes one.
+        shortfall = F64(batten.length) - along.dot(tip - start)
+        is_stopped = shortfall > 0 and is_on(outline, tip, pocket_slack)
+        [mouth, tip].all(end => (along.cross(end - start) - aside).abs() <= pocket_slack)
+          and is_on(leech, mouth, pocket_slack)
+          and (shortfall.abs() <= pocket_slack or is_stopped)
+          and List
+            .filled_by(11, tenth => mouth.mix(tip, F64(tenth) / 10))
+            .all(place => is_inside(outline, place) or is_on(outline, place, pocket_slack))
+      })
     }
   }
 }

@@ -70,8 +70,7 @@ pub fn Sail.curve(self, edge: Size) -> List<Vector> {
 pub fn Sail.edges(self, baseline: Axes) -> List<Line> {
   List.filled_by(@corners.size, edge => {
     points = @curve(edge).map(place => baseline.measure(place))
-    segments = List.filled_by(points.size - 1, i => Segment { from: points[i], to: points[i + 1] })
-    Line { name: @edge_name(edge), segments }
+    Line { name: @edge_name(edge), segments: geometry.path(points) }
   })
 }
 
