@@ -112,6 +112,22 @@ test "changes can still be dropped on a full disk" with scenarios {
   })
 }
 
+test "a list that's for another design is pointed out, and a save replaces it" with scenarios {
+  scenarios.run(main, autostart: false, () => {
+    expect leave(open_jib("26.6°"), "sq") == 0
+    backup = read_file("jib/design.json") else panic("it was saved")
+    expect leave(swung_jib(), "sq") == 0
+    write_file("jib/design.json", backup)
+
+    loft = open_jib("(unsaved)")
+    press(loft, "", "panels.txt isn't this sail's list")
+    expect read_file("jib/panels.txt") is some(old_list) and old_list.contains("laid at 31.6°")
+    press(loft, "s", "(saved)")
+    expect read_file("jib/panels.txt") is some(list) and list.contains("laid at 26.6°")
+    expect leave(loft, "q") == 0
+  })
+}
+
 test "a sail can't be open twice at once" with scenarios {
   scenarios.run(main, autostart: false, () => {
     first = swung_jib()
