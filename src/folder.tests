@@ -99,3 +99,22 @@ test "a draft that fails at any step doesn't stop the next from being kept" {
   jib.keep_draft(drawn)
   expect reopened() == drawn
 }
+
+test "an opened sail counts as saved just when its whole list is beside it" (
+  seed: u32,
+  other: u32,
+) {
+  made = random_plan(seed)
+  var jib = new_folder()
+  jib.save(made)
+
+  list = panel_list.text(made)
+  cut_short = list.first_bytes(other % list.size)
+  for found in [list, panel_list.text(random_plan(other)), copy cut_short, list + "0"] {
+    io.save("jib/panels.txt", found)
+    expect open("jib").0.has_saved(made.design) == (found == list)
+  }
+
+  io.remove("jib/panels.txt")
+  expect not open("jib").0.has_saved(made.design)
+}
