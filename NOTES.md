@@ -38,5 +38,6 @@
   them. Quitting with unsaved changes asks first.
 - `panels.txt` is written only by a save, which replaces it before it replaces the design. So if a
   save is cut short and its changes are then dropped, the list can show them until the next save.
+- A sail that's opened without its own `panels.txt` beside it gets a warning, and shows as unsaved.
 - After a save fails, the open sail counts as unsaved until one works, even if its edits are undone.
 - A folder is made when it's first opened, and only one copy of the program can have it open.

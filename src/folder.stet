@@ -13,7 +13,12 @@ fn Held.of(found: Plan?) -> Held {
   if found is some(made) { :design(made.design) } else { :nothing }
 }
 
-pub type Folder { pub readonly path: Path, saved: Held, draft: Held }
+pub type Folder {
+  pub readonly path: Path,
+  saved: Held,
+  draft: Held,
+  pub readonly lacks_list: Bool,  // The design was found without its own list.
+}
 
 // What a folder held when it was opened. A new one has the starter.
 pub data Contents { plan: Plan, draft: Plan? }
@@ -22,7 +27,8 @@ pub data Unreadable { message: LogLine }
 
 pub fn open(path: Path) -> (Folder, Contents) {
   (saved, draft) = (read_plan(path, "design.json"), read_plan(path, "draft.json"))
-  opened = Folder { path, saved: Held.of(saved), draft: Held.of(draft) }
+  lacks_list = saved is some(made) and not has_list_of(path, made)
+  opened = Folder { path, saved: Held.of(saved), draft: Held.of(draft), lacks_list }
   (opened, Contents { plan: saved else starter_plan(), draft })
 }
 
@@ -44,13 +50,21 @@ fn read_plan(path: Path, name: Str) -> Plan? {
   }
 }
 
+// A list that can't be read is as good as none, and mustn't keep the sail from opening.
+fn has_list_of(path: Path, made: Plan) -> Bool {
+  found = io.read_text("{path}/panels.txt") catch _ { return false }
+  found == panel_list.text(made)
+}
+
 pub fn Folder.list_path(self) -> Path { "{@path}/panels.txt" }
 
-pub fn Folder.has_saved(self, drawn: Design) -> Bool { @saved == :design(drawn) }
+pub fn Folder.has_saved(self, drawn: Design) -> Bool {
+  @saved == :design(drawn) and not @lacks_list
+}
 
 // Whether the design has work in it that isn't saved. An untouched starter has none.
 pub fn Folder.is_behind(self, drawn: Design) -> Bool {
-  if @saved is :nothing { drawn != Design.starter() } else { not @has_saved(drawn) }
+  if @saved is :nothing { drawn != Design.starter() } else { @saved != :design(drawn) }
 }
 
 // Brings the draft up to date, or removes it if there are no changes to keep.
@@ -79,6 +93,7 @@ pub fn Folder.save(edit self, made: Plan) {
   io.save(@list_path(), panel_list.text(made))
   io.save("{@path}/design.json", to_json(made.design))
   @saved = :design(made.design)
+  @lacks_list = false
   @discard_draft()
 }
 

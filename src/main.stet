@@ -6,7 +6,7 @@ import io
 import screen_io { ScreenIo }
 import terminal
 import extra/term_ui as ui
-import ./app { App }
+import ./app { App, Notice }
 import ./folder { Folder }
 import ./view
 
@@ -66,6 +66,11 @@ fn main() -> u8 {
 
   (opened, contents) = folder.open(path) catch e { return io.report(1, "loft: {e.message}") }
   var state = State { app: App.new(contents.plan), folder: opened }
+  if state.folder.lacks_list {
+    text = "panels.txt isn't this sail's list. Press s to save a new one."
+    state.app.notice = Notice { text, is_trouble: true }
+  }
+
   if contents.draft is some(draft) { state.app.recover(draft.design) }
 
   ending = run_on_screen(edit state) catch e {
