@@ -118,3 +118,13 @@ test "an opened sail counts as saved just when its whole list is beside it" (
   io.remove("jib/panels.txt")
   expect not open("jib").0.has_saved(made.design)
 }
+
+test "a save that can't replace the design leaves no list of the changes that are then dropped" {
+  var jib = new_folder()
+  jib.save(Plan.of(plain_design()))
+
+  Disk.denied = ["jib/design.json"]
+  expect jib.save(Plan.of(swung_design())) fails io.Error { reason: :denied, .. }
+  jib.discard_draft()
+  expect not io.read_text("jib/panels.txt").contains("laid at 45.0°")
+}
