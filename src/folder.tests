@@ -128,3 +128,22 @@ test "a save that can't replace the design leaves no list of the changes that ar
   jib.discard_draft()
   expect not io.read_text("jib/panels.txt").contains("laid at 45.0°")
 }
+
+test "wherever a save stops, panels.txt has the saved design's measurements or none" {
+  var jib = new_folder()
+  if each(true, false) { jib.save(Plan.of(plain_design())) }
+
+  is_power_cut = each(true, false)
+  if is_power_cut {
+    Disk.power_loss_after = each(0..40)
+  } else {
+    Disk.failing_changes = [each(0..40)]
+  }
+
+  jib.save(Plan.of(swung_design())) catch io.Error(_) {}
+  if is_power_cut { Disk.restart(each(0..10)) }
+
+  found = io.read_text("jib/panels.txt") catch io.Error { reason: :missing, .. } { "" }
+  expect found == panel_list.text(open("jib").1.plan)
+    or not found.bytes.any(byte => byte.is_digit())
+}
