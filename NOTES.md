@@ -36,8 +36,8 @@
   overlap is at most half of its width.
 - Unsaved changes go to `draft.json` every second, and at Ctrl-C or a signal. The next run recovers
   them. Quitting with unsaved changes asks first.
-- `panels.txt` is written only by a save, which replaces it before it replaces the design. So if a
-  save is cut short and its changes are then dropped, the list can show them until the next save.
+- `panels.txt` is written only by a save. One that's cut short leaves the old design or the new,
+  beside either that design's list or a line that says to save again.
 - A sail that's opened without its own `panels.txt` beside it gets a warning, and shows as unsaved.
 - After a save fails, the open sail counts as unsaved until one works, even if its edits are undone.
 - A folder is made when it's first opened, and only one copy of the program can have it open.

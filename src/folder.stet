@@ -85,13 +85,16 @@ pub fn Folder.discard_draft(edit self) {
   @draft = :nothing
 }
 
-// The order matters. If this is cut short, the draft has the work, and the design never counts as
-// saved beside an older list.
+const unfinished_list = "The last save didn't finish. Open the sail and press s to get its list.\n"
+
+// The order matters. If this is cut short, the draft has the work, and there's no list to cut from
+// that isn't the saved design's.
 pub fn Folder.save(edit self, made: Plan) {
   @keep_draft(made.design)
   @saved = :unknown
-  io.save(@list_path(), panel_list.text(made))
+  io.save(@list_path(), unfinished_list)
   io.save("{@path}/design.json", to_json(made.design))
+  io.save(@list_path(), panel_list.text(made))
   @saved = :design(made.design)
   @lacks_list = false
   @discard_draft()

@@ -3,6 +3,9 @@ import ./samples { plain_design, random_plan }
 
 with Fs, Disk, FileInfo, FileControl = FakeDisk.new()
 
+// This is more than the changes that one save makes to the disk.
+const save_steps = 40
+
 fn new_folder() -> Folder {
   io.make_folders("jib")
   open("jib").0
@@ -44,14 +47,20 @@ test "a power cut during a save loses no work, and leaves no stale list that loo
   jib.save(starter_plan())
   jib.keep_draft(plain_design())
 
-  Disk.power_loss_after = each(0..16)
+  Disk.power_loss_after = each(0..save_steps)
   jib.save(Plan.of(plain_design())) catch io.Error(_) {}
   Disk.restart(each(0..10))
 
-  (_, found) = open("jib")
+  (opened, found) = open("jib")
   expect (found.draft else found.plan).design == plain_design()
   if found.plan.design == plain_design() {
-    expect io.read_text("jib/panels.txt") == panel_list.text(found.plan)
+    expected = if opened.has_saved(plain_design()) {
+      panel_list.text(found.plan)
+    } else {
+      unfinished_list
+    }
+
+    expect io.read_text("jib/panels.txt") == expected
   }
 }
 
@@ -72,7 +81,7 @@ test "after a save fails at any step, the folder doesn't trust what it last wrot
   var jib = new_folder()
   jib.save(Plan.of(plain_design()))
 
-  Disk.failing_changes = [each(0..24)]
+  Disk.failing_changes = [each(0..save_steps)]
   jib.save(Plan.of(swung_design())) catch io.Error(_) {}
   Disk.failing_changes = []
 
@@ -135,9 +144,9 @@ test "wherever a save stops, panels.txt has the saved design's measurements or n
 
   is_power_cut = each(true, false)
   if is_power_cut {
-    Disk.power_loss_after = each(0..40)
+    Disk.power_loss_after = each(0..save_steps)
   } else {
-    Disk.failing_changes = [each(0..40)]
+    Disk.failing_changes = [each(0..save_steps)]
   }
 
   jib.save(Plan.of(swung_design())) catch io.Error(_) {}
