@@ -128,6 +128,14 @@ test "a list that's for another design is pointed out, and a save replaces it" w
   })
 }
 
+test "the title says that a sail with a long name is unsaved" with scenarios {
+  scenarios.run(main, autostart: false, () => {
+    loft = start_command("customers/anderson/mainsail", has_terminal: true)
+    press(loft, right, "(unsaved)")
+    expect leave(loft, "qn") == 0
+  })
+}
+
 test "a sail can't be open twice at once" with scenarios {
   scenarios.run(main, autostart: false, () => {
     first = swung_jib()
