@@ -1,4 +1,5 @@
 // A Session runs the view with no terminal.
+import io
 import system { FakeDisk }
 import ./battens { Batten }
 import ./design { Design }
@@ -230,4 +231,22 @@ test "the title totals the sail and its cloth" {
 
 test "a dial says so at the end of its range" {
   expect screen_after("w" + down.repeat(4)).contains("Not changed: it can't go that far.")
+}
+
+test "the title always says whether the sail is saved" (
+  name_size: u8,
+  spare_columns: u8,
+  is_saved: Bool,
+) {
+  path: Path = "./{"a".repeat(max(name_size / 2, 1))}"
+  io.make_folders(path)
+  var state = new_app(), files = folder.open(path).0
+  var session = ui.Session.new((60 + Int(spare_columns), 24))
+  if is_saved { session.send_keys("s") }
+
+  frame =
+    session.render((edit provider) => with ui.View = edit provider { show(edit state, edit files) })
+  title = frame.text().lines()[0]
+  expect title.contains(if is_saved { "(saved)" } else { "(unsaved)" })
+  expect title.contains("9.85 m², 7 panels, 13.89 m of cloth")
 }
