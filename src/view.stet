@@ -144,7 +144,8 @@ fn title_bar(state: App, files: Folder) {
   count = made.panels.size.with_noun("panel", "panels")
   status = if files.has_saved(made.design) { "saved" } else { "unsaved" }
   ui.row(gap: 1, padding: (1, 0), style: Style { reverse: true }, () => {
-    ui.label("Sail Panel Loft: {files.path.display()} ({status})", width: :fill)
+    ui.label("Sail Panel Loft: {files.path.display()}", width: :fill)
+    ui.label("({status})")
     ui.label("{area}, {count}, {units.meters(made.cloth_length())} of cloth")
   })
 }
