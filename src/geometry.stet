@@ -100,6 +100,11 @@ pub fn Segment.press_into(self, xs: Span) -> List<Segment> {
   claim every part in result { xs.has(part.from.x) and xs.has(part.to.x) }
   claim every part in result { @band().has(part.from.y) and @band().has(part.to.y) }
 
+  // The parts make one unbroken line, and an end that's already in the span doesn't move.
+  claim result.size > 0 and every i in 1..result.size { result[i - 1].to == result[i].from }
+  claim if xs.has(@from.x) { result[0].from == @from }
+  claim if xs.has(@to.x) { result[result.size - 1].to == @to }
+
   from = Point { x: xs.nearest(@from.x), y: @from.y }
   to = Point { x: xs.nearest(@to.x), y: @to.y }
   kept = @transposed().clip(xs)?.transposed() else return [Segment { from, to }]

@@ -29,8 +29,17 @@ pub spec fn Panel.has(self, point: Point) -> Bool {
 }
 
 // A panel is marked from the left end of its cloth, and from the lower selvedge.
-pub fn Panel.along(self, x: Int) -> Int { x - @reach.low }
-pub fn Panel.across(self, y: Int) -> Int { y - @strip.low }
+pub fn Panel.along(self, x: Int) -> Int {
+  claim (0 <= result <= @length()) == (@reach.low <= x <= @reach.high)
+
+  x - @reach.low
+}
+
+pub fn Panel.across(self, y: Int) -> Int {
+  claim (0 <= result <= @width()) == (@strip.low <= y <= @strip.high)
+
+  y - @strip.low
+}
 
 // The panels from the bottom up. The edges have to make a closed, counterclockwise outline.
 pub fn cut(edges: [Line], roll: Cloth, first_seam: Int) -> List<Panel> {

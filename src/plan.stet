@@ -18,6 +18,7 @@ pub type Plan {
 
   // No panel, with its overlaps, is wider than the cloth.
   claim every panel in @panels { panel.strip.high - panel.strip.low <= @design.cloth.width }
+  claim every panel in @panels { 0 < panel.width() <= @design.cloth.width }
   claim every panel in @panels {
     every edge in panel.edges { panels.stays_in(edge, panel.strip) }
   }
@@ -57,6 +58,9 @@ pub data Refusal { reason: LogLine }
 
 pub fn Plan.of(take drawn: Design) -> Plan {
   claim if succeeds { result.design == old drawn }
+  claim fails
+    == ((old drawn).sail.flaw() is not none
+      or any batten in (old drawn).battens { (old drawn).pocket_on_cloth(batten) is none })
 
   if drawn.sail.flaw() is some(flaw) { fail Refusal { reason: flaw.message } }
 
