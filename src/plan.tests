@@ -1,10 +1,11 @@
+import random
 import ./battens { Batten }
 import ./design { Angle, FirstSeam }
 import ./model {
   is_inside, is_on, model_batten, model_edge, model_outline, model_sure_run, sides_of, strokes,
 }
 import ./sail { Bow, Corner, Sail }
-import ./samples { plain_design, random_plan }
+import ./samples { plain_design, random_batten, random_plan }
 
 fn starter_at(angle: Angle) -> Plan {
   Plan.of(Design { ..Design.starter(), first_seam: FirstSeam { angle } })
@@ -152,4 +153,40 @@ test "no part of a pocket is off the sail, or wider or longer than its batten" (
       }
     }
   }
+}
+
+// The random plans leave out whatever the program refuses, so they can't show a wrong refusal.
+test "a batten that's well inside the sail isn't refused" (seed: u32) {
+  var rng = random.new(seed)
+  drawn = random_plan(seed).design
+  for _ in 0..5 {
+    batten = random_batten(edit rng)
+    runs =
+      List.filled_by(9, i => model_sure_run(drawn, batten, F64(batten.pocket_width * (i - 4) / 8)))
+    points_inward = runs[4] is some((near, _)) and near.abs() < 20
+    if points_inward and runs.all(run => run is some((near, far)) and far - near > 50) {
+      expect Plan.of(Design { ..drawn, battens: [batten] }) succeeds
+    }
+  }
+}
+
+test "nor is a sail whose edges are well apart" (
+  moves: [(i8, i8, i8); 4],
+  has_four: Bool,
+  scale: u8,
+) {
+  var drawn = plain_design()
+  if has_four { drawn.sail.corners.insert(2, Corner { x: 1500, y: 3000 }) }
+
+  times = 1 + Int(scale) / 10
+  for i, edit corner in drawn.sail.corners {
+    (x, y, depth) = moves[i]
+    corner = Corner {
+      x: (corner.x + x) * times,
+      y: (corner.y + y) * times,
+      bow: Bow { depth: depth * times },
+    }
+  }
+
+  expect Plan.of(drawn) succeeds
 }

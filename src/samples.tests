@@ -55,7 +55,7 @@ fn random_design(edit rng: random.Rng) -> Design {
 }
 
 // About half of these run the full width of the sail, and a few are wider than a panel.
-fn random_batten(edit rng: random.Rng) -> Batten {
+pub fn random_batten(edit rng: random.Rng) -> Batten {
   widest = if rng.below(8) == 0 { 2000 } else { 120 }
   Batten {
     height: between(edit rng, 1, 999),
