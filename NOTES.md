@@ -6,6 +6,11 @@
 - The sail is lofted flat. Its shape comes from the bowed edges, and the seams are straight, with
   no broadseam. Is that enough?
 - Panels end at the sail's drawn edge, with nothing added for a hem. Should there be an allowance?
+- Seams turn in tenths of a degree, so `p` on a straight foot can miss the clew by a millimeter.
+  That makes a sliver of a panel, which costs a whole length of cloth until the seam is slid off the
+  edge. Should `p` slide it too?
+- Where a hollow edge bites into one side of a pocket, the rest carries on, narrower than its
+  batten. Should the whole pocket stop there, or the edit be refused?
 
 ## Rules that must always hold
 1. No panel, with its overlaps, is wider than my cloth.

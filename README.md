@@ -50,14 +50,17 @@ Most of these tests compare random sails with a slow model, src/model.tests.
 
 - Working out the outline and the pockets from your drawing, and where each seam starts and ends.
   Tests read the lists back, sew the panels together, and find the drawn sail to within 1.5 mm, with
-  no point of it left out. Each pocket's corners are within 2.3 mm of its batten's sides and ends.
+  no point of it left out. To within 2.3 mm, each pocket covers its batten, is no larger, and stays
+  on the sail. So a pocket that only just reaches an overlap may round to being clear of it.
 - The list's text: the edges' lengths, the totals, the warnings, the seams, each pocket's marks, and
   where it crosses a seam. No measurement is off its panel.
 - The screen: the picture's pockets, seams and `X` marks, the warnings, and the table of panels.
 - The keys, saving, and getting unsaved work back after a crash, a power cut or a write that fails.
+  A save never leaves another design's list in `panels.txt`, and opening a sail points one out.
 
 ## What's checked at run time
 
 Each edit, and each file that's opened, is checked for edges that cross, a flat sail and a pocket
 that's off the sail. Overflow and indexes are checked too. The proofs cover the calls that finish,
-and don't say that no call panics or that a sound sail is never refused.
+and don't say that no call panics. A layout is proved to be refused only by the checks on its shape
+and its pockets. That they pass a sound sail is only tested.

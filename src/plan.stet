@@ -58,6 +58,8 @@ pub data Refusal { reason: LogLine }
 
 pub fn Plan.of(take drawn: Design) -> Plan {
   claim if succeeds { result.design == old drawn }
+
+  // It's refused just when the sail has a flaw or a pocket is off it.
   claim fails
     == ((old drawn).sail.flaw() is not none
       or any batten in (old drawn).battens { (old drawn).pocket_on_cloth(batten) is none })
