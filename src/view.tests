@@ -2,8 +2,9 @@
 import io
 import system { FakeDisk }
 import ./battens { Batten }
-import ./design { Design }
+import ./design { Design, FirstSeam }
 import ./model { model_seams_crossed, model_warnings }
+import ./sail { Corner, Sail }
 import ./samples { plain_design, random_plan }
 import ./sewing { read_pieces }
 
@@ -121,6 +122,32 @@ test "the seams can be laid along an edge, or square to it" {
   expect design_after("px") == Design.starter()
   expect design_after("ep").first_seam.angle == 84
   expect screen_after("ep{right}").contains(" 0.0° to the foot")
+}
+
+// A sail with straight edges and no battens, on the starter's cloth, and with its tack at (0, 0).
+fn triangle(clew: (Int, Int), head: (Int, Int)) -> Design {
+  corners = [(0, 0), clew, head].map(((x, y)) => Corner { x, y })
+  Design { ..Design.starter(), sail: Sail { corners }, battens: [] }
+}
+
+fn plan_after(take drawn: Design, keys: Str) -> Plan {
+  typed_into(App.new(Plan.of(drawn)), keys).0.plan.value
+}
+
+fn widths(made: Plan) -> List<Int> { made.panels.map(panel => panel.width()) }
+
+test "p on a straight foot leaves no sliver along it" {
+  made = plan_after(triangle((2700, 150), (0, 5800)), "ep")
+  expect widths(made) == [910, 910, 910, 910, 910, 910, 422]
+  expect made.design.first_seam == FirstSeam { angle: 32, offset: -1 }
+  expect units.meters(made.cloth_length()) == "10.16 m"
+}
+
+test "nor does p on a round luff" {
+  made = plan_after(Design.starter(), "eeep")
+  expect widths(made) == [910, 910, 910, 75] and made.panels[3].length() == 311
+  expect made.design.first_seam == FirstSeam { angle: -900, offset: -60 }
+  expect units.meters(made.cloth_length()) == "13.93 m"
 }
 
 test "edits are undone and redone in order, and a new edit ends the redoing" {
