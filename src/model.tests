@@ -37,6 +37,12 @@ pub fn model_outline(drawn: Design) -> List<(Vector, Vector)> {
   List.filled_by(drawn.sail.corners.size, edge => strokes(model_edge(drawn, edge))).join([])
 }
 
+// Whether there's sail just above the middle of an edge that lies along the cloth.
+pub fn model_is_lower_edge(drawn: Design, edge: Size) -> Bool {
+  places = model_edge(drawn, edge)
+  is_inside(model_outline(drawn), places[places.size / 2] + Vector { x: 0, y: 0.01 })
+}
+
 // Where a batten meets the leech, and a step of 1 mm along it.
 pub fn model_batten(drawn: Design, batten: Batten) -> (Vector, Vector) {
   leech = model_edge(drawn, 1)

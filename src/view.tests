@@ -2,11 +2,13 @@
 import io
 import system { FakeDisk }
 import ./battens { Batten }
+import ./cloth { Cloth }
 import ./design { Design, FirstSeam }
-import ./model { model_seams_crossed, model_warnings }
+import ./model { model_is_lower_edge, model_outline, model_seams_crossed, model_warnings }
 import ./sail { Corner, Sail }
 import ./samples { plain_design, random_plan }
 import ./sewing { read_pieces }
+import ./geometry
 
 const up = "\x1b[A"
 const down = "\x1b[B"
@@ -148,6 +150,35 @@ test "nor does p on a round luff" {
   expect widths(made) == [910, 910, 910, 75] and made.panels[3].length() == 311
   expect made.design.first_seam == FirstSeam { angle: -900, offset: -60 }
   expect units.meters(made.cloth_length()) == "13.93 m"
+}
+
+// The keys that select an edge, counting from the foot.
+fn select_edge(edge: Size) -> Text { "e".repeat(edge + 1) }
+
+test "p starts a full width at any edge, and cuts no more panels than it must" (
+  seed: u32,
+  roll: Cloth?,
+) {
+  var drawn = random_plan(seed).design
+  drawn.cloth = roll else drawn.cloth
+  Cloth { width, overlap } = drawn.cloth
+  for edge in 0..drawn.sail.corners.size {
+    made = plan_after(drawn, select_edge(edge) + "p")
+    expect made.design.angle_to_cloth(edge) == 0
+    expect Design { ..made.design, first_seam: drawn.first_seam } == drawn
+
+    levels = geometry.Span.around(model_outline(made.design).map(side => axes.nearest(side.0.y)))
+    (first, last) = (made.panels[0].strip, made.panels[made.panels.size - 1].strip)
+    expect (first.low - levels.low).abs() <= 1 and (last.high - levels.high).abs() <= 1
+
+    across = last.high - first.low
+    outermost = if model_is_lower_edge(made.design, edge) { first } else { last }
+    expect outermost.length() == min(width, across)
+
+    // With one panel fewer, even full widths wouldn't reach across the sail.
+    fewer = made.panels.size - 1
+    expect fewer == 0 or fewer * width - (fewer - 1) * overlap < across
+  }
 }
 
 test "edits are undone and redone in order, and a new edit ends the redoing" {
