@@ -6,9 +6,6 @@
 - The sail is lofted flat. Its shape comes from the bowed edges, and the seams are straight, with
   no broadseam. Is that enough?
 - Panels end at the sail's drawn edge, with nothing added for a hem. Should there be an allowance?
-- Seams turn in tenths of a degree, so `p` on a straight foot can miss the clew by a millimeter.
-  That makes a sliver of a panel, which costs a whole length of cloth until the seam is slid off the
-  edge. Should `p` slide it too?
 - Where a hollow edge bites into one side of a pocket, the rest carries on, narrower than its
   batten. Should the whole pocket stop there, or the edit be refused?
 
@@ -19,10 +16,14 @@
 4. A batten pocket that crosses a seam is always marked, on the screen and in the list.
 5. If I mark the panels as listed and lap them at their seams, I get the sail that I drew.
 6. I never lose a drawing unless I choose to.
+7. After `p`, no other slide at that swing gives me fewer panels.
+8. A sail that I saved before opens with the same panels.
 
 ## Other rules
 - A seam's line is the lower edge of the upper panel. The lower panel runs past it by the overlap.
 - The first seam swings about the tack, and can slide away from it. The others follow on both sides.
+- A sail that fits in one width has no seams to place, so `p` takes the slide nearest to 0 of all
+  that leave it one panel.
 - A tip of the sail that fits in an overlap gets no panel of its own. Any wider sliver does.
 - A strip that a hollow edge parts is still one panel, whose length includes the gap. Its seam is
   listed in stretches, and the seam's length leaves the gap out.

@@ -14,11 +14,18 @@ best on a UTF-8 terminal of 80 by 24 or more. Measurements are in millimeters.
 | `f` `c` `e` `b` `w`, or Tab | Select the first seam, a corner, an edge, a batten or the cloth |
 | Arrows | Swing, move, bow or resize what's selected. `1` `2` `3` set the size of a step |
 | `[` `]` and `,` `.` | Tilt a batten, and size its pocket |
-| `p` `x` | Lay the seams parallel or square to the leech, or to the selected edge |
+| `p` | Lay the seams parallel to the leech, or to the selected edge, with a full width there |
+| `x` | Swing the seams square to that edge, and keep their slide |
 | `a` `d` `t` | Add a batten, delete one, and add or remove a fourth corner |
 | `u` `r` | Undo and redo |
 | `l` `s` | Read the panel list, and save it with the sail |
 | `?` `q` | Help, and quit |
+
+`p` slides the first seam as well as swinging it. The outermost panel on that edge's side is a full
+width of cloth, and ends at the sail's outermost point there, whether the edge is straight, round or
+hollow. What's left over falls on the far side, and a sail that fits in one width is one panel. Of
+the slides that give those panels, it takes the nearest to 0, and the positive one at a tie. One `u`
+undoes it. Later edits leave the slide alone, so press `p` again after you change the sail or cloth.
 
 Saving writes `design.json` and `panels.txt` in the folder. The list numbers the panels, and gives
 each one's seams, and its marks as distances along and across the cloth. A pocket on a seam is an

@@ -1,4 +1,5 @@
 // The state of the editor, and what the sailmaker can do to it.
+import ./axes { quarter_turn }
 import ./design { Design }
 import ./pages { Page }
 import ./parts { Dial, Part, Step, parts_of }
@@ -78,9 +79,15 @@ pub fn App.reference_edge(self) -> Size {
   if @selected is :edge(edge) { edge } else { sail.leech }
 }
 
-pub fn App.align_seams(edit self, angle: Int) {
+pub fn App.lay_seams_parallel(edit self) {
   var drawn = copy @plan.design
-  drawn.align_seams(@reference_edge(), angle)
+  drawn.lay_cloth_along(@reference_edge())
+  @change_to(drawn, @selected)
+}
+
+pub fn App.lay_seams_square(edit self) {
+  var drawn = copy @plan.design
+  drawn.align_seams(@reference_edge(), quarter_turn)
   @change_to(drawn, @selected)
 }
 

@@ -1,5 +1,5 @@
 // The roll of cloth, and how strips of it are lapped to cover a sail.
-import ./geometry { Span }
+import ./geometry { Side, Span }
 
 // In millimeters, like every length.
 pub type Width = Int where 50 <= it <= 100_000
@@ -69,4 +69,21 @@ pub fn Cloth.strips(self, sail: Span, first_seam: Int) -> List<Span> {
 
   strips.push(Span { low, high: sail.high })
   strips
+}
+
+// Where to put the first seam so that the strips start with a full width on one side of the band
+// `sail`. Of all the places that give those strips, it's the nearest to 0, and positive at a tie.
+pub fn Cloth.first_seam_from(self, sail: Span, side: Side) -> Int {
+  require sail.low < sail.high
+
+  outermost_low = match side {
+    :below => sail.low
+    :above => max(sail.high - @width, sail.low)
+  }
+
+  // A sail that fits in one width is still one strip if the cloth starts this much lower.
+  spare = max(@width - sail.length(), 0)
+  in_step = outermost_low.floor_mod(@pitch())
+  (up, down) = (max(in_step - spare, 0), in_step - @pitch())
+  if up <= -down { up } else { down }
 }

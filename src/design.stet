@@ -3,7 +3,7 @@ import json { Json }
 import ./axes { Axes, half_turn, quarter_turn }
 import ./battens { Batten }
 import ./cloth { Cloth }
-import ./geometry { Point, Span }
+import ./geometry { Point, Side, Span }
 import ./sail { Bow, Corner, Distance, Sail }
 
 pub type Angle = Int where -half_turn < it <= half_turn
@@ -70,4 +70,15 @@ pub fn Design.angle_to_cloth(self, edge: Size) -> Int {
 pub fn Design.align_seams(edit self, edge: Size, angle: Int) {
   line = axes.angle_of(@sail.chord(edge)) + angle
   @first_seam.angle = (line + quarter_turn).floor_mod(half_turn) - quarter_turn
+}
+
+// Swings the seams parallel to an edge, and slides them so that the cloth starts with a full width
+// on that edge's side of the sail.
+pub fn Design.lay_cloth_along(edit self, edge: Size) {
+  @align_seams(edge, 0)
+  baseline = @cloth_axes()
+
+  // The sail is to an edge's left, so an edge that runs the way the cloth does is below it.
+  side: Side = if baseline.along.dot(@sail.chord(edge)) > 0 { :below } else { :above }
+  @first_seam.offset = @cloth.first_seam_from(geometry.height(@sail.outline(baseline)), side)
 }

@@ -9,8 +9,9 @@ pub const help = """
             [ ]  tilt a batten          , .  narrow or widen its pocket
             1  fine steps     2  medium steps    3  coarse steps
 
-  SEAMS     p  parallel to the leech, or to the selected edge
-            x  square to it, which is a crosscut
+  SEAMS     p  parallel to the leech, or to the selected edge, and slid
+               so that a full width of cloth starts at that edge
+            x  square to it, which is a crosscut. It keeps the slide.
             Cloth stretches least along its seams.
             A red X marks each place where a pocket crosses a seam.
 

@@ -2,7 +2,6 @@
 import extra/term_ui as ui
 import extra/tui { Key, Run, Style }
 import ./app { App, Notice }
-import ./axes
 import ./drawing { selected_style, warning_style }
 import ./folder { Folder }
 import ./parts { Step }
@@ -129,8 +128,8 @@ fn editing_keys(edit state: App) {
   if ui.is_pressed(:char('a')) { state.add_batten() }
   if ui.is_pressed(:char('d')) { state.delete_batten() }
   if ui.is_pressed(:char('t')) { state.toggle_throat() }
-  if ui.is_pressed(:char('p')) { state.align_seams(0) }
-  if ui.is_pressed(:char('x')) { state.align_seams(axes.quarter_turn) }
+  if ui.is_pressed(:char('p')) { state.lay_seams_parallel() }
+  if ui.is_pressed(:char('x')) { state.lay_seams_square() }
   if ui.is_pressed(:char('u')) { state.undo() }
   if ui.is_pressed(:char('r')) { state.redo() }
   if ui.is_pressed(:char('1')) { state.step = :fine }

@@ -5,10 +5,11 @@ import ./battens { Batten }
 import ./cloth { Cloth }
 import ./design { Design, FirstSeam }
 import ./model { model_is_lower_edge, model_outline, model_seams_crossed, model_warnings }
-import ./sail { Corner, Sail }
+import ./sail { Corner, Distance, Sail }
 import ./samples { plain_design, random_plan }
 import ./sewing { read_pieces }
 import ./geometry
+import ./axes
 
 const up = "\x1b[A"
 const down = "\x1b[B"
@@ -121,7 +122,8 @@ test "the seams can be laid along an edge, or square to it" {
   expect screen_after("").contains("90.0° to the leech")
   expect screen_after("p").contains(" 0.0° to the leech")
   expect design_after("p").first_seam.angle == -634
-  expect design_after("px") == Design.starter()
+  expect design_after("px")
+    == Design { ..Design.starter(), first_seam: FirstSeam { angle: 266, offset: 295 } }
   expect design_after("ep").first_seam.angle == 84
   expect screen_after("ep{right}").contains(" 0.0° to the foot")
 }
@@ -150,6 +152,58 @@ test "nor does p on a round luff" {
   expect widths(made) == [910, 910, 910, 75] and made.panels[3].length() == 311
   expect made.design.first_seam == FirstSeam { angle: -900, offset: -60 }
   expect units.meters(made.cloth_length()) == "13.93 m"
+}
+
+test "p on the starter's foot is one edit, and a second p changes nothing" {
+  made = plan_after(Design.starter(), "ep")
+  expect widths(made) == [910, 910, 910, 910, 910, 910, 467] and made.warnings().is_empty()
+  expect made.design.first_seam == FirstSeam { angle: 84, offset: -99 }
+  expect units.meters(made.cloth_length()) == "12.51 m"
+  expect design_after("epp") == made.design
+  expect design_after("eppu").first_seam == FirstSeam { angle: 266, offset: 0 }
+}
+
+test "with no edge selected, p starts at the leech and leaves the rest to the far side" {
+  made = plan_after(Design.starter(), "p")
+  expect widths(made) == [310, 910, 910, 910]
+  expect made.design.first_seam == FirstSeam { angle: -634, offset: 295 }
+  expect units.meters(made.cloth_length()) == "14.94 m"
+
+  // The top batten only just does. Its tip is 4 mm past the seam's line.
+  expect made.warnings() == [1, 2, 3].map(number => "Batten {number} crosses seam 3/4")
+}
+
+test "of two slides that are as near to 0, p takes the positive one" {
+  var drawn = triangle((3000, 0), (0, 4000))
+  drawn.sail.corners[0].bow.depth = 450
+  drawn.cloth.overlap = 10
+  made = plan_after(drawn, "ep")
+  expect widths(made) == [910, 910, 910, 910, 850]
+  expect made.design.first_seam == FirstSeam { angle: 0, offset: 450 }
+}
+
+test "p makes one panel of a sail that fits in one width" {
+  var drawn = triangle((1000, 0), (0, 800))
+  drawn.first_seam.offset = 300
+  made = plan_after(drawn, "ep")
+  expect made.panels.map(panel => (panel.length(), panel.width())) == [(1000, 800)]
+  expect made.design.first_seam == FirstSeam { angle: 0, offset: 0 }
+
+  // The leech is the upper side, and there too a slide of 0 makes no seam.
+  from_leech = plan_after(drawn, "p")
+  expect widths(from_leech) == [625] and from_leech.design.first_seam.offset == 0
+}
+
+test "the slide before p makes no difference, and one u brings it back" (
+  seed: u32,
+  offset: Distance,
+  choice: u8,
+) {
+  drawn = random_plan(seed).design
+  slid = Design { ..drawn, first_seam: FirstSeam { ..drawn.first_seam, offset } }
+  keys = select_edge(choice % drawn.sail.corners.size) + "p"
+  expect plan_after(slid, keys).design == plan_after(drawn, keys).design
+  expect plan_after(slid, keys + "pu").design == slid
 }
 
 // The keys that select an edge, counting from the foot.
