@@ -68,6 +68,9 @@ pub fn Design.angle_to_cloth(self, edge: Size) -> Int {
 
 // Swings the seams to this angle from an edge. They point aft, so that panel 1 is the lowest.
 pub fn Design.align_seams(edit self, edge: Size, angle: Int) {
+  // She may have slid them to clear her pockets.
+  claim @first_seam.offset == old @first_seam.offset
+
   line = axes.angle_of(@sail.chord(edge)) + angle
   @first_seam.angle = (line + quarter_turn).floor_mod(half_turn) - quarter_turn
 }

@@ -20,6 +20,21 @@ test "a saved design opens again, beside its list" (seed: u32) {
   expect io.list_names("jib") == ["design.json", "panels.txt"]
 }
 
+test "a sail that was saved with a sliver along its foot opens with the same panels" {
+  _ = new_folder()
+  corners = `[{"x":0,"y":0},{"x":2700,"y":150},{"x":0,"y":5800}]`
+  io.save(
+    "jib/design.json",
+    `{"sail":{"corners":`
+      + corners
+      + `},"battens":[],"cloth":{"width":910,"overlap":15},`
+      + `"first_seam":{"angle":32,"offset":0}}`,
+  )
+
+  expect open("jib").1.plan.panels.map(panel => panel.width())
+    == [16, 910, 910, 910, 910, 910, 910, 421]
+}
+
 test "a draft is kept only while there are unsaved changes" {
   var jib = new_folder()
   jib.keep_draft(plain_design())

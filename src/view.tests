@@ -235,6 +235,24 @@ test "p starts a full width at any edge, and cuts no more panels than it must" (
   }
 }
 
+test "x swings the seams and keeps their slide" {
+  made =
+    plan_after(Design { ..Design.starter(), first_seam: FirstSeam { angle: 0, offset: 300 } }, "x")
+  expect made.design.first_seam == FirstSeam { angle: 266, offset: 300 }
+  expect made.panels.size == 8 and units.meters(made.cloth_length()) == "14.17 m"
+}
+
+test "only p and the slide's own arrows change the slide" (offset: Distance) {
+  var drawn = Design.starter()
+  drawn.first_seam.offset = offset
+  var edits: List<Text> = ["x", "ex", "eeex", left, right, "a", "bd", "t", "b]", "b."]
+  for part in ["c", "cc", "e", "ee", "b", "w"] { edits += [part + right, part + up] }
+
+  for keys in edits {
+    expect plan_after(drawn, keys).design.first_seam.offset == offset
+  }
+}
+
 test "edits are undone and redone in order, and a new edit ends the redoing" {
   edits = "{left}bdt"
   expect design_after(edits + "u") == design_after("{left}bd")
