@@ -1,5 +1,6 @@
 // The roll of cloth, and how strips of it are lapped to cover a sail.
 import ./geometry { Side, Span }
+import ./sail { Distance }
 
 // In millimeters, like every length.
 pub type Width = Int where 50 <= it <= 100_000
@@ -39,6 +40,11 @@ pub fn Cloth.strips(self, sail: Span, first_seam: Int) -> List<Span> {
   // Neighbors share exactly the overlap, and the seams follow at the width less the overlap.
   claim every i in 1..result.size { result[i - 1].high - result[i].low == @overlap }
   claim every i in 2..result.size { result[i].low - result[i - 1].low == @width - @overlap }
+  claim result.size == 1
+    or result[result.size - 1].low - result[1].low == (result.size - 2) * (@width - @overlap)
+
+  // It takes at least this many strips to span the sail.
+  claim sail.high - sail.low <= result.size * (@width - @overlap) + @overlap
 
   // Every seam is in step with the first.
   claim every i in 1..result.size { @is_in_step(first_seam, result[i].low) }
@@ -76,6 +82,16 @@ pub fn Cloth.strips(self, sail: Span, first_seam: Int) -> List<Span> {
 pub fn Cloth.first_seam_from(self, sail: Span, side: Side) -> Int {
   require sail.low < sail.high
 
+  // The strip on that side is a full width, unless the whole sail is narrower.
+  spec laid = @strips(sail, result)
+  claim laid[if side is :below { 0 } else { laid.size - 1 }].length() == min(@width, sail.length())
+
+  // No other place gives fewer strips.
+  claim every other: Distance { laid.size <= @strips(sail, other).size } by {
+    prove laid.size == 1 or (laid.size - 1) * (@width - @overlap) + @overlap < sail.high - sail.low
+    scaling_keeps_order(laid.size - 1, @strips(sail, other).size, @width - @overlap)
+  }
+
   outermost_low = match side {
     :below => sail.low
     :above => max(sail.high - @width, sail.low)
@@ -85,5 +101,19 @@ pub fn Cloth.first_seam_from(self, sail: Span, side: Side) -> Int {
   spare = max(@width - sail.length(), 0)
   in_step = outermost_low.floor_mod(@pitch())
   (up, down) = (max(in_step - spare, 0), in_step - @pitch())
-  if up <= -down { up } else { down }
+  first_seam = if up <= -down { up } else { down }
+
+  spec start = outermost_low - if up <= -down { in_step - up } else { 0 }
+  prove @is_in_step(first_seam, start)
+  proof seams_are_apart(self, first_seam, start)
+  first_seam
+}
+
+// No two seams are closer than the pitch.
+proof fn seams_are_apart(roll: Cloth, first_seam: Int, seam: Int) {
+  require roll.is_in_step(first_seam, seam)
+
+  claim every y: Int {
+    if roll.is_in_step(first_seam, y) { y == seam or (y - seam).abs() >= roll.width - roll.overlap }
+  }
 }

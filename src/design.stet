@@ -40,6 +40,9 @@ pub fn Design.cloth_axes(self) -> Axes {
   Axes { origin: @sail.corners[sail.tack].place(), along: axes.direction(@first_seam.angle) }
 }
 
+// What the sail covers, measured across the cloth.
+pub fn Design.band(self) -> Span { geometry.height(@sail.outline(@cloth_axes())) }
+
 // The corners of a batten's pocket, along and across the cloth, or none if it's off the sail.
 pub fn Design.pocket_on_cloth(self, batten: Batten) -> List<Point>? {
   baseline = @cloth_axes()
@@ -78,10 +81,16 @@ pub fn Design.align_seams(edit self, edge: Size, angle: Int) {
 // Swings the seams parallel to an edge, and slides them so that the cloth starts with a full width
 // on that edge's side of the sail.
 pub fn Design.lay_cloth_along(edit self, edge: Size) {
+  // No other slide at that swing takes fewer strips.
+  claim every other: Distance {
+    if @cloth.strips(@band(), other) returns strips {
+      @cloth.strips(@band(), @first_seam.offset).size <= strips.size
+    }
+  }
+
   @align_seams(edge, 0)
-  baseline = @cloth_axes()
 
   // The sail is to an edge's left, so an edge that runs the way the cloth does is below it.
-  side: Side = if baseline.along.dot(@sail.chord(edge)) > 0 { :below } else { :above }
-  @first_seam.offset = @cloth.first_seam_from(geometry.height(@sail.outline(baseline)), side)
+  side: Side = if @cloth_axes().along.dot(@sail.chord(edge)) > 0 { :below } else { :above }
+  @first_seam.offset = @cloth.first_seam_from(@band(), side)
 }

@@ -60,6 +60,8 @@ pub fn cut(edges: [Line], roll: Cloth, first_seam: Int) -> List<Panel> {
   claim every panel in result { is_cut_from(panel, edges) }
   claim share_seams(result)
   claim follow_first_seam(result, roll, first_seam)
+  claim result.map(panel => panel.strip)
+    == roll.strips(geometry.height(geometry.joined(edges)), first_seam)
 
   outline = geometry.joined(edges)
   strips = roll.strips(geometry.height(outline), first_seam)

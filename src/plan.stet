@@ -45,6 +45,10 @@ pub type Plan {
   // The seams follow the first at the cloth's width, less the overlap.
   claim panels.follow_first_seam(@panels, @design.cloth, @design.first_seam.offset)
 
+  // There's a panel for each strip that it takes to cover the sail, and no other.
+  claim @panels.map(panel => panel.strip)
+    == @design.cloth.strips(@design.band(), @design.first_seam.offset)
+
   // Each batten has its own pocket, which is marked at every seam that it crosses.
   claim @pockets.size == @design.battens.size
   claim every i, batten in @design.battens {
