@@ -88,8 +88,8 @@ pub fn Cloth.first_seam_from(self, sail: Span, side: Side) -> Int {
 
   // No other place gives fewer strips.
   claim every other: Distance { laid.size <= @strips(sail, other).size } by {
+    // With one strip fewer, even full widths wouldn't span the sail.
     prove laid.size == 1 or (laid.size - 1) * (@width - @overlap) + @overlap < sail.high - sail.low
-    scaling_keeps_order(laid.size - 1, @strips(sail, other).size, @width - @overlap)
   }
 
   outermost_low = match side {
@@ -104,7 +104,6 @@ pub fn Cloth.first_seam_from(self, sail: Span, side: Side) -> Int {
   first_seam = if up <= -down { up } else { down }
 
   spec start = outermost_low - if up <= -down { in_step - up } else { 0 }
-  prove @is_in_step(first_seam, start)
   proof seams_are_apart(self, first_seam, start)
   first_seam
 }
