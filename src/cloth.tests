@@ -20,3 +20,19 @@ test "the first seam is where it was put" (cloth: Cloth, first_seam: i16, below:
   sail = Span { low: Int(first_seam) - below - 1, high: cloth.overlap + first_seam + above + 1 }
   expect cloth.strips(sail, first_seam)[1..].any(strip => strip.low == first_seam)
 }
+
+test "of the first seams that give the same strips, the nearest to 0 is chosen" {
+  roll = Cloth { width: 50, overlap: each(0, 7, 25) }
+  side = each(Side.all)
+  for low in -55..=0 {
+    for length in [1, 7, 25, 43, 49, 50, 51, 120] {
+      sail = Span { low, high: low + length }
+      chosen = roll.first_seam_from(sail, side)
+      alike = List
+        .filled_by(101, i => i - 50)
+        .filter(other => roll.strips(sail, other) == roll.strips(sail, chosen))
+
+      expect alike.min_by(other => (other.abs(), -other)) == chosen
+    }
+  }
+}

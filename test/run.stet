@@ -6,6 +6,8 @@ import settings
 import tasks
 import extra/tui
 
+const right = "\x1b[C"
+
 // Plays the program's output on `screen`, which is a terminal emulator, until that shows `text`.
 fn wait_for(terminal: net.Conn, edit screen: tui.Pane, text: Str) {
   while not screen.frame(0).text().contains(text) {
@@ -15,7 +17,7 @@ fn wait_for(terminal: net.Conn, edit screen: tui.Pane, text: Str) {
 }
 
 // Opens the sail in jib/, swings its seams to `angle` with one key, and returns the list it saves.
-fn swing_and_save(angle: Str) -> Text {
+fn swing_and_save(key: Str, angle: Str) -> Text {
   program = settings.program("PROGRAM") else panic("PROGRAM isn't set")
   options = exec.Start {
     input: :terminal,
@@ -29,7 +31,7 @@ fn swing_and_save(angle: Str) -> Text {
   terminal = Exec.stream(child, :input) else panic("it has no terminal")
   var screen = tui.Pane.new(80, 24, 0)
   wait_for(terminal, edit screen, "First seam")
-  terminal.add("\x1b[C".bytes)
+  terminal.add(key.bytes)
   wait_for(terminal, edit screen, angle)
   terminal.add("s".bytes)
   wait_for(terminal, edit screen, "Saved.")
@@ -53,9 +55,15 @@ fn largest_design() -> Text {
 }
 
 fn main() {
-  if not swing_and_save("31.6°").contains("laid at 31.6°") { panic("the list isn't the sail's") }
+  if not swing_and_save(right, "31.6°").contains("laid at 31.6°") {
+    panic("the list isn't the sail's")
+  }
 
   // 400 m takes a strip for each 25 mm, except that the last 25 mm is an overlap.
   io.save("jib/design.json", largest_design())
-  if swing_and_save("90.0°").count("\nPANEL ") != 15_999 { panic("panels are missing") }
+  if swing_and_save(right, "90.0°").count("\nPANEL ") != 15_999 { panic("panels are missing") }
+
+  // The leech is upright, so it takes as many with the cloth laid along that.
+  laid = swing_and_save("p", "-90.0°")
+  if laid.count("\nPANEL ") != 15_999 { panic("p didn't cut the fewest panels") }
 }
