@@ -1,13 +1,9 @@
 # Notes
 
 ## Open questions
-- SPEC.md warns of "fittings" on a seam, but the only fitting that it describes is the batten
-  pocket. So pockets are the only fittings. Are reef points, windows or corner patches wanted too?
-- The sail is lofted flat. Its shape comes from the bowed edges, and the seams are straight, with
-  no broadseam. Is that enough?
-- Panels end at the sail's drawn edge, with nothing added for a hem. Should there be an allowance?
-- Where a hollow edge bites into one side of a pocket, the rest carries on, narrower than its
-  batten. Should the whole pocket stop there, or the edit be refused?
+- With `p` on the starter's leech, the top batten crosses seam 3/4 as well as battens 1 and 2, since
+  its tip is 4 mm past the seam's line. The ticket's case named only those two. Rule 4 keeps the
+  third warning. Was it just left out?
 
 ## Rules that must always hold
 1. No panel, with its overlaps, is wider than my cloth.

@@ -31,6 +31,16 @@ Saving writes `design.json` and `panels.txt` in the folder. The list numbers the
 each one's seams, and its marks as distances along and across the cloth. A pocket on a seam is an
 `X` on the screen, and a `!` in the list.
 
+## Limits
+
+- Batten pockets are the only fittings. There are no reef points, windows or corner patches.
+- The sail is lofted flat, and its seams are straight, with no broadseam.
+- Panels end at the sail's drawn edge. Nothing is added for a hem.
+- Where a hollow edge bites into one side of a pocket, the rest carries on, narrower than its
+  batten. That errs on the side of a warning.
+- A pocket that rounds into an overlap past a panel's end gets a warning too. One that reaches an
+  overlap by about 2 mm or less may round to being clear of it, and get none.
+
 ## What's proved
 
 The proofs begin once your sail's outline and its pockets' corners have been worked out and rounded
@@ -51,6 +61,10 @@ to whole millimeters. From there, these hold for every layout (src/plan.stet):
 In the list, no mark for a cut or a pocket is for a point off its panel's oblong
 (src/panel_list.stet).
 
+Once the cloth is laid along an edge, no other slide at that swing gives fewer panels, and swinging
+the seams square to an edge leaves the slide alone (src/design.stet). That the keys `p` and `x` do
+those two things is only tested.
+
 ## What's only tested
 
 Most of these tests compare random sails with a slow model, src/model.tests.
@@ -59,6 +73,8 @@ Most of these tests compare random sails with a slow model, src/model.tests.
   Tests read the lists back, sew the panels together, and find the drawn sail to within 1.5 mm, with
   no point of it left out. To within 2.3 mm, each pocket covers its batten, is no larger, and stays
   on the sail. So a pocket that only just reaches an overlap may round to being clear of it.
+- That `p` starts its full width on the edge's own side, and takes the slide nearest to 0. That
+  other edits, and opening a saved sail, leave the slide alone.
 - The list's text: the edges' lengths, the totals, the warnings, the seams, each pocket's marks, and
   where it crosses a seam. No measurement is off its panel.
 - The screen: the picture's pockets, seams and `X` marks, the warnings, and the table of panels.
