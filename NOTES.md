@@ -1,16 +1,17 @@
 # Notes
 
 ## Open questions
-- With `p` on the starter's leech, the top batten crosses seam 3/4 as well as battens 1 and 2, since
-  its tip is 4 mm past the seam's line. The ticket's case named only those two. Rule 4 keeps the
-  third warning. Was it just left out?
+- A lopsided hollow can be tightest at its very end. A hem that's wider than its radius there makes
+  the cut line double back in a barb, which needn't quite cross itself. That's refused as too tight,
+  since some of the hem would be outside the cut (rule 2). Should a very small barb be let through?
 
 ## Rules that must always hold
-1. No panel, with its overlaps, is wider than my cloth.
-2. Every point of my sail belongs to a panel.
+1. No panel, with its overlaps and hems, is wider than my cloth.
+2. Every point of my sail and of its hems belongs to a panel.
 3. Two neighbors list the same length for the seam that they share.
 4. A batten pocket that crosses a seam is always marked, on the screen and in the list.
-5. If I mark the panels as listed and lap them at their seams, I get the sail that I drew.
+5. If I cut and lap the panels as listed, and turn the hems on their folds, I get the sail that I
+   drew, with each hem at its full width.
 6. I never lose a drawing unless I choose to.
 7. After `p`, no other slide at that swing gives me fewer panels.
 8. A sail that I saved before opens with the same panels.
@@ -27,6 +28,17 @@
   its end by several, and by the same amount on both panels.
 - The cloth needed is the sum of the panels' lengths, with no nesting.
 - A bowed edge is a parabola, which is deepest between 30% and 70% of the way along.
+- A corner points inward if its two curves do where they meet, whatever their chords do.
+- In a notch that's sharper than a right angle, the cut stops where the two cut lines meet, even if
+  one edge has no hem. The rest of that edge is under its neighbor's hem, and has no marks.
+- Hems at an inward corner are refused if one buries the other's whole cut line, or reaches across
+  the sail and out past the cut line on its far side.
+- A hollow is too tight if its radius is less than its hem, anywhere that its cut line is cut.
+- A corner whose two hems end at the same mark has no cut of its own in the list.
+- A fold that's in an overlap is marked on both panels. One that lies along a panel's very side is
+  marked on it only if the panel has the sail beside it.
+- The screen shows up to four warnings of panels that are only for a hem, or else three and a count.
+  The list has them all.
 - A pocket runs straight in from the leech. Any part of its width that meets an edge stops there, so
   its ends follow the sail's curves and corners.
 - Rounding can take a pocket past a panel's end. That part of it is marked at the panel's end, and
