@@ -35,6 +35,21 @@ test "a sail that was saved with a sliver along its foot opens with the same pan
     == [16, 910, 910, 910, 910, 910, 910, 421]
 }
 
+// The program saved these before it had hems.
+const old_design: [u8] = embed "../test/before_hems/design.json"
+const old_list: [u8] = embed "../test/before_hems/panels.txt"
+
+test "a starter that was saved before hems opens as saved, and saves the very same list" {
+  _ = new_folder()
+  io.save("jib/design.json", old_design)
+  io.save("jib/panels.txt", old_list)
+  var (jib, found) = open("jib")
+  expect found.plan.design == Design.starter() and jib.has_saved(Design.starter())
+
+  jib.save(found.plan)
+  expect io.read("jib/panels.txt") == old_list
+}
+
 test "a draft is kept only while there are unsaved changes" {
   var jib = new_folder()
   jib.keep_draft(plain_design())
