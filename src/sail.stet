@@ -1,6 +1,7 @@
 // The sail's outline: where its corners are, and how its edges bow.
 import ./axes { Axes, Vector }
 import ./geometry { Line, Segment }
+import ./parabola { Parabola }
 
 // The floor runs 100 m each way from its middle.
 pub type Distance = Int where -100_000 <= it <= 100_000
@@ -42,27 +43,27 @@ pub fn Sail.chord(self, edge: Size) -> Vector {
   @corners[@end_of(edge)].place() - @corners[edge].place()
 }
 
-// Places along an edge, from end to end. The edge is a parabola, which is close to the curve that a
-// fairing batten takes.
-pub fn Sail.curve(self, edge: Size) -> List<Vector> {
+// An edge is a parabola, which is close to the curve that a fairing batten takes.
+pub fn Sail.parabola(self, edge: Size) -> Parabola {
   (start, end) = (@corners[edge].place(), @corners[@end_of(edge)].place())
   bow = @corners[edge].bow
   outward = -@chord(edge).perpendicular().normalize_or_zero()
 
   // The deepest place is halfway from the middle of the chord to the control point.
   deepest = start.mix(end, F64(bow.deepest_at) / 100) + outward * F64(bow.depth)
-  control = deepest * 2 - start.mix(end, 0.5)
+  Parabola { start, control: deepest * 2 - start.mix(end, 0.5), end }
+}
+
+// Places along an edge, from end to end.
+pub fn Sail.curve(self, edge: Size) -> List<Vector> {
+  (arc, bow) = (@parabola(edge), @corners[edge].bow)
 
   // n straight steps stray from an even bow by depth / n², and from a lopsided one by up to that
   // over `evenness` percent. This many keep within a quarter of a millimeter.
   evenness = 100 - 4 * (bow.deepest_at - 50).abs()
   steps = (4 * bow.depth.abs() * 100 / evenness).isqrt() + 1
-  var places = List.filled_by(steps, step => {
-    share = F64(step) / F64(steps)
-    start.mix(control, share).mix(control.mix(end, share), share)
-  })
-
-  places.push(end)
+  var places = List.filled_by(steps, step => arc.place(F64(step) / F64(steps)))
+  places.push(arc.end)
   places
 }
 
