@@ -66,6 +66,8 @@ test "a file that's damaged, out of range or not a sail is refused" {
     (`"x": 1800`, `"x": 100001`),
     (`"x": 1800`, `"x": -1800`),
     (`"overlap": 20`, `"overlap": 1020`),
+    (`"hem": 0`, `"hem": 1001`),
+    (`"hem": 0`, `"hem": -1`),
   )
 
   io.save("jib/{each("design.json", "draft.json")}", to_json(plain_design()).replace(good, bad))

@@ -15,6 +15,11 @@ pub fn Parabola.outward(self, share: F64) -> Vector {
   -(@heading(share).perpendicular().normalize() else panic("an edge never doubles back"))
 }
 
+// The place that's this far outside the curve.
+pub fn Parabola.beside(self, share: F64, distance: F64) -> Vector {
+  @place(share) + @outward(share) * distance
+}
+
 // The share at which it bends most, and its radius there. It mustn't be straight.
 pub fn Parabola.tightest(self) -> (F64, F64) {
   (first, last) = (@heading(0), @heading(1))

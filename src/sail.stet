@@ -12,8 +12,11 @@ pub type Deepest = Int where 30 <= it <= 70
 // A positive depth is a round, which adds cloth, and a negative one is a hollow.
 pub data Bow { depth: Distance = 0, deepest_at: Deepest = 50 }
 
-// `bow` shapes the edge that runs from this corner to the next.
-pub data Corner { x: Distance, y: Distance, bow: Bow = Bow {} }
+// The width of cloth that's cut beyond an edge, and folded under there.
+pub type Hem = Int where 0 <= it <= 1000
+
+// `bow` and `hem` are for the edge that runs from this corner to the next.
+pub data Corner { x: Distance, y: Distance, bow: Bow = Bow {}, hem: Hem = 0 }
 
 pub fn Corner.place(self) -> Vector { Vector { x: F64(@x), y: F64(@y) } }
 
@@ -34,6 +37,8 @@ pub fn Sail.edge_name(self, edge: Size) -> Text {
   if @corners.size == 3 { return ["foot", "leech", "luff"][edge] }
   ["foot", "leech", "head", "luff"][edge]
 }
+
+pub fn Sail.has_hems(self) -> Bool { @corners.any(corner => corner.hem > 0) }
 
 // The corner at which an edge ends.
 pub fn Sail.end_of(self, edge: Size) -> Size { (edge + 1) % @corners.size }
@@ -98,17 +103,17 @@ pub fn Sail.place_along(self, edge: Size, share: F64) -> Vector {
   @corners[@end_of(edge)].place()
 }
 
-// Adds a throat near the top of the luff, or takes it away. The luff keeps its bow either way.
+// Adds a throat near the top of the luff, or takes it away. The luff keeps its bow and its hem.
 pub fn Sail.toggle_throat(edit self) {
   top = @corners[2]
   if @corners.size == 4 {
-    @corners = [@corners[0], @corners[1], Corner { ..top, bow: @corners[throat].bow }]
+    @corners = [@corners[0], @corners[1], Corner { ..@corners[throat], x: top.x, y: top.y }]
     return
   }
 
   place = Axes.floor().measure(top.place() + @chord(2) / 4)
-  added = Corner { x: place.x, y: place.y, bow: top.bow }
-  @corners = [@corners[0], @corners[1], Corner { ..top, bow: Bow {} }, added]
+  added = Corner { ..top, x: place.x, y: place.y }
+  @corners = [@corners[0], @corners[1], Corner { ..top, bow: Bow {}, hem: 0 }, added]
 }
 
 // In square millimeters.

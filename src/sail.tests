@@ -59,3 +59,14 @@ test "an outline that can't be cut has a flaw" {
   expect sail_of([(0, 0), (3000, 0), (0, 4000), (1000, 4000)]).flaw() == :tangled
   expect bowed(leech, Bow { depth: -1500 }).flaw() == :tangled
 }
+
+test "the luff keeps its hem when a throat comes or goes, and a new head has none" {
+  var shape = triangle()
+  for i, edit corner in shape.corners { corner.hem = [40, 25, 60][i] }
+  shape.toggle_throat()
+  expect shape.corners.map(corner => corner.hem) == [40, 25, 0, 60]
+
+  shape.corners[2].hem = 10
+  shape.toggle_throat()
+  expect shape.corners.map(corner => corner.hem) == [40, 25, 60]
+}
