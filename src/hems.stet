@@ -7,16 +7,27 @@ import ./sail { Sail }
 // How far a straight step may stray from a cut's curve, in millimeters. It's the same for an edge.
 const max_stray = 0.25
 
-// `cuts` has the places along each edge's cut. A corner is cut from the end of one to the next.
-pub type CutLine { shape: Sail, cuts: List<List<Vector>> }
+// Far too little to cut, in millimeters, and far more than a float's error.
+const hair = 0.001
+
+// In radians. A smaller turn moves the end of the widest hem by less than a hair.
+const least_turn = 1e-6
+
+pub type CutLine {
+  shape: Sail,
+  // The places along each edge's cut. A corner is cut from the end of one to the start of the next.
+  cuts: List<List<Vector>>,
+  is_joined: Bool = true,  // The hems meet at every inward corner.
+}
 
 pub fn CutLine.around(shape: Sail) -> CutLine {
-  var line = CutLine {
-    shape,
-    cuts: List.filled_by(shape.corners.size, edge => whole_cut(shape, edge)),
+  cuts = List.filled_by(shape.corners.size, edge => whole_cut(shape, edge))
+  var line = CutLine { shape, cuts }
+  for edge in 0..shape.corners.size {
+    if ends_inward(shape, edge) { line.trim(edge) }
+    line.close_gap(edge)
   }
 
-  for edge in 0..shape.corners.size { line.close_gap(edge) }
   line
 }
 
@@ -46,6 +57,64 @@ fn steps_between(arc: Parabola, hem: F64, from: F64, to: F64) -> List<F64> {
 
   middle = (from + to) / 2
   steps_between(arc, hem, from, middle) + steps_between(arc, hem, middle, to)
+}
+
+fn ends_inward(shape: Sail, edge: Size) -> Bool {
+  shape.parabola(edge).outward(1).cross(shape.parabola(shape.end_of(edge)).outward(0)) < -least_turn
+}
+
+// Shortens an edge's cut and the next, so that they follow the outside of both hems. They stop
+// where they meet, or else the narrower hem's stops at the square end of the wider.
+fn CutLine.trim(edit self, edge: Size) {
+  next = @shape.end_of(edge)
+  corner = @shape.corners[next].place()
+
+  // Both of these run away from the corner.
+  var before = @cuts[edge].reversed(), after = copy @cuts[next]
+  if first_meeting(before, after) is some(met) {
+    before = onward(before, met.step, met.place)
+    after = onward(after, met.other_step, met.place)
+  } else if first_meeting(before, [corner, after[0]]) is some(met) {
+    before = onward(before, met.step, met.place)
+  } else if first_meeting(after, [corner, before[0]]) is some(met) {
+    after = onward(after, met.step, met.place)
+  } else {
+    @is_joined = false
+  }
+
+  @cuts[edge] = before.reversed()
+  @cuts[next] = after
+}
+
+// A place that's on two paths, and the index of each one's step there.
+data Meeting { place: Vector, step: Size, other_step: Size }
+
+// Where `path` first crosses or touches `other`.
+fn first_meeting(path: [Vector], other: [Vector]) -> Meeting? {
+  for step in 0..path.size - 1 {
+    for other_step in 0..other.size - 1 {
+      place =
+        crossing(path[step], path[step + 1], other[other_step], other[other_step + 1]) else continue
+      return Meeting { place, step, other_step }
+    }
+  }
+
+  none
+}
+
+fn crossing(from: Vector, to: Vector, other_from: Vector, other_to: Vector) -> Vector? {
+  (step, other_step, apart) = (to - from, other_to - other_from, other_from - from)
+  turn = step.cross(other_step)
+  if turn == 0 { return none }
+
+  // A float's error mustn't part two steps that just touch, as they do in a square notch.
+  shares = [apart.cross(other_step) / turn, apart.cross(step) / turn]
+  if shares.all(share => -1e-9 <= share <= 1 + 1e-9) { from.mix(to, shares[0]) } else { none }
+}
+
+// The rest of a path, from a place on one of its steps.
+fn onward(path: [Vector], step: Size, place: Vector) -> List<Vector> {
+  [place] + path[step + 1..].filter(later => (later - place).length() > hair)
 }
 
 // If an edge's cut ends as good as where the next one starts, there's no corner to cut across.
@@ -87,19 +156,19 @@ pub fn CutLine.flaw(self) -> Flaw? {
     if @doubles_back(edge) { return :too_tight }
   }
 
-  if is_tangled(@places()) { :tangled } else { none }
+  if not @is_joined or is_tangled(@places()) { :tangled } else { none }
 }
 
-// A cut runs backward wherever its hem is wider than a hollow's radius.
+// A cut runs backward wherever its hem is wider than a hollow's radius, unless that part is buried.
 fn CutLine.doubles_back(self, edge: Size) -> Bool {
   (corner, arc) = (@shape.corners[edge], @shape.parabola(edge))
   if corner.bow.depth >= 0 { return false }
 
-  arc.tightest().1 + hair < F64(corner.hem)
+  (share, radius) = arc.tightest()
+  tightest = arc.beside(share, F64(corner.hem))
+  radius + hair < F64(corner.hem)
+    and @cuts[edge].any(place => (place - tightest).length() < max_stray)
 }
-
-// Far too little to cut, in millimeters, and far more than a float's error.
-const hair = 0.001
 
 // In whole millimeters, rounding alone could tangle the short steps beside a corner.
 fn is_tangled(places: [Vector]) -> Bool {

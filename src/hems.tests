@@ -66,3 +66,85 @@ test "a lopsided hollow can be too tight at its very end" {
   shape.corners[0].hem = 52
   expect flaw_of(shape) == :too_tight
 }
+
+// Its throat is at (0, 2000), and points inward if the peak is forward of that.
+fn notched(peak: (Distance, Distance), head: Hem, luff: Hem) -> Sail {
+  sail_of([(0, 0, 0), (3000, 0, 0), (peak.0, peak.1, head), (0, 2000, luff)])
+}
+
+test "at an inward corner, like hems stop where they meet" {
+  expect cuts_of(notched((-1200, 3600), 60, 60))[3..5]
+    == ["head (-1248, 3564) to (-60, 1980)", "luff (-60, 1980) to (-60, 0)"]
+}
+
+test "and a much narrower one stops at the square end of the other" {
+  expect cuts_of(notched((-1200, 3600), 20, 100))[3..6] == [
+    "head (-1216, 3588) to (-25, 2000)",
+    "throat (-25, 2000) to (-100, 2000)",
+    "luff (-100, 2000) to (-100, 0)",
+  ]
+
+  expect cuts_of(notched((-1200, 3600), 100, 20))[3..6] == [
+    "head (-1280, 3540) to (-80, 1940)",
+    "throat (-80, 1940) to (-20, 1985)",
+    "luff (-20, 1985) to (-20, 0)",
+  ]
+
+  expect cuts_of(notched((-1200, 3600), 0, 100))[2..4]
+    == ["head (-1200, 3600) to (0, 2000)", "throat (0, 2000) to (-100, 2000)"]
+}
+
+test "a corner may point inward or outward by next to nothing" {
+  // The throat turns by about 1 / length² radians, or not at all.
+  length: Distance = each(3000, 10_000, 99_000)
+  (head, luff) = (Hem(each(0, 1, 60, 999, 1000)), Hem(each(0, 1, 60, 1000)))
+  for (x, y) in [(1, length - 1), (1, length), (1, length + 1), (0, length), (1, length + 20)] {
+    cuts = cuts_of(sail_of([(-1, -length, 0), (5000, 0, 0), (x, y, head), (0, 0, luff)]))
+    expect cuts.has("throat ({-head}, 0) to ({-luff}, 0)") == (head != luff)
+    expect cuts.any(cut => cut.starts_with("luff ({-luff}, 0) to"))
+  }
+}
+
+test "in a square notch or a sharper one, an edge with no hem is cut as far as the other's hem" {
+  square = sail_of([(0, 0, 0), (3000, 5000, 0), (-2000, 2000, 0), (0, 2000, 100)])
+  expect cuts_of(square)[2..4]
+    == ["head (-2000, 2000) to (-100, 2000)", "luff (-100, 2000) to (-100, 0)"]
+
+  sharp = sail_of([(0, 0, 0), (1000, 5000, 0), (-2000, 0, 0), (0, 2000, 100)])
+  expect cuts_of(sharp)[2..4]
+    == ["head (-2000, 0) to (-100, 1900)", "luff (-100, 1900) to (-100, 0)"]
+}
+
+test "a hem stops at the other side of its notch, however thin the sail is there" {
+  thin = sail_of([(0, 0, 0), (100, 2400, 0), (-2000, 0, 0), (0, 2000, 300)])
+  expect cuts_of(thin)[1..3]
+    == ["leech (100, 2400) to (-2000, 0)", "head (-2000, 0) to (-300, 1700)"]
+}
+
+test "a hem can't bury its neighbor's whole cut" {
+  var shape = sail_of([(0, 0, 0), (3000, 9000, 0), (-100, 1900, each(0, 10)), (0, 2000, 80)])
+  expect flaw_of(shape) is none
+
+  shape.corners[3].hem = 300
+  expect flaw_of(shape) == :tangled
+}
+
+test "nor close the mouth of a notch" {
+  // The head and the luff are two claws, whose tips are 200 apart.
+  hem: Hem = each(90, 130)
+  var shape = sail_of([(100, 0, 0), (0, 6000, 0), (-100, 0, hem), (0, 3000, hem)])
+  for i, edit corner in shape.corners {
+    corner.bow.depth = if i < 2 { 2000 } else { -400 }
+  }
+
+  expect flaw_of(shape) == if hem == 90 { none } else { some(Flaw.tangled) }
+}
+
+test "a hollow isn't too tight where its hem is buried" {
+  var shape = sail_of([(0, 0, 0), (3000, 5000, 0), (-2000, 2000, 100), (0, 1000, 60)])
+  shape.corners[3].bow = Bow { depth: -35, deepest_at: 30 }
+  expect flaw_of(shape) is none
+
+  shape.corners[2].hem = 0
+  expect flaw_of(shape) == :too_tight
+}
