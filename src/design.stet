@@ -3,7 +3,8 @@ import json { Json }
 import ./axes { Axes, half_turn, quarter_turn }
 import ./battens { Batten }
 import ./cloth { Cloth }
-import ./geometry { Point, Side, Span }
+import ./geometry { Line, Point, Side, Span }
+import ./hems { CutLine }
 import ./sail { Bow, Corner, Distance, Sail }
 
 pub type Angle = Int where -half_turn < it <= half_turn
@@ -40,8 +41,17 @@ pub fn Design.cloth_axes(self) -> Axes {
   Axes { origin: @sail.corners[sail.tack].place(), along: axes.direction(@first_seam.angle) }
 }
 
-// What the sail covers, measured across the cloth.
-pub fn Design.band(self) -> Span { geometry.height(@sail.outline(@cloth_axes())) }
+// The cuts around the sail and its hems, along and across the cloth.
+pub fn Design.cuts(self) -> List<Line> {
+  if @sail.has_hems() {
+    CutLine.around(@sail).lines(@cloth_axes())
+  } else {
+    @sail.edges(@cloth_axes())
+  }
+}
+
+// What the sail and its hems cover, measured across the cloth.
+pub fn Design.band(self) -> Span { geometry.height(geometry.joined(@cuts())) }
 
 // The corners of a batten's pocket, along and across the cloth, or none if it's off the sail.
 pub fn Design.pocket_on_cloth(self, batten: Batten) -> List<Point>? {
@@ -79,7 +89,7 @@ pub fn Design.align_seams(edit self, edge: Size, angle: Int) {
 }
 
 // Swings the seams parallel to an edge, and slides them so that the cloth starts with a full width
-// on that edge's side of the sail.
+// on that edge's side of the cut line.
 pub fn Design.lay_cloth_along(edit self, edge: Size) {
   // No other slide at that swing takes fewer strips.
   claim every other: Distance {

@@ -1,5 +1,5 @@
 import system { FakeDisk }
-import ./samples { plain_design, random_plan }
+import ./samples { each_plan, plain_design, random_plan }
 
 with Fs, Disk, FileInfo, FileControl = FakeDisk.new()
 
@@ -12,7 +12,7 @@ fn new_folder() -> Folder {
 }
 
 test "a saved design opens again, beside its list" (seed: u32) {
-  made = random_plan(seed)
+  made = each_plan(seed)
   var jib = new_folder()
   jib.save(made)
   expect open("jib").1.plan.design == made.design

@@ -6,16 +6,43 @@ import ./plan { Plan }
 
 // Places along an edge as it was drawn. The sail is turned about its tack so that the cloth lies
 // level.
-pub fn model_edge(drawn: Design, edge: Size) -> List<Vector> {
+pub fn model_edge(drawn: Design, edge: Size) -> List<Vector> { model_beside(drawn, edge, 0, 200) }
+
+// Places that are this far outside an edge, square to its curve.
+pub fn model_beside(drawn: Design, edge: Size, distance: Int, steps: Size = 400) -> List<Vector> {
   corners = drawn.sail.corners
   (from, to) = (corners[edge], corners[(edge + 1) % corners.size])
   start = Vector { x: F64(from.x - corners[0].x), y: F64(from.y - corners[0].y) }
   chord = Vector { x: F64(to.x - from.x), y: F64(to.y - from.y) }
   outward = Vector { x: chord.y, y: -chord.x } / chord.length()
   belly = outward * F64(from.bow.depth) + chord * (F64(from.bow.deepest_at - 50) / 100)
-  List.filled_by(201, step => {
-    t = F64(step) / 200
-    turned(start + chord * t + belly * (4 * t * (1 - t)), -drawn.first_seam.angle)
+  List.filled_by(steps + 1, step => {
+    t = F64(step) / F64(steps)
+    slope = chord + belly * (4 - 8 * t)
+    aside = Vector { x: slope.y, y: -slope.x } * (F64(distance) / slope.length())
+    turned(start + chord * t + belly * (4 * t * (1 - t)) + aside, -drawn.first_seam.angle)
+  })
+}
+
+// The outside of an edge's hem, including any that a neighbor's overlaps.
+pub fn model_hem(drawn: Design, edge: Size) -> List<Vector> {
+  model_beside(drawn, edge, drawn.sail.corners[edge].hem)
+}
+
+// What may be cut at a corner. At one that points inward, that's the two hems' square ends.
+pub fn model_corner(drawn: Design, corner: Size) -> List<Vector> {
+  count = drawn.sail.corners.size
+  previous = (corner + count - 1) % count
+  place = model_edge(drawn, corner)[0]
+  (from, to) = (model_hem(drawn, previous).reversed()[0], model_hem(drawn, corner)[0])
+  if (from - place).cross(to - place) < 0 { [from, place, to] } else { [from, to] }
+}
+
+// Whether the stroke from one place to another crosses any of the sides.
+pub fn is_blocked(sides: [(Vector, Vector)], start: Vector, end: Vector) -> Bool {
+  sides.any(((from, to)) => {
+    (end - start).cross(from - start) * (end - start).cross(to - start) <= 0
+      and (to - from).cross(start - from) * (to - from).cross(end - from) < 0
   })
 }
 

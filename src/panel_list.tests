@@ -6,7 +6,7 @@ import ./design { Design }
 import ./model {
   is_inside, is_on, model_crossing, model_edge, model_outline, model_warnings, sides_of,
 }
-import ./samples { plain_design, random_plan }
+import ./samples { each_plan, hemmed_plan, plain_design, random_plan }
 import ./sewing { Piece, read_pieces, sew }
 
 test "the list for a plain sail" {
@@ -104,7 +104,7 @@ fn expect_to_fit(made: Plan) {
 }
 
 test "every piece fits on the cloth, and every measurement is on its piece" (seed: u32) {
-  expect_to_fit(random_plan(seed))
+  expect_to_fit(each_plan(seed))
 }
 
 // At -43.4°, panel 5 was 2899 long, and had a mark for pocket 2 at 2902 along.
@@ -136,7 +136,7 @@ test "a wide pocket's end is marked along a hollow luff" {
 }
 
 test "neighbors list the same seam, and both warn of a pocket that's on both" (seed: u32) {
-  made = random_plan(seed)
+  made = each_plan(seed)
   pieces = read_pieces(text(made))
   for i in 1..pieces.size {
     (below, above) = (pieces[i - 1], pieces[i])
@@ -191,6 +191,68 @@ test "each cut has its own edge's name, and the cuts reach both ends of the clot
   }
 }
 
+fn corner_names(drawn: Design) -> List<Text> {
+  if drawn.sail.corners.size == 3 { return ["tack", "clew", "head"] }
+  ["tack", "clew", "peak", "throat"]
+}
+
+test "each cut is on the outside of the hem that it names, or across the corner" (seed: u32) {
+  made = hemmed_plan(seed)
+  var allowed = Map<Text, List<(Vector, Vector)>>()
+  for i in 0..made.design.sail.corners.size {
+    allowed[edge_names(made.design)[i]] = model.strokes(model.model_hem(made.design, i))
+    allowed[corner_names(made.design)[i]] = model.strokes(model.model_corner(made.design, i))
+  }
+
+  pieces = read_pieces(text(made))
+  for i, corner in sew(made, pieces) {
+    for line in pieces[i].lines.filter(line => line.is_cut()) {
+      for (from, to) in line.strokes(corner) {
+        expect [from, from.mix(to, 0.5), to].all(place => is_on(allowed[line.name], place))
+      }
+    }
+  }
+}
+
+test "the sewn pieces have all of the sail, and each hem at its full width" (seed: u32) {
+  made = hemmed_plan(seed)
+  (pieces, outline) = (read_pieces(text(made)), model_outline(made.design))
+  corners = sew(made, pieces)
+  sewn = List.filled_by(pieces.size, i => pieces[i].cuts(corners[i]))
+
+  var rng = random.new(seed), places = List<Vector>()
+  for edge in 0..made.design.sail.corners.size {
+    (fold, hem) = (model.model_beside(made.design, edge, 0), model.model_hem(made.design, edge))
+    for i in 0..fold.size by 10 {
+      inner = fold[i].mix(outline[rng.below(outline.size)].0, rng.float())
+      if is_inside(outline, inner) { places.push(inner) }
+      places.push(fold[i])
+
+      // In a sharp notch, a hem ends where it reaches the sail again.
+      if not model.is_blocked(outline, fold[i].mix(hem[i], 0.01), hem[i]) {
+        places += [hem[i], fold[i].mix(hem[i], rng.float())]
+      }
+    }
+  }
+
+  for place in places {
+    expect sewn.any(cuts => is_inside(cuts, place) or is_on(cuts, place))
+  }
+}
+
+test "a seam runs out to the cut line" (seed: u32) {
+  for piece in read_pieces(text(hemmed_plan(seed))) {
+    cuts = piece.cuts(Vector { x: 0, y: 0 })
+    for seam in piece.seams.filter(seam => 0 < seam.across < piece.width) {
+      for x in 0..=piece.length by 20 {
+        place = Vector { x: F64(x), y: F64(seam.across) }
+        is_sewn = seam.stretches.any(stretch => stretch.low <= x <= stretch.high)
+        expect is_sewn == is_inside(cuts, place) or is_on(cuts, place)
+      }
+    }
+  }
+}
+
 test "a seam's stretches are where its line is on the sail, and add up to its length" (seed: u32) {
   made = random_plan(seed)
   (pieces, outline) = (read_pieces(text(made)), model_outline(made.design))
@@ -213,7 +275,7 @@ test "a seam's stretches are where its line is on the sail, and add up to its le
 }
 
 test "both panels say just where each pocket crosses their seam" (seed: u32) {
-  made = random_plan(seed)
+  made = each_plan(seed)
   pieces = read_pieces(text(made))
   for i, corner in sew(made, pieces) {
     for seam in pieces[i].seams {
@@ -234,7 +296,7 @@ test "both panels say just where each pocket crosses their seam" (seed: u32) {
 }
 
 test "each pocket is drawn on the pieces that it covers, and nowhere else" (seed: u32) {
-  made = random_plan(seed)
+  made = each_plan(seed)
   pieces = read_pieces(text(made))
   for i, corner in sew(made, pieces) {
     for index, pocket in made.pockets {

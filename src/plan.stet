@@ -4,26 +4,30 @@ import ./battens { Pocket }
 import ./coverage
 import ./design { Design }
 import ./geometry { Line, Point }
+import ./hems { CutLine }
 import ./panels { Panel }
 
 pub type Plan {
   pub readonly design: Design,
   // These three are measured from the design's cloth axes.
-  pub readonly edges: List<Line>,
+  pub readonly edges: List<Line>,  // as they're cut, outside their hems
   pub readonly panels: List<Panel>,
   pub readonly pockets: List<Pocket>,
 }
-  // The panels are cut from the design's own outline.
-  claim @edges == @design.sail.edges(@design.cloth_axes())
+  // The panels are cut from the design's own cut line. With no hems, that's the sail's outline.
+  claim @edges == @design.cuts()
+  claim if every corner in @design.sail.corners { corner.hem == 0 } {
+    @edges == @design.sail.edges(@design.cloth_axes())
+  }
 
-  // No panel, with its overlaps, is wider than the cloth.
+  // No panel, with its overlaps and hems, is wider than the cloth.
   claim every panel in @panels { panel.strip.high - panel.strip.low <= @design.cloth.width }
   claim every panel in @panels { 0 < panel.width() <= @design.cloth.width }
   claim every panel in @panels {
     every edge in panel.edges { panels.stays_in(edge, panel.strip) }
   }
 
-  // Every point of the sail belongs to a panel, both across the cloth and along it.
+  // Every point inside the cut line belongs to a panel, both across the cloth and along it.
   claim every side in geometry.joined(@edges) {
     every y in min(side.from.y, side.to.y)..=max(side.from.y, side.to.y) {
       any panel in @panels { panel.strip.low <= y <= panel.strip.high }
@@ -63,14 +67,16 @@ pub data Refusal { reason: LogLine }
 pub fn Plan.of(take drawn: Design) -> Plan {
   claim if succeeds { result.design == old drawn }
 
-  // It's refused just when the sail has a flaw or a pocket is off it.
+  // It's refused just when the sail or its hems have a flaw, or a pocket is off it.
   claim fails
     == ((old drawn).sail.flaw() is not none
+      or CutLine.around((old drawn).sail).flaw() is not none
       or any batten in (old drawn).battens { (old drawn).pocket_on_cloth(batten) is none })
 
   if drawn.sail.flaw() is some(flaw) { fail Refusal { reason: flaw.message } }
+  if CutLine.around(drawn.sail).flaw() is some(flaw) { fail Refusal { reason: flaw.message } }
 
-  edges = drawn.sail.edges(drawn.cloth_axes())
+  edges = drawn.cuts()
   cut = panels.cut(edges, drawn.cloth, drawn.first_seam.offset)
   prove every point: Point {
     if geometry.is_within(geometry.joined(edges), point) {

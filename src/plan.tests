@@ -4,8 +4,8 @@ import ./design { Angle, FirstSeam }
 import ./model {
   is_inside, is_on, model_batten, model_edge, model_outline, model_sure_run, sides_of, strokes,
 }
-import ./sail { Bow, Corner, Sail }
-import ./samples { plain_design, random_batten, random_plan }
+import ./sail { Bow, Corner, Hem, Sail }
+import ./samples { each_plan, hemmed_plan, plain_design, random_batten, random_plan }
 
 fn starter_at(angle: Angle) -> Plan {
   Plan.of(Design { ..Design.starter(), first_seam: FirstSeam { angle } })
@@ -39,7 +39,7 @@ test "a design with a flaw or a stray pocket is refused" {
 }
 
 test "both panels have cloth all along their seam" (seed: u32) {
-  for panel in random_plan(seed).panels {
+  for panel in each_plan(seed).panels {
     cuts = geometry.joined(panel.edges)
     if panel.lower is some(seam) {
       expect covers(geometry.spans_beside(cuts, seam.overlap.low, :above), seam, slack: 0)
@@ -65,6 +65,7 @@ test "any design at all is either planned or refused" (drawn: Design) {
 
 test "so is a sail of a few millimeters, where rounding matters most" (
   places: [(i8, i8, i8); 4],
+  hems: [Hem; 4],
   has_four: Bool,
   first_seam: FirstSeam,
 ) {
@@ -76,6 +77,10 @@ test "so is a sail of a few millimeters, where rounding matters most" (
 
   var drawn = Design { ..plain_design(), sail: Sail { corners }, first_seam }
   drawn.cloth.width = 50
+  if each(false, true) {
+    for i, edit corner in drawn.sail.corners { corner.hem = hems[i] }
+  }
+
   made = Plan.of(drawn) catch Refusal(_) { return }
   expect not made.panels.is_empty()
 }
@@ -91,6 +96,14 @@ test "swinging the seams doesn't move a pocket" (seed: u32, angle: Angle) {
       expect (moved - before.design.cloth_axes().place(corner)).length() < 1.42
     }
   }
+}
+
+test "nor do hems" (seed: u32) {
+  made = hemmed_plan(seed)
+  var bare = copy made.design
+  for edit corner in bare.sail.corners { corner.hem = 0 }
+  expect made.pockets.map(pocket => pocket.corners)
+    == Plan.of(bare).pockets.map(pocket => pocket.corners)
 }
 
 // A pocket's corner is found on a cut edge, and then rounded again.
@@ -172,6 +185,7 @@ test "a batten that's well inside the sail isn't refused" (seed: u32) {
 
 test "nor is a sail whose edges are well apart" (
   moves: [(i8, i8, i8); 4],
+  hems: [Hem; 4],
   has_four: Bool,
   scale: u8,
 ) {
@@ -188,5 +202,9 @@ test "nor is a sail whose edges are well apart" (
     }
   }
 
+  expect Plan.of(drawn) succeeds
+
+  // None of these hollows has a radius under 1500.
+  for i, edit corner in drawn.sail.corners { corner.hem = hems[i] }
   expect Plan.of(drawn) succeeds
 }

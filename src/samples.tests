@@ -82,3 +82,30 @@ pub fn random_plan(seed: u32) -> Plan {
 
   Plan.of(drawn) catch _ { panic("each pocket is on the sail") }
 }
+
+// Some edges have no hem, some share one width, and a few have a sleeve.
+pub fn add_random_hems(edit rng: random.Rng, edit shape: Sail) {
+  usual = between(edit rng, 1, 80)
+  for edit corner in shape.corners {
+    corner.hem =
+      [0, usual, usual, between(edit rng, 1, 3), between(edit rng, 1, 1000)][rng.below(5)]
+  }
+}
+
+pub fn hemmed_plan(seed: u32) -> Plan {
+  var rng = random.new(seed)
+  bare = random_plan(seed).design
+  loop {
+    var drawn = copy bare
+
+    // A new throat on a straight luff points inward or outward by next to nothing.
+    if rng.below(4) == 0 { drawn.sail.toggle_throat() }
+    add_random_hems(edit rng, edit drawn.sail)
+    return Plan.of(drawn) catch _ { continue }
+  }
+}
+
+// A test that calls this runs twice, without hems and with them.
+pub fn each_plan(seed: u32) -> Plan {
+  if each(false, true) { hemmed_plan(seed) } else { random_plan(seed) }
+}

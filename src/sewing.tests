@@ -67,12 +67,14 @@ fn Piece.read_row(edit self, row: Str) {
 }
 
 // The strokes from mark to mark, for a piece whose cloth begins at `corner`.
-fn ListedLine.strokes(self, corner: Vector) -> List<(Vector, Vector)> {
+pub fn ListedLine.strokes(self, corner: Vector) -> List<(Vector, Vector)> {
   model.strokes(@marks.map(mark => corner + mark))
 }
 
+pub fn ListedLine.is_cut(self) -> Bool { not @name.starts_with("pocket") }
+
 pub fn Piece.cuts(self, corner: Vector) -> List<(Vector, Vector)> {
-  @lines.filter(line => not line.name.starts_with("pocket")).flat_map(line => line.strokes(corner))
+  @lines.filter(line => line.is_cut()).flat_map(line => line.strokes(corner))
 }
 
 // The numbers of the pockets that have marks on this piece.
