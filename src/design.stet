@@ -50,6 +50,16 @@ pub fn Design.cuts(self) -> List<Line> {
   }
 }
 
+// The edges that have a hem, as they were drawn. They're measured as the cuts are.
+pub fn Design.folds(self) -> List<Line> {
+  var folds = List<Line>()
+  for index, edge in @sail.edges(@cloth_axes()) {
+    if @sail.corners[index].hem > 0 { folds.push(edge) }
+  }
+
+  folds
+}
+
 // What the sail and its hems cover, measured across the cloth.
 pub fn Design.band(self) -> Span { geometry.height(geometry.joined(@cuts())) }
 

@@ -94,6 +94,9 @@ fn Segment.transposed(self) -> Segment {
   Segment { from: Point { x: @from.y, y: @from.x }, to: Point { x: @to.y, y: @to.x } }
 }
 
+// The part of the segment that's in a span of x.
+pub fn Segment.clip_along(self, xs: Span) -> Segment? { @transposed().clip(xs)?.transposed() }
+
 // Keeps the part of the segment that's in a span of x, and presses the rest flat against the span's
 // ends. Just moving its ends would tilt the part that's kept.
 pub fn Segment.press_into(self, xs: Span) -> List<Segment> {
@@ -107,7 +110,7 @@ pub fn Segment.press_into(self, xs: Span) -> List<Segment> {
 
   from = Point { x: xs.nearest(@from.x), y: @from.y }
   to = Point { x: xs.nearest(@to.x), y: @to.y }
-  kept = @transposed().clip(xs)?.transposed() else return [Segment { from, to }]
+  kept = @clip_along(xs) else return [Segment { from, to }]
   [Segment { from, to: kept.from }, kept, Segment { from: kept.to, to }]
 }
 

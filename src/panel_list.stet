@@ -1,25 +1,49 @@
 // The numbered list of panels that the sailmaker takes to the floor.
 import ./axes
-import ./geometry { Point, Segment, Span }
+import ./geometry { Line, Point, Segment, Span }
 import ./panels { Panel, Seam }
 import ./plan { Plan, seam_name }
 import ./units
 
-const instructions = """
+const how_to_measure = """
   HOW TO MARK A PANEL
   Unroll the cloth from left to right, with the same face up each time.
   Measure "along" from its left end, and "across" from the near selvedge.
   Strike a line at the panel's width, and another at its upper seam.
+  """
+
+// A saved list has to match word for word, or its sail opens with a warning.
+const how_to_cut_without_hems = """
   Join the marks under each name in order. Cut on the sail's edges and
   the width line, but only draw the pockets. Nothing is added for a hem.
+  """
+
+const how_to_cut_with_hems = """
+  Join the marks under each name in order. Cut on the width line, and on
+  the lines named for an edge or a corner, which include the hems.
+  Only draw the folds and the pockets. A fold is the finished sail's edge.
+  """
+
+const how_to_lap = """
   Lay each lower seam on the previous panel's upper seam, ends matched.
   A hollow edge can break a seam into stretches, and a panel into pieces.
   """
 
 pub fn text(made: Plan) -> Text {
-  var sections: List<Text> = [summary(made), warnings(made), instructions]
-  for index in 0..made.panels.size { sections.push(panel_section(made, index)) }
+  var sections: List<Text> = [summary(made), warnings(made), instructions(made)]
+  folds = made.design.folds()
+  for index in 0..made.panels.size { sections.push(panel_section(made, index, folds)) }
   sections.join("\n\n") + "\n"
+}
+
+fn instructions(made: Plan) -> Text {
+  how_to_cut = if made.design.sail.has_hems() {
+    how_to_cut_with_hems
+  } else {
+    how_to_cut_without_hems
+  }
+
+  "{how_to_measure}\n{how_to_cut}\n{how_to_lap}"
 }
 
 fn summary(made: Plan) -> Text {
@@ -28,9 +52,13 @@ fn summary(made: Plan) -> Text {
     "{shape.edge_name(edge)} {axes.nearest(shape.edge_length(edge))}"
   })
 
+  hems =
+    List.filled_by(shape.corners.size, edge => "{shape.edge_name(edge)} {shape.corners[edge].hem}")
+  hem_line = if shape.has_hems() { "\nHems: {hems.join(", ")}" } else { "" }
+
   """
     PANEL LIST (millimeters)
-    Sail: {edges.join(", ")}, area {units.square_meters(shape.area())}
+    Sail: {edges.join(", ")}, area {units.square_meters(shape.area())}{hem_line}
     Cloth: {roll.width} wide, {roll.overlap} overlap, laid at {units.degrees(made.design.first_seam.angle)}
     Cut: {made.panels.size.with_noun("panel", "panels")} from {units.meters(made.cloth_length())} of cloth
     """
@@ -41,7 +69,7 @@ fn warnings(made: Plan) -> Text {
   if lines.is_empty() { "No pocket crosses a seam." } else { lines.join("\n") }
 }
 
-fn panel_section(made: Plan, index: Size) -> Text {
+fn panel_section(made: Plan, index: Size, folds: [Line]) -> Text {
   panel = made.panels[index]
   var lines: List<Text> = ["PANEL {index + 1}: {panel.length()} long, {panel.width()} wide"]
   if panel.lower is some(seam) { lines += seam_lines(made, panel, "Lower", seam, index - 1) }
@@ -49,11 +77,26 @@ fn panel_section(made: Plan, index: Size) -> Text {
 
   lines.push(table_row("", "along", "across"))
   for edge in panel.edges { lines += mark_rows(panel, edge.name, edge.segments) }
+  for fold in folds {
+    lines += mark_rows(panel, "{fold.name} fold", fold_on(panel, fold))
+  }
+
   for batten, pocket in made.pockets {
     lines += mark_rows(panel, "pocket {batten + 1}", sides_on(panel, pocket.corners))
   }
 
   lines.join("\n")
+}
+
+// Rounding can take a narrow hem's fold a millimeter past a panel's end, and that part is marked at
+// the end. Any that's further off has only rounded into the strip, and is on a neighbor.
+fn fold_on(panel: Panel, fold: Line) -> List<Segment> {
+  claim every side in result { panel.has(side.from) and panel.has(side.to) }
+
+  near = Span { low: panel.reach.low - 1, high: panel.reach.high + 1 }
+  panels.share_of(fold, panel.strip).segments
+    .filter_map(side => side.clip_along(near))
+    .flat_map(side => side.press_into(panel.reach))
 }
 
 // Rounding can take a pocket past a panel's end. There's no cloth there, so that part is marked at

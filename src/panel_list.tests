@@ -59,7 +59,7 @@ fn number_at(phrase: Str, word: Size) -> F64 {
 }
 
 test "the head of the list measures the sail that was drawn, and totals its pieces" (seed: u32) {
-  made = random_plan(seed)
+  made = each_plan(seed)
   list = text(made)
   measures = list.lines()[1].trim_prefix("Sail:").split(',').list()
   var perimeter = 0.0
@@ -74,7 +74,8 @@ test "the head of the list measures the sail that was drawn, and totals its piec
   area = model_outline(made.design).sum(((from, to)) => from.cross(to)) / 2
   expect (number_at(measures[measures.size - 1], 1) * 1_000_000 - area).abs() <= 5000 + perimeter
 
-  (totals, pieces) = (list.lines()[3], read_pieces(list))
+  (totals, pieces) =
+    (list.lines()[if made.design.sail.has_hems() { 4 } else { 3 }], read_pieces(list))
   spare = axes.nearest(number_at(totals, 4) * 1000) - pieces.sum(piece => piece.length)
   expect number_at(totals, 1) == F64(pieces.size) and 0 <= spare < 10
 }
@@ -238,6 +239,58 @@ test "the sewn pieces have all of the sail, and each hem at its full width" (see
   for place in places {
     expect sewn.any(cuts => is_inside(cuts, place) or is_on(cuts, place))
   }
+}
+
+// Each hemmed edge is marked as it was drawn, on every piece that it runs through.
+fn expect_folds(made: Plan) {
+  pieces = read_pieces(text(made))
+  corners = sew(made, pieces)
+  for edge, name in edge_names(made.design) {
+    places = model_edge(made.design, edge)
+    folds = List.filled_by(pieces.size, i => {
+      pieces[i].lines
+        .filter(line => line.name == "{name} fold")
+        .flat_map(
+          line => model.strokes((line.marks[..1] + line.marks).map(mark => corners[i] + mark))
+        )
+    })
+
+    (all, curve) = (folds.join([]), model.strokes(places))
+    if made.design.sail.corners[edge].hem == 0 {
+      expect all.is_empty()
+      continue
+    }
+
+    for (from, to) in all { expect is_on(curve, to) and is_on(curve, from.mix(to, 0.5)) }
+    for place in places {
+      expect is_on(all, place)
+      for i, piece in pieces {
+        if 1 < place.y - corners[i].y < F64(piece.width - 1) { expect is_on(folds[i], place) }
+      }
+    }
+  }
+}
+
+test "the folds of the sewn pieces are the edges that were drawn" (seed: u32) {
+  expect_folds(hemmed_plan(seed))
+}
+
+test "so are those of the narrowest hems, where rounding matters most" {
+  var drawn = Design.starter()
+  for edit corner in drawn.sail.corners { corner.hem = 1 }
+  for angle in -1784..=1800 by 50 {
+    drawn.first_seam.angle = angle
+    expect_folds(Plan.of(drawn))
+    expect_to_fit(Plan.of(drawn))
+  }
+}
+
+test "a list with hems gives each of them, and says not to cut on a fold" {
+  var drawn = plain_design()
+  drawn.sail.corners[1].hem = 25
+  list = text(Plan.of(drawn))
+  expect list.lines()[2] == "Hems: foot 0, leech 25, luff 0"
+  expect list.contains("Only draw the folds") and not list.contains("Nothing is added")
 }
 
 test "a seam runs out to the cut line" (seed: u32) {

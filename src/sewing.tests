@@ -71,7 +71,9 @@ pub fn ListedLine.strokes(self, corner: Vector) -> List<(Vector, Vector)> {
   model.strokes(@marks.map(mark => corner + mark))
 }
 
-pub fn ListedLine.is_cut(self) -> Bool { not @name.starts_with("pocket") }
+pub fn ListedLine.is_cut(self) -> Bool {
+  not @name.starts_with("pocket") and not @name.ends_with(" fold")
+}
 
 pub fn Piece.cuts(self, corner: Vector) -> List<(Vector, Vector)> {
   @lines.filter(line => line.is_cut()).flat_map(line => line.strokes(corner))
