@@ -7,10 +7,11 @@ pub const help = """
 
   ADJUST    Arrows change the selected part, as its box shows.
             [ ]  tilt a batten          , .  narrow or widen its pocket
+            , .  narrow or widen an edge's hem, the cloth beyond its fold
             1  fine steps     2  medium steps    3  coarse steps
 
   SEAMS     p  parallel to the leech, or to the selected edge, and slid
-               so that a full width of cloth starts at that edge
+               so that a full width of cloth starts at that edge, or its hem
             x  square to it, which is a crosscut. It keeps the slide.
             Cloth stretches least along its seams.
             A red X marks each place where a pocket crosses a seam.

@@ -4,7 +4,7 @@ import ./battens { Height, Length, Tilt }
 import ./cloth { Cloth }
 import ./design { Angle, Design }
 import ./plan { Refusal }
-import ./sail { Deepest, Distance }
+import ./sail { Deepest, Distance, Hem }
 import ./units
 
 pub type Part = seams | corner(Size) | edge(Size) | batten(Size) | cloth
@@ -37,6 +37,7 @@ pub type Dial =
   | corner_y(Size)
   | deepest(Size)
   | depth(Size)
+  | hem(Size)
   | batten_length(Size)
   | batten_height(Size)
   | tilt(Size)
@@ -49,7 +50,7 @@ pub fn Part.dials(self) -> List<Dial> {
   match self {
     :seams => [:swing, :slide]
     :corner(i) => [:corner_x(i), :corner_y(i)]
-    :edge(i) => [:deepest(i), :depth(i)]
+    :edge(i) => [:deepest(i), :depth(i), :hem(i)]
     :batten(i) => [:batten_length(i), :batten_height(i), :tilt(i), :pocket_width(i)]
     :cloth => [:cloth_width, :overlap]
   }
@@ -66,6 +67,7 @@ pub fn Dial.reading(self, drawn: Design) -> (Text, Text) {
     :deepest(i) => ("deepest", "{corners[i].bow.deepest_at}% from {drawn.sail.corner_name(i)}")
     :depth(i) if corners[i].bow.depth < 0 => ("bow", "{-corners[i].bow.depth} mm hollow")
     :depth(i) => ("bow", "{corners[i].bow.depth} mm round")
+    :hem(i) => ("hem", "{corners[i].hem} mm")
     :batten_length(i) => ("length", "{drawn.battens[i].length} mm")
     :batten_height(i) => ("height", "{units.percent(drawn.battens[i].height)} up leech")
     :tilt(i) => ("tilt", units.degrees(drawn.battens[i].tilt))
@@ -97,6 +99,7 @@ pub fn Dial.turn(self, edit drawn: Design, sign: Int, step: Step) {
     :deepest(i) =>
       corners[i].bow.deepest_at = in_range(Deepest.of(corners[i].bow.deepest_at + small))
     :depth(i) => corners[i].bow.depth = in_range(Distance.of(corners[i].bow.depth + length))
+    :hem(i) => corners[i].hem = in_range(Hem.of(corners[i].hem + length))
     :batten_length(i) => slats[i].length = in_range(Length.of(slats[i].length + length))
     :batten_height(i) => slats[i].height = in_range(Height.of(slats[i].height + tenths))
     :tilt(i) => slats[i].tilt = in_range(Tilt.of(slats[i].tilt + tenths))

@@ -4,7 +4,7 @@ import extra/tui { Key, Run, Style }
 import ./app { App, Notice }
 import ./drawing { selected_style, warning_style }
 import ./folder { Folder }
-import ./parts { Step }
+import ./parts { Dial, Step }
 import ./pages { Page }
 import ./panel_list
 import ./plan { Plan }
@@ -37,8 +37,14 @@ const dial_keys: List<DialKeys> = [
   DialKeys { label: "← →", down: :left, up: :right },
   DialKeys { label: "↓ ↑", down: :down, up: :up },
   DialKeys { label: "[ ]", down: :char('['), up: :char(']') },
-  DialKeys { label: ", .", down: :char(','), up: :char('.') },
 ]
+
+// These narrow and widen a pocket or a hem, wherever its dial comes.
+const width_keys = DialKeys { label: ", .", down: :char(','), up: :char('.') }
+
+fn keys_of(dial: Dial, index: Size) -> DialKeys {
+  if dial is :pocket_width(_) | :hem(_) { width_keys } else { dial_keys[index] }
+}
 
 pub fn show(edit state: App, edit files: Folder) {
   ui.intercept_keys(_ => {
@@ -121,8 +127,9 @@ fn selection_keys(edit state: App) {
 
 fn editing_keys(edit state: App) {
   for index, dial in state.selected.dials() {
-    if ui.is_pressed(dial_keys[index].down) { state.turn(dial, -1) }
-    if ui.is_pressed(dial_keys[index].up) { state.turn(dial, 1) }
+    keys = keys_of(dial, index)
+    if ui.is_pressed(keys.down) { state.turn(dial, -1) }
+    if ui.is_pressed(keys.up) { state.turn(dial, 1) }
   }
 
   if ui.is_pressed(:char('a')) { state.add_batten() }
@@ -154,7 +161,7 @@ fn selected_part(state: App) {
   ui.panel(state.selected.title(drawn), padding: (1, 0), border_style: selected_style, () => {
     for index, dial in state.selected.dials() {
       (name, value) = dial.reading(drawn)
-      reading(dial_keys[index].label, name, value)
+      reading(keys_of(dial, index).label, name, value)
     }
 
     if state.selected is :seams | :edge(_) {

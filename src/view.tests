@@ -4,10 +4,10 @@ import system { FakeDisk }
 import ./battens { Batten }
 import ./cloth { Cloth }
 import ./design { Design, FirstSeam }
-import ./model { model_is_lower_edge, model_outline, model_seams_crossed, model_warnings }
+import ./model { model_hem, model_is_lower_edge, model_seams_crossed, model_warnings }
 import ./sail { Corner, Distance, Sail }
-import ./samples { plain_design, random_plan }
-import ./sewing { read_pieces }
+import ./samples { each_plan, plain_design, random_plan }
+import ./sewing { Piece, read_pieces }
 import ./geometry
 import ./axes
 
@@ -199,7 +199,7 @@ test "the slide before p makes no difference, and one u brings it back" (
   offset: Distance,
   choice: u8,
 ) {
-  drawn = random_plan(seed).design
+  drawn = each_plan(seed).design
   slid = Design { ..drawn, first_seam: FirstSeam { ..drawn.first_seam, offset } }
   keys = select_edge(choice % drawn.sail.corners.size) + "p"
   expect plan_after(slid, keys).design == plan_after(drawn, keys).design
@@ -213,7 +213,7 @@ test "p starts a full width at any edge, and cuts no more panels than it must" (
   seed: u32,
   roll: Cloth?,
 ) {
-  var drawn = random_plan(seed).design
+  var drawn = each_plan(seed).design
   drawn.cloth = roll else drawn.cloth
   Cloth { width, overlap } = drawn.cloth
   for edge in 0..drawn.sail.corners.size {
@@ -221,7 +221,8 @@ test "p starts a full width at any edge, and cuts no more panels than it must" (
     expect made.design.angle_to_cloth(edge) == 0
     expect Design { ..made.design, first_seam: drawn.first_seam } == drawn
 
-    levels = geometry.Span.around(model_outline(made.design).map(side => axes.nearest(side.0.y)))
+    outside = List.filled_by(drawn.sail.corners.size, i => model_hem(made.design, i)).join([])
+    levels = geometry.Span.around(outside.map(place => axes.nearest(place.y)))
     (first, last) = (made.panels[0].strip, made.panels[made.panels.size - 1].strip)
     expect (first.low - levels.low).abs() <= 1 and (last.high - levels.high).abs() <= 1
 
@@ -245,12 +246,95 @@ test "x swings the seams and keeps their slide" {
 test "only p and the slide's own arrows change the slide" (offset: Distance) {
   var drawn = Design.starter()
   drawn.first_seam.offset = offset
-  var edits: List<Text> = ["x", "ex", "eeex", left, right, "a", "bd", "t", "b]", "b."]
+  var edits: List<Text> = ["x", "ex", "eeex", left, right, "a", "bd", "t", "b]", "b.", "e."]
   for part in ["c", "cc", "e", "ee", "b", "w"] { edits += [part + right, part + up] }
 
   for keys in edits {
     expect plan_after(drawn, keys).design.first_seam.offset == offset
   }
+}
+
+// Selects each edge in turn, and widens its hem from 0.
+fn hem_keys(hems: [Size]) -> Text {
+  hems
+    .map(hem => "e3{".".repeat(hem / 100)}2{".".repeat(hem / 10 % 10)}1{".".repeat(hem % 10)}")
+    .join("")
+}
+
+fn hems_of(drawn: Design) -> List<Int> { drawn.sail.corners.map(corner => Int(corner.hem)) }
+
+fn lengths(made: Plan) -> List<Int> { made.panels.map(panel => panel.length()) }
+
+fn level_triangle(offset: Distance) -> Design {
+  Design { ..triangle((3000, 0), (0, 4000)), first_seam: FirstSeam { angle: 0, offset } }
+}
+
+test "an edge has keys for its hem, which its box shows, and which can be undone" {
+  expect hems_of(design_after("ee..2..,1...,[]")) == [0, 212, 0]
+  expect sidebar_of(screen_after("ee2..")).has(", . hem 20 mm")
+  expect design_after("e.u") == Design.starter() and design_after("e.ur") == design_after("e.")
+  expect design_after(".c.w.") == Design.starter()
+}
+
+test "a hem can't go below 0 or above 1000" {
+  (keys, hem) = each(("e1,", 0), ("e2.3,", 10), ("e..........1.", 1000))
+  (state, screen) = typed_into(App.new(Plan.of(level_triangle(0))), keys)
+  expect screen.contains("Not changed: it can't go that far.")
+  expect hems_of(state.plan.design) == [hem, 0, 0]
+}
+
+test "a hem that's too wide for its hollow is refused, and so is deepening the hollow" {
+  corners = [(0, 0), (1000, 0), (1000, 1000), (0, 1000)].map(((x, y)) => Corner { x, y })
+  var drawn = Design { ..level_triangle(0), sail: Sail { corners } }
+  drawn.sail.corners[0].bow.depth = -500
+  (keys, depth) = each(("e...", -500), ("e..{down}{down}", -600))
+  (state, screen) = typed_into(App.new(Plan.of(drawn)), keys)
+  expect screen.contains("Not changed: a hollow is too tight for its hem.")
+  expect hems_of(state.plan.design) == [200, 0, 0, 0]
+  expect state.plan.design.sail.corners[0].bow.depth == depth
+}
+
+fn marks_of(piece: Piece, name: Str) -> List<(Int, Int)> {
+  piece.lines
+    .filter(line => line.name == name)
+    .flat_map(line => line.marks.map(mark => (axes.nearest(mark.x), axes.nearest(mark.y))))
+}
+
+test "the panels and seams include the hems, and the heading has the finished sail" {
+  made = plan_after(level_triangle(100), hem_keys([40, 25, 60]))
+  expect widths(made) == [155, 910, 910, 910, 910, 335]
+  expect lengths(made) == [3080, 3016, 2345, 1674, 1002, 331]
+
+  list = panel_list.text(made)
+  expect list.contains("""
+    Sail: foot 3000, leech 5000, luff 4000, area 6.00 m²
+    Hems: foot 40, leech 25, luff 60
+    Cloth: 910 wide, 15 overlap, laid at 0.0°
+    Cut: 6 panels from 11.45 m of cloth
+    """)
+
+  expect list.count("seam 1/2: 3016 long") == 2
+
+  pieces = read_pieces(list)
+  expect marks_of(pieces[0], "foot") == [(60, 0), (3060, 0)]
+  expect marks_of(pieces[0], "foot fold") == [(60, 40), (3060, 40)]
+  expect marks_of(pieces[0], "clew") == [(3060, 0), (3080, 55)]
+  expect marks_of(pieces[0], "tack") == [(0, 40), (60, 0)]
+  expect marks_of(pieces[5], "head") == [(80, 335), (0, 320)]
+}
+
+test "a sleeve on the luff has the only fold, and stays as a throat comes and goes" {
+  made = plan_after(level_triangle(0), hem_keys([0, 0, 250]))
+  expect widths(made) == [910, 910, 910, 910, 420]
+  expect lengths(made) == [3250, 2579, 1908, 1236, 565]
+  expect units.meters(made.cloth_length()) == "9.54 m"
+  for piece in read_pieces(panel_list.text(made)) {
+    expect piece.lines.filter(line => not line.is_cut()).map(line => line.name) == ["luff fold"]
+    expect marks_of(piece, "luff fold") == [(250, piece.width), (250, 0)]
+  }
+
+  expect hems_of(plan_after(made.design, "t").design) == [0, 0, 0, 250]
+  expect panel_list.text(plan_after(made.design, "tt")) == panel_list.text(made)
 }
 
 test "edits are undone and redone in order, and a new edit ends the redoing" {
@@ -329,7 +413,7 @@ test "the table marks the panel whose upper seam has a pocket on it" {
 }
 
 test "the table agrees with the list, and has an X for each seam that's crossed" (seed: u32) {
-  made = random_plan(seed)
+  made = each_plan(seed)
   crossed = made.pockets.flat_map(pocket => model_seams_crossed(made, pocket))
   var expected = List<Text>()
   for index, piece in read_pieces(panel_list.text(made)) {
