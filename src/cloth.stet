@@ -77,6 +77,14 @@ pub fn Cloth.strips(self, sail: Span, first_seam: Int) -> List<Span> {
   strips
 }
 
+// Whether one of the strips that cover a wider band wouldn't be laid for the band `sail` alone.
+// It's below the last seam at or under the sail, or the strip before it already reaches the sail's
+// top.
+pub fn is_spare(strips: [Span], index: Size, sail: Span) -> Bool {
+  if index + 1 < strips.size and strips[index + 1].low <= sail.low { return true }
+  index > 0 and sail.low < strips[index].low and sail.high <= strips[index - 1].high
+}
+
 // Where to put the first seam so that the strips start with a full width on one side of the band
 // `sail`. Of all the places that give those strips, it's the nearest to 0, and positive at a tie.
 pub fn Cloth.first_seam_from(self, sail: Span, side: Side) -> Int {

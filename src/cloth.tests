@@ -36,3 +36,21 @@ test "of the first seams that give the same strips, the nearest to 0 is chosen" 
     }
   }
 }
+
+test "the strips that aren't spare are just those that the narrower band takes" {
+  roll = Cloth { width: 50, overlap: each(0, 7, 25) }
+  (below, above) = (each(0, 1, 30, 120), each(0, 1, 30, 120))
+  for low in -55..=0 {
+    for length in [1, 7, 25, 43, 49, 50, 51, 120] {
+      sail = Span { low, high: low + length }
+      strips = roll.strips(Span { low: low - below, high: sail.high + above }, 0)
+      var needed = List<Span>()
+      for index, strip in strips {
+        if is_spare(strips, index, sail) { continue }
+        needed.push(Span { low: sail.nearest(strip.low), high: sail.nearest(strip.high) })
+      }
+
+      expect needed == roll.strips(sail, 0)
+    }
+  }
+}

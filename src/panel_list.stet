@@ -65,8 +65,9 @@ fn summary(made: Plan) -> Text {
 }
 
 fn warnings(made: Plan) -> Text {
-  lines = made.warnings().map(warning => "! {warning}")
-  if lines.is_empty() { "No pocket crosses a seam." } else { lines.join("\n") }
+  var lines = made.warnings().map(warning => "! {warning}")
+  if lines.is_empty() { lines.push("No pocket crosses a seam.") }
+  (lines + made.hem_warnings().map(warning => "! {warning}")).join("\n")
 }
 
 fn panel_section(made: Plan, index: Size, folds: [Line]) -> Text {

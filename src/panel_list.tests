@@ -87,6 +87,24 @@ test "the head of the list warns of every batten that's on a seam" (seed: u32) {
   expect list.contains("No pocket crosses a seam.") == expected.is_empty()
 }
 
+test "with hems, it also warns of each panel that the sail wouldn't have without them" (seed: u32) {
+  made = hemmed_plan(seed)
+  var bare = copy made.design
+  for edit corner in bare.sail.corners { corner.hem = 0 }
+
+  // A panel of the bare sail is the highest one that starts at or below it.
+  needed = Plan.of(bare).panels
+    .filter_map(own => made.panels.find_last_where(panel => panel.strip.low <= own.strip.low))
+  var expected = model_warnings(made)
+  expect text(made).contains("No pocket crosses a seam.") == expected.is_empty()
+  for index in 0..made.panels.size {
+    if not needed.has(index) { expected.push("Panel {index + 1} is only for a hem") }
+  }
+
+  expect text(made).lines().filter_map(line => line.strip_prefix("! ")).join("\n")
+    == expected.join("\n")
+}
+
 fn expect_to_fit(made: Plan) {
   pieces = read_pieces(text(made))
   expect pieces.size == made.panels.size

@@ -1,6 +1,7 @@
 // A design with its panels and pockets worked out. The screen and the saved list both show a Plan,
 // so its claims are the program's rules.
 import ./battens { Pocket }
+import ./cloth
 import ./coverage
 import ./design { Design }
 import ./geometry { Line, Point }
@@ -120,6 +121,18 @@ pub fn Plan.warnings(self) -> List<Text> {
       [only] => lines.push("Batten {index + 1} crosses seam {only}")
       [first, .., last] => lines.push("Batten {index + 1} crosses seams {first} to {last}")
     }
+  }
+
+  lines
+}
+
+// A line for each panel that the sail wouldn't need without its hems.
+pub fn Plan.hem_warnings(self) -> List<Text> {
+  finished = geometry.height(@design.sail.outline(@design.cloth_axes()))
+  strips = @panels.map(panel => panel.strip)
+  var lines = List<Text>()
+  for index in 0..strips.size {
+    if cloth.is_spare(strips, index, finished) { lines.push("Panel {index + 1} is only for a hem") }
   }
 
   lines

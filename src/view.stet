@@ -187,13 +187,19 @@ fn reading(keys: Str, name: Str, value: Str) {
 fn warnings(made: Plan) {
   lines = made.warnings()
   if lines.is_empty() {
-    return ui.label("  No pocket crosses a seam.", style: Style { color: :green })
+    ui.label("  No pocket crosses a seam.", style: Style { color: :green })
   }
 
+  warning_lines("X", lines, "do")
+  warning_lines("!", made.hem_warnings(), "are")
+}
+
+// `verb` is for the count of those that don't fit.
+fn warning_lines(sign: Str, lines: [Text], verb: Str) {
   shown = if lines.size > max_warnings_shown { max_warnings_shown - 1 } else { lines.size }
-  for line in lines[..shown] { ui.text("X {line}", style: warning_style) }
+  for line in lines[..shown] { ui.text("{sign} {line}", style: warning_style) }
   if shown < lines.size {
-    ui.label("X and so do {lines.size - shown} more", style: warning_style)
+    ui.label("{sign} and so {verb} {lines.size - shown} more", style: warning_style)
   }
 }
 

@@ -337,6 +337,63 @@ test "a sleeve on the luff has the only fold, and stays as a throat comes and go
   expect panel_list.text(plan_after(made.design, "tt")) == panel_list.text(made)
 }
 
+test "p starts at the cut line, and a wider hem keeps the slide and warns of its panel" {
+  drawn = plan_after(level_triangle(100), hem_keys([40, 25, 60])).design
+  laid = plan_after(drawn, "ep")
+  expect laid.design.first_seam.offset == -40 and widths(laid) == [910, 910, 910, 910, 475]
+
+  // The exact lengths add up to 8852.5, which is 8.85 m to the nearest, but cloth is rounded up.
+  expect lengths(laid) == [3080, 2450, 1779, 1108, 436]
+  expect units.meters(laid.cloth_length()) == "8.86 m" and laid.hem_warnings().is_empty()
+
+  wider = plan_after(drawn, "ep2.")
+  expect wider.design.first_seam.offset == -40 and widths(wider) == [25, 910, 910, 910, 910, 475]
+
+  // Likewise, these come to 11890.2.
+  expect lengths(wider) == [3038] + lengths(laid)
+  expect units.meters(wider.cloth_length()) == "11.90 m"
+  expect panel_list.text(wider).contains("\n! Panel 1 is only for a hem\n")
+  expect sidebar_of(screen_of(wider)).has("! Panel 1 is only for a hem")
+
+  again = plan_after(drawn, "ep2.p")
+  expect again.design.first_seam.offset == -50 and widths(again) == [910, 910, 910, 910, 485]
+  expect not screen_of(again).contains("only for a hem")
+  expect plan_after(drawn, "ep2.puu").design == laid.design
+}
+
+test "the starter's hems fit its seven panels, until the foot's is 60" {
+  made = plan_after(Design.starter(), hem_keys([40, 25, 60]))
+  expect widths(made) == [906, 910, 910, 910, 910, 910, 740]
+  expect made.warnings().is_empty() and made.hem_warnings().is_empty()
+  expect screen_of(made).contains("9.85 m², 7 panels, 14.51 m of cloth")
+
+  wider = plan_after(Design.starter(), hem_keys([60, 25, 60]))
+  expect wider.panels.size == 8 and widths(wider)[0] == 30
+  expect wider.hem_warnings() == ["Panel 1 is only for a hem"]
+}
+
+test "a pocket is marked at a seam that a hem added" {
+  keys = "p" + hem_keys([0, 25])
+  made = plan_after(Design.starter(), keys)
+  expect made.design.first_seam.offset == 295 and widths(made) == [310, 910, 910, 910, 40]
+  expect made.hem_warnings() == ["Panel 5 is only for a hem"]
+  expect made.warnings() == [
+    "Batten 1 crosses seam 3/4",
+    "Batten 2 crosses seams 3/4 to 4/5",
+    "Batten 3 crosses seam 3/4",
+  ]
+
+  again = plan_after(Design.starter(), keys + "p")
+  expect again.design.first_seam.offset == 320 and widths(again) == [335, 910, 910, 910]
+}
+
+test "the screen counts the panels for a hem that it has no room to name" {
+  drawn = Design { ..level_triangle(0), cloth: Cloth { width: 200, overlap: 0 } }
+  screen = screen_of(plan_after(drawn, hem_keys([1000])))
+  expect sidebar_of(screen).filter(line => line.starts_with("!"))
+    == [1, 2, 3].map(number => "! Panel {number} is only for a hem") + ["! and so are 2 more"]
+}
+
 test "edits are undone and redone in order, and a new edit ends the redoing" {
   edits = "{left}bdt"
   expect design_after(edits + "u") == design_after("{left}bd")
@@ -399,7 +456,7 @@ test "four warnings are shown in full, and a fifth makes it three and a count" {
 }
 
 test "the screen names or counts every batten that's on a seam" (seed: u32) {
-  made = random_plan(seed)
+  made = each_plan(seed)
   (screen, all) = (screen_of(made), model_warnings(made).map(line => "X {line}"))
   expected = if all.size <= 4 { all } else { all[..3] + ["X and so do {all.size - 3} more"] }
   expect sidebar_of(screen).join(" ").contains(expected.join(" "))  // A long one wraps.
