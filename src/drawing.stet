@@ -3,6 +3,7 @@ import extra/tui { Frame, Style }
 import ./axes { Axes, Vector }
 import ./dots { Dots, dots_per_column, dots_per_row }
 import ./geometry { Point, Span }
+import ./hems { CutLine }
 import ./parts { Part }
 import ./plan { Plan }
 import ./sail { Sail }
@@ -12,12 +13,17 @@ pub const selected_style = Style { color: :yellow, bold: true }
 
 const seam_style = Style { color: :cyan }
 const pocket_style = Style { color: :green }
+const cut_style = Style { color: :magenta }
+
+// In dots. The gaps are longer than a cell, so a cut line shows through the fold of a narrow hem.
+const dash_length = 3.0
+const dash_spacing = 10.0
 
 // Maps the floor to the dots of a frame.
 data Camera { target: Vector, center: Vector, scale: F64 }
 
 fn Camera.fit(shape: Sail, frame: Frame) -> Camera {
-  outline = shape.outline(Axes.floor())
+  outline = geometry.joined(CutLine.around(shape).lines(Axes.floor()))
   (xs, ys) = (geometry.reach(outline), geometry.height(outline))
 
   // Rounding the bounds outward keeps the picture still while a corner moves a little.
@@ -44,6 +50,25 @@ type Picture { camera: Camera, grid: Dots, labels: List<Label> = [] }
 fn Picture.line(edit self, places: [Vector], style: Style) {
   for i in 1..places.size {
     @grid.line(@camera.dot(places[i - 1]), @camera.dot(places[i]), style)
+  }
+}
+
+fn Picture.dashed_line(edit self, places: [Vector], style: Style) {
+  var dash = 0.0  // Where the next dash starts, measured from `from`.
+  for i in 1..places.size {
+    (from, to) = (@camera.dot(places[i - 1]), @camera.dot(places[i]))
+    length = (to - from).length()
+    loop {
+      (start, end) = (max(dash, 0), min(dash + dash_length, length))
+      if start < end {
+        @grid.line(from.mix(to, start / length), from.mix(to, end / length), style)
+      }
+
+      if end == length { break }
+      dash += dash_spacing
+    }
+
+    dash -= length
   }
 }
 
@@ -120,10 +145,24 @@ fn number_panels(edit picture: Picture, made: Plan) {
 }
 
 fn draw_outline(edit picture: Picture, shape: Sail, selected: Part) {
-  for edge in 0..shape.corners.size { picture.line(shape.curve(edge), Style {}) }
-  if selected is :edge(edge) { picture.line(shape.curve(edge), selected_style) }
+  if shape.has_hems() {
+    around = CutLine.around(shape).places()
+    picture.line(around + around[..1], cut_style)
+  }
+
+  for edge in 0..shape.corners.size { draw_edge(edit picture, shape, edge, Style {}) }
+  if selected is :edge(edge) { draw_edge(edit picture, shape, edge, selected_style) }
   if selected is :corner(corner) {
     picture.label(shape.corners[corner].place(), "O", selected_style)
+  }
+}
+
+// As on a paper pattern, a solid line is cut, and a dashed one is folded.
+fn draw_edge(edit picture: Picture, shape: Sail, edge: Size, style: Style) {
+  if shape.corners[edge].hem == 0 {
+    picture.line(shape.curve(edge), style)
+  } else {
+    picture.dashed_line(shape.curve(edge), style)
   }
 }
 

@@ -1,7 +1,7 @@
 import ./battens { Batten }
 import ./design { Design }
 import ./model { model_crossing, sides_of }
-import ./samples { plain_design, random_plan }
+import ./samples { each_plan, hemmed_plan, plain_design }
 
 fn frame_of(made: Plan, size: (Int, Int), selected: Part) -> Frame {
   var frame = Frame.new(size)
@@ -30,7 +30,7 @@ test "a plain sail with a pocket on its first seam" {
 }
 
 test "a crossing is marked in a picture of any size" (seed: u32, columns: u8, rows: u8) {
-  made = random_plan(seed)
+  made = each_plan(seed)
   marks = picture_of(made, (Int(columns) + 1, Int(rows) / 4 + 1)).count("X")
 
   // Crossings that are close together may share a cell.
@@ -78,7 +78,7 @@ test "there's an X at every crossing and nowhere else, whatever is selected" (
   columns: u8,
   rows: u8,
 ) {
-  made = random_plan(seed)
+  made = each_plan(seed)
   choices = parts.parts_of(made.design)
   frame = frame_of(made, (256 - Int(columns), 64 - Int(rows) / 4), choices[seed % choices.size])
   camera = Camera.fit(made.design.sail, frame)
@@ -106,7 +106,7 @@ fn expect_line(cells: [Cell], from: Vector, to: Vector) {
 }
 
 test "every pocket and every seam is drawn" (seed: u32) {
-  made = random_plan(seed)
+  made = each_plan(seed)
   frame = frame_of(made, (80, 40), :cloth)
   (camera, cells) = (Camera.fit(made.design.sail, frame), inked_cells(frame))
   for (from, to) in made.pockets.flat_map(pocket => sides_of(pocket)) {
@@ -136,4 +136,43 @@ test "a pocket is red only if it crosses a seam" {
   })
 
   expect colors == [:red, :green]
+}
+
+test "all of the cut line is in the picture" (seed: u32) {
+  made = hemmed_plan(seed)
+  frame = frame_of(made, (40, 20), :cloth)
+  (camera, cells) = (Camera.fit(made.design.sail, frame), inked_cells(frame))
+  baseline = made.design.cloth_axes()
+  for side in geometry.joined(made.edges) {
+    expect_line(cells, camera.dot(baseline.place(side.from)), camera.dot(baseline.place(side.to)))
+  }
+}
+
+test "a sleeve's cut line is solid, and its fold is dashed" {
+  var drawn = plain_design()
+  drawn.sail.corners[2].hem = 300
+  expect picture_of(Plan.of(drawn), (22, 12)).trim_end() == """
+     ⡖⠒⢲⢄
+     ⡇ 3⠈⠢⡀
+     ⡗⠒⢒⠒⠒⠓⢄
+     ⡇ ⠸   ⠈⠢⡀
+     ⡇   2   ⠑⢄
+     ⡇ ⢰      ⠈⠢⡀
+     ⡇ ⠈        ⠑⢄
+     ⡏⠉⢉⠉⠉⠉⠉⠉⠉⠉⠉⠉⠉⠢⡀
+     ⡇ ⠸           ⠑⢄
+     ⡇       1      ⠈⠢⡀
+     ⡇ ⢰              ⠑⢄
+     ⠧⠤⠬⠤⠤⠤⠤⠤⠤⠤⠤⠤⠤⠤⠤⠤⠤⠤⠬⠦
+    """
+}
+
+test "a hem that's too narrow to see shows both lines' colors by turns" {
+  var drawn = Design.starter()
+  (edge, hem) = (each(0..3), each(0, 1, 25, 60))
+  drawn.sail.corners[edge].hem = hem
+  cells = inked_cells(frame_of(Plan.of(drawn), (41, 22), :edge(edge)))
+  cut = cells.count(cell => cell.style == cut_style)
+  expect if hem == 0 { cut == 0 } else { cut >= 5 }
+  expect cells.count(cell => cell.style == selected_style) >= 5
 }

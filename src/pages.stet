@@ -19,6 +19,7 @@ pub const help = """
   SAIL      a  add a batten   d  delete the selected batten
             t  add or remove the throat, a fourth corner
             u  undo           r  redo
+            A hem is cut on the magenta line, and folds on the dashed one.
 
   PANELS    l  read the panel list      PgUp, PgDn  scroll the table
             s  save the sail and its list        q  quit
