@@ -95,7 +95,11 @@ fn Segment.transposed(self) -> Segment {
 }
 
 // The part of the segment that's in a span of x.
-pub fn Segment.clip_along(self, xs: Span) -> Segment? { @transposed().clip(xs)?.transposed() }
+pub fn Segment.clip_along(self, xs: Span) -> Segment? {
+  claim if result is some(kept) { @band().has(kept.from.y) and @band().has(kept.to.y) }
+
+  @transposed().clip(xs)?.transposed()
+}
 
 // Keeps the part of the segment that's in a span of x, and presses the rest flat against the span's
 // ends. Just moving its ends would tilt the part that's kept.
