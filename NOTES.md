@@ -32,7 +32,8 @@
 - In a notch that's sharper than a right angle, the cut stops where the two cut lines meet, even if
   one edge has no hem. The rest of that edge is under its neighbor's hem, and has no marks. A hem
   ends where it reaches the sail on the notch's other side, so it's narrower there.
-- Hems at an inward corner are refused if one buries the other's whole cut line.
+- Hems at an inward corner are refused if one buries the other's whole cut line, or reaches so far
+  over it that it comes out past the cut line on the far side (rule 2).
 - A hollow is too tight if its radius is less than its hem, anywhere that its cut line is cut.
 - A corner whose two hems end at the same mark has no cut of its own in the list.
 - A fold that's in an overlap is marked on both panels. One that lies along a panel's very side is

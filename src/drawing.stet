@@ -145,11 +145,7 @@ fn number_panels(edit picture: Picture, made: Plan) {
 }
 
 fn draw_outline(edit picture: Picture, shape: Sail, selected: Part) {
-  if shape.has_hems() {
-    around = CutLine.around(shape).places()
-    picture.line(around + around[..1], cut_style)
-  }
-
+  if shape.has_hems() { picture.line(CutLine.around(shape).places(), cut_style) }
   for edge in 0..shape.corners.size { draw_edge(edit picture, shape, edge, Style {}) }
   if selected is :edge(edge) { draw_edge(edit picture, shape, edge, selected_style) }
   if selected is :corner(corner) {

@@ -17,7 +17,8 @@ pub type CutLine {
   shape: Sail,
   // The places along each edge's cut. A corner is cut from the end of one to the start of the next.
   cuts: List<List<Vector>>,
-  is_joined: Bool = true,  // The hems meet at every inward corner.
+  // The paths around the parts of hems that aren't cut, because they overlap at an inward corner.
+  buried: List<List<Vector>> = [],
 }
 
 pub fn CutLine.around(shape: Sail) -> CutLine {
@@ -78,8 +79,10 @@ fn CutLine.trim(edit self, edge: Size) {
     before = onward(before, met.step, met.place)
   } else if first_meeting(after, [corner, before[0]]) is some(met) {
     after = onward(after, met.step, met.place)
-  } else {
-    @is_joined = false
+  }
+
+  for (whole, kept) in [(@cuts[edge].reversed(), before), (@cuts[next], after)] {
+    @buried.push([corner] + whole[..whole.size - kept.size + 1] + kept[..1])
   }
 
   @cuts[edge] = before.reversed()
@@ -123,8 +126,8 @@ fn CutLine.close_gap(edit self, edge: Size) {
   if (start - @cuts[edge][last]).length() < max_stray { @cuts[edge][last] = start }
 }
 
-// Places all the way around, counterclockwise.
-pub fn CutLine.places(self) -> List<Vector> { @cuts.join([]) }
+// Places all the way around, counterclockwise, and back to the first.
+pub fn CutLine.places(self) -> List<Vector> { @cuts.join([]) + @cuts[0][..1] }
 
 // The cuts in order, as measured from these axes. Each has its edge's name, or its corner's.
 pub fn CutLine.lines(self, baseline: Axes) -> List<Line> {
@@ -156,7 +159,13 @@ pub fn CutLine.flaw(self) -> Flaw? {
     if @doubles_back(edge) { return :too_tight }
   }
 
-  if not @is_joined or is_tangled(@places()) { :tangled } else { none }
+  // An untangled line that goes around all that's buried goes around the whole sail and its hems.
+  around = @places()
+  if is_tangled(around) or not @buried.all(path => encloses(around, path)) {
+    :tangled
+  } else {
+    none
+  }
 }
 
 // A cut runs backward wherever its hem is wider than a hollow's radius, unless that part is buried.
@@ -171,9 +180,44 @@ fn CutLine.doubles_back(self, edge: Size) -> Bool {
 }
 
 // In whole millimeters, rounding alone could tangle the short steps beside a corner.
-fn is_tangled(places: [Vector]) -> Bool {
+fn is_tangled(around: [Vector]) -> Bool {
   floor = Axes.floor()
-  var points = (places + places[..1]).map(place => floor.measure(place / hair))
+  var points = around.map(place => floor.measure(place / hair))
   points.dedup()
   geometry.is_tangled(geometry.path(points))
+}
+
+// Whether all of a path is inside the line, or as near to it as two cuts can stray.
+fn encloses(around: [Vector], path: [Vector]) -> Bool {
+  for step in 1..path.size {
+    (from, to) = (path[step - 1], path[step])
+    var stops: List<Vector> = [from, to]
+    for i in 1..around.size {
+      if crossing(from, to, around[i - 1], around[i]) is some(place) { stops.push(place) }
+    }
+
+    // From one stop to the next, the step is all inside or all outside.
+    stops.sort_by(stop => (stop - from).length())
+    middles = List.filled_by(stops.size - 1, i => stops[i].mix(stops[i + 1], 0.5))
+    if (middles + [from, to]).any(place => distance_outside(around, place) > 2 * max_stray) {
+      return false
+    }
+  }
+
+  true
+}
+
+fn distance_outside(around: [Vector], place: Vector) -> F64 {
+  var is_inside = false, least = F64.infinity()
+  for i in 1..around.size {
+    (from, to) = (around[i - 1] - place, around[i] - place)
+    if (from.y > 0) != (to.y > 0) and (from.cross(to) > 0) == (to.y > 0) {
+      is_inside = not is_inside
+    }
+
+    along = (to - from).normalize_or_zero()
+    least = min(least, (from + along * (-from.dot(along)).clamp(0, (to - from).length())).length())
+  }
+
+  if is_inside { 0 } else { least }
 }

@@ -115,17 +115,48 @@ test "in a square notch or a sharper one, an edge with no hem is cut as far as t
     == ["head (-2000, 0) to (-100, 1900)", "luff (-100, 1900) to (-100, 0)"]
 }
 
-test "a hem stops at the other side of its notch, however thin the sail is there" {
-  thin = sail_of([(0, 0, 0), (100, 2400, 0), (-2000, 0, 0), (0, 2000, 300)])
-  expect cuts_of(thin)[1..3]
-    == ["leech (100, 2400) to (-2000, 0)", "head (-2000, 0) to (-300, 1700)"]
-}
-
 test "a hem can't bury its neighbor's whole cut" {
-  var shape = sail_of([(0, 0, 0), (3000, 9000, 0), (-100, 1900, each(0, 10)), (0, 2000, 80)])
+  var shape = sail_of([(0, 0, 0), (100, 9000, 0), (-100, 1900, each(0, 10)), (0, 2000, 80)])
   expect flaw_of(shape) is none
 
   shape.corners[3].hem = 300
+  expect flaw_of(shape) == :tangled
+}
+
+test "nor reach across a notch, and out on the far side of the sail" {
+  var thin = sail_of([(0, 0, 0), (100, 2400, 0), (-2000, 0, 0), (0, 2000, 240)])
+  expect cuts_of(thin)[2] == "head (-2000, 0) to (-240, 1760)"
+
+  thin.corners[3].hem = 260
+  expect flaw_of(thin) == :tangled
+}
+
+test "nor be trimmed in a way that cuts off some of the sail, or of a hem" {
+  corners: List<(Distance, Distance, Distance, sail.Deepest, Hem)> = match each(0..3) {
+    0 => [
+      (-368, 1156, 0, 56, 0),
+      (-2186, 904, 365, 61, 692),
+      (610, -786, 1598, 64, 54),
+      (644, -1005, 172, 41, 54),
+    ]
+    1 => [(212, -241, 210, 37, 1), (232, -175, 0, 35, 67), (325, -207, 242, 32, 2)]
+    else => [
+      (-249, 156, 0, 47, 0),
+      (-258, -299, 192, 57, 0),
+      (-4, 280, 0, 50, 984),
+      (-65, 249, 110, 36, 495),
+    ]
+  }
+
+  shape = Sail {
+    corners: corners.map(((x, y, depth, deepest_at, hem)) => Corner {
+      x,
+      y,
+      bow: Bow { depth, deepest_at },
+      hem,
+    }),
+  }
+
   expect flaw_of(shape) == :tangled
 }
 
@@ -147,4 +178,11 @@ test "a hollow isn't too tight where its hem is buried" {
 
   shape.corners[2].hem = 0
   expect flaw_of(shape) == :too_tight
+}
+
+test "a horn whose edges close up at its tip can still be hemmed" {
+  // At a depth of 937.5, the leech arrives at the head along the luff.
+  var shape = sail_of([(0, 0, 25), (3000, 0, 25), (0, 4000, 25)])
+  shape.corners[1].bow.depth = each(-930, -937, -938, -940)
+  expect cuts_of(shape).has("head (25, 4000) to (-25, 4000)")
 }

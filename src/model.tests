@@ -38,14 +38,6 @@ pub fn model_corner(drawn: Design, corner: Size) -> List<Vector> {
   if (from - place).cross(to - place) < 0 { [from, place, to] } else { [from, to] }
 }
 
-// Whether the stroke from one place to another crosses any of the sides.
-pub fn is_blocked(sides: [(Vector, Vector)], start: Vector, end: Vector) -> Bool {
-  sides.any(((from, to)) => {
-    (end - start).cross(from - start) * (end - start).cross(to - start) <= 0
-      and (to - from).cross(start - from) * (to - from).cross(end - from) < 0
-  })
-}
-
 fn turned(step: Vector, tenths: Int) -> Vector {
   turn = (F64(tenths) / 10).to_radians()
   step.rotate(Vector { x: turn.cos(), y: turn.sin() })

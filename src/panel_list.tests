@@ -6,7 +6,7 @@ import ./design { Design }
 import ./model {
   is_inside, is_on, model_crossing, model_edge, model_outline, model_warnings, sides_of,
 }
-import ./samples { each_plan, hemmed_plan, plain_design, random_plan }
+import ./samples { each_plan, hemmed_plan, odd_plan, plain_design, random_plan }
 import ./sewing { Piece, read_pieces, sew }
 
 test "the list for a plain sail" {
@@ -234,7 +234,7 @@ test "each cut is on the outside of the hem that it names, or across the corner"
 }
 
 test "the sewn pieces have all of the sail, and each hem at its full width" (seed: u32) {
-  made = hemmed_plan(seed)
+  made = if each(false, true) { odd_plan(seed) } else { hemmed_plan(seed) }
   (pieces, outline) = (read_pieces(text(made)), model_outline(made.design))
   corners = sew(made, pieces)
   sewn = List.filled_by(pieces.size, i => pieces[i].cuts(corners[i]))
@@ -245,12 +245,7 @@ test "the sewn pieces have all of the sail, and each hem at its full width" (see
     for i in 0..fold.size by 10 {
       inner = fold[i].mix(outline[rng.below(outline.size)].0, rng.float())
       if is_inside(outline, inner) { places.push(inner) }
-      places.push(fold[i])
-
-      // In a sharp notch, a hem ends where it reaches the sail again.
-      if not model.is_blocked(outline, fold[i].mix(hem[i], 0.01), hem[i]) {
-        places += [hem[i], fold[i].mix(hem[i], rng.float())]
-      }
+      places += [fold[i], hem[i], fold[i].mix(hem[i], rng.float())]
     }
   }
 

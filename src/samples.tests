@@ -105,6 +105,23 @@ pub fn hemmed_plan(seed: u32) -> Plan {
   }
 }
 
+// No sailmaker would draw these. They have deep notches, and hems that are wider than their edges
+// are long.
+pub fn odd_plan(seed: u32) -> Plan {
+  var rng = random.new(seed)
+  size = [60, 400, 2500][rng.below(3)]
+  loop {
+    var drawn = random_design(edit rng)
+    for edit corner in drawn.sail.corners {
+      (corner.x, corner.y) = (between(edit rng, -size, size), between(edit rng, -size, size))
+      corner.bow.depth = rng.below(3) * between(edit rng, -size / 4, size / 3)
+    }
+
+    add_random_hems(edit rng, edit drawn.sail)
+    return Plan.of(drawn) catch _ { continue }
+  }
+}
+
 // A test that calls this runs twice, without hems and with them.
 pub fn each_plan(seed: u32) -> Plan {
   if each(false, true) { hemmed_plan(seed) } else { random_plan(seed) }
