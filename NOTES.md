@@ -36,8 +36,7 @@
   over it that it comes out past the cut line on the far side (rule 2).
 - A hollow is too tight if its radius is less than its hem, anywhere that its cut line is cut.
 - A corner whose two hems end at the same mark has no cut of its own in the list.
-- A fold that's in an overlap is marked on both panels. One that lies along a panel's very side is
-  marked on it only if the panel has the sail beside it.
+- A fold that's in an overlap is marked on both panels, even if it lies along one's very side.
 - The screen shows up to four warnings of panels that are only for a hem, or else three and a count.
   The list has them all.
 - A pocket runs straight in from the leech. Any part of its width that meets an edge stops there, so

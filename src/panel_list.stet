@@ -95,9 +95,11 @@ fn fold_on(panel: Panel, fold: Line) -> List<Segment> {
   claim every side in result { panel.has(side.from) and panel.has(side.to) }
 
   near = Span { low: panel.reach.low - 1, high: panel.reach.high + 1 }
-  sides = panels.share_of(fold, panel.strip).segments.filter_map(side => side.clip_along(near))
+  sides = geometry.clip(fold.segments, panel.strip).filter_map(side => side.clip_along(near))
   prove every side in sides { panel.strip.has(side.from.y) and panel.strip.has(side.to.y) }
-  sides.flat_map(side => side.press_into(panel.reach))
+
+  // A fold that only touches the panel doesn't run through it.
+  sides.filter(side => side.from != side.to).flat_map(side => side.press_into(panel.reach))
 }
 
 // Rounding can take a pocket past a panel's end. There's no cloth there, so that part is marked at

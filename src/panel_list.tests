@@ -298,6 +298,14 @@ test "so are those of the narrowest hems, where rounding matters most" {
   }
 }
 
+test "a fold is marked to the tip of a horn that lies along the side of the cloth" {
+  var drawn = plain_design()
+  drawn.sail.corners[1].bow.depth = -550
+  drawn.sail.corners[1].hem = 25
+  drawn.first_seam.angle = each(900, -900, 890, 910)
+  expect_folds(Plan.of(drawn))
+}
+
 test "a list with hems gives each of them, and says not to cut on a fold" {
   var drawn = plain_design()
   drawn.sail.corners[1].hem = 25

@@ -154,7 +154,7 @@ fn seam_between(lower: Span, upper: Span, outline: [Segment]) -> Seam {
   }
 }
 
-pub fn share_of(edge: Line, strip: Span) -> Line {
+fn share_of(edge: Line, strip: Span) -> Line {
   claim stays_in(result, strip)
   claim is_share_of(result, edge, strip)
 
