@@ -19,6 +19,7 @@ pub type CutLine {
   cuts: List<List<Vector>>,
   // The paths around the parts of hems that aren't cut, because they overlap at an inward corner.
   buried: List<List<Vector>> = [],
+  is_joined: Bool = true,  // The hems meet at every inward corner.
 }
 
 pub fn CutLine.around(shape: Sail) -> CutLine {
@@ -79,6 +80,9 @@ fn CutLine.trim(edit self, edge: Size) {
     before = onward(before, met.step, met.place)
   } else if first_meeting(after, [corner, before[0]]) is some(met) {
     after = onward(after, met.step, met.place)
+  } else if distance_to(before[0], after[0], corner) > 2 * max_stray {
+    // Only the tip of a horn, whose edges close up, can be cut straight across.
+    @is_joined = false
   }
 
   for (whole, kept) in [(@cuts[edge].reversed(), before), (@cuts[next], after)] {
@@ -159,6 +163,8 @@ pub fn CutLine.flaw(self) -> Flaw? {
     if @doubles_back(edge) { return :too_tight }
   }
 
+  if not @is_joined { return :tangled }
+
   // An untangled line that goes around all that's buried goes around the whole sail and its hems.
   around = @places()
   if is_tangled(around) or not @buried.all(path => encloses(around, path)) {
@@ -215,9 +221,14 @@ fn distance_outside(around: [Vector], place: Vector) -> F64 {
       is_inside = not is_inside
     }
 
-    along = (to - from).normalize_or_zero()
-    least = min(least, (from + along * (-from.dot(along)).clamp(0, (to - from).length())).length())
+    least = min(least, distance_to(around[i - 1], around[i], place))
   }
 
   if is_inside { 0 } else { least }
+}
+
+fn distance_to(from: Vector, to: Vector, place: Vector) -> F64 {
+  along = (to - from).normalize_or_zero()
+  nearest = from + along * along.dot(place - from).clamp(0, (to - from).length())
+  (nearest - place).length()
 }

@@ -123,6 +123,13 @@ test "a hem can't bury its neighbor's whole cut" {
   expect flaw_of(shape) == :tangled
 }
 
+test "even if the cut across their corner would only slit it" {
+  var shape = sail_of([(20, 20, 21), (-39, 38, 0), (60, -31, 3), (50, -18, 21)])
+  shape.corners[1].bow = Bow { depth: 16, deepest_at: 48 }
+  shape.corners[3].bow = Bow { depth: 18, deepest_at: 30 }
+  expect flaw_of(shape) == :tangled
+}
+
 test "nor reach across a notch, and out on the far side of the sail" {
   var thin = sail_of([(0, 0, 0), (100, 2400, 0), (-2000, 0, 0), (0, 2000, 240)])
   expect cuts_of(thin)[2] == "head (-2000, 0) to (-240, 1760)"
