@@ -44,9 +44,10 @@ fn swing_and_save(key: Str, angle: Str) -> Text {
 }
 
 // It fills the floor and bows far past it, in the narrowest cloth with the widest overlap.
-fn largest_design() -> Text {
+fn largest_design(hem: Int) -> Text {
   corners = [(-1, -1), (1, -1), (1, 1), (-1, 1)].map(((x, y)) => {
-    `{"bow":{"depth":100000,"deepest_at":30},` + "\"x\":{x * 100_000},\"y\":{y * 100_000}}"
+    `{"bow":{"depth":100000,"deepest_at":30},`
+      + "\"hem\":{hem},\"x\":{x * 100_000},\"y\":{y * 100_000}}"
   })
 
   battens = List.filled_by(40, i => `{"length":100000,"height":` + "{100 + 20 * i}}")
@@ -60,10 +61,17 @@ fn main() {
   }
 
   // 400 m takes a strip for each 25 mm, except that the last 25 mm is an overlap.
-  io.save("jib/design.json", largest_design())
+  io.save("jib/design.json", largest_design(0))
   if swing_and_save(right, "90.0°").count("\nPANEL ") != 15_999 { panic("panels are missing") }
 
   // The leech is upright, so it takes as many with the cloth laid along that.
   laid = swing_and_save("p", "-90.0°")
   if laid.count("\nPANEL ") != 15_999 { panic("p didn't cut the fewest panels") }
+
+  // The widest hems add 1 m on each side, and overlap at all four corners.
+  io.save("jib/design.json", largest_design(1000))
+  hemmed = swing_and_save("p", "-90.0°")
+  if hemmed.count("\nPANEL ") != 16_079 or hemmed.count("is only for a hem") != 80 {
+    panic("the hems don't have their panels")
+  }
 }
