@@ -4,6 +4,8 @@
 - A lopsided hollow can be tightest at its very end. A hem that's wider than its radius there makes
   the cut line double back in a barb, which needn't quite cross itself. That's refused as too tight,
   since some of the hem would be outside the cut (rule 2). Should a very small barb be let through?
+- In a sharp notch, a wide hem can reach over a thin part of the sail and out on its far side. The
+  outside of both hems would then cross the sail, so it's refused. Should that part just be dropped?
 
 ## Rules that must always hold
 1. No panel, with its overlaps and hems, is wider than my cloth.

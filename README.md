@@ -14,6 +14,7 @@ best on a UTF-8 terminal of 80 by 24 or more. Measurements are in millimeters.
 | `f` `c` `e` `b` `w`, or Tab | Select the first seam, a corner, an edge, a batten or the cloth |
 | Arrows | Swing, move, bow or resize what's selected. `1` `2` `3` set the size of a step |
 | `[` `]` and `,` `.` | Tilt a batten, and size its pocket |
+| `,` `.` on an edge | Narrow and widen its hem |
 | `p` | Lay the seams parallel to the leech, or to the selected edge, with a full width there |
 | `x` | Swing the seams square to that edge, and keep their slide |
 | `a` `d` `t` | Add a batten, delete one, and add or remove a fourth corner |
@@ -22,20 +23,39 @@ best on a UTF-8 terminal of 80 by 24 or more. Measurements are in millimeters.
 | `?` `q` | Help, and quit |
 
 `p` slides the first seam as well as swinging it. The outermost panel on that edge's side is a full
-width of cloth, and ends at the sail's outermost point there, whether the edge is straight, round or
-hollow. What's left over falls on the far side, and a sail that fits in one width is one panel. Of
-the slides that give those panels, it takes the nearest to 0, and the positive one at a tie. One `u`
-undoes it. Later edits leave the slide alone, so press `p` again after you change the sail or cloth.
+width of cloth, and ends at the cut line's outermost point there, whether the edge is straight,
+round or hollow. What's left over falls on the far side, and a sail that fits in one width is one
+panel. Of the slides that give those panels, it takes the nearest to 0, and the positive one at a
+tie. One `u` undoes it. Later edits leave the slide alone, so press `p` again after you change the
+sail, a hem or the cloth.
 
 Saving writes `design.json` and `panels.txt` in the folder. The list numbers the panels, and gives
 each one's seams, and its marks as distances along and across the cloth. A pocket on a seam is an
 `X` on the screen, and a `!` in the list.
 
+## Hems
+
+Each edge has its own hem, from 0 to 1000 mm, to fold under or to wrap a bolt rope or a mast. Select
+the edge, and `,` and `.` change it by 1, 10 or 100 mm. What you drew is the finished sail, and its
+edge is the fold. The cut line runs outside that by the hem's width, square to the curve. The picture
+has the cut line in solid magenta and the fold dashed, so a narrow hem shows the two colors by turns.
+
+Each hem ends square to its edge, and a corner is cut straight from one hem's end to the other's. At
+a corner that points inward, the cut follows the outside of both hems. An edit is refused if the cut
+line would cross itself or the sail, as in a hollow that's too tight for its hem.
+
+The panels, their seams and the cloth needed include the hems. The area, the edges' lengths and the
+pockets are the finished sail's. A hem leaves the seams where they are, so it may add a panel, which
+gets a warning such as "Panel 1 is only for a hem". `p` may save you that panel.
+
+In the list, cut on the marks under an edge's name or a corner's. Only draw those under a name such
+as "leech fold". A sail that was saved before there were hems has none, and its list is unchanged.
+
 ## Limits
 
 - Batten pockets are the only fittings. There are no reef points, windows or corner patches.
 - The sail is lofted flat, and its seams are straight, with no broadseam.
-- Panels end at the sail's drawn edge. Nothing is added for a hem.
+- A hem is a flat allowance with one fold. No darts, miters or snips are marked for turning it.
 - Where a hollow edge bites into one side of a pocket, the rest carries on, narrower than its
   batten. That errs on the side of a warning.
 - A pocket that rounds into an overlap past a panel's end gets a warning too. One that reaches an
@@ -43,14 +63,16 @@ each one's seams, and its marks as distances along and across the cloth. A pocke
 
 ## What's proved
 
-The proofs begin once your sail's outline and its pockets' corners have been worked out and rounded
+The proofs begin once your sail's cut line and its pockets' corners have been worked out and rounded
 to whole millimeters. From there, these hold for every layout (src/plan.stet):
 
-- No panel, with its overlaps, is wider than the cloth.
-- Every point of that outline or inside it, in whole millimeters, is on the oblong of cloth that
+- With no hems, the cut line is the sail's outline. That it goes around a hemmed sail and all of its
+  hems is only tested.
+- No panel, with its overlaps and hems, is wider than the cloth.
+- Every point of the cut line or inside it, in whole millimeters, is on the oblong of cloth that
   some panel is cut from.
-- Each panel has a cut along all of its share of every edge, to within half a millimeter, and along
-  nothing else. It's just long enough for those cuts.
+- Each panel has a cut along all of its share of the cut line, to within half a millimeter, and
+  along nothing else. It's just long enough for those cuts.
 - The seams are in step with the first seam, at the cloth's width less the overlap, and neighbors
   lap by exactly the overlap.
 - Neighbors have the very same seam, and so the same length for it.
@@ -58,7 +80,7 @@ to whole millimeters. From there, these hold for every layout (src/plan.stet):
   at a seam unless all of the pocket's corners are clear of the overlap, on one side of it.
 - Every batten that has a crossing gets a warning with its number. Showing it is only tested.
 
-In the list, no mark for a cut or a pocket is for a point off its panel's oblong
+In the list, no mark for a cut, a fold or a pocket is for a point off its panel's oblong
 (src/panel_list.stet).
 
 Once the cloth is laid along an edge, no other slide at that swing gives fewer panels, and swinging
@@ -73,17 +95,20 @@ Most of these tests compare random sails with a slow model, src/model.tests.
   Tests read the lists back, sew the panels together, and find the drawn sail to within 1.5 mm, with
   no point of it left out. To within 2.3 mm, each pocket covers its batten, is no larger, and stays
   on the sail. So a pocket that only just reaches an overlap may round to being clear of it.
+- Working out the cut line and the folds, and which panels are only for a hem. The sewn panels have
+  each hem at its full width, and its fold on the drawn edge, to within 1.5 mm.
 - That `p` starts its full width on the edge's own side, and takes the slide nearest to 0. That
   other edits, and opening a saved sail, leave the slide alone.
 - The list's text: the edges' lengths, the totals, the warnings, the seams, each pocket's marks, and
   where it crosses a seam. No measurement is off its panel.
-- The screen: the picture's pockets, seams and `X` marks, the warnings, and the table of panels.
+- The screen: the picture's hems, pockets, seams and `X` marks, the warnings, and the table.
 - The keys, saving, and getting unsaved work back after a crash, a power cut or a write that fails.
   A save never leaves another design's list in `panels.txt`, and opening a sail points one out.
 
 ## What's checked at run time
 
-Each edit, and each file that's opened, is checked for edges that cross, a flat sail and a pocket
-that's off the sail. Overflow and indexes are checked too. The proofs cover the calls that finish,
-and don't say that no call panics. A layout is proved to be refused only by the checks on its shape
-and its pockets. That they pass a sound sail is only tested.
+Each edit, and each file that's opened, is checked for edges that cross, a flat sail, a cut line that
+crosses itself or the sail, and a pocket that's off the sail. Overflow and indexes are checked too.
+The proofs cover the calls that finish, and don't say that no call panics. A layout is proved to be
+refused only by the checks on its shape, its hems and its pockets. That they pass a sound sail is
+only tested.

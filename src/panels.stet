@@ -1,4 +1,5 @@
-// Cuts a sail's outline into panels. The outline is measured along and across the cloth.
+// Cuts a sail's outline into panels. The outline is measured along and across the cloth. It's the
+// cut line, so here the sail includes its hems.
 import ./cloth { Cloth }
 import ./geometry { Line, Point, Segment, Span }
 
