@@ -1,11 +1,11 @@
 # Notes
 
 ## Open questions
-- A lopsided hollow can be tightest at its very end. A hem that's wider than its radius there makes
-  the cut line double back in a barb, which needn't quite cross itself. That's refused as too tight,
-  since some of the hem would be outside the cut (rule 2). Should a very small barb be let through?
-- In a sharp notch, a wide hem can reach over a thin part of the sail and out on its far side. The
-  outside of both hems would then cross the sail, so it's refused. Should that part just be dropped?
+- The least width's rule can ask to join two panels that are together wider than the cloth, such as
+  25 and 910 at a least width of 500. Rule 1 outranks it, so their seam stays where it was, and the
+  narrow panel gets its warning. Should that seam move in as far as the neighbor can spare instead?
+- Each end is looked at once. Of three panels, widening the last can narrow the middle one enough to
+  be joined to a panel 1 that had to stay. Should panel 1 get a second look?
 
 ## Rules that must always hold
 1. No panel, with its overlaps and hems, is wider than my cloth.
@@ -17,13 +17,20 @@
 6. I never lose a drawing unless I choose to.
 7. After `p`, no other slide at that swing gives me fewer panels.
 8. A sail that I saved before opens with the same panels.
+9. No panel is under my least width without a warning.
+10. If no panel is under my least width as it's first laid, I get the very panels and list that I'd
+    get with a least width of 0.
 
 ## Other rules
 - A seam's line is the lower edge of the upper panel. The lower panel runs past it by the overlap.
 - The first seam swings about the tack, and can slide away from it. The others follow on both sides.
 - A sail that fits in one width has no seams to place, so `p` takes the slide nearest to 0 of all
   that leave it one panel.
-- A tip of the sail that fits in an overlap gets no panel of its own. Any wider sliver does.
+- A tip of the sail that fits in an overlap gets no panel of its own. Any wider sliver is laid as one, and
+  then held to the least width.
+- The least width may be more than the cloth's width. Every panel then gets a warning.
+- The picture's line for the selected first seam moves in with that seam, and isn't drawn if the seam
+  is dropped. The slide still says where it was first laid.
 - A strip that a hollow edge parts is still one panel, whose length includes the gap. Its seam is
   listed in stretches, and the seam's length leaves the gap out.
 - Marks are rounded to whole millimeters. Where a seam meets an edge at a shallow angle, that moves
@@ -35,12 +42,14 @@
   one edge has no hem. The rest of that edge is under its neighbor's hem, and has no marks. A hem
   ends where it reaches the sail on the notch's other side, so it's narrower there.
 - Hems at an inward corner are refused if one buries the other's whole cut line, or reaches so far
-  over it that it comes out past the cut line on the far side (rule 2).
-- A hollow is too tight if its radius is less than its hem, anywhere that its cut line is cut.
+  over it that it comes out past the cut line on the far side (rule 2). So is a hem that reaches over
+  a thin part of the sail and out on its far side.
+- A hollow is too tight if its radius is less than its hem, anywhere that its cut line is cut. That
+  includes its very end, where the cut line would only double back in a barb.
 - A corner whose two hems end at the same mark has no cut of its own in the list.
 - A fold that's in an overlap is marked on both panels, even if it lies along one's very side.
 - The screen shows up to four warnings of panels that are only for a hem, or else three and a count.
-  The list has them all.
+  Those of panels that are too narrow are counted apart. The list has them all.
 - A pocket runs straight in from the leech. Any part of its width that meets an edge stops there, so
   its ends follow the sail's curves and corners.
 - Rounding can take a pocket past a panel's end. That part of it is marked at the panel's end, and
