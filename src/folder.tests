@@ -50,6 +50,21 @@ test "a starter that was saved before hems opens as saved, and saves the very sa
   expect io.read("jib/panels.txt") == old_list
 }
 
+// And these before it had a least width. They're of the starter, swung to 1.6°.
+const sliver_design: [u8] = embed "../test/before_least_width/design.json"
+const sliver_list: [u8] = embed "../test/before_least_width/panels.txt"
+
+test "a sail that was saved before the least width keeps its sliver, and its very list" {
+  _ = new_folder()
+  io.save("jib/design.json", sliver_design)
+  io.save("jib/panels.txt", sliver_list)
+  var (jib, found) = open("jib")
+  expect jib.has_saved(found.plan.design) and found.plan.panels[0].width() == 18
+
+  jib.save(found.plan)
+  expect io.read("jib/panels.txt") == sliver_list
+}
+
 test "a draft is kept only while there are unsaved changes" {
   var jib = new_folder()
   jib.keep_draft(plain_design())
