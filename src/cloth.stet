@@ -5,8 +5,10 @@ import ./sail { Distance }
 // In millimeters, like every length.
 pub type Width = Int where 50 <= it <= 100_000
 pub type Overlap = Int where 0 <= it <= 50_000
+pub type LeastWidth = Int where 0 <= it <= 1000
 
-pub data Cloth { width: Width, overlap: Overlap }
+// A panel that's under `least_width` is too thin to sew.
+pub data Cloth { width: Width, overlap: Overlap, least_width: LeastWidth = 0 }
   where 2 * overlap <= width, "the overlap can't be more than half the cloth's width"
 
 // The distance from one seam to the next.
@@ -75,6 +77,40 @@ pub fn Cloth.strips(self, sail: Span, first_seam: Int) -> List<Span> {
 
   strips.push(Span { low, high: sail.high })
   strips
+}
+
+// The strips that the panels are cut from, once each end has been held to the least width.
+pub fn Cloth.panel_strips(self, sail: Span, first_seam: Int) -> List<Span> {
+  require sail.low < sail.high
+
+  var strips = @strips(sail, first_seam)
+  @widen_end(edit strips, :below)
+  @widen_end(edit strips, :above)
+  strips
+}
+
+// If the outermost strip on this side is too narrow, moves its seam in, or else drops that seam.
+// It's left alone if the joined strip wouldn't fit on the cloth.
+fn Cloth.widen_end(self, edit strips: List<Span>, side: Side) {
+  if strips.size < 2 { return }
+
+  (end, inward) = match side {
+    :below => (0, 1)
+    :above => (strips.size - 1, -1)
+  }
+
+  shortfall = @least_width - strips[end].length()
+  if shortfall <= 0 { return }
+
+  neighbor = end + inward
+  (lower, upper) = (min(end, neighbor), max(end, neighbor))
+  if strips[neighbor].length() - shortfall >= @least_width {
+    strips[lower].high += inward * shortfall
+    strips[upper].low += inward * shortfall
+  } else if strips[upper].high - strips[lower].low <= @width {
+    strips[lower].high = strips[upper].high
+    _ = strips.remove(upper)
+  }
 }
 
 // Whether one of the strips that cover a wider band wouldn't be laid for the band `sail` alone.

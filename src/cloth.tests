@@ -1,3 +1,5 @@
+import ./model { ModelPanel, model_widened }
+
 fn strips_up_to(top: Int, first_seam: Int) -> List<(Int, Int)> {
   Cloth { width: 100, overlap: 10 }.strips(Span { low: 0, high: top }, first_seam)
     .map(strip => (strip.low, strip.high))
@@ -51,6 +53,37 @@ test "the strips that aren't spare are just those that the narrower band takes" 
       }
 
       expect needed == roll.strips(sail, 0)
+    }
+  }
+}
+
+fn panel_widths(top: Int, first_seam: Int, least_width: LeastWidth) -> List<Int> {
+  Cloth { width: 910, overlap: 15, least_width }.panel_strips(
+    Span { low: 0, high: top },
+    first_seam,
+  ).map(strip => strip.length())
+}
+
+test "two strips are joined only if they fit on the cloth" {
+  expect panel_widths(910, 10, 500) == [910]
+  expect panel_widths(911, 20, 500) == [35, 891]
+  expect panel_widths(4000, 10, 500) == [25, 910, 910, 910, 820, 500]
+}
+
+test "the first strip gets no second look once the last has narrowed their neighbor" {
+  expect panel_widths(1310, 15, 0) == [30, 910, 400]
+  expect panel_widths(1310, 15, 500) == [30, 810, 500]
+}
+
+test "every small layout is widened as the model's is" {
+  overlap: Overlap = each(0, 7, 25)
+  roll = Cloth { width: 50, overlap, least_width: each(0, 7, 8, 20, 26, 30, 40, 50, 51) }
+  for high in 1..=150 {
+    sail = Span { low: 0, high }
+    for first_seam in 0..roll.pitch() {
+      laid = roll.strips(sail, first_seam).map(strip => ModelPanel { width: strip.length() })
+      expect roll.panel_strips(sail, first_seam).map(strip => strip.length())
+        == model_widened(laid, roll).map(panel => panel.width)
     }
   }
 }

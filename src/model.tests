@@ -1,6 +1,7 @@
 // A slow model of a sail, in floats. It shares no geometry with the program.
 import ./axes { Vector }
 import ./battens { Batten, Pocket }
+import ./cloth { Cloth }
 import ./design { Design }
 import ./plan { Plan }
 
@@ -150,6 +151,32 @@ pub fn model_warnings(made: Plan) -> List<Text> {
   }
 
   lines
+}
+
+pub data ModelPanel { width: Int, is_for_hem: Bool = false }
+
+// What the least width makes of the panels that there'd be without it.
+pub fn model_widened(laid: [ModelPanel], roll: Cloth) -> List<ModelPanel> {
+  widened_first(widened_first(laid, roll).reversed(), roll).reversed()
+}
+
+fn widened_first(all: [ModelPanel], roll: Cloth) -> List<ModelPanel> {
+  if all.size == 1 or all[0].width >= roll.least_width { return all }
+
+  both = all[0].width + all[1].width
+  if both >= 2 * roll.least_width {
+    return [
+      ModelPanel { ..all[0], width: roll.least_width },
+      ModelPanel { ..all[1], width: both - roll.least_width },
+    ] + all[2..]
+  }
+
+  joined = ModelPanel {
+    width: both - roll.overlap,
+    is_for_hem: all[0].is_for_hem and all[1].is_for_hem,
+  }
+
+  if joined.width > roll.width { all } else { [joined] + all[2..] }
 }
 
 // Rounding a corner costs 0.7 mm, cutting a side 0.5, and following a curve in steps 0.3.

@@ -62,10 +62,10 @@ pub fn cut(edges: [Line], roll: Cloth, first_seam: Int) -> List<Panel> {
   claim share_seams(result)
   claim follow_first_seam(result, roll, first_seam)
   claim result.map(panel => panel.strip)
-    == roll.strips(geometry.height(geometry.joined(edges)), first_seam)
+    == roll.panel_strips(geometry.height(geometry.joined(edges)), first_seam)
 
   outline = geometry.joined(edges)
-  strips = roll.strips(geometry.height(outline), first_seam)
+  strips = roll.panel_strips(geometry.height(outline), first_seam)
   List.filled_by(strips.size, i => {
     shares = edges.map(edge => share_of(edge, strips[i]))
     Panel {

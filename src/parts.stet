@@ -104,8 +104,9 @@ pub fn Dial.turn(self, edit drawn: Design, sign: Int, step: Step) {
     :batten_height(i) => slats[i].height = in_range(Height.of(slats[i].height + tenths))
     :tilt(i) => slats[i].tilt = in_range(Tilt.of(slats[i].tilt + tenths))
     :pocket_width(i) => slats[i].pocket_width = in_range(Length.of(slats[i].pocket_width + small))
-    :cloth_width => drawn.cloth = cloth_of(drawn.cloth.width + length, drawn.cloth.overlap)
-    :overlap => drawn.cloth = cloth_of(drawn.cloth.width, drawn.cloth.overlap + small)
+    :cloth_width =>
+      drawn.cloth = resized(drawn.cloth, drawn.cloth.width + length, drawn.cloth.overlap)
+    :overlap => drawn.cloth = resized(drawn.cloth, drawn.cloth.width, drawn.cloth.overlap + small)
   }
 }
 
@@ -114,12 +115,12 @@ pub fn wrapped(angle: Int) -> Angle { half_turn - (half_turn - angle).floor_mod(
 
 fn in_range<T>(take value: T?) -> T { value else fail Refusal { reason: "it can't go that far" } }
 
-fn cloth_of(width: Int, overlap: Int) -> Cloth {
+fn resized(roll: Cloth, width: Int, overlap: Int) -> Cloth {
   (checked_width, checked_overlap) =
     (in_range(cloth.Width.of(width)), in_range(cloth.Overlap.of(overlap)))
   if 2 * overlap > width {
     fail Refusal { reason: "the overlap is more than half the cloth" }
   }
 
-  Cloth { width: checked_width, overlap: checked_overlap }
+  Cloth { ..roll, width: checked_width, overlap: checked_overlap }
 }

@@ -4,7 +4,7 @@ import ./battens { Pocket }
 import ./cloth
 import ./coverage
 import ./design { Design }
-import ./geometry { Line, Point }
+import ./geometry { Line, Point, Span }
 import ./hems { CutLine }
 import ./panels { Panel }
 
@@ -52,7 +52,7 @@ pub type Plan {
 
   // There's a panel for each strip that it takes to cover the sail, and no other.
   claim @panels.map(panel => panel.strip)
-    == @design.cloth.strips(@design.band(), @design.first_seam.offset)
+    == @design.cloth.panel_strips(@design.band(), @design.first_seam.offset)
 
   // Each batten has its own pocket, which is marked at every seam that it crosses.
   claim @pockets.size == @design.battens.size
@@ -126,13 +126,24 @@ pub fn Plan.warnings(self) -> List<Text> {
   lines
 }
 
-// A line for each panel that the sail wouldn't need without its hems.
+// The strips as they're first laid, before the least width moves or drops a seam.
+fn Plan.laid_strips(self) -> List<Span> {
+  @design.cloth.strips(geometry.height(geometry.joined(@edges)), @design.first_seam.offset)
+}
+
+// A line for each panel that the sail wouldn't need without its hems. That's judged as they're
+// first laid, since a moved seam can give such a panel some of the sail.
 pub fn Plan.hem_warnings(self) -> List<Text> {
   finished = geometry.height(@design.sail.outline(@design.cloth_axes()))
-  strips = @panels.map(panel => panel.strip)
+  laid = @laid_strips()
+  are_spare = List.filled_by(laid.size, index => cloth.is_spare(laid, index, finished))
   var lines = List<Text>()
-  for index in 0..strips.size {
-    if cloth.is_spare(strips, index, finished) { lines.push("Panel {index + 1} is only for a hem") }
+  for index in 0..@panels.size {
+    // Only the last panel can be a joined one.
+    end = if index + 1 == @panels.size { laid.size } else { index + 1 }
+    if are_spare[index..end].all(is_spare => is_spare) {
+      lines.push("Panel {index + 1} is only for a hem")
+    }
   }
 
   lines

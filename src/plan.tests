@@ -1,11 +1,13 @@
 import random
 import ./battens { Batten }
+import ./cloth { Cloth }
 import ./design { Angle, FirstSeam }
 import ./model {
-  is_inside, is_on, model_batten, model_edge, model_outline, model_sure_run, sides_of, strokes,
+  ModelPanel, is_inside, is_on, model_batten, model_edge, model_outline, model_sure_run,
+  model_widened, sides_of, strokes,
 }
 import ./sail { Bow, Corner, Hem, Sail }
-import ./samples { each_plan, hemmed_plan, plain_design, random_batten, random_plan }
+import ./samples { each_plan, hemmed_plan, plain_design, random_batten, random_plan, widened_plan }
 
 fn starter_at(angle: Angle) -> Plan {
   Plan.of(Design { ..Design.starter(), first_seam: FirstSeam { angle } })
@@ -104,6 +106,33 @@ test "nor do hems" (seed: u32) {
   for edit corner in bare.sail.corners { corner.hem = 0 }
   expect made.pockets.map(pocket => pocket.corners)
     == Plan.of(bare).pockets.map(pocket => pocket.corners)
+}
+
+fn as_model(made: Plan) -> List<ModelPanel> {
+  warnings = made.hem_warnings()
+  List.filled_by(made.panels.size, index => ModelPanel {
+    width: made.panels[index].width(),
+    is_for_hem: warnings.has("Panel {index + 1} is only for a hem"),
+  })
+}
+
+test "a least width gives the model's widths, and its panels for a hem" (seed: u32) {
+  made = widened_plan(seed)
+  var laid = copy made.design
+  laid.cloth.least_width = 0
+  expect as_model(made) == model_widened(as_model(Plan.of(laid)), made.design.cloth)
+}
+
+test "a joined panel is only for a hem if both of its strips were" {
+  // The cut line is 940 high, so the strips are 30, 910 and 30 wide until the last two are joined.
+  (top, is_for_hem) = each((10, true), (500, false))
+  corners = [(0, 0), (1000, 0), (1000, top), (0, top)].map(((x, y)) => Corner { x, y })
+  var drawn = Design { ..plain_design(), sail: Sail { corners } }
+  drawn.sail.corners[2].hem = 940 - top
+  drawn.cloth = Cloth { width: 910, overlap: 15, least_width: 400 }
+  drawn.first_seam.offset = 15
+  expect as_model(Plan.of(drawn))
+    == [ModelPanel { width: 400 }, ModelPanel { width: 555, is_for_hem }]
 }
 
 // A pocket's corner is found on a cut edge, and then rounded again.

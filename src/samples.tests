@@ -122,7 +122,19 @@ pub fn odd_plan(seed: u32) -> Plan {
   }
 }
 
-// A test that calls this runs twice, without hems and with them.
+// Half of these are small sails, since only a sail of two or three strips can have a seam dropped.
+pub fn widened_plan(seed: u32) -> Plan {
+  var rng = random.new(seed)
+  var drawn = if seed % 2 == 0 { hemmed_plan(seed).design } else { odd_plan(seed).design }
+  drawn.cloth.least_width = between(edit rng, 1, min(drawn.cloth.width + 50, 1000))
+  Plan.of(drawn) catch _ { panic("no least width is refused") }
+}
+
+// A test that calls this runs three times: without hems, with them, and with a least width too.
 pub fn each_plan(seed: u32) -> Plan {
-  if each(false, true) { hemmed_plan(seed) } else { random_plan(seed) }
+  match each(0..3) {
+    0 => random_plan(seed)
+    1 => hemmed_plan(seed)
+    else => widened_plan(seed)
+  }
 }

@@ -215,15 +215,19 @@ test "p starts a full width at any edge, and cuts no more panels than it must" (
 ) {
   var drawn = each_plan(seed).design
   drawn.cloth = roll else drawn.cloth
-  Cloth { width, overlap } = drawn.cloth
+  Cloth { width, overlap, least_width: _ } = drawn.cloth
   for edge in 0..drawn.sail.corners.size {
     made = plan_after(drawn, select_edge(edge) + "p")
     expect made.design.angle_to_cloth(edge) == 0
     expect Design { ..made.design, first_seam: drawn.first_seam } == drawn
 
+    // The least width has no say in the slide, though it may then narrow the full width.
+    laid = plan_after(Design { ..drawn, cloth: Cloth { width, overlap } }, select_edge(edge) + "p")
+    expect laid.design.first_seam == made.design.first_seam and laid.panels.size == made.panels.size
+
     outside = List.filled_by(drawn.sail.corners.size, i => model_hem(made.design, i)).join([])
     levels = geometry.Span.around(outside.map(place => axes.nearest(place.y)))
-    (first, last) = (made.panels[0].strip, made.panels[made.panels.size - 1].strip)
+    (first, last) = (laid.panels[0].strip, laid.panels[laid.panels.size - 1].strip)
     expect (first.low - levels.low).abs() <= 1 and (last.high - levels.high).abs() <= 1
 
     across = last.high - first.low
