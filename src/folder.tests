@@ -83,6 +83,8 @@ test "a file that's damaged, out of range or not a sail is refused" {
     (`"overlap": 20`, `"overlap": 1020`),
     (`"hem": 0`, `"hem": 1001`),
     (`"hem": 0`, `"hem": -1`),
+    (`"least_width": 0`, `"least_width": 1001`),
+    (`"least_width": 0`, `"least_width": -1`),
   )
 
   io.save("jib/{each("design.json", "draft.json")}", to_json(plain_design()).replace(good, bad))

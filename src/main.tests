@@ -152,20 +152,22 @@ test "a file that isn't a design is left alone" with scenarios {
   })
 }
 
-test "a hem is recovered and saved, and a file with one that's too wide is left alone"
+test "a hem or a least width is recovered and saved, and a file with one too wide is left alone"
     with scenarios {
   scenarios.run(main, autostart: false, () => {
+    (part, shown, field) =
+      each(("e", "hem     300 mm", `"hem"`), ("w", "least   300 mm", `"least_width"`))
     first = open_jib("26.6°")
-    press(first, "e...", "hem     300 mm")
+    press(first, "{part}...", shown)
     expect leave(first, "\x03") == 130
     expect leave(open_jib("Recovered"), "sq") == 0
 
     third = open_jib("(saved)")
-    press(third, "e", "hem     300 mm")
+    press(third, part, shown)
     expect leave(third, "q") == 0
 
     saved = read_file("jib/design.json") else panic("it was saved")
-    too_wide = saved.replace(`"hem": 300`, `"hem": 1001`)
+    too_wide = saved.replace("{field}: 300", "{field}: 1001")
     write_file("jib/design.json", too_wide)
     expect open_jib("can't open design.json").wait_for_exit(2s) == 1
     expect read_file("jib/design.json") == too_wide

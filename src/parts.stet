@@ -1,7 +1,7 @@
 // The parts of a design that can be selected, and the dials that adjust each one.
 import ./axes { half_turn }
 import ./battens { Height, Length, Tilt }
-import ./cloth { Cloth }
+import ./cloth { Cloth, LeastWidth }
 import ./design { Angle, Design }
 import ./plan { Refusal }
 import ./sail { Deepest, Distance, Hem }
@@ -44,6 +44,7 @@ pub type Dial =
   | pocket_width(Size)
   | cloth_width
   | overlap
+  | least_width
 
 // Left and Right turn the first of these, and Down and Up turn the second.
 pub fn Part.dials(self) -> List<Dial> {
@@ -52,7 +53,7 @@ pub fn Part.dials(self) -> List<Dial> {
     :corner(i) => [:corner_x(i), :corner_y(i)]
     :edge(i) => [:deepest(i), :depth(i), :hem(i)]
     :batten(i) => [:batten_length(i), :batten_height(i), :tilt(i), :pocket_width(i)]
-    :cloth => [:cloth_width, :overlap]
+    :cloth => [:cloth_width, :overlap, :least_width]
   }
 }
 
@@ -74,6 +75,7 @@ pub fn Dial.reading(self, drawn: Design) -> (Text, Text) {
     :pocket_width(i) => ("pocket", "{drawn.battens[i].pocket_width} mm wide")
     :cloth_width => ("width", "{drawn.cloth.width} mm")
     :overlap => ("overlap", "{drawn.cloth.overlap} mm")
+    :least_width => ("least", "{drawn.cloth.least_width} mm panel width")
   }
 }
 
@@ -107,6 +109,8 @@ pub fn Dial.turn(self, edit drawn: Design, sign: Int, step: Step) {
     :cloth_width =>
       drawn.cloth = resized(drawn.cloth, drawn.cloth.width + length, drawn.cloth.overlap)
     :overlap => drawn.cloth = resized(drawn.cloth, drawn.cloth.width, drawn.cloth.overlap + small)
+    :least_width =>
+      drawn.cloth.least_width = in_range(LeastWidth.of(drawn.cloth.least_width + length))
   }
 }
 

@@ -7,7 +7,9 @@ import ./model {
   model_widened, sides_of, strokes,
 }
 import ./sail { Bow, Corner, Hem, Sail }
-import ./samples { each_plan, hemmed_plan, plain_design, random_batten, random_plan, widened_plan }
+import ./samples {
+  each_plan, hemmed_plan, plain_design, random_batten, random_plan, widened_plan, with_least_width,
+}
 
 fn starter_at(angle: Angle) -> Plan {
   Plan.of(Design { ..Design.starter(), first_seam: FirstSeam { angle } })
@@ -118,9 +120,8 @@ fn as_model(made: Plan) -> List<ModelPanel> {
 
 test "a least width gives the model's widths, and its panels for a hem" (seed: u32) {
   made = widened_plan(seed)
-  var laid = copy made.design
-  laid.cloth.least_width = 0
-  expect as_model(made) == model_widened(as_model(Plan.of(laid)), made.design.cloth)
+  laid = Plan.of(with_least_width(made.design, 0))
+  expect as_model(made) == model_widened(as_model(laid), made.design.cloth)
 }
 
 test "a joined panel is only for a hem if both of its strips were" {

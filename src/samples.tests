@@ -2,7 +2,7 @@
 import random
 import ./axes { quarter_turn }
 import ./battens { Batten }
-import ./cloth { Cloth }
+import ./cloth { Cloth, LeastWidth }
 import ./design { Design, FirstSeam }
 import ./plan { Plan }
 import ./sail { Bow, Corner, Sail }
@@ -16,6 +16,11 @@ pub fn plain_design() -> Design {
     cloth: Cloth { width: 1020, overlap: 20 },
     first_seam: FirstSeam { angle: 0 },
   }
+}
+
+pub fn with_least_width(take drawn: Design, least_width: LeastWidth) -> Design {
+  drawn.cloth.least_width = least_width
+  drawn
 }
 
 fn between(edit rng: random.Rng, low: Int, high: Int) -> Int { low + rng.below(high - low + 1) }

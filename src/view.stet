@@ -39,11 +39,11 @@ const dial_keys: List<DialKeys> = [
   DialKeys { label: "[ ]", down: :char('['), up: :char(']') },
 ]
 
-// These narrow and widen a pocket or a hem, wherever its dial comes.
+// These narrow and widen a pocket, a hem or the least width, wherever its dial comes.
 const width_keys = DialKeys { label: ", .", down: :char(','), up: :char('.') }
 
 fn keys_of(dial: Dial, index: Size) -> DialKeys {
-  if dial is :pocket_width(_) | :hem(_) { width_keys } else { dial_keys[index] }
+  if dial is :pocket_width(_) | :hem(_) | :least_width { width_keys } else { dial_keys[index] }
 }
 
 pub fn show(edit state: App, edit files: Folder) {

@@ -2,11 +2,11 @@
 import io
 import system { FakeDisk }
 import ./battens { Batten }
-import ./cloth { Cloth }
+import ./cloth { Cloth, LeastWidth }
 import ./design { Design, FirstSeam }
 import ./model { model_hem, model_is_lower_edge, model_seams_crossed, model_warnings }
 import ./sail { Corner, Distance, Sail }
-import ./samples { each_plan, plain_design, random_plan }
+import ./samples { each_plan, plain_design, random_plan, with_least_width }
 import ./sewing { Piece, read_pieces }
 import ./geometry
 import ./axes
@@ -222,7 +222,7 @@ test "p starts a full width at any edge, and cuts no more panels than it must" (
     expect Design { ..made.design, first_seam: drawn.first_seam } == drawn
 
     // The least width has no say in the slide, though it may then narrow the full width.
-    laid = plan_after(Design { ..drawn, cloth: Cloth { width, overlap } }, select_edge(edge) + "p")
+    laid = plan_after(with_least_width(drawn, 0), select_edge(edge) + "p")
     expect laid.design.first_seam == made.design.first_seam and laid.panels.size == made.panels.size
 
     outside = List.filled_by(drawn.sail.corners.size, i => model_hem(made.design, i)).join([])
@@ -277,7 +277,7 @@ test "an edge has keys for its hem, which its box shows, and which can be undone
   expect hems_of(design_after("ee..2..,1...,[]")) == [0, 212, 0]
   expect sidebar_of(screen_after("ee2..")).has(", . hem 20 mm")
   expect design_after("e.u") == Design.starter() and design_after("e.ur") == design_after("e.")
-  expect design_after(".c.w.") == Design.starter()
+  expect design_after(".c.") == Design.starter()
 }
 
 test "a hem can't go below 0 or above 1000" {
@@ -396,6 +396,87 @@ test "the screen counts the panels for a hem that it has no room to name" {
   screen = screen_of(plan_after(drawn, hem_keys([1000])))
   expect sidebar_of(screen).filter(line => line.starts_with("!"))
     == [1, 2, 3].map(number => "! Panel {number} is only for a hem") + ["! and so are 2 more"]
+}
+
+fn level_oblong(width: Int, height: Int, offset: Distance) -> Design {
+  corners = [(0, 0), (width, 0), (width, height), (0, height)].map(((x, y)) => Corner { x, y })
+  Design { ..level_triangle(offset), sail: Sail { corners } }
+}
+
+fn held_to(take drawn: Design, least_width: LeastWidth) -> Plan {
+  Plan.of(with_least_width(drawn, least_width))
+}
+
+test "the cloth has keys for its least width, which its box shows, and which can be undone" {
+  (keys, least_width) = each(("w..2..,1...,[]", 212), ("w..u", 100), ("w..ur", 200))
+  (state, screen) = typed_into(App.new(Plan.of(level_triangle(0))), keys)
+  expect state.plan.design == with_least_width(level_triangle(0), least_width)
+  expect sidebar_of(screen).has(", . least {least_width} mm panel width")
+}
+
+test "the least width can't go below 0 or above 1000" {
+  (keys, least_width) = each(("w1,", 0), ("w2.3,", 10), ("w..........1.", 1000))
+  (state, screen) = typed_into(App.new(Plan.of(level_triangle(0))), keys)
+  expect screen.contains("Not changed: it can't go that far.")
+  expect state.plan.design.cloth.least_width == least_width
+}
+
+test "a narrow first panel has its seam moved in, and the slide stays" {
+  made = plan_after(level_triangle(10), "w.")
+  expect widths(made) == [100, 835, 910, 910, 910, 410] and made.design.first_seam.offset == 10
+
+  list = panel_list.text(made)
+  expect list.count("seam 1/2: 2936 long") == 2 and not list.contains("!")
+  expect widths(plan_after(level_triangle(10), "w.u")) == [25, 910, 910, 910, 910, 410]
+}
+
+test "so does a narrow last panel, but not one that's just wide enough" {
+  made = held_to(level_triangle(380), 100)
+  expect widths(made) == [395, 910, 910, 910, 850, 100]
+  expect panel_list.text(made).count("seam 5/6: 75 long") == 2
+  expect widths(held_to(level_triangle(321), 100)) == [336, 910, 910, 910, 909, 100]
+
+  untouched = held_to(level_triangle(320), 100)
+  expect widths(untouched) == [335, 910, 910, 910, 910, 100]
+  expect panel_list.text(untouched) == panel_list.text(Plan.of(level_triangle(320)))
+}
+
+test "a pocket is marked at a seam that's moved onto it" {
+  drawn = Design { ..level_oblong(2000, 3000, 10), battens: [Batten { height: 100, length: 800 }] }
+  (below, on, above) = (held_to(drawn, 200), held_to(drawn, 300), held_to(drawn, 400))
+  expect widths(below) == [200, 735, 910, 910, 305] and below.warnings().is_empty()
+  expect widths(on) == [300, 635, 910, 910, 305] and on.warnings() == ["Batten 1 crosses seam 1/2"]
+  expect widths(above) == [400, 535, 910, 815, 400] and above.warnings().is_empty()
+}
+
+test "a seam is dropped if moving it would leave the neighbor too narrow" {
+  drawn = level_oblong(1000, 500, 100)
+  expect widths(held_to(drawn, 0)) == [115, 400] and widths(held_to(drawn, 257)) == [257, 258]
+
+  joined = held_to(drawn, each(258, 500))
+  list = panel_list.text(joined)
+  expect widths(joined) == [500] and list.contains("1 panel from 1.00 m") and not list.contains("!")
+}
+
+test "panel 1 is widened before the last, and p picks the slide that it always did" {
+  drawn = level_oblong(1000, 940, 15)
+  expect widths(held_to(drawn, 0)) == [30, 910, 30]
+  expect widths(held_to(drawn, 400)) == [400, 555]
+  expect widths(held_to(drawn, 100)) == [100, 770, 100]
+
+  laid = plan_after(drawn, "w.ep")
+  expect laid.design.first_seam.offset == 0 and widths(laid) == [855, 100]
+}
+
+test "a panel that's only for a hem still is once it's widened" {
+  made = plan_after(level_triangle(-40), "w." + hem_keys([50, 25, 60]))
+  expect widths(made) == [100, 835, 910, 910, 910, 475] and lengths(made)[0] == 3080
+
+  list = panel_list.text(made)
+  expect list.count("seam 1/2: 3065 long") == 2
+  expect list.count("!") == 1 and list.contains("\n! Panel 1 is only for a hem\n")
+  expect list.count("foot fold") == 1
+  expect marks_of(read_pieces(list)[0], "foot fold") == [(60, 50), (3060, 50)]
 }
 
 test "edits are undone and redone in order, and a new edit ends the redoing" {
