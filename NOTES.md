@@ -48,8 +48,8 @@
   includes its very end, where the cut line would only double back in a barb.
 - A corner whose two hems end at the same mark has no cut of its own in the list.
 - A fold that's in an overlap is marked on both panels, even if it lies along one's very side.
-- The screen shows up to four warnings of panels that are only for a hem, or else three and a count.
-  Those of panels that are too narrow are counted apart. The list has them all.
+- The screen has four lines for warnings of panels that are only for a hem or too narrow, and at least
+  two of them for each kind. A kind that doesn't fit ends with a count. The list has them all.
 - A pocket runs straight in from the leech. Any part of its width that meets an edge stops there, so
   its ends follow the sail's curves and corners.
 - Rounding can take a pocket past a panel's end. That part of it is marked at the panel's end, and

@@ -67,7 +67,8 @@ fn summary(made: Plan) -> Text {
 fn warnings(made: Plan) -> Text {
   var lines = made.warnings().map(warning => "! {warning}")
   if lines.is_empty() { lines.push("No pocket crosses a seam.") }
-  (lines + made.hem_warnings().map(warning => "! {warning}")).join("\n")
+  for warning in made.hem_warnings() + made.width_warnings() { lines.push("! {warning}") }
+  lines.join("\n")
 }
 
 fn panel_section(made: Plan, index: Size, folds: [Line]) -> Text {

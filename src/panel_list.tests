@@ -6,7 +6,9 @@ import ./design { Design }
 import ./model {
   is_inside, is_on, model_crossing, model_edge, model_outline, model_warnings, sides_of,
 }
-import ./samples { each_plan, hemmed_plan, odd_plan, plain_design, random_plan }
+import ./samples {
+  each_plan, hemmed_plan, odd_plan, plain_design, random_plan, widened_plan, with_least_width,
+}
 import ./sewing { Piece, read_pieces, sew }
 
 test "the list for a plain sail" {
@@ -103,6 +105,26 @@ test "with hems, it also warns of each panel that the sail wouldn't have without
 
   expect text(made).lines().filter_map(line => line.strip_prefix("! ")).join("\n")
     == expected.join("\n")
+}
+
+test "it warns of just the panels that it lists as under the least width" (seed: u32) {
+  made = widened_plan(seed)
+  list = text(made)
+  var expected = List<Text>()
+  for index, piece in read_pieces(list) {
+    if piece.width < made.design.cloth.least_width {
+      expected.push("! Panel {index + 1} is only {piece.width} wide")
+    }
+  }
+
+  expect list.lines().filter(line => line.starts_with("!") and line.ends_with("wide")).join("\n")
+    == expected.join("\n")
+}
+
+test "a least width that no panel is under leaves the list as it was" (seed: u32) {
+  made = hemmed_plan(seed)
+  narrowest = made.panels.map(panel => panel.width()).min() else panic("there's a panel")
+  expect text(Plan.of(with_least_width(made.design, min(narrowest, 1000)))) == text(made)
 }
 
 fn expect_to_fit(made: Plan) {

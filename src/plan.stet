@@ -148,3 +148,21 @@ pub fn Plan.hem_warnings(self) -> List<Text> {
 
   lines
 }
+
+// A line for each panel that's still under the least width.
+pub fn Plan.width_warnings(self) -> List<Text> {
+  claim result.size == @panels.count(panel => panel.width() < @design.cloth.least_width)
+  claim every i, panel in @panels {
+    panel.width() >= @design.cloth.least_width
+      or result.has("Panel {i + 1} is only {panel.width()} wide")
+  }
+
+  var lines = List<Text>()
+  for index, panel in @panels {
+    if panel.width() < @design.cloth.least_width {
+      lines.push("Panel {index + 1} is only {panel.width()} wide")
+    }
+  }
+
+  lines
+}

@@ -190,16 +190,24 @@ fn warnings(made: Plan) {
     ui.label("  No pocket crosses a seam.", style: Style { color: :green })
   }
 
-  warning_lines("X", lines, "do")
-  warning_lines("!", made.hem_warnings(), "are")
+  warning_lines("X", lines, max_warnings_shown, count => "and so do {count} more")
+
+  (for_hem, narrow) = (made.hem_warnings(), made.width_warnings())
+  warning_lines("!", for_hem, room_beside(narrow), count => "and so are {count} more")
+  warning_lines("!", narrow, room_beside(for_hem), count => "and {count} more are too narrow")
 }
 
-// `verb` is for the count of those that don't fit.
-fn warning_lines(sign: Str, lines: [Text], verb: Str) {
-  shown = if lines.size > max_warnings_shown { max_warnings_shown - 1 } else { lines.size }
+// The two kinds of warning about panels share their lines, and neither can crowd the other out.
+fn room_beside(others: [Text]) -> Int {
+  max(max_warnings_shown - others.size, max_warnings_shown / 2)
+}
+
+// `rest` words the count of those that don't fit.
+fn warning_lines(sign: Str, lines: [Text], room: Int, rest: fn(Int) -> Text) {
+  shown = if lines.size > room { room - 1 } else { lines.size }
   for line in lines[..shown] { ui.text("{sign} {line}", style: warning_style) }
   if shown < lines.size {
-    ui.label("{sign} and so {verb} {lines.size - shown} more", style: warning_style)
+    ui.label("{sign} {rest(lines.size - shown)}", style: warning_style)
   }
 }
 

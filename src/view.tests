@@ -394,7 +394,7 @@ test "a pocket is marked at a seam that a hem added" {
 test "the screen counts the panels for a hem that it has no room to name" {
   drawn = Design { ..level_triangle(0), cloth: Cloth { width: 200, overlap: 0 } }
   screen = screen_of(plan_after(drawn, hem_keys([1000])))
-  expect sidebar_of(screen).filter(line => line.starts_with("!"))
+  expect panel_warnings_on(screen)
     == [1, 2, 3].map(number => "! Panel {number} is only for a hem") + ["! and so are 2 more"]
 }
 
@@ -477,6 +477,44 @@ test "a panel that's only for a hem still is once it's widened" {
   expect list.count("!") == 1 and list.contains("\n! Panel 1 is only for a hem\n")
   expect list.count("foot fold") == 1
   expect marks_of(read_pieces(list)[0], "foot fold") == [(60, 50), (3060, 50)]
+}
+
+fn panel_warnings_on(screen: Str) -> List<Text> {
+  sidebar_of(screen).filter(line => line.starts_with("!"))
+}
+
+test "a narrow panel that can't be helped has a warning on the screen and in the list" {
+  (made, warning) = each(
+    (held_to(level_oblong(1000, 500, 100), 501), "! Panel 1 is only 500 wide"),
+    (held_to(level_triangle(10), 500), "! Panel 1 is only 25 wide"),
+  )
+
+  expect panel_warnings_on(screen_of(made)) == [warning]
+  expect panel_list.text(made).contains("No pocket crosses a seam.\n{warning}\n\n")
+}
+
+test "the screen counts the narrow panels that it has no room to name" {
+  expect panel_warnings_on(screen_of(held_to(level_triangle(10), 1000))) == [
+    "! Panel 1 is only 25 wide",
+    "! Panel 2 is only 910 wide",
+    "! Panel 3 is only 910 wide",
+    "! and 3 more are too narrow",
+  ]
+}
+
+test "no kind of warning crowds another off the screen" {
+  var drawn = level_triangle(0)
+  drawn.cloth = Cloth { width: 50, overlap: 0, least_width: 100 }
+  drawn.sail.corners[0].hem = 1000
+  drawn.battens = List.filled(4, Batten { height: 500, length: 800 })
+  screen = typed_into(App.new(Plan.of(drawn)), "b").1
+  expect warnings_on(screen).size == 4 and screen.count("60/61") == 4 and screen.contains("steps")
+  expect panel_warnings_on(screen) == [
+    "! Panel 1 is only for a hem",
+    "! and so are 19 more",
+    "! Panel 1 is only 50 wide",
+    "! and 99 more are too narrow",
+  ]
 }
 
 test "edits are undone and redone in order, and a new edit ends the redoing" {
