@@ -115,11 +115,9 @@ fn draw_seams(edit picture: Picture, made: Plan) {
 
 // It runs on past the sail like a chalk line, so it shows even where it only grazes a corner.
 fn draw_first_seam(edit picture: Picture, made: Plan) {
+  y = made.first_seam_level() else return
   xs = geometry.reach(geometry.joined(made.edges))
-  picture.line(
-    level_line(made.design.cloth_axes(), xs, made.design.first_seam.offset),
-    selected_style,
-  )
+  picture.line(level_line(made.design.cloth_axes(), xs, y), selected_style)
 }
 
 fn level_line(baseline: Axes, xs: Span, y: Int) -> List<Vector> {

@@ -1,7 +1,7 @@
 import ./battens { Batten }
 import ./design { Design }
 import ./model { model_crossing, sides_of }
-import ./samples { each_plan, hemmed_plan, plain_design }
+import ./samples { each_plan, hemmed_plan, plain_design, with_least_width }
 
 fn frame_of(made: Plan, size: (Int, Int), selected: Part) -> Frame {
   var frame = Frame.new(size)
@@ -123,6 +123,23 @@ test "every pocket and every seam is drawn" (seed: u32) {
       expect_line(cells, ends[0], ends[1])
     }
   }
+}
+
+test "the selected first seam is drawn where it ends up, and not at all if it's dropped" {
+  (head, offset, level): (Int, Int, F64?) =
+    each((2400, 10, 380), (2400, 2300, 2000), (2400, 1010, 1010), (700, 300, none))
+
+  var drawn = with_least_width(plain_design(), 400)
+  drawn.sail.corners[2].y = head
+  drawn.first_seam.offset = offset
+  made = Plan.of(drawn)
+  frame = frame_of(made, (80, 40), :seams)
+  line = inked_cells(frame).filter(cell => cell.style == selected_style)
+  expect line.is_empty() == (level is none)
+
+  y = level else return
+  (_, row) = dots.cell_of(Camera.fit(drawn.sail, frame).dot(Vector { x: 0, y }))
+  expect line.all(cell => cell.row == row)
 }
 
 test "a pocket is red only if it crosses a seam" {

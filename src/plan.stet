@@ -131,6 +131,13 @@ fn Plan.laid_strips(self) -> List<Span> {
   @design.cloth.strips(geometry.height(geometry.joined(@edges)), @design.first_seam.offset)
 }
 
+// Where the first seam ends up, across the cloth, or none if the least width dropped it.
+pub fn Plan.first_seam_level(self) -> Int? {
+  offset = @design.first_seam.offset
+  below = @laid_strips()[1..].find_where(strip => strip.low == offset) else return offset
+  @panels.get(below + 1)?.strip.low
+}
+
 // A line for each panel that the sail wouldn't need without its hems. That's judged as they're
 // first laid, since a moved seam can give such a panel some of the sail.
 pub fn Plan.hem_warnings(self) -> List<Text> {
