@@ -31,7 +31,7 @@ pub fn Design.starter() -> Design {
       Batten { height: 510, length: 1000 },
       Batten { height: 800, length: 800 },
     ],
-    cloth: Cloth { width: 910, overlap: 15 },
+    cloth: Cloth { width: 910, overlap: 15, least_width: 100 },
     first_seam: FirstSeam { angle: 266 },
   }
 }

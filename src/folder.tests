@@ -1,5 +1,5 @@
 import system { FakeDisk }
-import ./samples { each_plan, plain_design, random_plan }
+import ./samples { each_plan, plain_design, random_plan, starter_as_laid }
 
 with Fs, Disk, FileInfo, FileControl = FakeDisk.new()
 
@@ -44,7 +44,7 @@ test "a starter that was saved before hems opens as saved, and saves the very sa
   io.save("jib/design.json", old_design)
   io.save("jib/panels.txt", old_list)
   var (jib, found) = open("jib")
-  expect found.plan.design == Design.starter() and jib.has_saved(Design.starter())
+  expect found.plan.design == starter_as_laid() and jib.has_saved(starter_as_laid())
 
   jib.save(found.plan)
   expect io.read("jib/panels.txt") == old_list
@@ -60,6 +60,7 @@ test "a sail that was saved before the least width keeps its sliver, and its ver
   io.save("jib/panels.txt", sliver_list)
   var (jib, found) = open("jib")
   expect jib.has_saved(found.plan.design) and found.plan.panels[0].width() == 18
+  expect found.plan.design.cloth.least_width == 0 and found.plan.width_warnings().is_empty()
 
   jib.save(found.plan)
   expect io.read("jib/panels.txt") == sliver_list

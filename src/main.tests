@@ -155,10 +155,10 @@ test "a file that isn't a design is left alone" with scenarios {
 test "a hem or a least width is recovered and saved, and a file with one too wide is left alone"
     with scenarios {
   scenarios.run(main, autostart: false, () => {
-    (part, shown, field) =
-      each(("e", "hem     300 mm", `"hem"`), ("w", "least   300 mm", `"least_width"`))
+    (part, steps, shown, field) =
+      each(("e", "...", "hem     300 mm", `"hem"`), ("w", "..", "least   300 mm", `"least_width"`))
     first = open_jib("26.6°")
-    press(first, "{part}...", shown)
+    press(first, part + steps, shown)
     expect leave(first, "\x03") == 130
     expect leave(open_jib("Recovered"), "sq") == 0
 

@@ -23,6 +23,9 @@ pub fn with_least_width(take drawn: Design, least_width: LeastWidth) -> Design {
   drawn
 }
 
+// The starter with no least width, so that its panels are just as they're laid.
+pub fn starter_as_laid() -> Design { with_least_width(Design.starter(), 0) }
+
 fn between(edit rng: random.Rng, low: Int, high: Int) -> Int { low + rng.below(high - low + 1) }
 
 fn random_design(edit rng: random.Rng) -> Design {

@@ -6,7 +6,7 @@ import ./cloth { Cloth, LeastWidth }
 import ./design { Design, FirstSeam }
 import ./model { model_hem, model_is_lower_edge, model_seams_crossed, model_warnings }
 import ./sail { Corner, Distance, Sail }
-import ./samples { each_plan, plain_design, random_plan, with_least_width }
+import ./samples { each_plan, plain_design, random_plan, starter_as_laid, with_least_width }
 import ./sewing { Piece, read_pieces }
 import ./geometry
 import ./axes
@@ -128,10 +128,11 @@ test "the seams can be laid along an edge, or square to it" {
   expect screen_after("ep{right}").contains(" 0.0° to the foot")
 }
 
-// A sail with straight edges and no battens, on the starter's cloth, and with its tack at (0, 0).
+// A sail with straight edges and no battens, on the starter's cloth with no least width, and with
+// its tack at (0, 0).
 fn triangle(clew: (Int, Int), head: (Int, Int)) -> Design {
   corners = [(0, 0), clew, head].map(((x, y)) => Corner { x, y })
-  Design { ..Design.starter(), sail: Sail { corners }, battens: [] }
+  Design { ..starter_as_laid(), sail: Sail { corners }, battens: [] }
 }
 
 fn plan_after(take drawn: Design, keys: Str) -> Plan {
@@ -148,7 +149,7 @@ test "p on a straight foot leaves no sliver along it" {
 }
 
 test "nor does p on a round luff" {
-  made = plan_after(Design.starter(), "eeep")
+  made = plan_after(starter_as_laid(), "eeep")
   expect widths(made) == [910, 910, 910, 75] and made.panels[3].length() == 311
   expect made.design.first_seam == FirstSeam { angle: -900, offset: -60 }
   expect units.meters(made.cloth_length()) == "13.93 m"
@@ -371,14 +372,14 @@ test "the starter's hems fit its seven panels, until the foot's is 60" {
   expect made.warnings().is_empty() and made.hem_warnings().is_empty()
   expect screen_of(made).contains("9.85 m², 7 panels, 14.51 m of cloth")
 
-  wider = plan_after(Design.starter(), hem_keys([60, 25, 60]))
+  wider = plan_after(starter_as_laid(), hem_keys([60, 25, 60]))
   expect wider.panels.size == 8 and widths(wider)[0] == 30
   expect wider.hem_warnings() == ["Panel 1 is only for a hem"]
 }
 
 test "a pocket is marked at a seam that a hem added" {
   keys = "p" + hem_keys([0, 25])
-  made = plan_after(Design.starter(), keys)
+  made = plan_after(starter_as_laid(), keys)
   expect made.design.first_seam.offset == 295 and widths(made) == [310, 910, 910, 910, 40]
   expect made.hem_warnings() == ["Panel 5 is only for a hem"]
   expect made.warnings() == [
@@ -477,6 +478,17 @@ test "a panel that's only for a hem still is once it's widened" {
   expect list.count("!") == 1 and list.contains("\n! Panel 1 is only for a hem\n")
   expect list.count("foot fold") == 1
   expect marks_of(read_pieces(list)[0], "foot fold") == [(60, 50), (3060, 50)]
+}
+
+test "the starter's least width widens its sliver, and is saved with it" {
+  expect sidebar_of(screen_after("w")).has(", . least 100 mm panel width")
+
+  (state, _) = after(left.repeat(5) + "s")
+  expect widths(state.plan.value) == [100, 828, 910, 910, 910, 910, 910, 428]
+
+  (files, found) = folder.open(".")
+  expect files.has_saved(state.plan.design) and found.plan.panels == state.plan.panels
+  expect panel_warnings_on(screen_of(found.plan)).is_empty()
 }
 
 fn panel_warnings_on(screen: Str) -> List<Text> {
