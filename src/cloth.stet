@@ -83,10 +83,61 @@ pub fn Cloth.strips(self, sail: Span, first_seam: Int) -> List<Span> {
 pub fn Cloth.panel_strips(self, sail: Span, first_seam: Int) -> List<Span> {
   require sail.low < sail.high
 
+  // They still fit on the cloth, lap by just the overlap, and leave nothing bare.
+  claim every strip in result { 0 < strip.high - strip.low <= @width }
+  claim every i in 1..result.size { result[i - 1].high - result[i].low == @overlap }
+  claim result.size > 0 and result[0].low == sail.low and result[result.size - 1].high == sail.high
+  claim every y in sail.low..=sail.high {
+    any strip in result { strip.low <= y <= strip.high }
+  }
+
+  claim every y in sail.low..sail.high {
+    any strip in result { strip.low <= y and y + 1 <= strip.high }
+  }
+
+  // It still takes at least this many strips to span the sail.
+  claim sail.high - sail.low <= result.size * (@width - @overlap) + @overlap
+
+  // Nothing changes unless a strip is too narrow.
+  spec laid = @strips(sail, first_seam)
+  claim if every strip in laid { strip.high - strip.low >= @least_width } { result == laid }
+
+  // Only the last seam can be dropped, and a seam only moves to give an end just the least width.
+  claim laid.size - 1 <= result.size <= laid.size
+  claim every i in 1..result.size { result[i].low == laid[i].low or @is_set_in(result, i) }
+  claim every i in 2..result.size {
+    @is_set_in(result, i - 1)
+      or @is_set_in(result, i)
+      or result[i].low - result[i - 1].low == @width - @overlap
+  }
+
+  // A narrow end that's left can neither take enough from its neighbor nor be joined to it.
+  spec last = result.size - 1
+  claim last == 0 or @is_settled(result[last], result[last - 1])
+  claim last == 0 or result[0].high - result[0].low >= @least_width or @is_settled(laid[0], laid[1])
+
+  // No strip is left too narrow that wasn't before.
+  claim every i, strip in result {
+    strip.high - strip.low >= min(laid[i].high - laid[i].low, @least_width)
+  }
+
   var strips = @strips(sail, first_seam)
   @widen_end(edit strips, :below)
   @widen_end(edit strips, :above)
   strips
+}
+
+// The seam below strip `i` is that of an end strip which has just the least width.
+pub spec fn Cloth.is_set_in(self, strips: [Span], i: Int) -> Bool {
+  strips.size > 1
+    and ((i == 1 and strips[0].high - strips[0].low == @least_width)
+      or (i == strips.size - 1 and strips[i].high - strips[i].low == @least_width))
+}
+
+// An end strip is wide enough, or can't be helped.
+pub spec fn Cloth.is_settled(self, end: Span, neighbor: Span) -> Bool {
+  both = end.high - end.low + neighbor.high - neighbor.low
+  end.high - end.low >= @least_width or (both < 2 * @least_width and both - @overlap > @width)
 }
 
 // If the outermost strip on this side is too narrow, moves its seam in, or else drops that seam.

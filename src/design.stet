@@ -108,6 +108,13 @@ pub fn Design.lay_cloth_along(edit self, edge: Size) {
     }
   }
 
+  // Nor does one whose panels the least width would join.
+  claim every other: Distance {
+    if @cloth.panel_strips(@band(), other) returns strips {
+      @cloth.panel_strips(@band(), @first_seam.offset).size <= strips.size
+    }
+  }
+
   @align_seams(edge, 0)
 
   // The sail is to an edge's left, so an edge that runs the way the cloth does is below it.

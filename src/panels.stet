@@ -66,7 +66,7 @@ pub fn cut(edges: [Line], roll: Cloth, first_seam: Int) -> List<Panel> {
 
   outline = geometry.joined(edges)
   strips = roll.panel_strips(geometry.height(outline), first_seam)
-  List.filled_by(strips.size, i => {
+  all = List.filled_by(strips.size, i => {
     shares = edges.map(edge => share_of(edge, strips[i]))
     Panel {
       strip: strips[i],
@@ -80,6 +80,29 @@ pub fn cut(edges: [Line], roll: Cloth, first_seam: Int) -> List<Panel> {
       },
     }
   })
+
+  proof strips_leave_no_gap(all, strips, outline, geometry.height(outline))
+  all
+}
+
+// The panels cover whatever their strips do.
+proof fn strips_leave_no_gap(all: [Panel], strips: [Span], outline: [Segment], band: Span) {
+  require all.size == strips.size, every i, strip in strips { all[i].strip == strip }
+  require every side in outline { band.has(side.from.y) and band.has(side.to.y) }
+  require every y in band.low..=band.high {
+    any strip in strips { strip.low <= y <= strip.high }
+  }
+
+  require every y in band.low..band.high {
+    any strip in strips { strip.low <= y and y + 1 <= strip.high }
+  }
+
+  claim leave_no_gap(all, outline)
+  claim every side in outline {
+    every y in min(side.from.y, side.to.y)..=max(side.from.y, side.to.y) {
+      any panel in all { panel.strip.low <= y <= panel.strip.high }
+    }
+  }
 }
 
 // Each millimeter that the outline rises or falls is all in one panel's strip.
@@ -133,12 +156,17 @@ pub spec fn share_seams(all: [Panel]) -> Bool {
     }
 }
 
-// Each seam is in step with the first, comes one step after the last, and laps by just the overlap.
+// Each seam laps by just the overlap. It's in step with the first, and one step after the last,
+// unless it or that one is set in to give an end panel the least width.
 pub spec fn follow_first_seam(all: [Panel], roll: Cloth, first_seam: Int) -> Bool {
+  strips = all.map(panel => panel.strip)
   every i in 1..all.size {
-    roll.is_in_step(first_seam, all[i].strip.low)
+    (roll.is_in_step(first_seam, all[i].strip.low) or roll.is_set_in(strips, i))
       and all[i - 1].strip.high - all[i].strip.low == roll.overlap
-      and (i == 1 or all[i].strip.low - all[i - 1].strip.low == roll.width - roll.overlap)
+      and (i == 1
+        or roll.is_set_in(strips, i - 1)
+        or roll.is_set_in(strips, i)
+        or all[i].strip.low - all[i - 1].strip.low == roll.width - roll.overlap)
   }
 }
 

@@ -47,12 +47,19 @@ pub type Plan {
   // Neighbors have the same seam, and so list the same length for it.
   claim panels.share_seams(@panels)
 
-  // The seams follow the first at the cloth's width, less the overlap.
+  // The seams follow the first at the cloth's width, less the overlap, except where an end
+  // panel has just the least width.
   claim panels.follow_first_seam(@panels, @design.cloth, @design.first_seam.offset)
 
   // There's a panel for each strip that it takes to cover the sail, and no other.
   claim @panels.map(panel => panel.strip)
     == @design.cloth.panel_strips(@design.band(), @design.first_seam.offset)
+
+  // The least width changes nothing unless a panel would be under it.
+  claim if @design.cloth.strips(@design.band(), @design.first_seam.offset) returns laid {
+    (any strip in laid { strip.high - strip.low < @design.cloth.least_width })
+      or @panels.map(panel => panel.strip) == laid
+  }
 
   // Each batten has its own pocket, which is marked at every seam that it crosses.
   claim @pockets.size == @design.battens.size
