@@ -15,6 +15,7 @@ best on a UTF-8 terminal of 80 by 24 or more. Measurements are in millimeters.
 | Arrows | Swing, move, bow or resize what's selected. `1` `2` `3` set the size of a step |
 | `[` `]` and `,` `.` | Tilt a batten, and size its pocket |
 | `,` `.` on an edge | Narrow and widen its hem |
+| `,` `.` on the cloth | Lower and raise the least width for a panel |
 | `p` | Lay the seams parallel to the leech, or to the selected edge, with a full width there |
 | `x` | Swing the seams square to that edge, and keep their slide |
 | `a` `d` `t` | Add a batten, delete one, and add or remove a fourth corner |
@@ -27,7 +28,8 @@ width of cloth, and ends at the cut line's outermost point there, whether the ed
 round or hollow. What's left over falls on the far side, and a sail that fits in one width is one
 panel. Of the slides that give those panels, it takes the nearest to 0, and the positive one at a
 tie. One `u` undoes it. Later edits leave the slide alone, so press `p` again after you change the
-sail, a hem or the cloth.
+sail, a hem or the cloth. The least width, below, is applied afterward, so in a sail of two panels it
+can narrow that full width.
 
 Saving writes `design.json` and `panels.txt` in the folder. The list numbers the panels, and gives
 each one's seams, and its marks as distances along and across the cloth. A pocket on a seam is an
@@ -51,6 +53,26 @@ gets a warning such as "Panel 1 is only for a hem". `p` may save you that panel.
 In the list, cut on the marks under an edge's name or a corner's. Only draw those under a name such
 as "leech fold". A sail that was saved before there were hems has none, and its list is unchanged.
 
+## The least width
+
+An end panel is often a sliver, too thin to sew. So the cloth has a least width for a panel, from 0
+to 1000 mm. Select the cloth, and `,` and `.` change it by 1, 10 or 100 mm. The starter has 100. A
+sail that was saved before there was a least width has 0, and its list is unchanged.
+
+The panels are laid as usual. Then, if panel 1 is listed as under the least width:
+
+- Its seam moves in until it's exactly that wide, and its neighbor narrows by as much.
+- If that would leave the neighbor under the least width, their seam is dropped instead, and the two
+  are cut as one panel.
+- If that panel would be wider than the cloth, both stay as they were.
+
+After that, the same is done for the last panel. Any panel that's still too narrow gets a warning on
+the screen and in the list, such as "Panel 1 is only 500 wide". Sliding the seams may cure it.
+
+The other seams, the swing and the slide stay put, and the least width has no say in the slide that
+`p` picks. The picture, the list and the pockets' crossings follow the seams as they end up. A panel
+that was only for a hem keeps that warning when it's widened. A joined one has it only if both did.
+
 ## Limits
 
 - Batten pockets are the only fittings. There are no reef points, windows or corner patches.
@@ -73,19 +95,26 @@ to whole millimeters. From there, these hold for every layout (src/plan.stet):
   some panel is cut from.
 - Each panel has a cut along all of its share of the cut line, to within half a millimeter, and
   along nothing else. It's just long enough for those cuts.
-- The seams are in step with the first seam, at the cloth's width less the overlap, and neighbors
-  lap by exactly the overlap.
+- The seams are in step with the slide, at the cloth's width less the overlap, except for that of an
+  end panel which has exactly the least width. Neighbors lap by exactly the overlap.
+- Every panel that's under the least width gets a warning with its number and width, and no other
+  does. Showing it is only tested.
+- If no panel is under the least width as it's first laid, no seam is moved or dropped.
 - Neighbors have the very same seam, and so the same length for it.
 - Every batten has one pocket, which is the one worked out from that batten. A crossing is recorded
   at a seam unless all of the pocket's corners are clear of the overlap, on one side of it.
 - Every batten that has a crossing gets a warning with its number. Showing it is only tested.
 
+The least width drops at most one seam, and never narrows a panel to under that width. An end panel
+is left too narrow only if, when its turn came, it had no neighbor that could spare enough or be
+joined to it on the cloth (src/cloth.stet).
+
 In the list, no mark for a cut, a fold or a pocket is for a point off its panel's oblong
 (src/panel_list.stet).
 
-Once the cloth is laid along an edge, no other slide at that swing gives fewer panels, and swinging
-the seams square to an edge leaves the slide alone (src/design.stet). That the keys `p` and `x` do
-those two things is only tested.
+Once the cloth is laid along an edge, no other slide at that swing gives fewer panels, even by
+joining two, and swinging the seams square to an edge leaves the slide alone (src/design.stet). That
+the keys `p` and `x` do those two things is only tested.
 
 ## What's only tested
 
@@ -97,6 +126,8 @@ Most of these tests compare random sails with a slow model, src/model.tests.
   on the sail. So a pocket that only just reaches an overlap may round to being clear of it.
 - Working out the cut line and the folds, and which panels are only for a hem. The sewn panels have
   each hem at its full width, and its fold on the drawn edge, to within 1.5 mm.
+- Whether a narrow end panel's seam is moved or dropped, and that panel 1 goes first. That the list
+  is word for word the same if no panel is too narrow.
 - That `p` starts its full width on the edge's own side, and takes the slide nearest to 0. That
   other edits, and opening a saved sail, leave the slide alone.
 - The list's text: the edges' lengths, the totals, the warnings, the seams, each pocket's marks, and

@@ -8,17 +8,18 @@ pub const help = """
   ADJUST    Arrows change the selected part, as its box shows.
             [ ]  tilt a batten          , .  narrow or widen its pocket
             , .  narrow or widen an edge's hem, the cloth beyond its fold
+            , .  set the cloth's least width. A narrower end panel's seam is
+                 moved in, or dropped if its neighbor would get too narrow.
+                 A narrow panel that can't be helped stays, with a warning.
             1  fine steps     2  medium steps    3  coarse steps
 
   SEAMS     p  parallel to the leech, or to the selected edge, and slid
                so that a full width of cloth starts at that edge, or its hem
             x  square to it, which is a crosscut. It keeps the slide.
-            Cloth stretches least along its seams.
-            A red X marks each place where a pocket crosses a seam.
+            Cloth stretches least along seams. A red X marks a pocket on one.
 
   SAIL      a  add a batten   d  delete the selected batten
-            t  add or remove the throat, a fourth corner
-            u  undo           r  redo
+            t  add or remove the throat, a fourth corner   u  undo   r  redo
             A hem is cut on the magenta line, and folds on the dashed one.
 
   PANELS    l  read the panel list      PgUp, PgDn  scroll the table
