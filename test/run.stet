@@ -44,14 +44,16 @@ fn swing_and_save(key: Str, angle: Str) -> Text {
 }
 
 // It fills the floor and bows far past it, in the narrowest cloth with the widest overlap.
-fn largest_design(hem: Int) -> Text {
+fn largest_design(hem: Int, least_width: Int = 0) -> Text {
   corners = [(-1, -1), (1, -1), (1, 1), (-1, 1)].map(((x, y)) => {
     `{"bow":{"depth":100000,"deepest_at":30},`
       + "\"hem\":{hem},\"x\":{x * 100_000},\"y\":{y * 100_000}}"
   })
 
   battens = List.filled_by(40, i => `{"length":100000,"height":` + "{100 + 20 * i}}")
-  `{"cloth":{"width":50,"overlap":25},"first_seam":{"angle":850},"sail":{"corners":[`
+  `{"cloth":{"width":50,"overlap":25,"least_width":`
+    + "{least_width}"
+    + `},"first_seam":{"angle":850},"sail":{"corners":[`
     + "{corners.join(",")}]},\"battens\":[{battens.join(",")}]}"
 }
 
@@ -73,5 +75,11 @@ fn main() {
   hemmed = swing_and_save("p", "-90.0°")
   if hemmed.count("\nPANEL ") != 16_079 or hemmed.count("is only for a hem") != 80 {
     panic("the hems don't have their panels")
+  }
+
+  // No panel of this cloth can have the largest least width.
+  io.save("jib/design.json", largest_design(1000, least_width: 1000))
+  if swing_and_save("p", "-90.0°").count("is only 50 wide") != 16_079 {
+    panic("a narrow panel has no warning")
   }
 }
