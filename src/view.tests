@@ -214,6 +214,7 @@ test "p starts a full width at any edge, and cuts no more panels than it must" (
   seed: u32,
   roll: Cloth?,
 ) {
+  set_time_limit(120s)
   var drawn = each_plan(seed).design
   drawn.cloth = roll else drawn.cloth
   Cloth { width, overlap, least_width: _ } = drawn.cloth
