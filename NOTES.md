@@ -26,11 +26,11 @@
 - The first seam swings about the tack, and can slide away from it. The others follow on both sides.
 - A sail that fits in one width has no seams to place, so `p` takes the slide nearest to 0 of all
   that leave it one panel.
-- A tip of the sail that fits in an overlap gets no panel of its own. Any wider sliver is laid as one, and
-  then held to the least width.
+- A tip of the sail that fits in an overlap gets no panel of its own. Any wider sliver is laid as
+  one, and then held to the least width.
 - The least width may be more than the cloth's width. Every panel then gets a warning.
-- The picture's line for the selected first seam moves in with that seam, and isn't drawn if the seam
-  is dropped. The slide still says where it was first laid.
+- The picture's line for the selected first seam moves in with that seam, and isn't drawn if the
+  seam is dropped. The slide still says where it was first laid.
 - A strip that a hollow edge parts is still one panel, whose length includes the gap. Its seam is
   listed in stretches, and the seam's length leaves the gap out.
 - Marks are rounded to whole millimeters. Where a seam meets an edge at a shallow angle, that moves
@@ -42,14 +42,14 @@
   one edge has no hem. The rest of that edge is under its neighbor's hem, and has no marks. A hem
   ends where it reaches the sail on the notch's other side, so it's narrower there.
 - Hems at an inward corner are refused if one buries the other's whole cut line, or reaches so far
-  over it that it comes out past the cut line on the far side (rule 2). So is a hem that reaches over
-  a thin part of the sail and out on its far side.
+  over it that it comes out past the cut line on the far side (rule 2). So is a hem that reaches
+  over a thin part of the sail and out on its far side.
 - A hollow is too tight if its radius is less than its hem, anywhere that its cut line is cut. That
   includes its very end, where the cut line would only double back in a barb.
 - A corner whose two hems end at the same mark has no cut of its own in the list.
 - A fold that's in an overlap is marked on both panels, even if it lies along one's very side.
-- The screen has four lines for warnings of panels that are only for a hem or too narrow, and at least
-  two of them for each kind. A kind that doesn't fit ends with a count. The list has them all.
+- The screen has four lines for warnings of panels that are only for a hem or too narrow, and at
+  least two of them for each kind. A kind that doesn't fit ends with a count. The list has them all.
 - A pocket runs straight in from the leech. Any part of its width that meets an edge stops there, so
   its ends follow the sail's curves and corners.
 - Rounding can take a pocket past a panel's end. That part of it is marked at the panel's end, and
