@@ -86,35 +86,42 @@ that was only for a hem keeps that warning when it's widened. A joined one has i
 ## What's proved
 
 The proofs begin once your sail's cut line and its pockets' corners have been worked out and rounded
-to whole millimeters. From there, these hold for every layout (src/plan.stet):
+to whole millimeters. They end with the layout: its panels, seams and warnings. That the screen and
+the list show that layout is only tested.
+
+These hold for every layout (src/plan.stet):
 
 - With no hems, the cut line is the sail's outline. That it goes around a hemmed sail and all of its
   hems is only tested.
 - No panel, with its overlaps and hems, is wider than the cloth.
 - Every point of the cut line or inside it, in whole millimeters, is on the oblong of cloth that
   some panel is cut from.
-- Each panel has a cut along all of its share of the cut line, to within half a millimeter, and
-  along nothing else. It's just long enough for those cuts.
-- The seams are in step with the slide, at the cloth's width less the overlap, except for that of an
-  end panel which has exactly the least width. Neighbors lap by exactly the overlap.
+- Each panel's cuts follow all of its share of the cut line, and nothing else, to within half a
+  millimeter. The panel is just long enough for those cuts.
+- The seams follow the first at the cloth's width less the overlap. A seam is out of step only if it
+  gives an end panel exactly the least width. Neighbors lap by exactly the overlap.
+- Neighbors have the same length for the seam that they share. That it's the right length is only
+  tested.
+- Every batten has its own pocket. If that pocket touches a seam's overlap, the crossing is recorded,
+  and the batten gets a warning with its number.
+
+These hold for the least width (src/plan.stet and src/cloth.stet). They go by a panel's listed width,
+so if a hollow edge parts a panel into pieces, a piece can be narrower and get no warning.
+
 - Every panel that's under the least width gets a warning with its number and width, and no other
-  does. Showing it is only tested.
+  does.
 - If no panel is under the least width as it's first laid, no seam is moved or dropped.
-- Neighbors have the very same seam, and so the same length for it.
-- Every batten has one pocket, which is the one worked out from that batten. A crossing is recorded
-  at a seam unless all of the pocket's corners are clear of the overlap, on one side of it.
-- Every batten that has a crossing gets a warning with its number. Showing it is only tested.
+- At most one seam is dropped, and no panel is narrowed to under the least width.
+- An end panel is left too narrow only if it has no neighbor, or its neighbor couldn't spare enough
+  and the two wouldn't fit on the cloth as one. For panel 1, that's judged before the last panel is
+  widened.
 
-The least width drops at most one seam, and never narrows a panel to under that width. An end panel
-is left too narrow only if, when its turn came, it had no neighbor that could spare enough or be
-joined to it on the cloth (src/cloth.stet).
+And these hold for the list and for laying the cloth (src/panel_list.stet and src/design.stet):
 
-In the list, no mark for a cut, a fold or a pocket is for a point off its panel's oblong
-(src/panel_list.stet).
-
-Once the cloth is laid along an edge, no other slide at that swing gives fewer panels, even by
-joining two, and swinging the seams square to an edge leaves the slide alone (src/design.stet). That
-the keys `p` and `x` do those two things is only tested.
+- Every mark for a cut, a fold or a pocket is on its panel's oblong of cloth.
+- No other slide at the same swing gives fewer panels than the one that's worked out for `p`, even by
+  joining two. The swing for `x` leaves the slide alone. That the keys use those answers, and that
+  the seams end up parallel or square to the edge, is only tested.
 
 ## What's only tested
 
@@ -125,7 +132,8 @@ Most of these tests compare random sails with a slow model, src/model.tests.
   no point of it left out. To within 2.3 mm, each pocket covers its batten, is no larger, and stays
   on the sail. So a pocket that only just reaches an overlap may round to being clear of it.
 - Working out the cut line and the folds, and which panels are only for a hem. The sewn panels have
-  each hem at its full width, and its fold on the drawn edge, to within 1.5 mm.
+  each hem at its full width, and its fold on the drawn edge, to within 1.5 mm. But in a notch that's
+  sharper than a right angle, a hem narrows where it reaches the sail on the other side.
 - Whether a narrow end panel's seam is moved or dropped, and that panel 1 goes first. That the list
   is word for word the same if no panel is too narrow.
 - That `p` starts its full width on the edge's own side, and takes the slide nearest to 0. That
