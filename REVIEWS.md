@@ -73,3 +73,54 @@ I saw each of these, and each may be what you want. "The triangle" has its corne
   is refused. Two copies at once, Ctrl-C, a hangup, no terminal, and a name that isn't ASCII.
 - Keys behind the list and the question on quitting, and screens down to 1 by 1. At 80 by 24, the most
   warnings that I could raise all show, though they leave the table no rows.
+
+## 2027-01-08, a second look, of 3712020
+
+I found one more bug, with the draft, and none in the panels. The code hasn't changed since the
+review above, so its two bugs still stand.
+
+### Bug 3: if the draft is removed while the sail is open, Ctrl-C or a signal loses the unsaved work
+
+1. Run `tmp/main jib` in a new folder, and press `s`.
+2. Press Right, which swings the seams to 31.6°, and wait two seconds for `jib/draft.json`.
+3. In another terminal, remove `jib/draft.json`, as `git clean` or a sync tool might.
+4. Make no more edits, and press Ctrl-C. SIGHUP and SIGTERM do the same.
+5. Run `tmp/main jib`.
+
+**Right answer:** "Recovered your unsaved changes", at 31.6°. NOTES.md says that unsaved changes go to
+`draft.json` "every second, and at Ctrl-C or a signal", and that the next run recovers them.
+
+**What it did:** it wrote no draft in the five seconds that I waited, nor when it ended, and gave no
+warning. The sail opened as "(saved)" at 26.6°. All the work since the last save was gone.
+
+If step 3 removes the whole folder, it ends just as silently, and the drawing is in no file. Yet after
+one more edit it does warn, and prints the design as it ends.
+
+### For the owner to decide
+
+- **A `panels.txt` with no `design.json` beside it gets no warning.** Save a sail, quit, and remove
+  its design. The folder opens on the starter, beside the other sail's list. `s` replaces whatever has
+  that name without asking, even notes of her own. Should it say "panels.txt isn't this sail's list"?
+- **Ctrl-Z doesn't write the draft.** An edit in the second before it is in no file for as long as the
+  program is suspended. It's kept after `fg`, `kill` or closing the terminal, but not `kill -9`.
+
+### What I tried
+
+- Rule 8, by building five earlier versions and saving 1,000 randomly edited sails with each. Today's
+  program opens them all with the same panels and seams. Lists from the last three versions match word
+  for word. About half from 52b182b and 2513880 differ, in their pockets' marks where I looked, and
+  each of those opens with the warning about its list.
+- Panics that the screen survives, which show only on standard error. There were none in 44,000 odd
+  sails, with tangent pockets, hems of 1 to 1000 and throats in line. 26,500 opened, and took keys.
+- Whether the other 17,500 were rightly refused, against a separate model of the edges, the hollows
+  and the pockets. It doubted 91. Those that I read had a needle of a corner, an edge of a few
+  centimeters, or a pocket at the leech's very end. I didn't model the 114 that were refused as flat
+  or for a crossed cut line.
+- 300 kills and signals during repeated saves. `panels.txt` always had the saved design's list, or the
+  line that says to save again.
+- SIGINT, SIGQUIT, a terminal that closes under `nohup`, a held key, a paste, and a limit on file size.
+- Odd folder names, a sail inside another's folder, and each file as a folder, a pipe or a broken link.
+  Only a pipe named `panels.txt` stops it without a message. Designs with a BOM, CRLF, repeated or
+  misspelled fields, or fractions.
+- The screen in tmux: scrolling, long lines in the list, resizing, and other locales and terminals.
+- Speed: a 60 m sail takes about 2 ms for a key, 300 battens about 10 ms, and 20,000 edits 26 s in all.
