@@ -1,7 +1,7 @@
 // These tests run the real main on a simulated machine.
 import extra/tui
 import server/scenarios {
-  HostProcess, becomes_true, main_host, read_file, run_command, start_command, write_file,
+  HostProcess, becomes_true, main_host, read_file, run_command, start_command, wait, write_file,
 }
 
 const right = "\x1b[C"
@@ -187,5 +187,58 @@ test "the terminal is put back after a quit or SIGTERM" with scenarios {
     if each(true, false) { loft.type_text("q") } else { loft.signal(:term) }
     expect loft.wait_for_exit(2s) is not none
     expect screen(loft).is_blank()
+  })
+}
+
+fn rename(from: Path, to: Path) {
+  main_host().run_function(() => io.rename(from, to) catch _ { panic("it can be renamed") })
+}
+
+// The design, the list and the draft.
+fn files_in(sail: Str) -> List<Text?> {
+  ["design.json", "panels.txt", "draft.json"].map(name => read_file("{sail}/{name}"))
+}
+
+fn has_in(path: Str, text: Str) -> Bool { read_file(path)?.contains(text) else false }
+
+// Returns a window whose folder is now called old, and one with a new sail of four corners in jib.
+fn two_jibs() -> (HostProcess, HostProcess) {
+  first = swung_jib()
+  press(first, "s", "(saved)")
+  rename("jib", "old")
+  second = open_jib("26.6°")
+  press(second, "t", "throat")
+  (first, second)
+}
+
+test "a window whose folder is renamed saves there, and not over a new sail of its name"
+    with scenarios {
+  scenarios.run(main, autostart: false, () => {
+    (first, second) = two_jibs()
+    press(second, "s", "(saved)")
+    new_files = files_in("jib")
+
+    press(first, right, "36.6°")
+    wait(2s)
+    expect files_in("jib") == new_files
+
+    press(first, "s", "Saved. This sail's folder has moved, and the panel list is in it.")
+    expect files_in("jib") == new_files
+    expect has_in("old/design.json", `"angle": 366`) and has_in("old/panels.txt", "laid at 36.6°")
+    expect leave(first, "q") == 0 and leave(second, "q") == 0
+  })
+}
+
+test "nor does it replace or remove the new sail's draft" with scenarios {
+  scenarios.run(main, autostart: false, () => {
+    (first, second) = two_jibs()
+    expect leave(second, "\x03") == 130
+    press(first, right, "36.6°")
+    wait(2s)
+    expect leave(first, "uq") == 0
+
+    third = open_jib("Recovered your unsaved changes")
+    press(third, "cccc", "throat")
+    expect leave(third, "qn") == 0
   })
 }
