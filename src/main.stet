@@ -10,6 +10,13 @@ import ./app { App, Notice }
 import ./folder { Folder }
 import ./view
 
+// Files are changed only through a folder that's held open. Its name may pass to another sail.
+claim never uses files
+  except [
+    files.read, io.make_folders, io.Folder.open_to_edit, io.Folder.lock, io.Folder.save,
+    io.Folder.rename_new, io.Folder.remove,
+  ]
+
 // Draws a sail and lays out its cloth panels. The sail and its panel list are saved in FOLDER.
 data Options { folder: cli.File }
 

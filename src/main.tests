@@ -1,10 +1,14 @@
 // These tests run the real main on a simulated machine.
+import sim
 import extra/tui
 import server/scenarios {
   HostProcess, becomes_true, main_host, read_file, run_command, start_command, wait, write_file,
 }
 
 const right = "\x1b[C"
+
+// This is more than a save and a few drafts take.
+const most_file_operations = 150
 
 fn screen(loft: HostProcess) -> Text {
   var pane = tui.Pane.new(80, 24, 0)
@@ -240,5 +244,34 @@ test "nor does it replace or remove the new sail's draft" with scenarios {
     third = open_jib("Recovered your unsaved changes")
     press(third, "cccc", "throat")
     expect leave(third, "qn") == 0
+  })
+}
+
+test "whenever another folder takes the name, the window changes only its own" with scenarios {
+  set_time_limit(120s)
+  scenarios.run(main, autostart: false, () => {
+    loft = swung_jib()
+    operation = each(1..=most_file_operations)
+
+    // This writes a draft, saves, writes another, and removes that.
+    (_, taken) = sim.pause_at_file_operation(
+      operation,
+      1m,
+      () => for keys in ["", "s", right, "u"] {
+        loft.type_text(keys)
+        wait(1s)
+      },
+      _ => {
+        rename("jib", "old")
+        for name in ["design.json", "panels.txt", "draft.json"] { write_file("jib/{name}", "hers") }
+      },
+    )
+
+    if operation == most_file_operations { expect taken is none }  // So none was left out.
+    expect leave(loft, "{right}\x03") == 130
+    if taken is none { return }
+
+    expect files_in("jib") == ["hers", "hers", "hers"]
+    expect has_in("old/design.json", `"angle": 316`) and has_in("old/draft.json", `"angle": 366`)
   })
 }
