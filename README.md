@@ -35,6 +35,11 @@ Saving writes `design.json` and `panels.txt` in the folder. The list numbers the
 each one's seams, and its marks as distances along and across the cloth. A pocket on a seam is an
 `X` on the screen, and a `!` in the list.
 
+## If the files change while a sail is open
+
+- If you rename or move the folder, the window carries on in that folder, and says so when you save.
+  It writes and removes nothing in another folder that takes the old name.
+
 ## Hems
 
 Each edge has its own hem, from 0 to 1000 mm, to fold under or to wrap a bolt rope or a mast. Select

@@ -3,6 +3,7 @@
 import io
 import json
 import ./design { Design }
+import ./home { Home }
 import ./panel_list
 import ./plan { Plan, Refusal }
 
@@ -13,8 +14,9 @@ fn Held.of(found: Plan?) -> Held {
   if found is some(made) { :design(made.design) } else { :nothing }
 }
 
+// What this window knows of its Home. They're apart because the screen copies this for each key,
+// and a handle can't be copied.
 pub type Folder {
-  pub readonly path: Path,
   saved: Held,
   draft: Held,
   pub readonly lacks_list: Bool,  // The design was found without its own list.
@@ -25,10 +27,10 @@ pub data Contents { plan: Plan, draft: Plan? }
 
 pub data Unreadable { message: LogLine }
 
-pub fn open(path: Path) -> (Folder, Contents) {
-  (saved, draft) = (read_plan(path, "design.json"), read_plan(path, "draft.json"))
-  lacks_list = saved is some(made) and not has_list_of(path, made)
-  opened = Folder { path, saved: Held.of(saved), draft: Held.of(draft), lacks_list }
+pub fn open(home: Home) -> (Folder, Contents) {
+  (saved, draft) = (read_plan(home, "design.json"), read_plan(home, "draft.json"))
+  lacks_list = saved is some(made) and not has_list_of(home, made)
+  opened = Folder { saved: Held.of(saved), draft: Held.of(draft), lacks_list }
   (opened, Contents { plan: saved else starter_plan(), draft })
 }
 
@@ -37,8 +39,8 @@ fn starter_plan() -> Plan {
 }
 
 // An unknown field is refused, since the next save would drop it.
-fn read_plan(path: Path, name: Str) -> Plan? {
-  Plan.of(json.decode_strict<Design>(io.read("{path}/{name}"))) catch e {
+fn read_plan(home: Home, name: Str) -> Plan? {
+  Plan.of(json.decode_strict<Design>(home.read(name))) catch e {
     reason: LogLine = match e {
       io.Error(error) if error.reason is :missing => return none
       io.Error(error) => "{error}"
@@ -51,12 +53,17 @@ fn read_plan(path: Path, name: Str) -> Plan? {
 }
 
 // A list that can't be read is as good as none, and mustn't keep the sail from opening.
-fn has_list_of(path: Path, made: Plan) -> Bool {
-  found = io.read_text("{path}/panels.txt") catch _ { return false }
-  found == panel_list.text(made)
+fn has_list_of(home: Home, made: Plan) -> Bool {
+  found = home.read("panels.txt") catch _ { return false }
+  found == panel_list.text(made).bytes
 }
 
-pub fn Folder.list_path(self) -> Path { "{@path}/panels.txt" }
+// There's no path to give once the folder has moved.
+pub fn list_path(home: Home) -> Path? {
+  if not home.is_at_path() { return none }
+  path: Path = "{home.path}/panels.txt"
+  path
+}
 
 pub fn Folder.has_saved(self, drawn: Design) -> Bool {
   @saved == :design(drawn) and not @lacks_list
@@ -68,20 +75,20 @@ pub fn Folder.is_behind(self, drawn: Design) -> Bool {
 }
 
 // Brings the draft up to date, or removes it if there are no changes to keep.
-pub fn Folder.keep_draft(edit self, drawn: Design) {
-  if not @is_behind(drawn) { return @discard_draft() }
+pub fn Folder.keep_draft(edit self, home: Home, drawn: Design) {
+  if not @is_behind(drawn) { return @discard_draft(home) }
   if @draft == :design(drawn) { return }
 
   @draft = :unknown
-  io.save("{@path}/draft.json", to_json(drawn))
+  home.save("draft.json", to_json(drawn))
   @draft = :design(drawn)
 }
 
-pub fn Folder.discard_draft(edit self) {
+pub fn Folder.discard_draft(edit self, home: Home) {
   if @draft is :nothing { return }
 
   @draft = :unknown
-  io.remove("{@path}/draft.json")
+  home.remove("draft.json")
   @draft = :nothing
 }
 
@@ -89,15 +96,15 @@ const unfinished_list = "The last save didn't finish. Open the sail and press s 
 
 // The order matters. If this is cut short, the draft has the work, and there's no list to cut from
 // that isn't the saved design's.
-pub fn Folder.save(edit self, made: Plan) {
-  @keep_draft(made.design)
+pub fn Folder.save(edit self, home: Home, made: Plan) {
+  @keep_draft(home, made.design)
   @saved = :unknown
-  io.save(@list_path(), unfinished_list)
-  io.save("{@path}/design.json", to_json(made.design))
-  io.save(@list_path(), panel_list.text(made))
+  home.save("panels.txt", unfinished_list)
+  home.save("design.json", to_json(made.design))
+  home.save("panels.txt", panel_list.text(made))
   @saved = :design(made.design)
   @lacks_list = false
-  @discard_draft()
+  @discard_draft(home)
 }
 
 pub fn to_json(drawn: Design) -> Text { json.pretty(json.encode(drawn)) + "\n" }

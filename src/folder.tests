@@ -1,3 +1,4 @@
+import file_details
 import system { FakeDisk }
 import ./samples { each_plan, plain_design, random_plan, starter_as_laid }
 
@@ -6,16 +7,18 @@ with Fs, Disk, FileInfo, FileControl = FakeDisk.new()
 // This is more than the changes that one save makes to the disk.
 const save_steps = 40
 
-fn new_folder() -> Folder {
+fn open_jib() -> (Folder, Contents) { open(Home.open("jib")) }
+
+fn new_folder() -> (Folder, Home) {
   io.make_folders("jib")
-  open("jib").0
+  (open_jib().0, Home.open("jib"))
 }
 
 test "a saved design opens again, beside its list" (seed: u32) {
   made = each_plan(seed)
-  var jib = new_folder()
-  jib.save(made)
-  expect open("jib").1.plan.design == made.design
+  var (jib, home) = new_folder()
+  jib.save(home, made)
+  expect open_jib().1.plan.design == made.design
   expect io.read_text("jib/panels.txt") == panel_list.text(made)
   expect io.list_names("jib") == ["design.json", "panels.txt"]
 }
@@ -31,7 +34,7 @@ test "a sail that was saved with a sliver along its foot opens with the same pan
       + `"first_seam":{"angle":32,"offset":0}}`,
   )
 
-  expect open("jib").1.plan.panels.map(panel => panel.width())
+  expect open_jib().1.plan.panels.map(panel => panel.width())
     == [16, 910, 910, 910, 910, 910, 910, 421]
 }
 
@@ -40,13 +43,13 @@ const old_design: [u8] = embed "../test/before_hems/design.json"
 const old_list: [u8] = embed "../test/before_hems/panels.txt"
 
 test "a starter that was saved before hems opens as saved, and saves the very same list" {
-  _ = new_folder()
+  (_, home) = new_folder()
   io.save("jib/design.json", old_design)
   io.save("jib/panels.txt", old_list)
-  var (jib, found) = open("jib")
+  var (jib, found) = open_jib()
   expect found.plan.design == starter_as_laid() and jib.has_saved(starter_as_laid())
 
-  jib.save(found.plan)
+  jib.save(home, found.plan)
   expect io.read("jib/panels.txt") == old_list
 }
 
@@ -55,23 +58,23 @@ const sliver_design: [u8] = embed "../test/before_least_width/design.json"
 const sliver_list: [u8] = embed "../test/before_least_width/panels.txt"
 
 test "a sail that was saved before the least width keeps its sliver, and its very list" {
-  _ = new_folder()
+  (_, home) = new_folder()
   io.save("jib/design.json", sliver_design)
   io.save("jib/panels.txt", sliver_list)
-  var (jib, found) = open("jib")
+  var (jib, found) = open_jib()
   expect jib.has_saved(found.plan.design) and found.plan.panels[0].width() == 18
   expect found.plan.design.cloth.least_width == 0 and found.plan.width_warnings().is_empty()
 
-  jib.save(found.plan)
+  jib.save(home, found.plan)
   expect io.read("jib/panels.txt") == sliver_list
 }
 
 test "a draft is kept only while there are unsaved changes" {
-  var jib = new_folder()
-  jib.keep_draft(plain_design())
-  expect open("jib").1.draft?.design == some(plain_design())
+  var (jib, home) = new_folder()
+  jib.keep_draft(home, plain_design())
+  expect open_jib().1.draft?.design == some(plain_design())
 
-  jib.keep_draft(Design.starter())
+  jib.keep_draft(home, Design.starter())
   expect io.list_names("jib").is_empty()
 }
 
@@ -89,19 +92,19 @@ test "a file that's damaged, out of range or not a sail is refused" {
   )
 
   io.save("jib/{each("design.json", "draft.json")}", to_json(plain_design()).replace(good, bad))
-  expect open("jib") fails Unreadable { .. }
+  expect open_jib() fails Unreadable { .. }
 }
 
 test "a power cut during a save loses no work, and leaves no stale list that looks current" {
-  var jib = new_folder()
-  jib.save(starter_plan())
-  jib.keep_draft(plain_design())
+  var (jib, home) = new_folder()
+  jib.save(home, starter_plan())
+  jib.keep_draft(home, plain_design())
 
   Disk.power_loss_after = each(0..save_steps)
-  jib.save(Plan.of(plain_design())) catch io.Error(_) {}
+  jib.save(home, Plan.of(plain_design())) catch io.Error(_) {}
   Disk.restart(each(0..10))
 
-  (opened, found) = open("jib")
+  (opened, found) = open_jib()
   expect (found.draft else found.plan).design == plain_design()
   if found.plan.design == plain_design() {
     expected = if opened.has_saved(plain_design()) {
@@ -116,7 +119,7 @@ test "a power cut during a save loses no work, and leaves no stale list that loo
 
 // The design that the next run would show.
 fn reopened() -> Design {
-  (_, found) = open("jib")
+  (_, found) = open_jib()
   (found.draft else found.plan).design
 }
 
@@ -128,34 +131,34 @@ fn swung_design() -> Design {
 
 // A write that fails may still have replaced its file.
 test "after a save fails at any step, the folder doesn't trust what it last wrote" {
-  var jib = new_folder()
-  jib.save(Plan.of(plain_design()))
+  var (jib, home) = new_folder()
+  jib.save(home, Plan.of(plain_design()))
 
   Disk.failing_changes = [each(0..save_steps)]
-  jib.save(Plan.of(swung_design())) catch io.Error(_) {}
+  jib.save(home, Plan.of(swung_design())) catch io.Error(_) {}
   Disk.failing_changes = []
 
   // She may undo her change before she leaves.
   drawn = each(swung_design(), plain_design())
-  jib.keep_draft(drawn)
+  jib.keep_draft(home, drawn)
   expect reopened() == drawn
   if jib.has_saved(drawn) or not jib.is_behind(drawn) {
-    expect open("jib").1.plan.design == drawn
+    expect open_jib().1.plan.design == drawn
     expect io.read_text("jib/panels.txt") == panel_list.text(Plan.of(drawn))
   }
 }
 
 test "a draft that fails at any step doesn't stop the next from being kept" {
   designs = [plain_design(), swung_design(), Design.starter()]
-  var jib = new_folder()
-  jib.keep_draft(designs[each(0..3)])
+  var (jib, home) = new_folder()
+  jib.keep_draft(home, designs[each(0..3)])
 
   Disk.failing_changes = [each(0..8)]
-  jib.keep_draft(designs[each(0..3)]) catch io.Error(_) {}
+  jib.keep_draft(home, designs[each(0..3)]) catch io.Error(_) {}
   Disk.failing_changes = []
 
   drawn = designs[each(0..3)]
-  jib.keep_draft(drawn)
+  jib.keep_draft(home, drawn)
   expect reopened() == drawn
 }
 
@@ -164,33 +167,33 @@ test "an opened sail counts as saved just when its whole list is beside it" (
   other: u32,
 ) {
   made = random_plan(seed)
-  var jib = new_folder()
-  jib.save(made)
+  var (jib, home) = new_folder()
+  jib.save(home, made)
 
   list = panel_list.text(made)
   cut_short = list.first_bytes(other % list.size)
   for found in [list, panel_list.text(random_plan(other)), copy cut_short, list + "0"] {
     io.save("jib/panels.txt", found)
-    expect open("jib").0.has_saved(made.design) == (found == list)
+    expect open_jib().0.has_saved(made.design) == (found == list)
   }
 
   io.remove("jib/panels.txt")
-  expect not open("jib").0.has_saved(made.design)
+  expect not open_jib().0.has_saved(made.design)
 }
 
 test "a save that can't replace the design leaves no list of the changes that are then dropped" {
-  var jib = new_folder()
-  jib.save(Plan.of(plain_design()))
+  var (jib, home) = new_folder()
+  jib.save(home, Plan.of(plain_design()))
 
   Disk.denied = ["jib/design.json"]
-  expect jib.save(Plan.of(swung_design())) fails io.Error { reason: :denied, .. }
-  jib.discard_draft()
+  expect jib.save(home, Plan.of(swung_design())) fails io.Error { reason: :denied, .. }
+  jib.discard_draft(home)
   expect not io.read_text("jib/panels.txt").contains("laid at 45.0°")
 }
 
 test "wherever a save stops, panels.txt has the saved design's measurements or none" {
-  var jib = new_folder()
-  if each(true, false) { jib.save(Plan.of(plain_design())) }
+  var (jib, home) = new_folder()
+  if each(true, false) { jib.save(home, Plan.of(plain_design())) }
 
   is_power_cut = each(true, false)
   if is_power_cut {
@@ -199,10 +202,36 @@ test "wherever a save stops, panels.txt has the saved design's measurements or n
     Disk.failing_changes = [each(0..save_steps)]
   }
 
-  jib.save(Plan.of(swung_design())) catch io.Error(_) {}
+  jib.save(home, Plan.of(swung_design())) catch io.Error(_) {}
   if is_power_cut { Disk.restart(each(0..10)) }
 
   found = io.read_text("jib/panels.txt") catch io.Error { reason: :missing, .. } { "" }
-  expect found == panel_list.text(open("jib").1.plan)
-    or not found.bytes.any(byte => byte.is_digit())
+  expect found == panel_list.text(open_jib().1.plan) or not found.bytes.any(byte => byte.is_digit())
+}
+
+test "a design or a list that's a link to another file in the folder is saved through it" {
+  var (jib, home) = new_folder()
+  jib.save(home, Plan.of(plain_design()))
+  name = each("design.json", "panels.txt")
+  io.rename("jib/{name}", "jib/second")
+  file_details.make_symlink("./second", "jib/{name}")
+  expect open_jib().0.has_saved(plain_design())
+
+  before = io.read("jib/second")
+  if each(true, false) { io.remove("jib/second") }
+  jib.save(home, Plan.of(swung_design()))
+  expect open_jib().0.has_saved(swung_design()) and io.read("jib/second") != before
+}
+
+test "a file that she's made read-only isn't saved over, and a read-only folder still opens" {
+  var (jib, home) = new_folder()
+  jib.save(home, Plan.of(plain_design()))
+  if each(true, false) {
+    file_details.chmod("jib/design.json", 0o444)
+  } else {
+    file_details.chmod("jib", 0o555)
+  }
+
+  expect jib.save(home, Plan.of(swung_design())) fails io.Error { reason: :denied, .. }
+  expect open_jib().1.plan.design == plain_design()
 }

@@ -8,14 +8,19 @@ import terminal
 import extra/term_ui as ui
 import ./app { App, Notice }
 import ./folder { Folder }
+import ./home { Home }
 import ./view
 
 // Files are changed only through a folder that's held open. Its name may pass to another sail.
-claim never uses files
-  except [
-    files.read, io.make_folders, io.Folder.open_to_edit, io.Folder.lock, io.Folder.save,
-    io.Folder.rename_new, io.Folder.remove,
-  ]
+claim never uses files except [
+  files.read,
+  io.make_folders,
+  io.Folder.open_to_edit,
+  io.Folder.lock,
+  io.Folder.save,
+  io.Folder.rename_new,
+  io.Folder.remove,
+]
 
 // Draws a sail and lays out its cloth panels. The sail and its panel list are saved in FOLDER.
 data Options { folder: cli.File }
@@ -28,11 +33,11 @@ const time_to_stop = 5s
 data State { app: App, folder: Folder }
 
 // Takes over the terminal, runs the view until it ends, and then puts the terminal back.
-fn run_on_screen(edit state: State) -> ui.Ending {
+fn run_on_screen(edit state: State, home: Home) -> ui.Ending {
   options = ui.Options { uses_mouse: false, uses_alt: false }
   (ending, received) = terminal.full_screen(time_to_stop, screen => with ScreenIo = screen.io() {
     ui.run(edit state, options, (edit next, edit provider) => with ui.View = edit provider {
-      view.show(edit next.app, edit next.folder)
+      view.show(edit next.app, edit next.folder, home)
     })
   })
 
@@ -42,9 +47,9 @@ fn run_on_screen(edit state: State) -> ui.Ending {
 }
 
 // A quit comes after a save or a choice not to save. Any other ending keeps the work as a draft.
-fn finish(edit state: State, ending: ui.Ending) -> u8 {
+fn finish(edit state: State, home: Home, ending: ui.Ending) -> u8 {
   if ending is :quit {
-    state.folder.discard_draft() catch e {
+    state.folder.discard_draft(home) catch e {
       return io.report(1, "loft: can't remove the draft: {e}")
     }
 
@@ -52,7 +57,7 @@ fn finish(edit state: State, ending: ui.Ending) -> u8 {
   }
 
   drawn = state.app.plan.design
-  state.folder.keep_draft(drawn) catch e {
+  state.folder.keep_draft(home, drawn) catch e {
     Console.print(folder.to_json(drawn))
     return io.report(1, "loft: can't keep your changes, so the design is printed above: {e}")
   }
@@ -64,14 +69,15 @@ fn main() -> u8 {
   options = cli.read<Options>("loft") catch e { return cli.report(e) }
   path = options.folder.path()
   io.make_folders(path) catch e { return io.report(1, "loft: {e}") }
+  home = Home.open(path) catch e { return io.report(1, "loft: {e}") }
 
   // Two copies of the program would save over each other's work.
-  _lock = io.lock("{path}/", wait: 100ms) catch e {
+  _lock = home.lock() catch e {
     if e.reason is :busy { return io.report(1, "loft: that sail is already open") }
     return io.report(1, "loft: {e}")
   }
 
-  (opened, contents) = folder.open(path) catch e { return io.report(1, "loft: {e.message}") }
+  (opened, contents) = folder.open(home) catch e { return io.report(1, "loft: {e.message}") }
   var state = State { app: App.new(contents.plan), folder: opened }
   if state.folder.lacks_list {
     text = "panels.txt isn't this sail's list. Press s to save a new one."
@@ -80,9 +86,9 @@ fn main() -> u8 {
 
   if contents.draft is some(draft) { state.app.recover(draft.design) }
 
-  ending = run_on_screen(edit state) catch e {
+  ending = run_on_screen(edit state, home) catch e {
     return io.report(1, "loft: can't use the terminal: {e}")
   }
 
-  finish(edit state, ending)
+  finish(edit state, home, ending)
 }

@@ -4,6 +4,7 @@ import extra/tui { Key, Run, Style }
 import ./app { App, Notice }
 import ./drawing { selected_style, warning_style }
 import ./folder { Folder }
+import ./home { Home }
 import ./parts { Dial, Step }
 import ./pages { Page }
 import ./panel_list
@@ -46,13 +47,13 @@ fn keys_of(dial: Dial, index: Size) -> DialKeys {
   if dial is :pocket_width(_) | :hem(_) | :least_width { width_keys } else { dial_keys[index] }
 }
 
-pub fn show(edit state: App, edit files: Folder) {
+pub fn show(edit state: App, edit files: Folder, home: Home) {
   ui.intercept_keys(_ => {
     state.notice = none
     false
   })
 
-  title_bar(state, files)
+  title_bar(state, files, home)
   ui.row(gap: 1, () => {
     ui.canvas((edit frame) => drawing.draw(edit frame, state.plan.value, state.selected))
     ui.column(width: :fixed(sidebar_width), () => {
@@ -66,7 +67,7 @@ pub fn show(edit state: App, edit files: Folder) {
   selection_keys(edit state)
   editing_keys(edit state)
   reading_pages(edit state)
-  saving(edit state, edit files)
+  saving(edit state, edit files, home)
 }
 
 fn reading_pages(edit state: App) {
@@ -78,39 +79,44 @@ fn reading_pages(edit state: App) {
   if state.page is some(page) and page.show() { state.page = none }
 }
 
-fn saving(edit state: App, edit files: Folder) {
-  if ui.is_pressed(:char('s')) { _ = save(edit state, edit files) }
+fn saving(edit state: App, edit files: Folder, home: Home) {
+  if ui.is_pressed(:char('s')) { _ = save(edit state, edit files, home) }
   if ui.is_pressed(:char('q')) {
     if files.is_behind(state.plan.design) { state.is_quitting = true } else { ui.quit() }
   }
 
-  if state.is_quitting { quit_dialog(edit state, edit files) }
+  if state.is_quitting { quit_dialog(edit state, edit files, home) }
   if ui.every("draft", draft_interval) {
-    files.keep_draft(state.plan.design) catch e {
+    files.keep_draft(home, state.plan.design) catch e {
       state.notice = Notice { text: "Not saved as a draft: {e}", is_trouble: true }
     }
   }
 }
 
 // Returns whether it worked.
-fn save(edit state: App, edit files: Folder) -> Bool {
-  files.save(state.plan.value) catch e {
+fn save(edit state: App, edit files: Folder, home: Home) -> Bool {
+  files.save(home, state.plan.value) catch e {
     state.notice = Notice { text: "Not saved: {e}", is_trouble: true }
     return false
   }
 
-  state.notice = Notice { text: "Saved. The panel list is in {files.list_path().display()}" }
+  text = match folder.list_path(home) {
+    some(path) => "Saved. The panel list is in {path.display()}"
+    none => "Saved. This sail's folder has moved, and the panel list is in it."
+  }
+
+  state.notice = Notice { text }
   true
 }
 
-fn quit_dialog(edit state: App, edit files: Folder) {
+fn quit_dialog(edit state: App, edit files: Folder, home: Home) {
   ui.dialog("quit", "Save your changes?", () => {
     key_hints([("s", "save and quit"), ("n", "don't save"), ("Esc", "go back")])
     if ui.is_pressed(:char('n')) { ui.quit() }
     if ui.is_pressed(:escape) { state.is_quitting = false }
     if ui.is_pressed(:char('s')) or ui.is_pressed(:char('y')) {
       state.is_quitting = false
-      if save(edit state, edit files) { ui.quit() }
+      if save(edit state, edit files, home) { ui.quit() }
     }
   })
 }
@@ -144,13 +150,13 @@ fn editing_keys(edit state: App) {
   if ui.is_pressed(:char('3')) { state.step = :coarse }
 }
 
-fn title_bar(state: App, files: Folder) {
+fn title_bar(state: App, files: Folder, home: Home) {
   made = state.plan
   area = units.square_meters(made.design.sail.area())
   count = made.panels.size.with_noun("panel", "panels")
   status = if files.has_saved(made.design) { "saved" } else { "unsaved" }
   ui.row(gap: 1, padding: (1, 0), style: Style { reverse: true }, () => {
-    ui.label("Sail Panel Loft: {files.path.display()}", width: :fill)
+    ui.label("Sail Panel Loft: {home.path.display()}", width: :fill)
     ui.label("({status})")
     ui.label("{area}, {count}, {units.meters(made.cloth_length())} of cloth")
   })

@@ -24,9 +24,10 @@ with Fs, Disk, FileInfo, FileControl = FakeDisk.new()
 fn new_app() -> App { App.new(Plan.of(Design.starter())) }
 
 fn render(edit session: ui.Session, edit state: App) -> Text {
-  var files = folder.open(".").0
+  home = Home.open(".")
+  var files = folder.open(home).0
   session
-    .render((edit provider) => with ui.View = edit provider { show(edit state, edit files) })
+    .render((edit provider) => with ui.View = edit provider { show(edit state, edit files, home) })
     .text()
 }
 
@@ -487,7 +488,7 @@ test "the starter's least width widens its sliver, and is saved with it" {
   (state, _) = after(left.repeat(5) + "s")
   expect widths(state.plan.value) == [100, 828, 910, 910, 910, 910, 910, 428]
 
-  (files, found) = folder.open(".")
+  (files, found) = folder.open(Home.open("."))
   expect files.has_saved(state.plan.design) and found.plan.panels == state.plan.panels
   expect panel_warnings_on(screen_of(found.plan)).is_empty()
 }
@@ -647,12 +648,15 @@ test "the title always says whether the sail is saved" (
 ) {
   path: Path = "./{"a".repeat(max(name_size / 2, 1))}"
   io.make_folders(path)
-  var state = new_app(), files = folder.open(path).0
+  home = Home.open(path)
+  var state = new_app(), files = folder.open(home).0
   var session = ui.Session.new((60 + Int(spare_columns), 24))
   if is_saved { session.send_keys("s") }
 
-  frame =
-    session.render((edit provider) => with ui.View = edit provider { show(edit state, edit files) })
+  frame = session.render((edit provider) => with ui.View = edit provider {
+    show(edit state, edit files, home)
+  })
+
   title = frame.text().lines()[0]
   expect title.contains(if is_saved { "(saved)" } else { "(unsaved)" })
   expect title.contains("9.85 m², 7 panels, 13.89 m of cloth")
