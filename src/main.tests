@@ -2,7 +2,8 @@
 import sim
 import extra/tui
 import server/scenarios {
-  HostProcess, becomes_true, main_host, read_file, run_command, start_command, wait, write_file,
+  HostProcess, becomes_true, main_host, read_file, remove_file, run_command, start_command, wait,
+  write_file,
 }
 
 const right = "\x1b[C"
@@ -273,5 +274,74 @@ test "whenever another folder takes the name, the window changes only its own" w
 
     expect files_in("jib") == ["hers", "hers", "hers"]
     expect has_in("old/design.json", `"angle": 316`) and has_in("old/draft.json", `"angle": 366`)
+  })
+}
+
+const replace_question = "Replace the saved design?"
+
+// Returns a window on the saved starter, and the same design at 45.0°.
+fn saved_jib() -> (HostProcess, Text) {
+  loft = open_jib("26.6°")
+  press(loft, "s", "(saved)")
+  saved = read_file("jib/design.json") else panic("it was saved")
+  (loft, saved.replace(`"angle": 266`, `"angle": 450`))
+}
+
+fn go_back(loft: HostProcess) {
+  loft.type_text("\x1b")
+  expect becomes_true(2s, () => not screen(loft).contains("go back"))
+}
+
+test "a design that's replaced from outside is saved over only after a yes" with scenarios {
+  scenarios.run(main, autostart: false, () => {
+    (loft, other) = saved_jib()
+    write_file("jib/design.json", other)
+    list = read_file("jib/panels.txt")
+    if each(true, false) { press(loft, "", "(unsaved)") }
+
+    press(loft, "s", replace_question)
+    go_back(loft)
+    press(loft, "q", "Save your changes?")
+    press(loft, "s", replace_question)
+    go_back(loft)
+    expect read_file("jib/design.json") == other and read_file("jib/panels.txt") == list
+
+    press(loft, "sy", "(saved)")
+    expect has_in("jib/design.json", `"angle": 266`) and read_file("jib/panels.txt") == list
+    expect leave(loft, "sq") == 0
+  })
+}
+
+test "q asks straight after the design is replaced, and a yes saves and quits" with scenarios {
+  scenarios.run(main, autostart: false, () => {
+    (loft, other) = saved_jib()
+    write_file("jib/design.json", other)
+    press(loft, "q", "Save your changes?")
+    press(loft, each("s", "y"), replace_question)
+    expect read_file("jib/design.json") == other
+    expect leave(loft, "y") == 0
+    expect has_in("jib/design.json", `"angle": 266`) and read_file("jib/draft.json") is none
+  })
+}
+
+test "the same design written again is no change, however it's spaced" with scenarios {
+  scenarios.run(main, autostart: false, () => {
+    (loft, _) = saved_jib()
+    saved = read_file("jib/design.json") else panic("it was saved")
+    write_file("jib/design.json", saved.replace("\n", each("\n", "")))
+    wait(2s)
+    expect screen(loft).contains("(saved)") and leave(loft, "sq") == 0
+  })
+}
+
+test "a design that's removed counts as unsaved, and s writes it without asking" with scenarios {
+  scenarios.run(main, autostart: false, () => {
+    (loft, _) = saved_jib()
+    remove_file("jib/design.json")
+    press(loft, "", "(unsaved)")
+    press(loft, "q", "Save your changes?")
+    go_back(loft)
+    press(loft, "s", "(saved)")
+    expect has_in("jib/design.json", `"angle": 266`) and leave(loft, "q") == 0
   })
 }
