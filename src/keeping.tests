@@ -1,0 +1,99 @@
+// She presses keys while something else changes her files, and no drawing may be lost.
+import io
+import json
+import system { FakeDisk }
+import extra/term_ui as ui
+import ./app { App }
+import ./design { Design, FirstSeam }
+import ./folder { Folder }
+import ./home { Home }
+import ./view
+
+with Fs, Disk, FileInfo, FileControl = FakeDisk.new()
+
+type Window { state: App, files: Folder, session: ui.Session, screen: Text = "" }
+
+fn Window.render(edit self, home: Home) {
+  edit state = @state
+  edit files = @files
+  @screen = @session
+    .render((edit provider) => with ui.View = edit provider {
+      view.show(edit state, edit files, home)
+    })
+    .text()
+}
+
+fn Window.is_asking(self) -> Bool { @screen.contains("Replace the saved design?") }
+
+fn text_of(name: Str) -> Text? {
+  io.read_text("jib/{name}") catch io.Error { reason: :missing, .. } { return none }
+}
+
+fn design_in(name: Str) -> Design? { json.try_decode<Design>(try text_of(name)) }
+
+// What may be copied in. Her own keys can reach two of these, and the last isn't a design.
+fn outside_text(choice: u8) -> Text {
+  angle = [266, 316, 450, 460].get(choice % 5) else return "half a desi"
+  json.encode(Design { ..Design.starter(), first_seam: FirstSeam { angle } })
+}
+
+const keys: List<Text> = ["\x1b[C", "u", "s", "s", "s", "y", "y", "q", "n", "\x1bf"]
+
+// Keys have two cases, so that they're drawn twice as often.
+type Step = press(u8) | press_again(u8) | wait | put_design(u8) | remove_design
+
+test "whatever happens to the design, the title is true and only a yes replaces another's" (
+  steps: List<Step>,
+) {
+  io.make_folders("jib")
+  home = Home.open("jib")
+  (files, found) = folder.open(home)
+  var window = Window { state: App.new(found.plan), files, session: ui.Session.new((80, 24)) }
+  window.render(home)
+
+  // What the window last wrote, and what was there when it last asked.
+  var own: Design? = none, asked_about: Text? = none
+  for step in steps.first_items(60) {
+    (before, list) = (text_of("design.json"), text_of("panels.txt"))
+    is_anothers = before is not none and (own is none or design_in("design.json") != own)
+    match step {
+      :put_design(choice) => io.save("jib/design.json", outside_text(choice))
+      :remove_design => io.remove("jib/design.json")
+      :wait => {
+        window.session.advance(1s)
+        window.render(home)
+        is_saved = own == some(window.state.plan.design) and design_in("design.json") == own
+        expect window.screen.contains("(saved)") == is_saved
+        expect text_of("design.json") == before and text_of("panels.txt") == list
+      }
+      :press(choice) | :press_again(choice) => {
+        key = keys[choice % keys.size]
+        was_asking = window.is_asking()
+        window.session.send_keys(key, uses_alt: false)
+        window.render(home)
+        drawn = window.state.plan.design
+        has_saved = window.screen.contains("Saved.") or text_of("design.json") != before
+        if is_anothers and not (was_asking and key == "y" and asked_about == before) {
+          expect text_of("design.json") == before and text_of("panels.txt") == list
+          expect not has_saved
+        }
+
+        if has_saved {
+          expect design_in("design.json") == some(drawn)
+          own = drawn
+        }
+
+        if window.session.has_quit() {
+          is_untouched = own is none and drawn == Design.starter()
+          expect key == "n" or is_untouched or design_in("design.json") == some(drawn)
+          return
+        }
+
+        if window.is_asking() and (key == "y" or not was_asking) {
+          expect is_anothers
+          asked_about = before
+        }
+      }
+    }
+  }
+}
