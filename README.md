@@ -39,6 +39,12 @@ each one's seams, and its marks as distances along and across the cloth. A pocke
 
 - If you rename or move the folder, the window carries on in that folder, and says so when you save.
   It writes and removes nothing in another folder that takes the old name.
+- If `design.json` is replaced by a different design, or by anything else, your drawing counts as
+  unsaved within two seconds. Any save then asks first. `y` replaces it, and Esc leaves it and its
+  list alone. A save looks again just before it writes the design, so only one that arrives during
+  that very write can be missed.
+- If the design or the whole folder is removed, your drawing counts as unsaved too. `s` writes the
+  design again without asking, but doesn't make a folder again.
 
 ## Hems
 

@@ -1,6 +1,7 @@
 // The state of the editor, and what the sailmaker can do to it.
 import ./axes { quarter_turn }
 import ./design { Design }
+import ./folder { Held }
 import ./pages { Page }
 import ./parts { Dial, Part, Step, parts_of }
 import ./plan { Plan, Refusal }
@@ -8,6 +9,9 @@ import ./sail
 
 // What the last key did, if that needs saying.
 pub data Notice { text: Text, is_trouble: Bool = false }
+
+// `replace` is for a save that found another design in its way.
+pub type Question = save_changes | replace(found: Held, then_quits: Bool)
 
 // A design to go back to, and the part to show when we do.
 data Version { design: Design, selected: Part }
@@ -18,7 +22,7 @@ pub type App {
   pub readonly selected: Part = :seams,
   pub step: Step = :coarse,
   pub notice: Notice? = none,
-  pub is_quitting: Bool = false,
+  pub question: Question? = none,
   pub page: Page? = none,
   past: List<Frozen<Version>> = [],
   future: List<Frozen<Version>> = [],

@@ -7,17 +7,32 @@ import ./home { Home }
 import ./panel_list
 import ./plan { Plan, Refusal }
 
-// What a file is known to hold. A write that fails may still have changed it.
-type Held = nothing | design(Design) | unknown
+// What a file holds. `other` is anything that isn't a design.
+pub type Held = nothing | design(Design) | other(List<u8>) | unknown
 
 fn Held.of(found: Plan?) -> Held {
   if found is some(made) { :design(made.design) } else { :nothing }
 }
 
+// What this window last read from a file or wrote to it. `tried` is from a write that has failed
+// since, and may still have changed it.
+type Known { last: Held, tried: Design? = none }
+
+// Whether a file that holds `found` has something in it that this window didn't read or write.
+fn Known.is_foreign(self, found: Held) -> Bool {
+  found is not :nothing and found != @last and not (found is :design(drawn) and @tried == drawn)
+}
+
+fn Known.begin_write(edit self, found: Held, drawn: Design) {
+  if not @is_foreign(found) and found is not :nothing { @last = found }
+  @tried = drawn
+}
+
 // What this window knows of its Home. They're apart because the screen copies this for each key,
 // and a handle can't be copied.
 pub type Folder {
-  saved: Held,
+  saved: Known,
+  found: Held,  // design.json, at the latest look
   draft: Held,
   pub readonly lacks_list: Bool,  // The design was found without its own list.
 }
@@ -30,7 +45,13 @@ pub data Unreadable { message: LogLine }
 pub fn open(home: Home) -> (Folder, Contents) {
   (saved, draft) = (read_plan(home, "design.json"), read_plan(home, "draft.json"))
   lacks_list = saved is some(made) and not has_list_of(home, made)
-  opened = Folder { saved: Held.of(saved), draft: Held.of(draft), lacks_list }
+  opened = Folder {
+    saved: Known { last: Held.of(saved) },
+    found: Held.of(saved),
+    draft: Held.of(draft),
+    lacks_list,
+  }
+
   (opened, Contents { plan: saved else starter_plan(), draft })
 }
 
@@ -52,6 +73,11 @@ fn read_plan(home: Home, name: Str) -> Plan? {
   }
 }
 
+fn read_held(home: Home, name: Str) -> Held {
+  contents = home.read(name) catch io.Error { reason: :missing, .. } { return :nothing }
+  :design(json.decode_strict<Design>(contents) catch _ { return :other(contents) })
+}
+
 // A list that can't be read is as good as none, and mustn't keep the sail from opening.
 fn has_list_of(home: Home, made: Plan) -> Bool {
   found = home.read("panels.txt") catch _ { return false }
@@ -65,17 +91,24 @@ pub fn list_path(home: Home) -> Path? {
   path
 }
 
+// Anything may change the design while the sail is open. What's below goes by the latest look.
+pub fn Folder.look(edit self, home: Home) {
+  @found = read_held(home, "design.json") catch _ { :unknown }
+}
+
 pub fn Folder.has_saved(self, drawn: Design) -> Bool {
-  @saved == :design(drawn) and not @lacks_list
+  @found == :design(drawn) and not @is_behind(drawn) and not @lacks_list
 }
 
 // Whether the design has work in it that isn't saved. An untouched starter has none.
 pub fn Folder.is_behind(self, drawn: Design) -> Bool {
-  if @saved is :nothing { drawn != Design.starter() } else { @saved != :design(drawn) }
+  if @saved.tried is not none or @found != @saved.last { return true }
+  if @found is :nothing { drawn != Design.starter() } else { @found != :design(drawn) }
 }
 
 // Brings the draft up to date, or removes it if there are no changes to keep.
 pub fn Folder.keep_draft(edit self, home: Home, drawn: Design) {
+  @look(home)
   if not @is_behind(drawn) { return @discard_draft(home) }
   if @draft == :design(drawn) { return }
 
@@ -94,17 +127,32 @@ pub fn Folder.discard_draft(edit self, home: Home) {
 
 const unfinished_list = "The last save didn't finish. Open the sail and press s to get its list.\n"
 
+// A save found something in design.json that this window didn't read or write, and left it there.
+pub data Replaced { found: Held }
+
+// `agreed` is what she has been asked about, and chosen to replace.
+//
 // The order matters. If this is cut short, the draft has the work, and there's no list to cut from
 // that isn't the saved design's.
-pub fn Folder.save(edit self, home: Home, made: Plan) {
+pub fn Folder.save(edit self, home: Home, made: Plan, agreed: Held = :nothing) {
   @keep_draft(home, made.design)
-  @saved = :unknown
+  @check_design(home, agreed)
+  @saved.begin_write(@found, made.design)
   home.save("panels.txt", unfinished_list)
+
+  // That write waited for the disk, which may have been long enough for a change.
+  @check_design(home, agreed)
   home.save("design.json", to_json(made.design))
   home.save("panels.txt", panel_list.text(made))
-  @saved = :design(made.design)
+  @found = :design(made.design)
+  @saved = Known { last: @found }
   @lacks_list = false
   @discard_draft(home)
+}
+
+fn Folder.check_design(edit self, home: Home, agreed: Held) {
+  @found = read_held(home, "design.json")
+  if @saved.is_foreign(@found) and @found != agreed { fail Replaced { found: @found } }
 }
 
 pub fn to_json(drawn: Design) -> Text { json.pretty(json.encode(drawn)) + "\n" }

@@ -235,3 +235,30 @@ test "a file that she's made read-only isn't saved over, and a read-only folder 
   expect jib.save(home, Plan.of(swung_design())) fails io.Error { reason: :denied, .. }
   expect open_jib().1.plan.design == plain_design()
 }
+
+test "after a save fails at any step, the next asks just if the design has been replaced" {
+  var (jib, home) = new_folder()
+  jib.save(home, Plan.of(plain_design()))
+  Disk.failing_changes = [each(0..save_steps)]
+  jib.save(home, Plan.of(swung_design())) catch io.Error(_) {}
+  Disk.failing_changes = []
+
+  if each(true, false) {
+    io.save("jib/design.json", to_json(Design.starter()))
+    expect jib.save(home, Plan.of(plain_design())) fails Replaced { .. }
+    expect open_jib().1.plan.design == Design.starter()
+  } else {
+    expect jib.save(home, Plan.of(starter_as_laid())) succeeds
+  }
+}
+
+test "a design that can't be read isn't saved over, and leaves the drawing unsaved" {
+  var (jib, home) = new_folder()
+  jib.save(home, Plan.of(plain_design()))
+  file_details.chmod("jib/design.json", 0o200)
+  expect jib.save(home, Plan.of(plain_design())) fails io.Error { reason: :denied, .. }
+  expect not jib.has_saved(plain_design())
+
+  file_details.chmod("jib/design.json", 0o600)
+  expect open_jib().0.has_saved(plain_design())
+}

@@ -345,3 +345,39 @@ test "a design that's removed counts as unsaved, and s writes it without asking"
     expect has_in("jib/design.json", `"angle": 266`) and leave(loft, "q") == 0
   })
 }
+
+test "a design that's replaced again during the question is asked about again" with scenarios {
+  scenarios.run(main, autostart: false, () => {
+    (loft, other) = saved_jib()
+    write_file("jib/design.json", "shopping list")
+    press(loft, "ss", replace_question)
+    write_file("jib/design.json", other)
+    press(loft, "y", "Not saved: it has been changed again.")
+    expect read_file("jib/design.json") == other
+    expect leave(loft, "yq") == 0 and has_in("jib/design.json", `"angle": 266`)
+  })
+}
+
+test "a design that arrives during a save is kept, unless its own write has begun" with scenarios {
+  set_time_limit(120s)
+  scenarios.run(main, autostart: false, () => {
+    (loft, other) = saved_jib()
+    operation = each(1..=most_file_operations)
+    (_, is_writing_design) = sim.pause_at_file_operation(
+      operation,
+      1m,
+      () => {
+        loft.type_text("{right}s")
+        wait(500ms)
+      },
+      _ => {
+        write_file("jib/design.json", other)
+        has_in("jib/panels.txt", "didn't finish")
+      },
+    )
+
+    if operation == most_file_operations { expect is_writing_design is none }
+    if is_writing_design == false { expect read_file("jib/design.json") == other }
+    expect leave(loft, "\x03") == 130
+  })
+}

@@ -1,9 +1,10 @@
 // What the screen shows, and what each key does.
+import io
 import extra/term_ui as ui
 import extra/tui { Key, Run, Style }
 import ./app { App, Notice }
 import ./drawing { selected_style, warning_style }
-import ./folder { Folder }
+import ./folder { Folder, Held, Replaced }
 import ./home { Home }
 import ./parts { Dial, Step }
 import ./pages { Page }
@@ -80,12 +81,20 @@ fn reading_pages(edit state: App) {
 }
 
 fn saving(edit state: App, edit files: Folder, home: Home) {
-  if ui.is_pressed(:char('s')) { _ = save(edit state, edit files, home) }
+  if ui.is_pressed(:char('s')) { save(edit state, edit files, home, then_quits: false) }
   if ui.is_pressed(:char('q')) {
-    if files.is_behind(state.plan.design) { state.is_quitting = true } else { ui.quit() }
+    files.look(home)
+    if files.is_behind(state.plan.design) { state.question = :save_changes } else { ui.quit() }
   }
 
-  if state.is_quitting { quit_dialog(edit state, edit files, home) }
+  match copy state.question {
+    some(:save_changes) => quit_dialog(edit state, edit files, home)
+    some(:replace(found, then_quits)) => if agrees_to_replace(edit state) {
+      save(edit state, edit files, home, then_quits, agreed: found)
+    }
+    none => {}
+  }
+
   if ui.every("draft", draft_interval) {
     files.keep_draft(home, state.plan.design) catch e {
       state.notice = Notice { text: "Not saved as a draft: {e}", is_trouble: true }
@@ -93,11 +102,26 @@ fn saving(edit state: App, edit files: Folder, home: Home) {
   }
 }
 
-// Returns whether it worked.
-fn save(edit state: App, edit files: Folder, home: Home) -> Bool {
-  files.save(home, state.plan.value) catch e {
-    state.notice = Notice { text: "Not saved: {e}", is_trouble: true }
-    return false
+fn save(
+  edit state: App,
+  edit files: Folder,
+  home: Home,
+  then_quits: Bool,
+  agreed: Held = :nothing,
+) {
+  state.question = none
+  files.save(home, state.plan.value, agreed) catch e {
+    match e {
+      Replaced(replaced) => {
+        state.question = :replace(replaced.found, then_quits)
+        if agreed is not :nothing {
+          state.notice = Notice { text: "Not saved: it has been changed again.", is_trouble: true }
+        }
+      }
+      io.Error(error) => state.notice = Notice { text: "Not saved: {error}", is_trouble: true }
+    }
+
+    return
   }
 
   text = match folder.list_path(home) {
@@ -106,19 +130,31 @@ fn save(edit state: App, edit files: Folder, home: Home) -> Bool {
   }
 
   state.notice = Notice { text }
-  true
+  if then_quits { ui.quit() }
 }
 
 fn quit_dialog(edit state: App, edit files: Folder, home: Home) {
   ui.dialog("quit", "Save your changes?", () => {
     key_hints([("s", "save and quit"), ("n", "don't save"), ("Esc", "go back")])
     if ui.is_pressed(:char('n')) { ui.quit() }
-    if ui.is_pressed(:escape) { state.is_quitting = false }
+    if ui.is_pressed(:escape) { state.question = none }
     if ui.is_pressed(:char('s')) or ui.is_pressed(:char('y')) {
-      state.is_quitting = false
-      if save(edit state, edit files, home) { ui.quit() }
+      save(edit state, edit files, home, then_quits: true)
     }
   })
+}
+
+// `s` isn't a yes here, or pressing it twice would answer the question unread.
+fn agrees_to_replace(edit state: App) -> Bool {
+  var agrees = false
+  ui.dialog("replace", "Replace the saved design?", () => {
+    ui.text("design.json was changed outside this window.")
+    key_hints([("y", "yes, replace it"), ("Esc", "go back")])
+    if ui.is_pressed(:escape) or ui.is_pressed(:char('n')) { state.question = none }
+    agrees = ui.is_pressed(:char('y'))
+  })
+
+  agrees
 }
 
 fn selection_keys(edit state: App) {
