@@ -381,3 +381,66 @@ test "a design that arrives during a save is kept, unless its own write has begu
     expect leave(loft, "\x03") == 130
   })
 }
+
+// Ends it without a quit, in each of the ways.
+fn interrupt(loft: HostProcess) -> Int? {
+  match each("Ctrl-C", "hangup", "SIGTERM") {
+    "Ctrl-C" => loft.type_text("\x03")
+    "hangup" => loft.signal(:hup)
+    else => loft.signal(:term)
+  }
+
+  loft.wait_for_exit(2s)
+}
+
+fn wait_for_draft() {
+  expect becomes_true(2s, () => has_in("jib/draft.json", `"angle": 316`))
+}
+
+test "a draft that's removed is back within two seconds, and at Ctrl-C or a signal" with scenarios {
+  scenarios.run(main, autostart: false, () => {
+    (first, _) = saved_jib()
+    press(first, right, "31.6°")
+    wait_for_draft()
+    remove_file("jib/draft.json")
+    wait_for_draft()
+    remove_file("jib/draft.json")
+    expect interrupt(first) is not none
+
+    second = open_jib("Recovered your unsaved changes")
+    press(second, "", "31.6°")
+    expect leave(second, "qn") == 0
+  })
+}
+
+test "if the folder is removed, it warns, and prints the design when it's stopped" with scenarios {
+  scenarios.run(main, autostart: false, () => {
+    loft = swung_jib()
+    if each(true, false) { press(loft, "s", "(saved)") } else { wait_for_draft() }
+    main_host().run_function(() => io.remove_tree("jib") catch _ { panic("it can be removed") })
+    if each(true, false) {
+      press(loft, "", "Not saved as a draft")
+      expect screen(loft).contains("(unsaved)")
+      press(loft, "q", "Save your changes?")
+      go_back(loft)
+    }
+
+    expect interrupt(loft) is not none and loft.terminal_output().contains(`"angle": 316`)
+  })
+}
+
+test "another drawing that's put in the draft's place is set aside, and both are kept"
+    with scenarios {
+  scenarios.run(main, autostart: false, () => {
+    (loft, other) = saved_jib()
+    press(loft, right, "31.6°")
+    wait_for_draft()
+    write_file("jib/draft.json", other)
+    press(loft, "", "Another draft was put in this folder. It's now draft-1.json.")
+
+    write_file("jib/draft.json", "shopping list")
+    expect interrupt(loft) is not none and has_in("jib/draft.json", `"angle": 316`)
+    expect read_file("jib/draft-1.json") == other
+    expect read_file("jib/draft-2.json") == "shopping list"
+  })
+}
