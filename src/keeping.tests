@@ -23,6 +23,25 @@ fn Window.render(edit self, home: Home) {
     .text()
 }
 
+fn new_window() -> (Window, Home) {
+  io.make_folders("jib")
+  home = Home.open("jib")
+  (files, found) = folder.open(home)
+  var window = Window { state: App.new(found.plan), files, session: ui.Session.new((80, 24)) }
+  window.render(home)
+  (window, home)
+}
+
+fn Window.press(edit self, home: Home, key: Str) {
+  @session.send_keys(key, uses_alt: false)
+  @render(home)
+}
+
+fn Window.wait(edit self, home: Home) {
+  @session.advance(1s)
+  @render(home)
+}
+
 fn Window.is_asking(self) -> Bool { @screen.contains("Replace the saved design?") }
 
 fn text_of(name: Str) -> Text? {
@@ -31,10 +50,13 @@ fn text_of(name: Str) -> Text? {
 
 fn design_in(name: Str) -> Design? { json.try_decode<Design>(try text_of(name)) }
 
+fn starter_text(angle: Int) -> Text {
+  json.encode(Design { ..Design.starter(), first_seam: FirstSeam { angle } })
+}
+
 // What may be copied in. Her own keys can reach two of these, and the last isn't a design.
 fn outside_text(choice: u8) -> Text {
-  angle = [266, 316, 450, 460].get(choice % 5) else return "half a desi"
-  json.encode(Design { ..Design.starter(), first_seam: FirstSeam { angle } })
+  starter_text([266, 316, 450, 460].get(choice % 5) else return "half a desi")
 }
 
 const keys: List<Text> = ["\x1b[C", "u", "s", "s", "s", "y", "y", "q", "n", "\x1bf"]
@@ -45,11 +67,7 @@ type Step = press(u8) | press_again(u8) | wait | put_design(u8) | remove_design
 test "whatever happens to the design, the title is true and only a yes replaces another's" (
   steps: List<Step>,
 ) {
-  io.make_folders("jib")
-  home = Home.open("jib")
-  (files, found) = folder.open(home)
-  var window = Window { state: App.new(found.plan), files, session: ui.Session.new((80, 24)) }
-  window.render(home)
+  var (window, home) = new_window()
 
   // What the window last wrote, and what was there when it last asked.
   var own: Design? = none, asked_about: Text? = none
@@ -60,8 +78,7 @@ test "whatever happens to the design, the title is true and only a yes replaces 
       :put_design(choice) => io.save("jib/design.json", outside_text(choice))
       :remove_design => io.remove("jib/design.json")
       :wait => {
-        window.session.advance(1s)
-        window.render(home)
+        window.wait(home)
         is_saved = own == some(window.state.plan.design) and design_in("design.json") == own
         expect window.screen.contains("(saved)") == is_saved
         expect text_of("design.json") == before and text_of("panels.txt") == list
@@ -69,8 +86,7 @@ test "whatever happens to the design, the title is true and only a yes replaces 
       :press(choice) | :press_again(choice) => {
         key = keys[choice % keys.size]
         was_asking = window.is_asking()
-        window.session.send_keys(key, uses_alt: false)
-        window.render(home)
+        window.press(home, key)
         drawn = window.state.plan.design
         has_saved = window.screen.contains("Saved.") or text_of("design.json") != before
         if is_anothers and not (was_asking and key == "y" and asked_about == before) {
@@ -95,5 +111,41 @@ test "whatever happens to the design, the title is true and only a yes replaces 
         }
       }
     }
+  }
+}
+
+type DraftStep = other(Step) | put_draft | remove_draft | damage_draft
+
+test "whatever happens to the files, a second keeps her drawing, and no other draft is lost" (
+  steps: List<DraftStep>,
+) {
+  var (window, home) = new_window()
+  var others = List<Text>()  // the drafts that were copied in, and are owed a file
+  for index, step in steps.first_items(60) {
+    if step is not :other(_) { others.retain(other => text_of("draft.json") != other) }
+    match step {
+      :put_draft => {
+        others.push(starter_text(1000 + index))
+        io.save("jib/draft.json", starter_text(1000 + index))
+      }
+      :remove_draft => io.remove("jib/draft.json")
+      :damage_draft => io.save("jib/draft.json", "")
+      :other(:put_design(choice)) => io.save("jib/design.json", outside_text(choice))
+      :other(:remove_design) => io.remove("jib/design.json")
+      :other(:press(choice) | :press_again(choice)) => window.press(home, keys[choice % keys.size])
+      :other(:wait) => {
+        window.wait(home)
+
+        // She'd get her drawing back, unless it's saved and another's draft is on top of it.
+        drawn = window.state.plan.design
+        expect design_in("draft.json") == some(drawn)
+          or (design_in("design.json") else Design.starter()) == drawn
+      }
+    }
+
+    if window.session.has_quit() { window.files.discard_draft(home) }
+    kept = io.list_names("jib").filter_map(name => text_of(name))
+    expect others.all(other => kept.has(other))
+    if window.session.has_quit() { return }
   }
 }
