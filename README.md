@@ -45,6 +45,11 @@ each one's seams, and its marks as distances along and across the cloth. A pocke
   that very write can be missed.
 - If the design or the whole folder is removed, your drawing counts as unsaved too. `s` writes the
   design again without asking, but doesn't make a folder again.
+- Unsaved work is kept in `draft.json`. If that's removed, it's written again within two seconds, and
+  at Ctrl-C or a signal. If it can't be, you get a warning, and Ctrl-C or a signal prints the design.
+- If something else is put in `draft.json`, it's never written over or removed. When it's in the way,
+  it's renamed to `draft-1.json`, or the next free number. To see that sail, copy it into a new
+  folder as `design.json`.
 
 ## Hems
 

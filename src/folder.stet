@@ -33,8 +33,9 @@ fn Known.begin_write(edit self, found: Held, drawn: Design) {
 pub type Folder {
   saved: Known,
   found: Held,  // design.json, at the latest look
-  draft: Held,
+  draft: Known,
   pub readonly lacks_list: Bool,  // The design was found without its own list.
+  pub set_aside: Text? = none,    // where another's draft went, until she's been told
 }
 
 // What a folder held when it was opened. A new one has the starter.
@@ -48,7 +49,7 @@ pub fn open(home: Home) -> (Folder, Contents) {
   opened = Folder {
     saved: Known { last: Held.of(saved) },
     found: Held.of(saved),
-    draft: Held.of(draft),
+    draft: Known { last: Held.of(draft) },
     lacks_list,
   }
 
@@ -110,19 +111,37 @@ pub fn Folder.is_behind(self, drawn: Design) -> Bool {
 pub fn Folder.keep_draft(edit self, home: Home, drawn: Design) {
   @look(home)
   if not @is_behind(drawn) { return @discard_draft(home) }
-  if @draft == :design(drawn) { return }
 
-  @draft = :unknown
+  found = @own_draft(home)
+  written = Known { last: :design(drawn) }
+  if found == written.last and @draft == written { return }
+
+  @draft.begin_write(found, drawn)
   home.save("draft.json", to_json(drawn))
-  @draft = :design(drawn)
+  @draft = written
 }
 
 pub fn Folder.discard_draft(edit self, home: Home) {
-  if @draft is :nothing { return }
+  if @draft == Known { last: :nothing } { return }
 
-  @draft = :unknown
+  _ = @own_draft(home)
   home.remove("draft.json")
-  @draft = :nothing
+  @draft = Known { last: :nothing }
+}
+
+// What draft.json holds, once anything that this window didn't read or write has been set aside.
+fn Folder.own_draft(edit self, home: Home) -> Held {
+  found = read_held(home, "draft.json")
+  if not @draft.is_foreign(found) { return found }
+
+  var number = 1
+  loop {
+    name = "draft-{number}.json"
+    number += 1
+    home.rename_new("draft.json", name) catch io.Error { reason: :exists, .. } { continue }
+    @set_aside = name
+    return :nothing
+  }
 }
 
 const unfinished_list = "The last save didn't finish. Open the sail and press s to get its list.\n"

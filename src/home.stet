@@ -19,6 +19,8 @@ pub fn Home.read(self, name: Str) -> List<u8> { @handle.read(@followed(name)) }
 
 pub fn Home.save(self, name: Str, text: Str) { @handle.save(@followed(name), text) }
 
+pub fn Home.rename_new(self, from: Str, to: Str) { @handle.rename_new(from, to) }
+
 pub fn Home.remove(self, name: Str) { @handle.remove(name) }
 
 // A handle follows no links, and a file may be a link to another in the folder.

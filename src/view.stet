@@ -95,10 +95,18 @@ fn saving(edit state: App, edit files: Folder, home: Home) {
     none => {}
   }
 
-  if ui.every("draft", draft_interval) {
-    files.keep_draft(home, state.plan.design) catch e {
-      state.notice = Notice { text: "Not saved as a draft: {e}", is_trouble: true }
-    }
+  if ui.every("draft", draft_interval) { keep_draft(edit state, edit files, home) }
+}
+
+fn keep_draft(edit state: App, edit files: Folder, home: Home) {
+  files.keep_draft(home, state.plan.design) catch e {
+    state.notice = Notice { text: "Not saved as a draft: {e}", is_trouble: true }
+    return
+  }
+
+  if files.set_aside.take() is some(name) {
+    text = "Another draft was put in this folder. It's now {name}."
+    state.notice = Notice { text, is_trouble: true }
   }
 }
 
