@@ -444,3 +444,21 @@ test "another drawing that's put in the draft's place is set aside, and both are
     expect read_file("jib/draft-2.json") == "shopping list"
   })
 }
+
+const recovered = "Recovered your unsaved changes. Press u to undo them."
+const wrong_list = "panels.txt isn't this sail's list. Press s to save a new one."
+
+test "a list that's for another design is pointed out when a draft is recovered, too"
+    with scenarios {
+  scenarios.run(main, autostart: false, () => {
+    expect leave(open_jib("26.6°"), "sq") == 0
+    backup = read_file("jib/design.json") else panic("it was saved")
+    expect leave(swung_jib(), "s{right}\x03") == 130
+    is_put_back = each(true, false)
+    if is_put_back { write_file("jib/design.json", backup) }
+
+    loft = open_jib(recovered)
+    expect screen(loft).contains("36.6°") and screen(loft).contains(wrong_list) == is_put_back
+    expect leave(loft, "qn") == 0
+  })
+}
