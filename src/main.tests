@@ -1,6 +1,11 @@
 // These tests run the real main on a simulated machine.
 import sim
 import extra/tui
+import ./battens { Batten }
+import ./cloth { Cloth }
+import ./design { Design }
+import ./panel_list
+import ./plan { Plan }
 import server/scenarios {
   HostProcess, becomes_true, main_host, read_file, remove_file, run_command, start_command, wait,
   write_file,
@@ -460,5 +465,46 @@ test "a list that's for another design is pointed out when a draft is recovered,
     loft = open_jib(recovered)
     expect screen(loft).contains("36.6°") and screen(loft).contains(wrong_list) == is_put_back
     expect leave(loft, "qn") == 0
+  })
+}
+
+// It has as many lines of warnings as the screen will show.
+fn crowded_design() -> Design {
+  var drawn = Design.starter()
+  drawn.cloth = Cloth { width: 50, overlap: 20, least_width: 100 }
+  drawn.sail.corners[0].hem = 1000
+  drawn.battens = List.filled(4, Batten { height: 800, length: 800 })
+  drawn
+}
+
+fn list_of(drawn: Design) -> Text { panel_list.text(Plan.of(drawn)) }
+
+test "whatever a folder holds, opening it shows each message that's due, until a key"
+    with scenarios {
+  set_time_limit(120s)
+  scenarios.run(main, autostart: false, () => {
+    choices: List<Design?> = [none, Design.starter(), crowded_design()]
+    (saved, listed, draft) = (choices[each(0..3)], choices[each(0..3)], choices[each(0..3)])
+    if saved is some(drawn) { write_file("jib/design.json", folder.to_json(drawn)) }
+    if listed is some(drawn) { write_file("jib/panels.txt", list_of(drawn)) }
+    if draft is some(drawn) { write_file("jib/draft.json", folder.to_json(drawn)) }
+
+    loft = open_jib("First seam")
+    is_recovered = draft is some(drawn) and drawn != (saved else Design.starter())
+    is_list_wrong = saved is not none and listed != saved
+    wait(2s)
+    expect screen(loft).contains(recovered) == is_recovered
+    expect screen(loft).contains(wrong_list) == is_list_wrong
+
+    // Nor does later trouble hide the warning.
+    remove_file("jib/design.json")
+    remove_file("jib/draft.json")
+    main_host().edit_disk(disk => disk.free_bytes = 0)
+    wait(2s)
+    expect screen(loft).contains(wrong_list) == is_list_wrong
+
+    press(loft, "w", "overlap")
+    expect not screen(loft).contains(recovered) and not screen(loft).contains(wrong_list)
+    expect leave(loft, "\x03") is not none
   })
 }
