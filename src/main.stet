@@ -6,7 +6,7 @@ import io
 import screen_io { ScreenIo }
 import terminal
 import extra/term_ui as ui
-import ./app { App, Notice }
+import ./app { App }
 import ./folder { Folder }
 import ./home { Home }
 import ./view
@@ -79,11 +79,7 @@ fn main() -> u8 {
 
   (opened, contents) = folder.open(home) catch e { return io.report(1, "loft: {e.message}") }
   var state = State { app: App.new(contents.plan), folder: opened }
-  if state.folder.lacks_list {
-    text = "panels.txt isn't this sail's list. Press s to save a new one."
-    state.app.notice = Notice { text, is_trouble: true }
-  }
-
+  state.app.warns_of_list = state.folder.lacks_list
   if contents.draft is some(draft) { state.app.recover(draft.design) }
 
   ending = run_on_screen(edit state, home) catch e {

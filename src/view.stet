@@ -51,6 +51,7 @@ fn keys_of(dial: Dial, index: Size) -> DialKeys {
 pub fn show(edit state: App, edit files: Folder, home: Home) {
   ui.intercept_keys(_ => {
     state.notice = none
+    state.warns_of_list = false
     false
   })
 
@@ -64,7 +65,7 @@ pub fn show(edit state: App, edit files: Folder, home: Home) {
     })
   })
 
-  status_line(state)
+  status_lines(state)
   selection_keys(edit state)
   editing_keys(edit state)
   reading_pages(edit state)
@@ -283,12 +284,16 @@ fn table_row(number: Str, length: Str, width: Str, seam: Str) -> Text {
   "{number.pad_start(3)} {length.pad_start(7)} {width.pad_start(6)} {seam.pad_start(11)}"
 }
 
-fn status_line(state: App) {
+fn status_lines(state: App) {
   if state.notice is some(notice) {
-    return ui.text(notice.text, style: if notice.is_trouble { warning_style } else { Style {} })
+    ui.text(notice.text, style: if notice.is_trouble { warning_style } else { Style {} })
   }
 
-  key_hints(main_keys)
+  if state.warns_of_list {
+    ui.text("panels.txt isn't this sail's list. Press s to save a new one.", style: warning_style)
+  } else if state.notice is none {
+    key_hints(main_keys)
+  }
 }
 
 fn key_hints(hints: [(Str, Str)]) {
