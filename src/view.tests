@@ -516,6 +516,62 @@ test "the screen counts the narrow panels that it has no room to name" {
   ]
 }
 
+fn hollow_footed(clew_height: Distance, hollow: Int, slide: Distance) -> Design {
+  var drawn = level_triangle(slide)
+  drawn.sail.corners[1].y = clew_height
+  drawn.sail.corners[0].bow.depth = -hollow
+  drawn
+}
+
+// The warnings about panels, which have to be the same on the screen and in the list.
+fn panel_warnings_of(made: Plan) -> List<Text> {
+  shown = panel_warnings_on(screen_of(made))
+  expect panel_list.text(made).lines().filter(line => line.starts_with("!")).join("\n")
+    == shown.join("\n")
+  shown
+}
+
+test "a narrow piece of a parted panel has a warning, even if it's all in an overlap" {
+  (clew_height, width, cloth) = each((80, 20, "11.37 m"), (95, 5, "11.39 m"))
+  made = held_to(hollow_footed(clew_height, 200, 10), 100)
+  expect widths(made) == [100, 835, 910, 910, 910, 410]
+  expect units.meters(made.cloth_length()) == cloth
+  expect panel_warnings_of(made) == ["! Panel 1 has a piece only {width} wide"]
+}
+
+test "a piece has no warning once it's just wide enough" {
+  expect panel_warnings_of(held_to(hollow_footed(0, 200, 10), 100)).is_empty()
+
+  under = held_to(hollow_footed(80, 200, 164), 100)
+  expect widths(under)[0] == 179
+  expect panel_warnings_of(under) == ["! Panel 1 has a piece only 99 wide"]
+  expect panel_warnings_of(held_to(under.design, 0)).is_empty()
+
+  enough = held_to(hollow_footed(80, 200, 165), 100)
+  expect panel_warnings_of(enough).is_empty()
+  expect panel_list.text(enough) == panel_list.text(held_to(enough.design, 0))
+}
+
+test "a middle panel can have a narrow piece too" {
+  drawn = hollow_footed(950, 400, 85)
+  expect widths(held_to(drawn, 100)) == [100, 910, 910, 910, 910, 335]
+  expect panel_warnings_of(held_to(drawn, 100)) == ["! Panel 2 has a piece only 45 wide"]
+  expect widths(held_to(drawn, 45)) == widths(held_to(drawn, 100))
+  expect panel_warnings_of(held_to(drawn, 45)).is_empty()
+}
+
+test "pieces share the lines for narrow panels, and a panel that's narrow has only that warning" {
+  expect panel_warnings_of(held_to(hollow_footed(80, 200, 85), 900))
+    == ["! Panel 1 is only 100 wide", "! Panel 6 is only 335 wide"]
+
+  made = held_to(hollow_footed(950, 400, 85), 900)
+  expect panel_warnings_of(made) == [
+    "! Panel 1 is only 100 wide",
+    "! Panel 2 has a piece only 45 wide",
+    "! Panel 6 is only 335 wide",
+  ]
+}
+
 test "no kind of warning crowds another off the screen" {
   var drawn = level_triangle(0)
   drawn.cloth = Cloth { width: 50, overlap: 0, least_width: 100 }
