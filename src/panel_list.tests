@@ -7,7 +7,8 @@ import ./model {
   is_inside, is_on, model_crossing, model_edge, model_outline, model_warnings, sides_of,
 }
 import ./samples {
-  each_plan, hemmed_plan, odd_plan, plain_design, random_plan, widened_plan, with_least_width,
+  each_plan, hemmed_plan, odd_plan, parted_plan, plain_design, random_plan, widened_plan,
+  with_least_width,
 }
 import ./sewing { Piece, read_pieces, sew }
 
@@ -107,13 +108,18 @@ test "with hems, it also warns of each panel that the sail wouldn't have without
     == expected.join("\n")
 }
 
-test "it warns of just the panels that it lists as under the least width" (seed: u32) {
-  made = widened_plan(seed)
+test "it warns of just the panels, and the pieces cut from them, that are under the least width" (
+  seed: u32,
+) {
+  made = if each(true, false) { widened_plan(seed) } else { parted_plan(seed) }
   list = text(made)
   var expected = List<Text>()
   for index, piece in read_pieces(list) {
+    narrowest = piece.loose_widths().min() else panic("a panel has some cloth")
     if piece.width < made.design.cloth.least_width {
       expected.push("! Panel {index + 1} is only {piece.width} wide")
+    } else if narrowest < made.design.cloth.least_width {
+      expected.push("! Panel {index + 1} has a piece only {narrowest} wide")
     }
   }
 
@@ -121,10 +127,12 @@ test "it warns of just the panels that it lists as under the least width" (seed:
     == expected.join("\n")
 }
 
-test "a least width that no panel is under leaves the list as it was" (seed: u32) {
+test "a least width that no panel is under adds only the warnings for pieces" (seed: u32) {
   made = hemmed_plan(seed)
   narrowest = made.panels.map(panel => panel.width()).min() else panic("there's a panel")
-  expect text(Plan.of(with_least_width(made.design, min(narrowest, 1000)))) == text(made)
+  held = text(Plan.of(with_least_width(made.design, min(narrowest, 1000))))
+  expect held.split('\n').filter(line => not line.contains(" has a piece only ")).join("\n")
+    == text(made)
 }
 
 fn expect_to_fit(made: Plan) {

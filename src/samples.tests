@@ -138,6 +138,20 @@ pub fn widened_plan(seed: u32) -> Plan {
   Plan.of(drawn) catch _ { panic("no least width is refused") }
 }
 
+// The seams run nearly along a hollow edge, so most of these have a panel that's in pieces.
+pub fn parted_plan(seed: u32) -> Plan {
+  var rng = random.new(seed)
+  loop {
+    var drawn = random_design(edit rng)
+    edge = rng.below(drawn.sail.corners.size)
+    drawn.sail.corners[edge].bow.depth = -between(edit rng, 1, 500)
+    drawn.align_seams(edge, between(edit rng, -60, 60))
+    drawn.cloth.least_width = between(edit rng, 1, min(drawn.cloth.width, 400))
+    if rng.below(2) == 0 { add_random_hems(edit rng, edit drawn.sail) }
+    return Plan.of(drawn) catch _ { continue }
+  }
+}
+
 // A test that calls this runs three times: without hems, with them, and with a least width too.
 pub fn each_plan(seed: u32) -> Plan {
   match each(0..3) {

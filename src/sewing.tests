@@ -79,6 +79,47 @@ pub fn Piece.cuts(self, corner: Vector) -> List<(Vector, Vector)> {
   @lines.filter(line => line.is_cut()).flat_map(line => line.strokes(corner))
 }
 
+// The cloth between two cuts and two levels, with the span of it along each of those levels.
+data Patch { band: Span, bottom: (F64, F64), top: (F64, F64) }
+
+fn patches_between(cuts: [(Vector, Vector)], band: Span) -> List<Patch> {
+  (low, high) = (F64(band.low), F64(band.high))
+  cuts
+    .filter(((from, to)) => min(from.y, to.y) <= low and high <= max(from.y, to.y))
+    .map(((from, to)) => [low, high].map(y => from.mix(to, (y - from.y) / (to.y - from.y)).x))
+    .sorted_by(xs => xs[0] + xs[1])
+    .chunks(2)
+    .map(pair => Patch {
+      band,
+      bottom: (min(pair[0][0], pair[1][0]), max(pair[0][0], pair[1][0])),
+      top: (min(pair[0][1], pair[1][1]), max(pair[0][1], pair[1][1])),
+    })
+}
+
+fn Patch.is_on_top_of(self, other: Patch) -> Bool {
+  @band.low == other.band.high and @bottom.0 <= other.top.1 + 1e-6 and other.top.0 <= @bottom.1 + 1e-6
+}
+
+// How wide each part is that she can pick up by itself, once she has cut on the listed lines.
+pub fn Piece.loose_widths(self) -> List<Int> {
+  cuts = @cuts(Vector { x: 0, y: 0 })
+  var levels = cuts.flat_map(((from, to)) => [from, to].map(end => axes.nearest(end.y))).sorted()
+  levels.dedup()
+
+  var parts = List<List<Patch>>()
+  for i in 1..levels.size {
+    for patch in patches_between(cuts, Span { low: levels[i - 1], high: levels[i] }) {
+      joined = parts.filter(part => part.any(other => patch.is_on_top_of(other))).join([])
+      parts.retain(part => not part.any(other => patch.is_on_top_of(other)))
+      parts.push(joined + [patch])
+    }
+  }
+
+  parts.map(part => {
+    Span.around(part.map(patch => patch.band.low) + part.map(patch => patch.band.high)).length()
+  })
+}
+
 // The numbers of the pockets that have marks on this piece.
 pub fn Piece.pockets(self) -> List<Int> {
   Set.of(@lines.flat_map(line => numbers_in(line.name))).keys()
