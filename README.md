@@ -85,6 +85,12 @@ The panels are laid as usual. Then, if panel 1 is listed as under the least widt
 After that, the same is done for the last panel. Any panel that's still too narrow gets a warning on
 the screen and in the list, such as "Panel 1 is only 500 wide". Sliding the seams may cure it.
 
+A hollow edge can part a panel into pieces, as it often does when the seams run along it. Each piece
+is measured as a panel is, across the cloth and with its overlaps and hems. A panel that's wide
+enough, but has a piece that isn't, gets one warning for its narrowest, such as "Panel 1 has a piece
+only 20 wide". No seam moves for a piece, and none is left off, even if it's all in an overlap. A
+list that was saved without such a warning is pointed out when its sail is opened.
+
 The other seams, the swing and the slide stay put, and the least width has no say in the slide that
 `p` picks. The picture, the list and the pockets' crossings follow the seams as they end up. A panel
 that was only for a hem keeps that warning when it's widened. A joined one has it only if both did.

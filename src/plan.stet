@@ -7,6 +7,7 @@ import ./design { Design }
 import ./geometry { Line, Point, Span }
 import ./hems { CutLine }
 import ./panels { Panel }
+import ./pieces
 
 pub type Plan {
   pub readonly design: Design,
@@ -163,18 +164,27 @@ pub fn Plan.hem_warnings(self) -> List<Text> {
   lines
 }
 
-// A line for each panel that's still under the least width.
+// A line for each panel that's still under the least width, or else has a piece that is.
 pub fn Plan.width_warnings(self) -> List<Text> {
-  claim result.size == @panels.count(panel => panel.width() < @design.cloth.least_width)
+  spec least = @design.cloth.least_width
+  claim result.size == @panels.count(panel => pieces.narrowest(panel) < least)
   claim every i, panel in @panels {
-    panel.width() >= @design.cloth.least_width
-      or result.has("Panel {i + 1} is only {panel.width()} wide")
+    panel.width() >= least or result.has("Panel {i + 1} is only {panel.width()} wide")
+  }
+
+  claim every i, panel in @panels {
+    if pieces.narrowest(panel) < least <= panel.width() {
+      result.has("Panel {i + 1} has a piece only {pieces.narrowest(panel)} wide")
+    }
   }
 
   var lines = List<Text>()
   for index, panel in @panels {
+    narrowest = pieces.narrowest(panel)
     if panel.width() < @design.cloth.least_width {
       lines.push("Panel {index + 1} is only {panel.width()} wide")
+    } else if narrowest < @design.cloth.least_width {
+      lines.push("Panel {index + 1} has a piece only {narrowest} wide")
     }
   }
 

@@ -97,7 +97,9 @@ fn patches_between(cuts: [(Vector, Vector)], band: Span) -> List<Patch> {
 }
 
 fn Patch.is_on_top_of(self, other: Patch) -> Bool {
-  @band.low == other.band.high and @bottom.0 <= other.top.1 + 1e-6 and other.top.0 <= @bottom.1 + 1e-6
+  @band.low == other.band.high
+    and @bottom.0 <= other.top.1 + 1e-6
+    and other.top.0 <= @bottom.1 + 1e-6
 }
 
 // How wide each part is that she can pick up by itself, once she has cut on the listed lines.
