@@ -127,11 +127,11 @@ These hold for every layout (src/plan.stet):
 - Every batten has its own pocket. If that pocket touches a seam's overlap, the crossing is recorded,
   and the batten gets a warning with its number.
 
-These hold for the least width (src/plan.stet and src/cloth.stet). They go by a panel's listed width,
-so if a hollow edge parts a panel into pieces, a piece can be narrower and get no warning.
+These hold for the least width (src/plan.stet and src/cloth.stet):
 
-- Every panel that's under the least width gets a warning with its number and width, and no other
-  does.
+- Every panel that's under the least width gets a warning with its number and width. Any other gets
+  one just if the narrowest piece that was found in it is under that width. Finding the pieces and
+  their widths is only tested.
 - If no panel is under the least width as it's first laid, no seam is moved or dropped.
 - At most one seam is dropped, and no panel is narrowed to under the least width.
 - An end panel is left too narrow only if it has no neighbor, or its neighbor couldn't spare enough
@@ -145,6 +145,9 @@ And these hold for the list and for laying the cloth (src/panel_list.stet and sr
   joining two. The swing for `x` leaves the slide alone. That the keys use those answers, and that
   the seams end up parallel or square to the edge, is only tested.
 
+The compiler also checks that no file is written, renamed or removed by its path, but only through a
+folder that's held open (src/main.stet). That it's always the sail's own folder is only tested.
+
 ## What's only tested
 
 Most of these tests compare random sails with a slow model, src/model.tests.
@@ -157,7 +160,8 @@ Most of these tests compare random sails with a slow model, src/model.tests.
   each hem at its full width, and its fold on the drawn edge, to within 1.5 mm. But in a notch that's
   sharper than a right angle, a hem narrows where it reaches the sail on the other side.
 - Whether a narrow end panel's seam is moved or dropped, and that panel 1 goes first. That the list
-  is word for word the same if no panel is too narrow.
+  is word for word the same if no panel or piece is too narrow.
+- Finding a panel's pieces. Tests cut up each listed panel on its marks, and measure what falls apart.
 - That `p` starts its full width on the edge's own side, and takes the slide nearest to 0. That
   other edits, and opening a saved sail, leave the slide alone.
 - The list's text: the edges' lengths, the totals, the warnings, the seams, each pocket's marks, and
@@ -165,6 +169,8 @@ Most of these tests compare random sails with a slow model, src/model.tests.
 - The screen: the picture's hems, pockets, seams and `X` marks, the warnings, and the table.
 - The keys, saving, and getting unsaved work back after a crash, a power cut or a write that fails.
   A save never leaves another design's list in `panels.txt`, and opening a sail points one out.
+- Keeping every drawing while the folder is renamed or removed, or its design or draft is replaced or
+  removed. Tests mix random keys with such changes to the files (src/keeping.tests).
 
 ## What's checked at run time
 

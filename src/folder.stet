@@ -7,7 +7,8 @@ import ./home { Home }
 import ./panel_list
 import ./plan { Plan, Refusal }
 
-// What a file holds. `other` is anything that isn't a design.
+// What a file holds. `other` is anything that isn't a design, and it's `unknown` if it can't be
+// read.
 pub type Held = nothing | design(Design) | other(List<u8>) | unknown
 
 fn Held.of(found: Plan?) -> Held {
