@@ -104,6 +104,8 @@ that was only for a hem keeps that warning when it's widened. A joined one has i
   batten. That errs on the side of a warning.
 - A pocket that rounds into an overlap past a panel's end gets a warning too. One that reaches an
   overlap by about 2 mm or less may round to being clear of it, and get none.
+- A recovered draft is an edit of whichever design is saved when the sail opens, even one that was
+  copied in since. `s` replaces that design without asking, and `u` shows it until the window closes.
 
 ## What's proved
 
