@@ -1,4 +1,5 @@
 // These tests run the real main on a simulated machine.
+import file_details
 import sim
 import extra/tui
 import ./battens { Batten }
@@ -91,6 +92,14 @@ fn files_in(sail: Str) -> List<Text?> {
   ["design.json", "panels.txt", "draft.json"].map(name => read_file("{sail}/{name}"))
 }
 
+fn read_through_links(path: Path) -> Text {
+  main_host().run_function(() => io.read_text(path) catch _ { panic("it can be read") })
+}
+
+fn names_in(sail: Path) -> List<Text> {
+  main_host().run_function(() => io.list_names(sail) catch _ { panic("it can be listed") })
+}
+
 // The draft is of the starter, swung once.
 fn wait_for_draft() {
   expect becomes_true(2s, () => has_in("jib/draft.json", `"angle": 316`))
@@ -112,6 +121,24 @@ fn crowded_design() -> Design {
 fn list_of(drawn: Design) -> Text { panel_list.text(Plan.of(drawn)) }
 
 // Starting and ending
+
+test "it takes just one folder, and makes none if it's given more or fewer" with scenarios {
+  scenarios.run(main, autostart: false, () => {
+    (arguments, message) = each(("", "too few arguments"), ("jib main", "too many arguments"))
+    before = names_in(".")
+    ended = run_command(arguments)
+    expect ended.exit_code == 2 and ended.stderr.contains(message) and names_in(".") == before
+  })
+}
+
+test "an ordinary file isn't taken for a folder" with scenarios {
+  scenarios.run(main, autostart: false, () => {
+    write_file("jib", "shopping list")
+    ended = run_command("jib")
+    expect ended.exit_code == 1 and ended.stderr.contains("it isn't a folder")
+    expect read_file("jib") == "shopping list"
+  })
+}
 
 test "it says so if there's no terminal" with scenarios {
   scenarios.run(main, autostart: false, () => {
@@ -153,6 +180,24 @@ test "a sail is saved with its list, and opens again" with scenarios {
     expect has_in("jib/panels.txt", "laid at 31.6°")
     expect read_file("jib/draft.json") is none
     expect leave(open_jib("31.6°"), "q") == 0
+  })
+}
+
+test "an untouched starter is unsaved, but has no changes to ask about" with scenarios {
+  scenarios.run(main, autostart: false, () => {
+    expect leave(open_jib("(unsaved)"), "q") == 0 and names_in("jib").is_empty()
+  })
+}
+
+test "nor has a saved design whose list is missing" with scenarios {
+  scenarios.run(main, autostart: false, () => {
+    expect leave(open_jib("26.6°"), "sq") == 0
+    remove_file("jib/panels.txt")
+
+    loft = open_jib(wrong_list)
+    wait(2s)
+    expect screen(loft).contains("(unsaved)") and read_file("jib/draft.json") is none
+    expect leave(loft, "q") == 0 and names_in("jib") == ["design.json"]
   })
 }
 
@@ -384,6 +429,40 @@ test "q asks straight after the design is replaced, and a yes saves and quits" w
   })
 }
 
+test "n goes back from replacing a design, and doesn't quit" with scenarios {
+  scenarios.run(main, autostart: false, () => {
+    (loft, other) = saved_jib()
+    write_file("jib/design.json", other)
+    press(loft, "qs", replace_question)
+    loft.type_text("n")
+    expect loft.wait_for_exit(2s) is none
+    expect screen(loft).contains("26.6°") and not screen(loft).contains("go back")
+
+    expect leave(loft, "qn") == 0
+    expect read_file("jib/design.json") == other and has_in("jib/panels.txt", "laid at 26.6°")
+    expect read_file("jib/draft.json") is none
+  })
+}
+
+test "a recovered draft is an edit of the design that's saved by then" with scenarios {
+  scenarios.run(main, autostart: false, () => {
+    (first, other) = saved_jib()
+    write_file("jib/design.json", other)
+    expect leave(first, "\x03") == 130
+
+    second = open_jib(recovered)
+    expect screen(second).contains("26.6°") and screen(second).contains(wrong_list)
+    press(second, "s", "(saved)")
+    expect has_in("jib/design.json", `"angle": 266`) and has_in("jib/panels.txt", "laid at 26.6°")
+
+    press(second, "u", "45.0°")
+    expect screen(second).contains("(unsaved)")
+    press(second, "s", "(saved)")
+    expect read_file("jib/design.json") == other and has_in("jib/panels.txt", "laid at 45.0°")
+    expect leave(second, "q") == 0
+  })
+}
+
 test "the same design written again is no change, however it's spaced" with scenarios {
   scenarios.run(main, autostart: false, () => {
     (loft, _) = saved_jib()
@@ -501,6 +580,27 @@ test "whenever another folder takes the name, the window changes only its own" w
 
     expect files_in("jib") == ["hers", "hers", "hers"]
     expect has_in("old/design.json", `"angle": 316`) and has_in("old/draft.json", `"angle": 366`)
+  })
+}
+
+test "a design that's a link isn't saved once its folder has moved, but a draft is" with scenarios {
+  scenarios.run(main, autostart: false, () => {
+    expect leave(open_jib("26.6°"), "sq") == 0
+    (design_text, list) = (saved_design(), read_file("jib/panels.txt"))
+    rename("jib/design.json", "jib/second.json")
+    main_host().run_function(() => {
+      file_details.make_symlink("second.json", "jib/design.json") catch _ { panic("it can link") }
+    })
+
+    loft = open_jib("(saved)")
+    rename("jib", "old")
+    press(loft, "{right}s", "\nNot saved: ")
+    expect screen(loft).contains("(unsaved)") and read_file("old/panels.txt") == list
+
+    // It's still a link, which `read_file` doesn't follow.
+    expect read_through_links("old/design.json") == design_text
+    expect read_file("old/design.json") is none
+    expect leave(loft, "\x03") == 130 and has_in("old/draft.json", `"angle": 316`)
   })
 }
 

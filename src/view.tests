@@ -107,6 +107,20 @@ test "a new batten goes in the widest gap, and is selected" {
   expect state.selected == :batten(1)
 }
 
+test "it's like the top batten, and takes the lower of two equal gaps" {
+  keys = "bbb{left}].a"
+  (added, screen) = after(keys)
+  expect added.selected == :batten(1) and screen.contains("Batten 2") and screen.contains("36.5%")
+  expect added.plan.design.battens[1]
+    == Batten { height: 365, length: 700, tilt: 50, pocket_width: 55 }
+
+  deleted = screen_after(keys + "d")
+  expect deleted.contains("Batten 1") and deleted.contains("22.0%")
+
+  (restored, _) = after(keys + "du")
+  expect restored.selected == :batten(1) and restored.plan.design == added.plan.design
+}
+
 test "every batten can be deleted, and one added again" {
   expect design_after("bdddd").battens.is_empty()
   expect design_after("bdddba").battens.map(batten => batten.height) == [500]
@@ -695,6 +709,20 @@ test "the title totals the sail and its cloth" {
 
 test "a dial says so at the end of its range" {
   expect screen_after("w" + down.repeat(4)).contains("Not changed: it can't go that far.")
+}
+
+test "the overlap stops at half the cloth, whichever of them is changed" {
+  keys = "w" + left.repeat(8) + up.repeat(8)
+  expect design_after(keys).cloth == Cloth { width: 110, overlap: 55, least_width: 100 }
+  expect screen_after(keys).contains("110 panels, 184.99 m of cloth")
+  expect screen_after(keys + each("{up}", "1{left}"))
+    .contains("Not changed: the overlap is more than half the cloth.")
+}
+
+test "the keys of a dial that the selected part doesn't have do nothing" {
+  keys = "s[],.c[],.e[]w[]"
+  expect screen_after(keys[..each(1..=keys.size)]).contains("(saved)")
+  expect screen_after(keys + "u").contains("Not changed: there's nothing to undo.")
 }
 
 test "the title always says whether the sail is saved" (
