@@ -107,22 +107,22 @@ pub spec fn is_clear_of(corners: [Point], overlap: Span) -> Bool {
 }
 
 // A seam is marked just when the pocket isn't clear of it.
-pub spec fn is_rightly_marked(pocket: Pocket, cut: [Panel]) -> Bool {
-  every i in 0..cut.size {
-    (cut[i].upper is some(seam) and not is_clear_of(pocket.corners, seam.overlap))
+pub spec fn is_rightly_marked(pocket: Pocket, all: [Panel]) -> Bool {
+  every i in 0..all.size {
+    (all[i].upper is some(seam) and not is_clear_of(pocket.corners, seam.overlap))
       == pocket.crossings.has(i)
   }
 }
 
-pub fn Pocket.on(cut: [Panel], corners: [Point]) -> Pocket {
+pub fn Pocket.on(all: [Panel], corners: [Point]) -> Pocket {
   require not corners.is_empty()
 
-  claim result.corners == corners and is_rightly_marked(result, cut)
+  claim result.corners == corners and is_rightly_marked(result, all)
 
   band = Span.around(corners.map(corner => corner.y))
   sides = geometry.polygon(corners)
   var crossings = Map<Size, Crossing>()
-  for index, panel in cut {
+  for index, panel in all {
     invariant every below, _ in crossings { below < index }
 
     if panel.upper is some(seam) and band.meets(seam.overlap) {

@@ -18,8 +18,8 @@ fn corners_of(batten: Batten) -> List<(Int, Int)> {
 
 // The overlaps are from 1000 to 1020, from 2000 to 2020 and from 3000 to 3020.
 fn crossings_of(batten: Batten) -> List<(Int, Int, Int)> {
-  cut = panels.cut(oblong().edges(Axes.floor()), Cloth { width: 1020, overlap: 20 }, 0)
-  pocket = Pocket.on(cut, corners_on(oblong(), batten))
+  all = panels.cut(oblong().edges(Axes.floor()), Cloth { width: 1020, overlap: 20 }, 0)
+  pocket = Pocket.on(all, corners_on(oblong(), batten))
   pocket.crossings.map((below, crossing) => (Int(below), crossing.along.low, crossing.along.high))
 }
 
@@ -76,9 +76,9 @@ test "a pocket follows its batten into the throat, and is marked at a seam there
 
   // The cloth lies square to the batten. The throat is 2828 across, and the last seam is at 2806.
   baseline = Axes { origin: Vector { x: 0, y: 0 }, along: axes.direction(450) }
-  cut = panels.cut(oblong().edges(baseline), Cloth { width: 1020, overlap: 20 }, 2806)
-  pocket = Pocket.on(cut, places.map(place => baseline.measure(place)))
-  expect pocket.crossings.has(cut.size - 2)
+  all = panels.cut(oblong().edges(baseline), Cloth { width: 1020, overlap: 20 }, 2806)
+  pocket = Pocket.on(all, places.map(place => baseline.measure(place)))
+  expect pocket.crossings.has(all.size - 2)
   expect corners_of(batten).has((0, 4000))
 }
 

@@ -4,30 +4,30 @@
 import ./geometry { Line, Point, Segment, Span }
 import ./panels { Panel, has_sail_in, is_cut_from, leave_no_gap }
 
-pub proof fn point_is_on_a_panel(all: [Panel], edges: [Line], point: Point) {
-  require leave_no_gap(all, edges.flat_map(edge => edge.segments))
-  require every panel in all { is_cut_from(panel, edges) }
-  require geometry.is_within(edges.flat_map(edge => edge.segments), point)
+pub proof fn point_is_on_a_panel(all: [Panel], cuts: [Line], point: Point) {
+  require leave_no_gap(all, cuts.flat_map(line => line.segments))
+  require every panel in all { is_cut_from(panel, cuts) }
+  require geometry.is_within(cuts.flat_map(line => line.segments), point)
 
   claim any panel in all { panel.has(point) }
 
-  outline = edges.flat_map(edge => edge.segments)
+  outline = cuts.flat_map(line => line.segments)
   row = if geometry.is_flanked(outline, point, point.y) { point.y } else { point.y - 1 }
   prove any panel in all { panel.strip.low <= row < panel.strip.high }
   if all.first_where(panel => panel.strip.low <= row < panel.strip.high) is some(panel) {
-    row_is_on_panel(panel, edges, point, row)
+    row_is_on_panel(panel, cuts, point, row)
   }
 }
 
-proof fn row_is_on_panel(panel: Panel, edges: [Line], point: Point, row: Int) {
-  require is_cut_from(panel, edges), row <= point.y <= row + 1
+proof fn row_is_on_panel(panel: Panel, cuts: [Line], point: Point, row: Int) {
+  require is_cut_from(panel, cuts), row <= point.y <= row + 1
   require panel.strip.low <= row < panel.strip.high
-  require geometry.is_flanked(edges.flat_map(edge => edge.segments), point, row)
+  require geometry.is_flanked(cuts.flat_map(line => line.segments), point, row)
 
   claim panel.has(point)
 
-  prove every i, edge in edges {
-    every side in edge.segments {
+  prove every i, line in cuts {
+    every side in line.segments {
       if side.crosses_row(row) {
         (side.offset_of(point) < 0 or panel.reach.low <= point.x)
           and (side.offset_of(point) > 0 or point.x <= panel.reach.high)
@@ -35,7 +35,7 @@ proof fn row_is_on_panel(panel: Panel, edges: [Line], point: Point, row: Int) {
     }
   } by {
     prove has_sail_in(side, panel.strip)
-    if panel.edges[i].segments.first_where(kept => kept.is_part_of(side, panel.strip))
+    if panel.cuts[i].segments.first_where(kept => kept.is_part_of(side, panel.strip))
         is some(kept) {
       cut_flanks(kept, side, panel.strip, point)
     }

@@ -116,7 +116,7 @@ fn draw_seams(edit picture: Picture, made: Plan) {
 // It runs on past the sail like a chalk line, so it shows even where it only grazes a corner.
 fn draw_first_seam(edit picture: Picture, made: Plan) {
   y = made.first_seam_level() else return
-  xs = geometry.reach(geometry.joined(made.edges))
+  xs = geometry.reach(geometry.joined(made.cuts))
   picture.line(level_line(made.design.cloth_axes(), xs, y), selected_style)
 }
 
@@ -126,7 +126,7 @@ fn level_line(baseline: Axes, xs: Span, y: Int) -> List<Vector> {
 
 fn number_panels(edit picture: Picture, made: Plan) {
   baseline = made.design.cloth_axes()
-  outline = geometry.joined(made.edges)
+  outline = geometry.joined(made.cuts)
   for index, panel in made.panels {
     number = "{index + 1}"
 

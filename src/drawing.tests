@@ -160,7 +160,7 @@ test "all of the cut line is in the picture" (seed: u32) {
   frame = frame_of(made, (40, 20), :cloth)
   (camera, cells) = (Camera.fit(made.design.sail, frame), inked_cells(frame))
   baseline = made.design.cloth_axes()
-  for side in geometry.joined(made.edges) {
+  for side in geometry.joined(made.cuts) {
     expect_line(cells, camera.dot(baseline.place(side.from)), camera.dot(baseline.place(side.to)))
   }
 }

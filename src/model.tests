@@ -141,7 +141,7 @@ pub fn model_seams_crossed(made: Plan, pocket: Pocket) -> List<Int> {
   numbers
 }
 
-pub fn model_warnings(made: Plan) -> List<Text> {
+pub fn model_pocket_warnings(made: Plan) -> List<Text> {
   var lines = List<Text>()
   for index, pocket in made.pockets {
     names = model_seams_crossed(made, pocket).map(number => "{number}/{number + 1}")

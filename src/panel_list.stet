@@ -65,7 +65,7 @@ fn summary(made: Plan) -> Text {
 }
 
 fn warnings(made: Plan) -> Text {
-  var lines = made.warnings().map(warning => "! {warning}")
+  var lines = made.pocket_warnings().map(warning => "! {warning}")
   if lines.is_empty() { lines.push("No pocket crosses a seam.") }
   for warning in made.hem_warnings() + made.width_warnings() { lines.push("! {warning}") }
   lines.join("\n")
@@ -78,7 +78,7 @@ fn panel_section(made: Plan, index: Size, folds: [Line]) -> Text {
   if panel.upper is some(seam) { lines += seam_lines(made, panel, "Upper", seam, index) }
 
   lines.push(table_row("", "along", "across"))
-  for edge in panel.edges { lines += mark_rows(panel, edge.name, edge.segments) }
+  for cut in panel.cuts { lines += mark_rows(panel, cut.name, cut.segments) }
   for fold in folds {
     lines += mark_rows(panel, "{fold.name} fold", fold_on(panel, fold))
   }

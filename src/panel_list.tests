@@ -4,7 +4,7 @@ import ./axes { Vector }
 import ./battens { Batten }
 import ./design { Design }
 import ./model {
-  is_inside, is_on, model_crossing, model_edge, model_outline, model_warnings, sides_of,
+  is_inside, is_on, model_crossing, model_edge, model_outline, model_pocket_warnings, sides_of,
 }
 import ./samples {
   each_plan, hemmed_plan, odd_plan, parted_plan, plain_design, random_plan, widened_plan,
@@ -85,7 +85,7 @@ test "the head of the list measures the sail that was drawn, and totals its piec
 
 test "the head of the list warns of every batten that's on a seam" (seed: u32) {
   made = random_plan(seed)
-  (list, expected) = (text(made), model_warnings(made))
+  (list, expected) = (text(made), model_pocket_warnings(made))
   expect list.lines().filter_map(line => line.strip_prefix("! ")).join("\n") == expected.join("\n")
   expect list.contains("No pocket crosses a seam.") == expected.is_empty()
 }
@@ -98,7 +98,7 @@ test "with hems, it also warns of each panel that the sail wouldn't have without
   // A panel of the bare sail is the highest one that starts at or below it.
   needed = Plan.of(bare).panels
     .filter_map(own => made.panels.find_last_where(panel => panel.strip.low <= own.strip.low))
-  var expected = model_warnings(made)
+  var expected = model_pocket_warnings(made)
   expect text(made).contains("No pocket crosses a seam.") == expected.is_empty()
   for index in 0..made.panels.size {
     if not needed.has(index) { expected.push("Panel {index + 1} is only for a hem") }

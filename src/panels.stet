@@ -1,5 +1,5 @@
 // Cuts a sail's outline into panels. The outline is measured along and across the cloth. It's the
-// cut line, so here the sail includes its hems.
+// cut line, so here the sail includes its hems, and has a cut along each edge or across a corner.
 import ./cloth { Cloth }
 import ./geometry { Line, Point, Segment, Span }
 
@@ -13,8 +13,8 @@ pub fn Seam.length(self) -> Int { @stretches.sum(stretch => stretch.length()) }
 // All of the sail that lies in one strip of cloth.
 pub data Panel {
   strip: Span,
-  reach: Span,        // along the cloth
-  edges: List<Line>,  // its share of each of the sail's edges, which may be nothing
+  reach: Span,       // along the cloth
+  cuts: List<Line>,  // its share of each of the sail's cuts, which may be nothing
   lower: Seam?,
   upper: Seam?,
 }
@@ -42,36 +42,36 @@ pub fn Panel.across(self, y: Int) -> Int {
   y - @strip.low
 }
 
-// The panels from the bottom up. The edges have to make a closed, counterclockwise outline.
-pub fn cut(edges: [Line], roll: Cloth, first_seam: Int) -> List<Panel> {
+// The panels from the bottom up. The cuts have to make a closed, counterclockwise outline.
+pub fn cut(cuts: [Line], roll: Cloth, first_seam: Int) -> List<Panel> {
   // No panel is wider than the cloth, and no cut strays off it.
   claim every panel in result { 0 < panel.strip.high - panel.strip.low <= roll.width }
   claim every panel in result {
-    every edge in panel.edges { stays_in(edge, panel.strip) }
+    every line in panel.cuts { stays_in(line, panel.strip) }
   }
 
   // Every point that's level with some of the outline is in a panel's strip.
-  claim every side in geometry.joined(edges) {
+  claim every side in geometry.joined(cuts) {
     every y in min(side.from.y, side.to.y)..=max(side.from.y, side.to.y) {
       any panel in result { panel.strip.low <= y <= panel.strip.high }
     }
   }
 
-  claim leave_no_gap(result, geometry.joined(edges))
-  claim every panel in result { is_cut_from(panel, edges) }
+  claim leave_no_gap(result, geometry.joined(cuts))
+  claim every panel in result { is_cut_from(panel, cuts) }
   claim share_seams(result)
   claim follow_first_seam(result, roll, first_seam)
   claim result.map(panel => panel.strip)
-    == roll.panel_strips(geometry.height(geometry.joined(edges)), first_seam)
+    == roll.panel_strips(geometry.height(geometry.joined(cuts)), first_seam)
 
-  outline = geometry.joined(edges)
+  outline = geometry.joined(cuts)
   strips = roll.panel_strips(geometry.height(outline), first_seam)
   all = List.filled_by(strips.size, i => {
-    shares = edges.map(edge => share_of(edge, strips[i]))
+    shares = cuts.map(line => share_of(line, strips[i]))
     Panel {
       strip: strips[i],
       reach: geometry.reach(geometry.joined(shares)),
-      edges: shares,
+      cuts: shares,
       lower: if i > 0 { seam_between(strips[i - 1], strips[i], outline) } else { none },
       upper: if i + 1 < strips.size {
         seam_between(strips[i], strips[i + 1], outline)
@@ -114,23 +114,23 @@ pub spec fn leave_no_gap(all: [Panel], outline: [Segment]) -> Bool {
   }
 }
 
-// The panel has its whole share of every edge, and is just long enough for them.
-pub spec fn is_cut_from(panel: Panel, edges: [Line]) -> Bool {
-  panel.edges.size == edges.size
-    and (every i, edge in edges { is_share_of(panel.edges[i], edge, panel.strip) })
-    and geometry.is_reach_of(panel.reach, panel.edges.flat_map(edge => edge.segments))
+// The panel has its whole share of every cut, and is just long enough for them.
+pub spec fn is_cut_from(panel: Panel, cuts: [Line]) -> Bool {
+  panel.cuts.size == cuts.size
+    and (every i, line in cuts { is_share_of(panel.cuts[i], line, panel.strip) })
+    and geometry.is_reach_of(panel.reach, panel.cuts.flat_map(line => line.segments))
 }
 
 // There's a cut along each side that has sail beside it in the strip, and there are no others.
-pub spec fn is_share_of(share: Line, edge: Line, strip: Span) -> Bool {
-  share.name == edge.name
-    and (every side in edge.segments {
+pub spec fn is_share_of(share: Line, line: Line, strip: Span) -> Bool {
+  share.name == line.name
+    and (every side in line.segments {
       if has_sail_in(side, strip) {
         any kept in share.segments { kept.is_part_of(side, strip) }
       }
     })
     and every kept in share.segments {
-      any side in edge.segments { has_sail_in(side, strip) and kept.is_part_of(side, strip) }
+      any side in line.segments { has_sail_in(side, strip) and kept.is_part_of(side, strip) }
     }
 }
 
@@ -183,12 +183,12 @@ fn seam_between(lower: Span, upper: Span, outline: [Segment]) -> Seam {
   }
 }
 
-fn share_of(edge: Line, strip: Span) -> Line {
+fn share_of(line: Line, strip: Span) -> Line {
   claim stays_in(result, strip)
-  claim is_share_of(result, edge, strip)
+  claim is_share_of(result, line, strip)
 
-  sides = edge.segments.filter(side => bounds_cloth(side, strip))
-  Line { name: edge.name, segments: geometry.clip(sides, strip) }
+  sides = line.segments.filter(side => bounds_cloth(side, strip))
+  Line { name: line.name, segments: geometry.clip(sides, strip) }
 }
 
 // Whether the strip has some of the sail that's beside this side, which is to its left. A corner

@@ -14,7 +14,7 @@ test "a triangle is cut into shorter and shorter panels" {
 
 test "a sail that fits on the cloth is one panel with no seams" {
   [only] = panels_of([(0, 0), (500, 0), (0, 900)], 0) else panic("expected one panel")
-  expect only.lower is none and only.upper is none and only.edges[0].segments.size == 3
+  expect only.lower is none and only.upper is none and only.cuts[0].segments.size == 3
 }
 
 test "the overlap counts toward a panel's length" {

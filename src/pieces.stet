@@ -33,7 +33,7 @@ pub fn narrowest(panel: Panel) -> Int {
 
 fn runs_of(panel: Panel) -> List<Run> {
   // A cut that lies along the cloth doesn't change where a run goes across it.
-  cuts = geometry.joined(panel.edges).filter(cut => cut.from.y != cut.to.y)
+  cuts = geometry.joined(panel.cuts).filter(cut => cut.from.y != cut.to.y)
   sides = [panel.strip.low, panel.strip.high]
   start = cuts.find_where(cut => sides.has(cut.from.y)) else panic("the sail spans the strip")
 

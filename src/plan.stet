@@ -12,38 +12,38 @@ import ./pieces
 pub type Plan {
   pub readonly design: Design,
   // These three are measured from the design's cloth axes.
-  pub readonly edges: List<Line>,  // as they're cut, outside their hems
+  pub readonly cuts: List<Line>,  // along each edge's hem, and across the corners between them
   pub readonly panels: List<Panel>,
   pub readonly pockets: List<Pocket>,
 }
   // The panels are cut from the design's own cut line. With no hems, that's the sail's outline.
-  claim @edges == @design.cuts()
+  claim @cuts == @design.cuts()
   claim if every corner in @design.sail.corners { corner.hem == 0 } {
-    @edges == @design.sail.edges(@design.cloth_axes())
+    @cuts == @design.sail.edges(@design.cloth_axes())
   }
 
   // No panel, with its overlaps and hems, is wider than the cloth.
   claim every panel in @panels { panel.strip.high - panel.strip.low <= @design.cloth.width }
   claim every panel in @panels { 0 < panel.width() <= @design.cloth.width }
   claim every panel in @panels {
-    every edge in panel.edges { panels.stays_in(edge, panel.strip) }
+    every line in panel.cuts { panels.stays_in(line, panel.strip) }
   }
 
   // Every point inside the cut line belongs to a panel, both across the cloth and along it.
-  claim every side in geometry.joined(@edges) {
+  claim every side in geometry.joined(@cuts) {
     every y in min(side.from.y, side.to.y)..=max(side.from.y, side.to.y) {
       any panel in @panels { panel.strip.low <= y <= panel.strip.high }
     }
   }
 
   claim every point: Point {
-    if geometry.is_within(geometry.joined(@edges), point) {
+    if geometry.is_within(geometry.joined(@cuts), point) {
       any panel in @panels { panel.has(point) }
     }
   }
 
-  // No panel is cut short, or loses any of its share of an edge.
-  claim every panel in @panels { panels.is_cut_from(panel, @edges) }
+  // No panel is cut short, or loses any of its share of a cut.
+  claim every panel in @panels { panels.is_cut_from(panel, @cuts) }
 
   // Neighbors have the same seam, and so list the same length for it.
   claim panels.share_seams(@panels)
@@ -85,24 +85,24 @@ pub fn Plan.of(take drawn: Design) -> Plan {
   if drawn.sail.flaw() is some(flaw) { fail Refusal { reason: flaw.message } }
   if CutLine.around(drawn.sail).flaw() is some(flaw) { fail Refusal { reason: flaw.message } }
 
-  edges = drawn.cuts()
-  cut = panels.cut(edges, drawn.cloth, drawn.first_seam.offset)
+  cuts = drawn.cuts()
+  all = panels.cut(cuts, drawn.cloth, drawn.first_seam.offset)
   prove every point: Point {
-    if geometry.is_within(geometry.joined(edges), point) {
-      any panel in cut { panel.has(point) }
+    if geometry.is_within(geometry.joined(cuts), point) {
+      any panel in all { panel.has(point) }
     }
   } by {
-    coverage.point_is_on_a_panel(cut, edges, point)
+    coverage.point_is_on_a_panel(all, cuts, point)
   }
 
   var pockets = List<Pocket>()
   for index, batten in drawn.battens {
     corners = drawn.pocket_on_cloth(batten)
       else fail Refusal { reason: "the pocket of batten {index + 1} is off the sail" }
-    pockets.push(Pocket.on(cut, corners))
+    pockets.push(Pocket.on(all, corners))
   }
 
-  Plan { design: drawn, edges, panels: cut, pockets }
+  Plan { design: drawn, cuts, panels: all, pockets }
 }
 
 // The length of cloth that the panels take if they're cut end to end.
@@ -113,7 +113,7 @@ pub fn Plan.cloth_length(self) -> Int { @panels.sum(panel => panel.length()) }
 pub fn seam_name(panel: Size) -> Text { "{panel + 1}/{panel + 2}" }
 
 // A line for each pocket that crosses any seam.
-pub fn Plan.warnings(self) -> List<Text> {
+pub fn Plan.pocket_warnings(self) -> List<Text> {
   claim result.size == @pockets.count(pocket => not pocket.crossings.is_empty())
   claim every i, pocket in @pockets {
     pocket.crossings.is_empty() or any line in result { line.starts_with("Batten {i + 1} crosses") }
@@ -123,7 +123,7 @@ pub fn Plan.warnings(self) -> List<Text> {
   for index, pocket in @pockets {
     names = pocket.crossings.map((below, _) => seam_name(below))
 
-    // A pocket is in one piece, so its seams are consecutive.
+    // A pocket is unbroken, so its seams are consecutive.
     match names {
       [] => {}
       [only] => lines.push("Batten {index + 1} crosses seam {only}")
@@ -136,7 +136,7 @@ pub fn Plan.warnings(self) -> List<Text> {
 
 // The strips as they're first laid, before the least width moves or drops a seam.
 fn Plan.laid_strips(self) -> List<Span> {
-  @design.cloth.strips(geometry.height(geometry.joined(@edges)), @design.first_seam.offset)
+  @design.cloth.strips(geometry.height(geometry.joined(@cuts)), @design.first_seam.offset)
 }
 
 // Where the first seam ends up, across the cloth, or none if the least width dropped it.

@@ -16,19 +16,19 @@ fn starter_at(angle: Angle) -> Plan {
 }
 
 test "the starter's pockets are clear until its seams are swung" {
-  expect Plan.of(Design.starter()).warnings().is_empty()
+  expect Plan.of(Design.starter()).pocket_warnings().is_empty()
 
   // Level seams come every 895, and the top batten slopes down across the one at 4475.
-  expect starter_at(0).warnings() == ["Batten 3 crosses seam 5/6"]
+  expect starter_at(0).pocket_warnings() == ["Batten 3 crosses seam 5/6"]
 }
 
 test "a warning names all of a pocket's seams" {
   var drawn = plain_design()
   drawn.battens = [Batten { height: 200, length: 300 }, Batten { height: 500, length: 600 }]
-  expect Plan.of(drawn).warnings() == ["Batten 2 crosses seam 1/2"]
+  expect Plan.of(drawn).pocket_warnings() == ["Batten 2 crosses seam 1/2"]
 
   drawn.cloth.width = 220
-  expect Plan.of(drawn).warnings()
+  expect Plan.of(drawn).pocket_warnings()
     == ["Batten 1 crosses seam 2/3", "Batten 2 crosses seams 4/5 to 6/7"]
 }
 
@@ -44,7 +44,7 @@ test "a design with a flaw or a stray pocket is refused" {
 
 test "both panels have cloth all along their seam" (seed: u32) {
   for panel in each_plan(seed).panels {
-    cuts = geometry.joined(panel.edges)
+    cuts = geometry.joined(panel.cuts)
     if panel.lower is some(seam) {
       expect covers(geometry.spans_beside(cuts, seam.overlap.low, :above), seam, slack: 0)
     }

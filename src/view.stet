@@ -236,7 +236,7 @@ fn reading(keys: Str, name: Str, value: Str) {
 }
 
 fn warnings(made: Plan) {
-  lines = made.warnings()
+  lines = made.pocket_warnings()
   if lines.is_empty() {
     ui.label("  No pocket crosses a seam.", style: Style { color: :green })
   }

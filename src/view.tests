@@ -4,7 +4,7 @@ import system { FakeDisk }
 import ./battens { Batten }
 import ./cloth { Cloth, LeastWidth }
 import ./design { Design, FirstSeam }
-import ./model { model_hem, model_is_lower_edge, model_seams_crossed, model_warnings }
+import ./model { model_hem, model_is_lower_edge, model_seams_crossed, model_pocket_warnings }
 import ./sail { Corner, Distance, Sail }
 import ./samples { each_plan, plain_design, random_plan, starter_as_laid, with_least_width }
 import ./sewing { Piece, read_pieces }
@@ -172,7 +172,7 @@ test "nor does p on a round luff" {
 
 test "p on the starter's foot is one edit, and a second p changes nothing" {
   made = plan_after(Design.starter(), "ep")
-  expect widths(made) == [910, 910, 910, 910, 910, 910, 467] and made.warnings().is_empty()
+  expect widths(made) == [910, 910, 910, 910, 910, 910, 467] and made.pocket_warnings().is_empty()
   expect made.design.first_seam == FirstSeam { angle: 84, offset: -99 }
   expect units.meters(made.cloth_length()) == "12.51 m"
   expect design_after("epp") == made.design
@@ -186,7 +186,7 @@ test "with no edge selected, p starts at the leech and leaves the rest to the fa
   expect units.meters(made.cloth_length()) == "14.94 m"
 
   // The top batten only just does. Its tip is 4 mm past the seam's line.
-  expect made.warnings() == [1, 2, 3].map(number => "Batten {number} crosses seam 3/4")
+  expect made.pocket_warnings() == [1, 2, 3].map(number => "Batten {number} crosses seam 3/4")
 }
 
 test "of two slides that are as near to 0, p takes the positive one" {
@@ -385,7 +385,7 @@ test "p starts at the cut line, and a wider hem keeps the slide and warns of its
 test "the starter's hems fit its seven panels, until the foot's is 60" {
   made = plan_after(Design.starter(), hem_keys([40, 25, 60]))
   expect widths(made) == [906, 910, 910, 910, 910, 910, 740]
-  expect made.warnings().is_empty() and made.hem_warnings().is_empty()
+  expect made.pocket_warnings().is_empty() and made.hem_warnings().is_empty()
   expect screen_of(made).contains("9.85 m², 7 panels, 14.51 m of cloth")
 
   wider = plan_after(starter_as_laid(), hem_keys([60, 25, 60]))
@@ -398,7 +398,7 @@ test "a pocket is marked at a seam that a hem added" {
   made = plan_after(starter_as_laid(), keys)
   expect made.design.first_seam.offset == 295 and widths(made) == [310, 910, 910, 910, 40]
   expect made.hem_warnings() == ["Panel 5 is only for a hem"]
-  expect made.warnings() == [
+  expect made.pocket_warnings() == [
     "Batten 1 crosses seam 3/4",
     "Batten 2 crosses seams 3/4 to 4/5",
     "Batten 3 crosses seam 3/4",
@@ -461,9 +461,10 @@ test "so does a narrow last panel, but not one that's just wide enough" {
 test "a pocket is marked at a seam that's moved onto it" {
   drawn = Design { ..level_oblong(2000, 3000, 10), battens: [Batten { height: 100, length: 800 }] }
   (below, on, above) = (held_to(drawn, 200), held_to(drawn, 300), held_to(drawn, 400))
-  expect widths(below) == [200, 735, 910, 910, 305] and below.warnings().is_empty()
-  expect widths(on) == [300, 635, 910, 910, 305] and on.warnings() == ["Batten 1 crosses seam 1/2"]
-  expect widths(above) == [400, 535, 910, 815, 400] and above.warnings().is_empty()
+  expect widths(below) == [200, 735, 910, 910, 305] and below.pocket_warnings().is_empty()
+  expect widths(on) == [300, 635, 910, 910, 305]
+    and on.pocket_warnings() == ["Batten 1 crosses seam 1/2"]
+  expect widths(above) == [400, 535, 910, 815, 400] and above.pocket_warnings().is_empty()
 }
 
 test "a seam is dropped if moving it would leave the neighbor too narrow" {
@@ -592,7 +593,9 @@ test "no kind of warning crowds another off the screen" {
   drawn.sail.corners[0].hem = 1000
   drawn.battens = List.filled(4, Batten { height: 500, length: 800 })
   screen = typed_into(App.new(Plan.of(drawn)), "b").1
-  expect warnings_on(screen).size == 4 and screen.count("60/61") == 4 and screen.contains("steps")
+  expect pocket_warnings_on(screen).size == 4
+    and screen.count("60/61") == 4
+    and screen.contains("steps")
   expect panel_warnings_on(screen) == [
     "! Panel 1 is only for a hem",
     "! and so are 19 more",
@@ -637,7 +640,7 @@ fn sidebar_of(screen: Str) -> List<Text> {
   })
 }
 
-fn warnings_on(screen: Str) -> List<Text> {
+fn pocket_warnings_on(screen: Str) -> List<Text> {
   sidebar_of(screen).filter(line => line.starts_with("X "))
 }
 
@@ -657,17 +660,19 @@ fn screen_of(take made: Plan, rows: Int = 24) -> Text { typed_into(App.new(made)
 
 test "four warnings are shown in full, and a fifth makes it three and a count" {
   named = [1, 2, 3, 4].map(number => "X Batten {number} crosses seam 1/2")
-  expect warnings_on(screen_of(plan_with_crossings(4))) == named
-  expect warnings_on(screen_of(plan_with_crossings(5))) == named[..3] + ["X and so do 2 more"]
-  expect warnings_on(screen_of(plan_with_crossings(40))) == named[..3] + ["X and so do 37 more"]
+  expect pocket_warnings_on(screen_of(plan_with_crossings(4))) == named
+  expect pocket_warnings_on(screen_of(plan_with_crossings(5)))
+    == named[..3] + ["X and so do 2 more"]
+  expect pocket_warnings_on(screen_of(plan_with_crossings(40)))
+    == named[..3] + ["X and so do 37 more"]
 }
 
 test "the screen names or counts every batten that's on a seam" (seed: u32) {
   made = each_plan(seed)
-  (screen, all) = (screen_of(made), model_warnings(made).map(line => "X {line}"))
+  (screen, all) = (screen_of(made), model_pocket_warnings(made).map(line => "X {line}"))
   expected = if all.size <= 4 { all } else { all[..3] + ["X and so do {all.size - 3} more"] }
   expect sidebar_of(screen).join(" ").contains(expected.join(" "))  // A long one wraps.
-  expect warnings_on(screen).size == expected.size
+  expect pocket_warnings_on(screen).size == expected.size
   expect screen.contains("No pocket crosses a seam.") == all.is_empty()
 }
 
