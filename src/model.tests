@@ -190,7 +190,7 @@ pub fn is_on(sides: [(Vector, Vector)], place: Vector, slack: F64 = tolerance) -
   })
 }
 
-// This looks along the cloth, so it needs no sides for a piece's two straight lines.
+// This looks along the cloth, so it needs no sides for a panel's two straight lines.
 pub fn is_inside(sides: [(Vector, Vector)], place: Vector) -> Bool {
   to_the_right = sides.count(((from, to)) => {
     (from.y > place.y) != (to.y > place.y)

@@ -10,7 +10,7 @@ import ./samples {
   each_plan, hemmed_plan, odd_plan, parted_plan, plain_design, random_plan, widened_plan,
   with_least_width,
 }
-import ./sewing { Piece, read_pieces, sew }
+import ./sewing { ListedPanel, read_panels, sew }
 
 test "the list for a plain sail" {
   // This tilt takes the batten from square to the leech to level.
@@ -61,7 +61,7 @@ fn number_at(phrase: Str, word: Size) -> F64 {
   phrase.words().get(word)?.to_float() else panic("expected a number")
 }
 
-test "the head of the list measures the sail that was drawn, and totals its pieces" (seed: u32) {
+test "the head of the list measures the sail that was drawn, and totals its panels" (seed: u32) {
   made = each_plan(seed)
   list = text(made)
   measures = list.lines()[1].trim_prefix("Sail:").split(',').list()
@@ -77,10 +77,10 @@ test "the head of the list measures the sail that was drawn, and totals its piec
   area = model_outline(made.design).sum(((from, to)) => from.cross(to)) / 2
   expect (number_at(measures[measures.size - 1], 1) * 1_000_000 - area).abs() <= 5000 + perimeter
 
-  (totals, pieces) =
-    (list.lines()[if made.design.sail.has_hems() { 4 } else { 3 }], read_pieces(list))
-  spare = axes.nearest(number_at(totals, 4) * 1000) - pieces.sum(piece => piece.length)
-  expect number_at(totals, 1) == F64(pieces.size) and 0 <= spare < 10
+  (totals, listed) =
+    (list.lines()[if made.design.sail.has_hems() { 4 } else { 3 }], read_panels(list))
+  spare = axes.nearest(number_at(totals, 4) * 1000) - listed.sum(panel => panel.length)
+  expect number_at(totals, 1) == F64(listed.size) and 0 <= spare < 10
 }
 
 test "the head of the list warns of every batten that's on a seam" (seed: u32) {
@@ -114,10 +114,10 @@ test "it warns of just the panels, and the pieces cut from them, that are under 
   made = if each(true, false) { widened_plan(seed) } else { parted_plan(seed) }
   list = text(made)
   var expected = List<Text>()
-  for index, piece in read_pieces(list) {
-    narrowest = piece.loose_widths().min() else panic("a panel has some cloth")
-    if piece.width < made.design.cloth.least_width {
-      expected.push("! Panel {index + 1} is only {piece.width} wide")
+  for index, panel in read_panels(list) {
+    narrowest = panel.piece_widths().min() else panic("a panel has some cloth")
+    if panel.width < made.design.cloth.least_width {
+      expected.push("! Panel {index + 1} is only {panel.width} wide")
     } else if narrowest < made.design.cloth.least_width {
       expected.push("! Panel {index + 1} has a piece only {narrowest} wide")
     }
@@ -136,23 +136,23 @@ test "a least width that no panel is under adds only the warnings for pieces" (s
 }
 
 fn expect_to_fit(made: Plan) {
-  pieces = read_pieces(text(made))
-  expect pieces.size == made.panels.size
-  for piece in pieces {
-    expect piece.width <= made.design.cloth.width and piece.cuts(Vector { x: 0, y: 0 }).size >= 2
-    for mark in piece.lines.flat_map(line => line.marks) {
-      expect 0 <= mark.x <= F64(piece.length) and 0 <= mark.y <= F64(piece.width)
+  listed = read_panels(text(made))
+  expect listed.size == made.panels.size
+  for panel in listed {
+    expect panel.width <= made.design.cloth.width and panel.cuts(Vector { x: 0, y: 0 }).size >= 2
+    for mark in panel.lines.flat_map(line => line.marks) {
+      expect 0 <= mark.x <= F64(panel.length) and 0 <= mark.y <= F64(panel.width)
     }
 
-    for seam in piece.seams {
+    for seam in panel.seams {
       for span in seam.stretches + seam.crossings.map(crossing => crossing.along) {
-        expect 0 <= span.low <= span.high <= piece.length
+        expect 0 <= span.low <= span.high <= panel.length
       }
     }
   }
 }
 
-test "every piece fits on the cloth, and every measurement is on its piece" (seed: u32) {
+test "every panel fits on the cloth, and every measurement is on its panel" (seed: u32) {
   expect_to_fit(each_plan(seed))
 }
 
@@ -175,20 +175,20 @@ test "a wide pocket's end is marked along a hollow luff" {
   expect_to_fit(made)
 
   // A straight end would span the hollow, 16 mm past the left end of panel 6.
-  piece = read_pieces(text(made))[5]
-  marks = piece.lines.filter(line => line.name == "pocket 1").flat_map(line => line.marks)
+  panel = read_panels(text(made))[5]
+  marks = panel.lines.filter(line => line.name == "pocket 1").flat_map(line => line.marks)
   expect marks.map(mark => (mark.x, mark.y))
     == [(6, 220), (6, 158), (4, 75), (0, 0), (856, 0), (691, 220)]
-  expect piece.lines.first_where(line => line.name == "luff") is some(luff)
+  expect panel.lines.first_where(line => line.name == "luff") is some(luff)
     and marks[..4].all(mark => is_on(model.strokes(luff.marks), mark, slack: 0.1))
-  expect piece.seams[0].crossings.map(crossing => crossing.along) == [Span { low: 0, high: 856 }]
+  expect panel.seams[0].crossings.map(crossing => crossing.along) == [Span { low: 0, high: 856 }]
 }
 
 test "neighbors list the same seam, and both warn of a pocket that's on both" (seed: u32) {
   made = each_plan(seed)
-  pieces = read_pieces(text(made))
-  for i in 1..pieces.size {
-    (below, above) = (pieces[i - 1], pieces[i])
+  listed = read_panels(text(made))
+  for i in 1..listed.size {
+    (below, above) = (listed[i - 1], listed[i])
     (upper, lower) = (below.seams[below.seams.size - 1], above.seams[0])
     expect upper.length == lower.length
     expect below.width - upper.across == made.design.cloth.overlap and lower.across == 0
@@ -200,11 +200,11 @@ test "neighbors list the same seam, and both warn of a pocket that's on both" (s
   }
 }
 
-test "the pieces sew together into the sail that was drawn" (seed: u32) {
+test "the panels sew together into the sail that was drawn" (seed: u32) {
   made = random_plan(seed)
-  pieces = read_pieces(text(made))
-  corners = sew(made, pieces)
-  sewn = List.filled_by(pieces.size, i => pieces[i].cuts(corners[i]))
+  listed = read_panels(text(made))
+  corners = sew(made, listed)
+  sewn = List.filled_by(listed.size, i => listed[i].cuts(corners[i]))
   outline = model_outline(made.design)
   for cuts in sewn {
     for (from, to) in cuts { expect is_on(outline, from) and is_on(outline, to) }
@@ -223,20 +223,20 @@ test "the pieces sew together into the sail that was drawn" (seed: u32) {
 
 test "each cut has its own edge's name, and the cuts reach both ends of the cloth" (seed: u32) {
   made = random_plan(seed)
-  pieces = read_pieces(text(made))
-  corners = sew(made, pieces)
+  listed = read_panels(text(made))
+  corners = sew(made, listed)
   for edge, name in edge_names(made.design) {
     curve = model.strokes(model_edge(made.design, edge))
-    for i, piece in pieces {
-      for line in piece.lines.filter(line => line.name == name) {
+    for i, panel in listed {
+      for line in panel.lines.filter(line => line.name == name) {
         expect line.marks.all(mark => is_on(curve, corners[i] + mark))
       }
     }
   }
 
-  for piece in pieces {
-    ends = piece.cuts(Vector { x: 0, y: 0 }).flat_map(((from, to)) => [from.x, to.x])
-    expect ends.has(0) and ends.has(F64(piece.length))
+  for panel in listed {
+    ends = panel.cuts(Vector { x: 0, y: 0 }).flat_map(((from, to)) => [from.x, to.x])
+    expect ends.has(0) and ends.has(F64(panel.length))
   }
 }
 
@@ -253,9 +253,9 @@ test "each cut is on the outside of the hem that it names, or across the corner"
     allowed[corner_names(made.design)[i]] = model.strokes(model.model_corner(made.design, i))
   }
 
-  pieces = read_pieces(text(made))
-  for i, corner in sew(made, pieces) {
-    for line in pieces[i].lines.filter(line => line.is_cut()) {
+  listed = read_panels(text(made))
+  for i, corner in sew(made, listed) {
+    for line in listed[i].lines.filter(line => line.is_cut()) {
       for (from, to) in line.strokes(corner) {
         expect [from, from.mix(to, 0.5), to].all(place => is_on(allowed[line.name], place))
       }
@@ -263,11 +263,11 @@ test "each cut is on the outside of the hem that it names, or across the corner"
   }
 }
 
-test "the sewn pieces have all of the sail, and each hem at its full width" (seed: u32) {
+test "the sewn panels have all of the sail, and each hem at its full width" (seed: u32) {
   made = if each(false, true) { odd_plan(seed) } else { hemmed_plan(seed) }
-  (pieces, outline) = (read_pieces(text(made)), model_outline(made.design))
-  corners = sew(made, pieces)
-  sewn = List.filled_by(pieces.size, i => pieces[i].cuts(corners[i]))
+  (listed, outline) = (read_panels(text(made)), model_outline(made.design))
+  corners = sew(made, listed)
+  sewn = List.filled_by(listed.size, i => listed[i].cuts(corners[i]))
 
   var rng = random.new(seed), places = List<Vector>()
   for edge in 0..made.design.sail.corners.size {
@@ -284,14 +284,14 @@ test "the sewn pieces have all of the sail, and each hem at its full width" (see
   }
 }
 
-// Each hemmed edge is marked as it was drawn, on every piece that it runs through.
+// Each hemmed edge is marked as it was drawn, on every panel that it runs through.
 fn expect_folds(made: Plan) {
-  pieces = read_pieces(text(made))
-  corners = sew(made, pieces)
+  listed = read_panels(text(made))
+  corners = sew(made, listed)
   for edge, name in edge_names(made.design) {
     places = model_edge(made.design, edge)
-    folds = List.filled_by(pieces.size, i => {
-      pieces[i].lines
+    folds = List.filled_by(listed.size, i => {
+      listed[i].lines
         .filter(line => line.name == "{name} fold")
         .flat_map(
           line => model.strokes((line.marks[..1] + line.marks).map(mark => corners[i] + mark))
@@ -307,14 +307,14 @@ fn expect_folds(made: Plan) {
     for (from, to) in all { expect is_on(curve, to) and is_on(curve, from.mix(to, 0.5)) }
     for place in places {
       expect is_on(all, place)
-      for i, piece in pieces {
-        if 1 < place.y - corners[i].y < F64(piece.width - 1) { expect is_on(folds[i], place) }
+      for i, panel in listed {
+        if 1 < place.y - corners[i].y < F64(panel.width - 1) { expect is_on(folds[i], place) }
       }
     }
   }
 }
 
-test "the folds of the sewn pieces are the edges that were drawn" (seed: u32) {
+test "the folds of the sewn panels are the edges that were drawn" (seed: u32) {
   expect_folds(hemmed_plan(seed))
 }
 
@@ -345,10 +345,10 @@ test "a list with hems gives each of them, and says not to cut on a fold" {
 }
 
 test "a seam runs out to the cut line" (seed: u32) {
-  for piece in read_pieces(text(hemmed_plan(seed))) {
-    cuts = piece.cuts(Vector { x: 0, y: 0 })
-    for seam in piece.seams.filter(seam => 0 < seam.across < piece.width) {
-      for x in 0..=piece.length by 20 {
+  for panel in read_panels(text(hemmed_plan(seed))) {
+    cuts = panel.cuts(Vector { x: 0, y: 0 })
+    for seam in panel.seams.filter(seam => 0 < seam.across < panel.width) {
+      for x in 0..=panel.length by 20 {
         place = Vector { x: F64(x), y: F64(seam.across) }
         is_sewn = seam.stretches.any(stretch => stretch.low <= x <= stretch.high)
         expect is_sewn == is_inside(cuts, place) or is_on(cuts, place)
@@ -359,17 +359,17 @@ test "a seam runs out to the cut line" (seed: u32) {
 
 test "a seam's stretches are where its line is on the sail, and add up to its length" (seed: u32) {
   made = random_plan(seed)
-  (pieces, outline) = (read_pieces(text(made)), model_outline(made.design))
-  for i, corner in sew(made, pieces) {
-    numbers = [i, i + 1].filter(number => 1 <= number < pieces.size)
-    expect pieces[i].seams.map(seam => seam.name) == numbers.map(n => "{n}/{n + 1}")
-    for seam in pieces[i].seams {
+  (listed, outline) = (read_panels(text(made)), model_outline(made.design))
+  for i, corner in sew(made, listed) {
+    numbers = [i, i + 1].filter(number => 1 <= number < listed.size)
+    expect listed[i].seams.map(seam => seam.name) == numbers.map(n => "{n}/{n + 1}")
+    for seam in listed[i].seams {
       expect seam.length == seam.stretches.sum(stretch => stretch.high - stretch.low)
       for x in seam.stretches.flat_map(stretch => [stretch.low, stretch.high]) {
         expect is_on(outline, corner + Vector { x: F64(x), y: F64(seam.across) })
       }
 
-      for x in 0..=pieces[i].length by 200 {
+      for x in 0..=listed[i].length by 200 {
         place = corner + Vector { x: F64(x), y: F64(seam.across) }
         is_sewn = seam.stretches.any(stretch => stretch.low <= x <= stretch.high)
         expect is_sewn == is_inside(outline, place) or is_on(outline, place)
@@ -380,40 +380,40 @@ test "a seam's stretches are where its line is on the sail, and add up to its le
 
 test "both panels say just where each pocket crosses their seam" (seed: u32) {
   made = each_plan(seed)
-  pieces = read_pieces(text(made))
-  for i, corner in sew(made, pieces) {
-    for seam in pieces[i].seams {
+  listed = read_panels(text(made))
+  for i, corner in sew(made, listed) {
+    for seam in listed[i].seams {
       low = corner.y + F64(seam.across)
       for index, pocket in made.pockets {
-        listed = seam.crossings.filter(crossing => crossing.batten == index + 1)
+        named = seam.crossings.filter(crossing => crossing.batten == index + 1)
         expected = model_crossing(pocket, low, low + F64(made.design.cloth.overlap))
-        expect listed.size == if expected is none { 0 } else { 1 }
+        expect named.size == if expected is none { 0 } else { 1 }
 
         (left, right) = expected else continue
-        expect listed[0].seam == seam.name
-        for (end, x) in [(listed[0].along.low, left.x), (listed[0].along.high, right.x)] {
-          expect (F64(end) - (x - corner.x).clamp(0, F64(pieces[i].length))).abs() < 0.501
+        expect named[0].seam == seam.name
+        for (end, x) in [(named[0].along.low, left.x), (named[0].along.high, right.x)] {
+          expect (F64(end) - (x - corner.x).clamp(0, F64(listed[i].length))).abs() < 0.501
         }
       }
     }
   }
 }
 
-test "each pocket is drawn on the pieces that it covers, and nowhere else" (seed: u32) {
+test "each pocket is drawn on the panels that it covers, and nowhere else" (seed: u32) {
   made = each_plan(seed)
-  pieces = read_pieces(text(made))
-  for i, corner in sew(made, pieces) {
+  listed = read_panels(text(made))
+  for i, corner in sew(made, listed) {
     for index, pocket in made.pockets {
       sides = sides_of(pocket).map(((from, to)) => (from - corner, to - corner))
-      expect_drawn(pieces[i], "pocket {index + 1}", sides)
+      expect_drawn(listed[i], "pocket {index + 1}", sides)
     }
   }
 }
 
 // A side is cut at the panel's width and then at its end, and each cut can move it by 0.5 mm.
-fn expect_drawn(piece: Piece, name: Str, sides: [(Vector, Vector)]) {
-  (length, width) = (F64(piece.length), F64(piece.width))
-  lines = piece.lines.filter(line => line.name == name)
+fn expect_drawn(panel: ListedPanel, name: Str, sides: [(Vector, Vector)]) {
+  (length, width) = (F64(panel.length), F64(panel.width))
+  lines = panel.lines.filter(line => line.name == name)
   drawn = lines.flat_map(line => model.strokes(line.marks[..1] + line.marks))
   for (from, to) in drawn {
     for place in [from.mix(to, 0.5), to] {

@@ -17,20 +17,20 @@ pub data ListedSeam {
 // The marks under one name, which are joined in order.
 pub data ListedLine { name: Text, marks: List<Vector> = [] }
 
-pub data Piece {
+pub data ListedPanel {
   length: Int,
   width: Int,
   seams: List<ListedSeam> = [],
   lines: List<ListedLine> = [],
 }
 
-pub fn read_pieces(list: Str) -> List<Piece> {
+pub fn read_panels(list: Str) -> List<ListedPanel> {
   list.split_text("\nPANEL ").list()[1..].map(section => {
     rows = section.lines()
     [length, width] = numbers_in(rows[0]) else panic("expected a panel's size")
-    var piece = Piece { length, width }
-    for row in rows[1..] { piece.read_row(row) }
-    piece
+    var panel = ListedPanel { length, width }
+    for row in rows[1..] { panel.read_row(row) }
+    panel
   })
 }
 
@@ -40,7 +40,7 @@ fn spans_of(ends: [Int]) -> List<Span> {
   ends.chunks(2).map(pair => Span { low: pair[0], high: pair[1] })
 }
 
-fn Piece.read_row(edit self, row: Str) {
+fn ListedPanel.read_row(edit self, row: Str) {
   numbers = numbers_in(row)
   match row.words().list() {
     ["along", "across"] => {}
@@ -66,7 +66,7 @@ fn Piece.read_row(edit self, row: Str) {
   }
 }
 
-// The strokes from mark to mark, for a piece whose cloth begins at `corner`.
+// The strokes from mark to mark, for a panel whose cloth begins at `corner`.
 pub fn ListedLine.strokes(self, corner: Vector) -> List<(Vector, Vector)> {
   model.strokes(@marks.map(mark => corner + mark))
 }
@@ -75,7 +75,7 @@ pub fn ListedLine.is_cut(self) -> Bool {
   not @name.starts_with("pocket") and not @name.ends_with(" fold")
 }
 
-pub fn Piece.cuts(self, corner: Vector) -> List<(Vector, Vector)> {
+pub fn ListedPanel.cuts(self, corner: Vector) -> List<(Vector, Vector)> {
   @lines.filter(line => line.is_cut()).flat_map(line => line.strokes(corner))
 }
 
@@ -102,37 +102,37 @@ fn Patch.is_on_top_of(self, other: Patch) -> Bool {
     and other.top.0 <= @bottom.1 + 1e-6
 }
 
-// How wide each part is that she can pick up by itself, once she has cut on the listed lines.
-pub fn Piece.loose_widths(self) -> List<Int> {
+// How wide each piece is that she can pick up by itself, once she has cut on the listed lines.
+pub fn ListedPanel.piece_widths(self) -> List<Int> {
   cuts = @cuts(Vector { x: 0, y: 0 })
   var levels = cuts.flat_map(((from, to)) => [from, to].map(end => axes.nearest(end.y))).sorted()
   levels.dedup()
 
-  var parts = List<List<Patch>>()
+  var pieces = List<List<Patch>>()
   for i in 1..levels.size {
     for patch in patches_between(cuts, Span { low: levels[i - 1], high: levels[i] }) {
-      joined = parts.filter(part => part.any(other => patch.is_on_top_of(other))).join([])
-      parts.retain(part => not part.any(other => patch.is_on_top_of(other)))
-      parts.push(joined + [patch])
+      joined = pieces.filter(piece => piece.any(other => patch.is_on_top_of(other))).join([])
+      pieces.retain(piece => not piece.any(other => patch.is_on_top_of(other)))
+      pieces.push(joined + [patch])
     }
   }
 
-  parts.map(part => {
-    Span.around(part.map(patch => patch.band.low) + part.map(patch => patch.band.high)).length()
+  pieces.map(piece => {
+    Span.around(piece.map(patch => patch.band.low) + piece.map(patch => patch.band.high)).length()
   })
 }
 
-// The numbers of the pockets that have marks on this piece.
-pub fn Piece.pockets(self) -> List<Int> {
+// The numbers of the pockets that have marks on this panel.
+pub fn ListedPanel.pockets(self) -> List<Int> {
   Set.of(@lines.flat_map(line => numbers_in(line.name))).keys()
 }
 
-// Where each piece's cloth begins once they're lapped. Only the first is placed by the plan.
-pub fn sew(made: Plan, pieces: [Piece]) -> List<Vector> {
+// Where each panel's cloth begins once they're lapped. Only the first is placed by the plan.
+pub fn sew(made: Plan, listed: [ListedPanel]) -> List<Vector> {
   var corner = Vector { x: F64(made.panels[0].reach.low), y: F64(made.panels[0].strip.low) }
   var corners: List<Vector> = [corner]
-  for i in 1..pieces.size {
-    (upper, lower) = (pieces[i - 1].seams[pieces[i - 1].seams.size - 1], pieces[i].seams[0])
+  for i in 1..listed.size {
+    (upper, lower) = (listed[i - 1].seams[listed[i - 1].seams.size - 1], listed[i].seams[0])
     corner += Vector {
       x: F64(upper.stretches[0].low - lower.stretches[0].low),
       y: F64(upper.across - lower.across),

@@ -7,7 +7,7 @@ import ./design { Design, FirstSeam }
 import ./model { model_hem, model_is_lower_edge, model_seams_crossed, model_pocket_warnings }
 import ./sail { Corner, Distance, Sail }
 import ./samples { each_plan, plain_design, random_plan, starter_as_laid, with_least_width }
-import ./sewing { Piece, read_pieces }
+import ./sewing { ListedPanel, read_panels }
 import ./geometry
 import ./axes
 
@@ -315,8 +315,8 @@ test "a hem that's too wide for its hollow is refused, and so is deepening the h
   expect state.plan.design.sail.corners[0].bow.depth == depth
 }
 
-fn marks_of(piece: Piece, name: Str) -> List<(Int, Int)> {
-  piece.lines
+fn marks_of(panel: ListedPanel, name: Str) -> List<(Int, Int)> {
+  panel.lines
     .filter(line => line.name == name)
     .flat_map(line => line.marks.map(mark => (axes.nearest(mark.x), axes.nearest(mark.y))))
 }
@@ -336,12 +336,12 @@ test "the panels and seams include the hems, and the heading has the finished sa
 
   expect list.count("seam 1/2: 3016 long") == 2
 
-  pieces = read_pieces(list)
-  expect marks_of(pieces[0], "foot") == [(60, 0), (3060, 0)]
-  expect marks_of(pieces[0], "foot fold") == [(60, 40), (3060, 40)]
-  expect marks_of(pieces[0], "clew") == [(3060, 0), (3080, 55)]
-  expect marks_of(pieces[0], "tack") == [(0, 40), (60, 0)]
-  expect marks_of(pieces[5], "head") == [(80, 335), (0, 320)]
+  listed = read_panels(list)
+  expect marks_of(listed[0], "foot") == [(60, 0), (3060, 0)]
+  expect marks_of(listed[0], "foot fold") == [(60, 40), (3060, 40)]
+  expect marks_of(listed[0], "clew") == [(3060, 0), (3080, 55)]
+  expect marks_of(listed[0], "tack") == [(0, 40), (60, 0)]
+  expect marks_of(listed[5], "head") == [(80, 335), (0, 320)]
 }
 
 test "a sleeve on the luff has the only fold, and stays as a throat comes and goes" {
@@ -349,9 +349,9 @@ test "a sleeve on the luff has the only fold, and stays as a throat comes and go
   expect widths(made) == [910, 910, 910, 910, 420]
   expect lengths(made) == [3250, 2579, 1908, 1236, 565]
   expect units.meters(made.cloth_length()) == "9.54 m"
-  for piece in read_pieces(panel_list.text(made)) {
-    expect piece.lines.filter(line => not line.is_cut()).map(line => line.name) == ["luff fold"]
-    expect marks_of(piece, "luff fold") == [(250, piece.width), (250, 0)]
+  for panel in read_panels(panel_list.text(made)) {
+    expect panel.lines.filter(line => not line.is_cut()).map(line => line.name) == ["luff fold"]
+    expect marks_of(panel, "luff fold") == [(250, panel.width), (250, 0)]
   }
 
   expect hems_of(plan_after(made.design, "t").design) == [0, 0, 0, 250]
@@ -494,7 +494,7 @@ test "a panel that's only for a hem still is once it's widened" {
   expect list.count("seam 1/2: 3065 long") == 2
   expect list.count("!") == 1 and list.contains("\n! Panel 1 is only for a hem\n")
   expect list.count("foot fold") == 1
-  expect marks_of(read_pieces(list)[0], "foot fold") == [(60, 50), (3060, 50)]
+  expect marks_of(read_panels(list)[0], "foot fold") == [(60, 50), (3060, 50)]
 }
 
 test "the starter's least width widens its sliver, and is saved with it" {
@@ -685,10 +685,10 @@ test "the table agrees with the list, and has an X for each seam that's crossed"
   made = each_plan(seed)
   crossed = made.pockets.flat_map(pocket => model_seams_crossed(made, pocket))
   var expected = List<Text>()
-  for index, piece in read_pieces(panel_list.text(made)) {
+  for index, panel in read_panels(panel_list.text(made)) {
     number = index + 1
-    var row = "{number} {piece.length} {piece.width}"
-    for seam in piece.seams {
+    var row = "{number} {panel.length} {panel.width}"
+    for seam in panel.seams {
       if seam.name == "{number}/{number + 1}" { row += " {seam.length}" }
     }
 
