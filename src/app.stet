@@ -1,7 +1,7 @@
 // The state of the editor, and what the sailmaker can do to it.
 import ./axes { quarter_turn }
 import ./design { Design }
-import ./folder { Held }
+import ./ledger { Held }
 import ./pages { Page }
 import ./parts { Dial, Part, Step, parts_of }
 import ./plan { Plan, Refusal }

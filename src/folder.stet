@@ -1,178 +1,37 @@
-// A sail's folder, which has its design, its panel list, and a draft of any changes since the last
-// save.
+// A folder that's held open, so that it's still the same one if it's renamed, or if another takes
+// its name.
+import file_details
 import io
-import json
-import ./design { Design }
-import ./home { Home }
-import ./panel_list
-import ./plan { Plan, Refusal }
 
-// What a file holds. `other` is anything that isn't a design, and it's `unknown` if it can't be
-// read.
-pub type Held = nothing | design(Design) | other(List<u8>) | unknown
+pub type Folder { pub readonly path: Path, handle: io.Folder }
 
-fn Held.of(found: Plan?) -> Held {
-  if found is some(made) { :design(made.design) } else { :nothing }
+pub fn Folder.open(path: Path) -> Folder { Folder { path, handle: io.Folder.open_to_edit(path) } }
+
+pub fn Folder.lock(self) -> io.Lock { @handle.lock(wait: 100ms) }
+
+// Whether the path that it was opened by is known to lead to it still.
+pub fn Folder.is_at_path(self) -> Bool {
+  (named, held) = (io.stat(@path), @handle.stat()) catch _ { return false }
+  named is some(first) and held is some(second) and first.is_same_file(second)
 }
 
-// What this window last read from a file or wrote to it. `tried` is from a write that has failed
-// since, and may still have changed it.
-type Known { last: Held, tried: Design? = none }
+pub fn Folder.read(self, name: Str) -> List<u8> { @handle.read(@followed(name)) }
 
-// Whether a file that holds `found` has something in it that this window didn't read or write.
-fn Known.is_foreign(self, found: Held) -> Bool {
-  found is not :nothing and found != @last and not (found is :design(drawn) and @tried == drawn)
-}
+pub fn Folder.save(self, name: Str, text: Str) { @handle.save(@followed(name), text) }
 
-fn Known.begin_write(edit self, found: Held, drawn: Design) {
-  if not @is_foreign(found) and found is not :nothing { @last = found }
-  @tried = drawn
-}
+pub fn Folder.rename_new(self, from: Str, to: Str) { @handle.rename_new(from, to) }
 
-// What this window knows of its Home. They're apart because the screen copies this for each key,
-// and a handle can't be copied.
-pub type Folder {
-  saved: Known,
-  found: Held,  // design.json, at the latest look
-  draft: Known,
-  pub readonly lacks_list: Bool,  // The design was found without its own list.
-  pub set_aside: Text? = none,    // where another's draft went, until she's been told
-}
+pub fn Folder.remove(self, name: Str) { @handle.remove(name) }
 
-// What a folder held when it was opened. A new one has the starter.
-pub data Contents { plan: Plan, draft: Plan? }
+// A handle follows no links, and a file may be a link to another in the folder.
+fn Folder.followed(self, name: Str) -> Text {
+  is_link = @handle.stat(name) is some(found) and found.kind is :link
+  if not is_link or not @is_at_path() { return name }
 
-pub data Unreadable { message: LogLine }
-
-pub fn open(home: Home) -> (Folder, Contents) {
-  (saved, draft) = (read_plan(home, "design.json"), read_plan(home, "draft.json"))
-  lacks_list = saved is some(made) and not has_list_of(home, made)
-  opened = Folder {
-    saved: Known { last: Held.of(saved) },
-    found: Held.of(saved),
-    draft: Known { last: Held.of(draft) },
-    lacks_list,
-  }
-
-  (opened, Contents { plan: saved else starter_plan(), draft })
-}
-
-fn starter_plan() -> Plan {
-  Plan.of(Design.starter()) catch _ { panic("the starter is sound") }
-}
-
-// An unknown field is refused, since the next save would drop it.
-fn read_plan(home: Home, name: Str) -> Plan? {
-  Plan.of(json.decode_strict<Design>(home.read(name))) catch e {
-    reason: LogLine = match e {
-      io.Error(error) if error.reason is :missing => return none
-      io.Error(error) => "{error}"
-      json.Error(error) => "{error}"
-      Refusal(refusal) => refusal.reason
-    }
-
-    fail Unreadable { message: "can't open {name}: {reason}" }
+  // Resolving the link itself fails if its file is missing, and a save should then make that file.
+  target = file_details.link_target_in(@handle, name).utf8_lossy()
+  start = if target.starts_with("/") { name } else { target[..] }
+  file_details.resolve_inside_text(@path, start, :follow) catch e {
+    fail @handle.error(name, e.reason)
   }
 }
-
-fn read_held(home: Home, name: Str) -> Held {
-  contents = home.read(name) catch io.Error { reason: :missing, .. } { return :nothing }
-  :design(json.decode_strict<Design>(contents) catch _ { return :other(contents) })
-}
-
-// A list that can't be read is as good as none, and mustn't keep the sail from opening.
-fn has_list_of(home: Home, made: Plan) -> Bool {
-  found = home.read("panels.txt") catch _ { return false }
-  found == panel_list.text(made).bytes
-}
-
-// There's no path to give once the folder has moved.
-pub fn list_path(home: Home) -> Path? {
-  if not home.is_at_path() { return none }
-  path: Path = "{home.path}/panels.txt"
-  path
-}
-
-// Anything may change the design while the sail is open. What's below goes by the latest look.
-pub fn Folder.look(edit self, home: Home) {
-  @found = read_held(home, "design.json") catch _ { :unknown }
-}
-
-pub fn Folder.has_saved(self, drawn: Design) -> Bool {
-  @found == :design(drawn) and not @is_behind(drawn) and not @lacks_list
-}
-
-// Whether the design has work in it that isn't saved. An untouched starter has none.
-pub fn Folder.is_behind(self, drawn: Design) -> Bool {
-  if @saved.tried is not none or @found != @saved.last { return true }
-  if @found is :nothing { drawn != Design.starter() } else { @found != :design(drawn) }
-}
-
-// Brings the draft up to date, or removes it if there are no changes to keep.
-pub fn Folder.keep_draft(edit self, home: Home, drawn: Design) {
-  @look(home)
-  if not @is_behind(drawn) { return @discard_draft(home) }
-
-  found = @own_draft(home)
-  written = Known { last: :design(drawn) }
-  if found == written.last and @draft == written { return }
-
-  @draft.begin_write(found, drawn)
-  home.save("draft.json", to_json(drawn))
-  @draft = written
-}
-
-pub fn Folder.discard_draft(edit self, home: Home) {
-  if @draft == Known { last: :nothing } { return }
-
-  _ = @own_draft(home)
-  home.remove("draft.json")
-  @draft = Known { last: :nothing }
-}
-
-// What draft.json holds, once anything that this window didn't read or write has been set aside.
-fn Folder.own_draft(edit self, home: Home) -> Held {
-  found = read_held(home, "draft.json")
-  if not @draft.is_foreign(found) { return found }
-
-  var number = 1
-  loop {
-    name = "draft-{number}.json"
-    number += 1
-    home.rename_new("draft.json", name) catch io.Error { reason: :exists, .. } { continue }
-    @set_aside = name
-    return :nothing
-  }
-}
-
-const unfinished_list = "The last save didn't finish. Open the sail and press s to get its list.\n"
-
-// A save found something in design.json that this window didn't read or write, and left it there.
-pub data Replaced { found: Held }
-
-// `agreed` is what she has been asked about, and chosen to replace.
-//
-// The order matters. If this is cut short, the draft has the work, and there's no list to cut from
-// that isn't the saved design's.
-pub fn Folder.save(edit self, home: Home, made: Plan, agreed: Held = :nothing) {
-  @keep_draft(home, made.design)
-  @check_design(home, agreed)
-  @saved.begin_write(@found, made.design)
-  home.save("panels.txt", unfinished_list)
-
-  // That write waited for the disk, which may have been long enough for a change.
-  @check_design(home, agreed)
-  home.save("design.json", to_json(made.design))
-  home.save("panels.txt", panel_list.text(made))
-  @found = :design(made.design)
-  @saved = Known { last: @found }
-  @lacks_list = false
-  @discard_draft(home)
-}
-
-fn Folder.check_design(edit self, home: Home, agreed: Held) {
-  @found = read_held(home, "design.json")
-  if @saved.is_foreign(@found) and @found != agreed { fail Replaced { found: @found } }
-}
-
-pub fn to_json(drawn: Design) -> Text { json.pretty(json.encode(drawn)) + "\n" }

@@ -5,41 +5,41 @@ import system { FakeDisk }
 import extra/term_ui as ui
 import ./app { App }
 import ./design { Design, FirstSeam }
+import ./ledger { Ledger }
 import ./folder { Folder }
-import ./home { Home }
 import ./view
 
 with Fs, Disk, FileInfo, FileControl = FakeDisk.new()
 
-type Window { state: App, files: Folder, session: ui.Session, screen: Text = "" }
+type Window { state: App, ledger: Ledger, session: ui.Session, screen: Text = "" }
 
-fn Window.render(edit self, home: Home) {
+fn Window.render(edit self, folder: Folder) {
   edit state = @state
-  edit files = @files
+  edit ledger = @ledger
   @screen = @session
     .render((edit provider) => with ui.View = edit provider {
-      view.show(edit state, edit files, home)
+      view.show(edit state, edit ledger, folder)
     })
     .text()
 }
 
-fn new_window() -> (Window, Home) {
+fn new_window() -> (Window, Folder) {
   io.make_folders("jib")
-  home = Home.open("jib")
-  (files, found) = folder.open(home)
-  var window = Window { state: App.new(found.plan), files, session: ui.Session.new((80, 24)) }
-  window.render(home)
-  (window, home)
+  folder = Folder.open("jib")
+  (ledger, found) = Ledger.open(folder)
+  var window = Window { state: App.new(found.plan), ledger, session: ui.Session.new((80, 24)) }
+  window.render(folder)
+  (window, folder)
 }
 
-fn Window.press(edit self, home: Home, key: Str) {
+fn Window.press(edit self, folder: Folder, key: Str) {
   @session.send_keys(key, uses_alt: false)
-  @render(home)
+  @render(folder)
 }
 
-fn Window.wait(edit self, home: Home) {
+fn Window.wait(edit self, folder: Folder) {
   @session.advance(1s)
-  @render(home)
+  @render(folder)
 }
 
 fn Window.is_asking(self) -> Bool { @screen.contains("Replace the saved design?") }
@@ -67,7 +67,7 @@ type Step = press(u8) | press_again(u8) | wait | put_design(u8) | remove_design
 test "whatever happens to the design, the title is true and only a yes replaces another's" (
   steps: List<Step>,
 ) {
-  var (window, home) = new_window()
+  var (window, folder) = new_window()
 
   // What the window last wrote, and what was there when it last asked.
   var own: Design? = none, asked_about: Text? = none
@@ -78,7 +78,7 @@ test "whatever happens to the design, the title is true and only a yes replaces 
       :put_design(choice) => io.save("jib/design.json", outside_text(choice))
       :remove_design => io.remove("jib/design.json")
       :wait => {
-        window.wait(home)
+        window.wait(folder)
         is_saved = own == some(window.state.plan.design) and design_in("design.json") == own
         expect window.screen.contains("(saved)") == is_saved
         expect text_of("design.json") == before and text_of("panels.txt") == list
@@ -86,7 +86,7 @@ test "whatever happens to the design, the title is true and only a yes replaces 
       :press(choice) | :press_again(choice) => {
         key = keys[choice % keys.size]
         was_asking = window.is_asking()
-        window.press(home, key)
+        window.press(folder, key)
         drawn = window.state.plan.design
         has_saved = window.screen.contains("Saved.") or text_of("design.json") != before
         if is_anothers and not (was_asking and key == "y" and asked_about == before) {
@@ -119,7 +119,7 @@ type DraftStep = other(Step) | put_draft | remove_draft | damage_draft
 test "whatever happens to the files, a second keeps her drawing, and no other draft is lost" (
   steps: List<DraftStep>,
 ) {
-  var (window, home) = new_window()
+  var (window, folder) = new_window()
   var others = List<Text>()  // the drafts that were copied in, and are owed a file
   for index, step in steps.first_items(60) {
     if step is not :other(_) { others.retain(other => text_of("draft.json") != other) }
@@ -132,9 +132,10 @@ test "whatever happens to the files, a second keeps her drawing, and no other dr
       :damage_draft => io.save("jib/draft.json", "")
       :other(:put_design(choice)) => io.save("jib/design.json", outside_text(choice))
       :other(:remove_design) => io.remove("jib/design.json")
-      :other(:press(choice) | :press_again(choice)) => window.press(home, keys[choice % keys.size])
+      :other(:press(choice) | :press_again(choice)) =>
+        window.press(folder, keys[choice % keys.size])
       :other(:wait) => {
-        window.wait(home)
+        window.wait(folder)
 
         // She'd get her drawing back, unless it's saved and another's draft is on top of it.
         drawn = window.state.plan.design
@@ -143,7 +144,7 @@ test "whatever happens to the files, a second keeps her drawing, and no other dr
       }
     }
 
-    if window.session.has_quit() { window.files.discard_draft(home) }
+    if window.session.has_quit() { window.ledger.discard_draft(folder) }
     kept = io.list_names("jib").filter_map(name => text_of(name))
     expect others.all(other => kept.has(other))
     if window.session.has_quit() { return }

@@ -7,8 +7,8 @@ import screen_io { ScreenIo }
 import terminal
 import extra/term_ui as ui
 import ./app { App }
+import ./ledger { Ledger }
 import ./folder { Folder }
-import ./home { Home }
 import ./view
 
 // Files are changed only through a folder that's held open. Its name may pass to another sail.
@@ -30,14 +30,14 @@ Options is cli.Cli { folder as "FOLDER" }
 // How long the program has to finish after a signal such as SIGTERM.
 const time_to_stop = 5s
 
-data State { app: App, folder: Folder }
+data State { app: App, ledger: Ledger }
 
 // Takes over the terminal, runs the view until it ends, and then puts the terminal back.
-fn run_on_screen(edit state: State, home: Home) -> ui.Ending {
+fn run_on_screen(edit state: State, folder: Folder) -> ui.Ending {
   options = ui.Options { uses_mouse: false, uses_alt: false }
   (ending, received) = terminal.full_screen(time_to_stop, screen => with ScreenIo = screen.io() {
     ui.run(edit state, options, (edit next, edit provider) => with ui.View = edit provider {
-      view.show(edit next.app, edit next.folder, home)
+      view.show(edit next.app, edit next.ledger, folder)
     })
   })
 
@@ -47,9 +47,9 @@ fn run_on_screen(edit state: State, home: Home) -> ui.Ending {
 }
 
 // A quit comes after a save or a choice not to save. Any other ending keeps the work as a draft.
-fn finish(edit state: State, home: Home, ending: ui.Ending) -> u8 {
+fn finish(edit state: State, folder: Folder, ending: ui.Ending) -> u8 {
   if ending is :quit {
-    state.folder.discard_draft(home) catch e {
+    state.ledger.discard_draft(folder) catch e {
       return io.report(1, "loft: can't remove the draft: {e}")
     }
 
@@ -57,8 +57,8 @@ fn finish(edit state: State, home: Home, ending: ui.Ending) -> u8 {
   }
 
   drawn = state.app.plan.design
-  state.folder.keep_draft(home, drawn) catch e {
-    Console.print(folder.to_json(drawn))
+  state.ledger.keep_draft(folder, drawn) catch e {
+    Console.print(ledger.to_json(drawn))
     return io.report(1, "loft: can't keep your changes, so the design is printed above: {e}")
   }
 
@@ -69,22 +69,22 @@ fn main() -> u8 {
   options = cli.read<Options>("loft") catch e { return cli.report(e) }
   path = options.folder.path()
   io.make_folders(path) catch e { return io.report(1, "loft: {e}") }
-  home = Home.open(path) catch e { return io.report(1, "loft: {e}") }
+  folder = Folder.open(path) catch e { return io.report(1, "loft: {e}") }
 
   // Two copies of the program would save over each other's work.
-  _lock = home.lock() catch e {
+  _lock = folder.lock() catch e {
     if e.reason is :busy { return io.report(1, "loft: that sail is already open") }
     return io.report(1, "loft: {e}")
   }
 
-  (opened, contents) = folder.open(home) catch e { return io.report(1, "loft: {e.message}") }
-  var state = State { app: App.new(contents.plan), folder: opened }
-  state.app.warns_of_list = state.folder.lacks_list
+  (opened, contents) = Ledger.open(folder) catch e { return io.report(1, "loft: {e.message}") }
+  var state = State { app: App.new(contents.plan), ledger: opened }
+  state.app.warns_of_list = state.ledger.lacks_list
   if contents.draft is some(draft) { state.app.recover(draft.design) }
 
-  ending = run_on_screen(edit state, home) catch e {
+  ending = run_on_screen(edit state, folder) catch e {
     return io.report(1, "loft: can't use the terminal: {e}")
   }
 
-  finish(edit state, home, ending)
+  finish(edit state, folder, ending)
 }

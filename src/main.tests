@@ -371,9 +371,9 @@ test "whatever a folder holds, opening it shows each message that's due, until a
   scenarios.run(main, autostart: false, () => {
     choices: List<Design?> = [none, Design.starter(), crowded_design()]
     (saved, listed, draft) = (choices[each(0..3)], choices[each(0..3)], choices[each(0..3)])
-    if saved is some(drawn) { write_file("jib/design.json", folder.to_json(drawn)) }
+    if saved is some(drawn) { write_file("jib/design.json", ledger.to_json(drawn)) }
     if listed is some(drawn) { write_file("jib/panels.txt", list_of(drawn)) }
-    if draft is some(drawn) { write_file("jib/draft.json", folder.to_json(drawn)) }
+    if draft is some(drawn) { write_file("jib/draft.json", ledger.to_json(drawn)) }
 
     loft = open_jib("First seam")
     is_recovered = draft is some(drawn) and drawn != (saved else Design.starter())

@@ -4,8 +4,8 @@ import extra/term_ui as ui
 import extra/tui { Key, Run, Style }
 import ./app { App, Notice }
 import ./drawing { selected_style, warning_style }
-import ./folder { Folder, Held, Replaced }
-import ./home { Home }
+import ./ledger { Ledger, Held, Replaced, list_path }
+import ./folder { Folder }
 import ./parts { Dial, Step }
 import ./pages { Page }
 import ./panel_list
@@ -48,14 +48,14 @@ fn keys_of(dial: Dial, index: Size) -> DialKeys {
   if dial is :pocket_width(_) | :hem(_) | :least_width { width_keys } else { dial_keys[index] }
 }
 
-pub fn show(edit state: App, edit files: Folder, home: Home) {
+pub fn show(edit state: App, edit ledger: Ledger, folder: Folder) {
   ui.intercept_keys(_ => {
     state.notice = none
     state.warns_of_list = false
     false
   })
 
-  title_bar(state, files, home)
+  title_bar(state, ledger, folder)
   ui.row(gap: 1, () => {
     ui.canvas((edit frame) => drawing.draw(edit frame, state.plan.value, state.selected))
     ui.column(width: :fixed(sidebar_width), () => {
@@ -69,7 +69,7 @@ pub fn show(edit state: App, edit files: Folder, home: Home) {
   selection_keys(edit state)
   editing_keys(edit state)
   reading_pages(edit state)
-  saving(edit state, edit files, home)
+  saving(edit state, edit ledger, folder)
 }
 
 fn reading_pages(edit state: App) {
@@ -81,31 +81,31 @@ fn reading_pages(edit state: App) {
   if state.page is some(page) and page.show() { state.page = none }
 }
 
-fn saving(edit state: App, edit files: Folder, home: Home) {
-  if ui.is_pressed(:char('s')) { save(edit state, edit files, home, then_quits: false) }
+fn saving(edit state: App, edit ledger: Ledger, folder: Folder) {
+  if ui.is_pressed(:char('s')) { save(edit state, edit ledger, folder, then_quits: false) }
   if ui.is_pressed(:char('q')) {
-    files.look(home)
-    if files.is_behind(state.plan.design) { state.question = :save_changes } else { ui.quit() }
+    ledger.look(folder)
+    if ledger.is_behind(state.plan.design) { state.question = :save_changes } else { ui.quit() }
   }
 
   match copy state.question {
-    some(:save_changes) => quit_dialog(edit state, edit files, home)
+    some(:save_changes) => quit_dialog(edit state, edit ledger, folder)
     some(:replace(found, then_quits)) => if agrees_to_replace(edit state) {
-      save(edit state, edit files, home, then_quits, agreed: found)
+      save(edit state, edit ledger, folder, then_quits, agreed: found)
     }
     none => {}
   }
 
-  if ui.every("draft", draft_interval) { keep_draft(edit state, edit files, home) }
+  if ui.every("draft", draft_interval) { keep_draft(edit state, edit ledger, folder) }
 }
 
-fn keep_draft(edit state: App, edit files: Folder, home: Home) {
-  files.keep_draft(home, state.plan.design) catch e {
+fn keep_draft(edit state: App, edit ledger: Ledger, folder: Folder) {
+  ledger.keep_draft(folder, state.plan.design) catch e {
     state.notice = Notice { text: "Not saved as a draft: {e}", is_trouble: true }
     return
   }
 
-  if files.set_aside.take() is some(name) {
+  if ledger.set_aside.take() is some(name) {
     text = "Another draft was put in this folder. It's now {name}."
     state.notice = Notice { text, is_trouble: true }
   }
@@ -113,13 +113,13 @@ fn keep_draft(edit state: App, edit files: Folder, home: Home) {
 
 fn save(
   edit state: App,
-  edit files: Folder,
-  home: Home,
+  edit ledger: Ledger,
+  folder: Folder,
   then_quits: Bool,
   agreed: Held = :nothing,
 ) {
   state.question = none
-  files.save(home, state.plan.value, agreed) catch e {
+  ledger.save(folder, state.plan.value, agreed) catch e {
     match e {
       Replaced(replaced) => {
         state.question = :replace(replaced.found, then_quits)
@@ -133,7 +133,7 @@ fn save(
     return
   }
 
-  text = match folder.list_path(home) {
+  text = match list_path(folder) {
     some(path) => "Saved. The panel list is in {path.display()}"
     none => "Saved. This sail's folder has moved, and the panel list is in it."
   }
@@ -142,13 +142,13 @@ fn save(
   if then_quits { ui.quit() }
 }
 
-fn quit_dialog(edit state: App, edit files: Folder, home: Home) {
+fn quit_dialog(edit state: App, edit ledger: Ledger, folder: Folder) {
   ui.dialog("quit", "Save your changes?", () => {
     key_hints([("s", "save and quit"), ("n", "don't save"), ("Esc", "go back")])
     if ui.is_pressed(:char('n')) { ui.quit() }
     if ui.is_pressed(:escape) { state.question = none }
     if ui.is_pressed(:char('s')) or ui.is_pressed(:char('y')) {
-      save(edit state, edit files, home, then_quits: true)
+      save(edit state, edit ledger, folder, then_quits: true)
     }
   })
 }
@@ -195,13 +195,13 @@ fn editing_keys(edit state: App) {
   if ui.is_pressed(:char('3')) { state.step = :coarse }
 }
 
-fn title_bar(state: App, files: Folder, home: Home) {
+fn title_bar(state: App, ledger: Ledger, folder: Folder) {
   made = state.plan
   area = units.square_meters(made.design.sail.area())
   count = made.panels.size.with_noun("panel", "panels")
-  status = if files.has_saved(made.design) { "saved" } else { "unsaved" }
+  status = if ledger.has_saved(made.design) { "saved" } else { "unsaved" }
   ui.row(gap: 1, padding: (1, 0), style: Style { reverse: true }, () => {
-    ui.label("Sail Panel Loft: {home.path.display()}", width: :fill)
+    ui.label("Sail Panel Loft: {folder.path.display()}", width: :fill)
     ui.label("({status})")
     ui.label("{area}, {count}, {units.meters(made.cloth_length())} of cloth")
   })

@@ -24,10 +24,12 @@ with Fs, Disk, FileInfo, FileControl = FakeDisk.new()
 fn new_app() -> App { App.new(Plan.of(Design.starter())) }
 
 fn render(edit session: ui.Session, edit state: App) -> Text {
-  home = Home.open(".")
-  var files = folder.open(home).0
+  folder = Folder.open(".")
+  var ledger = Ledger.open(folder).0
   session
-    .render((edit provider) => with ui.View = edit provider { show(edit state, edit files, home) })
+    .render((edit provider) => with ui.View = edit provider {
+      show(edit state, edit ledger, folder)
+    })
     .text()
 }
 
@@ -503,8 +505,8 @@ test "the starter's least width widens its sliver, and is saved with it" {
   (state, _) = after(left.repeat(5) + "s")
   expect widths(state.plan.value) == [100, 828, 910, 910, 910, 910, 910, 428]
 
-  (files, found) = folder.open(Home.open("."))
-  expect files.has_saved(state.plan.design) and found.plan.panels == state.plan.panels
+  (ledger, found) = Ledger.open(Folder.open("."))
+  expect ledger.has_saved(state.plan.design) and found.plan.panels == state.plan.panels
   expect panel_warnings_on(screen_of(found.plan)).is_empty()
 }
 
@@ -737,13 +739,13 @@ test "the title always says whether the sail is saved" (
 ) {
   path: Path = "./{"a".repeat(max(name_size / 2, 1))}"
   io.make_folders(path)
-  home = Home.open(path)
-  var state = new_app(), files = folder.open(home).0
+  folder = Folder.open(path)
+  var state = new_app(), ledger = Ledger.open(folder).0
   var session = ui.Session.new((60 + Int(spare_columns), 24))
   if is_saved { session.send_keys("s") }
 
   frame = session.render((edit provider) => with ui.View = edit provider {
-    show(edit state, edit files, home)
+    show(edit state, edit ledger, folder)
   })
 
   title = frame.text().lines()[0]

@@ -7,17 +7,17 @@ with Fs, Disk, FileInfo, FileControl = FakeDisk.new()
 // This is more than the changes that one save makes to the disk.
 const save_steps = 40
 
-fn open_jib() -> (Folder, Contents) { open(Home.open("jib")) }
+fn open_jib() -> (Ledger, Contents) { Ledger.open(Folder.open("jib")) }
 
-fn new_folder() -> (Folder, Home) {
+fn new_folder() -> (Ledger, Folder) {
   io.make_folders("jib")
-  (open_jib().0, Home.open("jib"))
+  (open_jib().0, Folder.open("jib"))
 }
 
 test "a saved design opens again, beside its list" (seed: u32) {
   made = each_plan(seed)
-  var (jib, home) = new_folder()
-  jib.save(home, made)
+  var (jib, folder) = new_folder()
+  jib.save(folder, made)
   expect open_jib().1.plan.design == made.design
   expect io.read_text("jib/panels.txt") == panel_list.text(made)
   expect io.list_names("jib") == ["design.json", "panels.txt"]
@@ -43,13 +43,13 @@ const old_design: [u8] = embed "../test/before_hems/design.json"
 const old_list: [u8] = embed "../test/before_hems/panels.txt"
 
 test "a starter that was saved before hems opens as saved, and saves the very same list" {
-  (_, home) = new_folder()
+  (_, folder) = new_folder()
   io.save("jib/design.json", old_design)
   io.save("jib/panels.txt", old_list)
   var (jib, found) = open_jib()
   expect found.plan.design == starter_as_laid() and jib.has_saved(starter_as_laid())
 
-  jib.save(home, found.plan)
+  jib.save(folder, found.plan)
   expect io.read("jib/panels.txt") == old_list
 }
 
@@ -58,23 +58,23 @@ const sliver_design: [u8] = embed "../test/before_least_width/design.json"
 const sliver_list: [u8] = embed "../test/before_least_width/panels.txt"
 
 test "a sail that was saved before the least width keeps its sliver, and its very list" {
-  (_, home) = new_folder()
+  (_, folder) = new_folder()
   io.save("jib/design.json", sliver_design)
   io.save("jib/panels.txt", sliver_list)
   var (jib, found) = open_jib()
   expect jib.has_saved(found.plan.design) and found.plan.panels[0].width() == 18
   expect found.plan.design.cloth.least_width == 0 and found.plan.width_warnings().is_empty()
 
-  jib.save(home, found.plan)
+  jib.save(folder, found.plan)
   expect io.read("jib/panels.txt") == sliver_list
 }
 
 test "a draft is kept only while there are unsaved changes" {
-  var (jib, home) = new_folder()
-  jib.keep_draft(home, plain_design())
+  var (jib, folder) = new_folder()
+  jib.keep_draft(folder, plain_design())
   expect open_jib().1.draft?.design == some(plain_design())
 
-  jib.keep_draft(home, Design.starter())
+  jib.keep_draft(folder, Design.starter())
   expect io.list_names("jib").is_empty()
 }
 
@@ -96,12 +96,12 @@ test "a file that's damaged, out of range or not a sail is refused" {
 }
 
 test "a power cut during a save loses no work, and leaves no stale list that looks current" {
-  var (jib, home) = new_folder()
-  jib.save(home, starter_plan())
-  jib.keep_draft(home, plain_design())
+  var (jib, folder) = new_folder()
+  jib.save(folder, starter_plan())
+  jib.keep_draft(folder, plain_design())
 
   Disk.power_loss_after = each(0..save_steps)
-  jib.save(home, Plan.of(plain_design())) catch io.Error(_) {}
+  jib.save(folder, Plan.of(plain_design())) catch io.Error(_) {}
   Disk.restart(each(0..10))
 
   (opened, found) = open_jib()
@@ -131,16 +131,16 @@ fn swung_design() -> Design {
 
 // A write that fails may still have replaced its file.
 test "after a save fails at any step, the folder doesn't trust what it last wrote" {
-  var (jib, home) = new_folder()
-  jib.save(home, Plan.of(plain_design()))
+  var (jib, folder) = new_folder()
+  jib.save(folder, Plan.of(plain_design()))
 
   Disk.failing_changes = [each(0..save_steps)]
-  jib.save(home, Plan.of(swung_design())) catch io.Error(_) {}
+  jib.save(folder, Plan.of(swung_design())) catch io.Error(_) {}
   Disk.failing_changes = []
 
   // She may undo her change before she leaves.
   drawn = each(swung_design(), plain_design())
-  jib.keep_draft(home, drawn)
+  jib.keep_draft(folder, drawn)
   expect reopened() == drawn
   if jib.has_saved(drawn) or not jib.is_behind(drawn) {
     expect open_jib().1.plan.design == drawn
@@ -150,15 +150,15 @@ test "after a save fails at any step, the folder doesn't trust what it last wrot
 
 test "a draft that fails at any step doesn't stop the next from being kept" {
   designs = [plain_design(), swung_design(), Design.starter()]
-  var (jib, home) = new_folder()
-  jib.keep_draft(home, designs[each(0..3)])
+  var (jib, folder) = new_folder()
+  jib.keep_draft(folder, designs[each(0..3)])
 
   Disk.failing_changes = [each(0..8)]
-  jib.keep_draft(home, designs[each(0..3)]) catch io.Error(_) {}
+  jib.keep_draft(folder, designs[each(0..3)]) catch io.Error(_) {}
   Disk.failing_changes = []
 
   drawn = designs[each(0..3)]
-  jib.keep_draft(home, drawn)
+  jib.keep_draft(folder, drawn)
   expect reopened() == drawn
 }
 
@@ -167,8 +167,8 @@ test "an opened sail counts as saved just when its whole list is beside it" (
   other: u32,
 ) {
   made = random_plan(seed)
-  var (jib, home) = new_folder()
-  jib.save(home, made)
+  var (jib, folder) = new_folder()
+  jib.save(folder, made)
 
   list = panel_list.text(made)
   cut_short = list.first_bytes(other % list.size)
@@ -182,18 +182,18 @@ test "an opened sail counts as saved just when its whole list is beside it" (
 }
 
 test "a save that can't replace the design leaves no list of the changes that are then dropped" {
-  var (jib, home) = new_folder()
-  jib.save(home, Plan.of(plain_design()))
+  var (jib, folder) = new_folder()
+  jib.save(folder, Plan.of(plain_design()))
 
   Disk.denied = ["jib/design.json"]
-  expect jib.save(home, Plan.of(swung_design())) fails io.Error { reason: :denied, .. }
-  jib.discard_draft(home)
+  expect jib.save(folder, Plan.of(swung_design())) fails io.Error { reason: :denied, .. }
+  jib.discard_draft(folder)
   expect not io.read_text("jib/panels.txt").contains("laid at 45.0°")
 }
 
 test "wherever a save stops, panels.txt has the saved design's measurements or none" {
-  var (jib, home) = new_folder()
-  if each(true, false) { jib.save(home, Plan.of(plain_design())) }
+  var (jib, folder) = new_folder()
+  if each(true, false) { jib.save(folder, Plan.of(plain_design())) }
 
   is_power_cut = each(true, false)
   if is_power_cut {
@@ -202,7 +202,7 @@ test "wherever a save stops, panels.txt has the saved design's measurements or n
     Disk.failing_changes = [each(0..save_steps)]
   }
 
-  jib.save(home, Plan.of(swung_design())) catch io.Error(_) {}
+  jib.save(folder, Plan.of(swung_design())) catch io.Error(_) {}
   if is_power_cut { Disk.restart(each(0..10)) }
 
   found = io.read_text("jib/panels.txt") catch io.Error { reason: :missing, .. } { "" }
@@ -210,8 +210,8 @@ test "wherever a save stops, panels.txt has the saved design's measurements or n
 }
 
 test "a design or a list that's a link to another file in the folder is saved through it" {
-  var (jib, home) = new_folder()
-  jib.save(home, Plan.of(plain_design()))
+  var (jib, folder) = new_folder()
+  jib.save(folder, Plan.of(plain_design()))
   name = each("design.json", "panels.txt")
   io.rename("jib/{name}", "jib/second")
   file_details.make_symlink("./second", "jib/{name}")
@@ -219,44 +219,44 @@ test "a design or a list that's a link to another file in the folder is saved th
 
   before = io.read("jib/second")
   if each(true, false) { io.remove("jib/second") }
-  jib.save(home, Plan.of(swung_design()))
+  jib.save(folder, Plan.of(swung_design()))
   expect open_jib().0.has_saved(swung_design()) and io.read("jib/second") != before
 }
 
 test "a file that she's made read-only isn't saved over, and a read-only folder still opens" {
-  var (jib, home) = new_folder()
-  jib.save(home, Plan.of(plain_design()))
+  var (jib, folder) = new_folder()
+  jib.save(folder, Plan.of(plain_design()))
   if each(true, false) {
     file_details.chmod("jib/design.json", 0o444)
   } else {
     file_details.chmod("jib", 0o555)
   }
 
-  expect jib.save(home, Plan.of(swung_design())) fails io.Error { reason: :denied, .. }
+  expect jib.save(folder, Plan.of(swung_design())) fails io.Error { reason: :denied, .. }
   expect open_jib().1.plan.design == plain_design()
 }
 
 test "after a save fails at any step, the next asks just if the design has been replaced" {
-  var (jib, home) = new_folder()
-  jib.save(home, Plan.of(plain_design()))
+  var (jib, folder) = new_folder()
+  jib.save(folder, Plan.of(plain_design()))
   Disk.failing_changes = [each(0..save_steps)]
-  jib.save(home, Plan.of(swung_design())) catch io.Error(_) {}
+  jib.save(folder, Plan.of(swung_design())) catch io.Error(_) {}
   Disk.failing_changes = []
 
   if each(true, false) {
     io.save("jib/design.json", to_json(Design.starter()))
-    expect jib.save(home, Plan.of(plain_design())) fails Replaced { .. }
+    expect jib.save(folder, Plan.of(plain_design())) fails Replaced { .. }
     expect open_jib().1.plan.design == Design.starter()
   } else {
-    expect jib.save(home, Plan.of(starter_as_laid())) succeeds
+    expect jib.save(folder, Plan.of(starter_as_laid())) succeeds
   }
 }
 
 test "a design that can't be read isn't saved over, and leaves the drawing unsaved" {
-  var (jib, home) = new_folder()
-  jib.save(home, Plan.of(plain_design()))
+  var (jib, folder) = new_folder()
+  jib.save(folder, Plan.of(plain_design()))
   file_details.chmod("jib/design.json", 0o200)
-  expect jib.save(home, Plan.of(plain_design())) fails io.Error { reason: :denied, .. }
+  expect jib.save(folder, Plan.of(plain_design())) fails io.Error { reason: :denied, .. }
   expect not jib.has_saved(plain_design())
 
   file_details.chmod("jib/design.json", 0o600)
