@@ -1,11 +1,8 @@
 import ./cloth { Cloth }
-import ./sail { Corner }
+import ./samples { oblong }
 
 // Its leech is upright, so a batten with no tilt is level.
-fn oblong() -> Sail {
-  corners: List<(sail.Distance, sail.Distance)> = [(0, 0), (2000, 0), (2000, 4000), (0, 4000)]
-  Sail { corners: corners.map(((x, y)) => Corner { x, y }) }
-}
+const upright: Sail = oblong(2000, 4000)
 
 fn corners_on(shape: Sail, batten: Batten) -> List<Point> {
   corners = batten.pocket_corners(shape) else panic("the pocket is off the sail")
@@ -13,13 +10,13 @@ fn corners_on(shape: Sail, batten: Batten) -> List<Point> {
 }
 
 fn corners_of(batten: Batten) -> List<(Int, Int)> {
-  corners_on(oblong(), batten).map(point => (point.x, point.y))
+  corners_on(upright, batten).map(point => (point.x, point.y))
 }
 
 // The overlaps are from 1000 to 1020, from 2000 to 2020 and from 3000 to 3020.
 fn crossings_of(batten: Batten) -> List<(Int, Int, Int)> {
-  all = panels.cut(oblong().edges(Axes.floor()), Cloth { width: 1020, overlap: 20 }, 0)
-  pocket = Pocket.on(all, corners_on(oblong(), batten))
+  all = panels.cut(upright.edges(Axes.floor()), Cloth { width: 1020, overlap: 20 }, 0)
+  pocket = Pocket.on(all, corners_on(upright, batten))
   pocket.crossings.map((below, crossing) => (Int(below), crossing.along.low, crossing.along.high))
 }
 
@@ -39,17 +36,17 @@ test "both sides of a tilted pocket reach the leech" {
 }
 
 test "a pocket starts on the curve of a round leech" {
-  var shape = oblong()
+  var shape = copy upright
   shape.corners[leech].bow.depth = 300
   expect corners_on(shape, Batten { height: 500, length: 600 })[0] == Point { x: 2300, y: 2025 }
 }
 
 test "a pocket can't hang off the end of the leech" {
-  expect Batten { height: each(1, 999), length: 600 }.pocket_corners(oblong()) is none
+  expect Batten { height: each(1, 999), length: 600 }.pocket_corners(upright) is none
 }
 
 test "a batten can't point out of a deeply rounded leech" {
-  var shape = oblong()
+  var shape = copy upright
   shape.corners[leech].bow.depth = 1000
   expect Batten { height: 100, length: 600, tilt: 800 }.pocket_corners(shape) is none
 }
@@ -72,25 +69,25 @@ test "a long, tilted pocket is marked at each seam" {
 
 test "a pocket follows its batten into the throat, and is marked at a seam there" {
   batten = Batten { height: 500, length: 3000, tilt: -450 }
-  places = batten.pocket_corners(oblong()) else panic("the pocket is off the sail")
+  places = batten.pocket_corners(upright) else panic("the pocket is off the sail")
 
   // The cloth lies square to the batten. The throat is 2828 across, and the last seam is at 2806.
   baseline = Axes { origin: Vector { x: 0, y: 0 }, along: axes.direction(450) }
-  all = panels.cut(oblong().edges(baseline), Cloth { width: 1020, overlap: 20 }, 2806)
+  all = panels.cut(upright.edges(baseline), Cloth { width: 1020, overlap: 20 }, 2806)
   pocket = Pocket.on(all, places.map(place => baseline.measure(place)))
   expect pocket.crossings.has(all.size - 2)
   expect corners_of(batten).has((0, 4000))
 }
 
 test "a pocket's end doesn't span a hollow" {
-  var shape = oblong()
+  var shape = copy upright
   shape.corners[3].bow.depth = -400
   corners = corners_on(shape, Batten { height: 500, length: 3000, pocket_width: 1000 })
   expect geometry.spans_through(geometry.polygon(corners), 2000) == [Span { low: 400, high: 2000 }]
 }
 
 test "a batten has to reach past a hollow leech all across its pocket" {
-  var shape = oblong()
+  var shape = copy upright
   shape.corners[leech].bow.depth = -400
 
   // Both long sides start behind the batten's own start, but between them the leech is 6 mm ahead.

@@ -1,10 +1,5 @@
-import ./sail { Bow, Corner, Distance, Hem }
-import ./samples { random_plan }
-
-// Each corner is its x and y, and the hem of the edge that starts there.
-fn sail_of(corners: [(Distance, Distance, Hem)]) -> Sail {
-  Sail { corners: corners.map(((x, y, hem)) => Corner { x, y, hem }) }
-}
+import ./sail { Bow, Deepest, Distance, Hem }
+import ./samples { random_plan, sail_of }
 
 fn flaw_of(shape: Sail) -> Flaw? {
   expect shape.flaw() is none
@@ -20,8 +15,15 @@ fn cuts_of(shape: Sail) -> List<Text> {
   })
 }
 
+// Its throat is at (0, 2000), and points inward if the peak is forward of that.
+fn notched(peak: (Distance, Distance), head: Hem, luff: Hem) -> Sail {
+  sail_of([(0, 0), (3000, 0), (peak.0, peak.1), (0, 2000)], hems: [0, 0, head, luff])
+}
+
+fn bow(depth: Distance, deepest_at: Deepest) -> Bow { Bow { depth, deepest_at } }
+
 test "each hem ends square to its edge, and a corner is cut straight between them" {
-  expect cuts_of(sail_of([(0, 0, 40), (3000, 0, 25), (0, 4000, 60)])) == [
+  expect cuts_of(sail_of([(0, 0), (3000, 0), (0, 4000)], hems: [40, 25, 60])) == [
     "foot (0, -40) to (3000, -40)",
     "clew (3000, -40) to (3020, 15)",
     "leech (3020, 15) to (20, 4015)",
@@ -32,7 +34,7 @@ test "each hem ends square to its edge, and a corner is cut straight between the
 }
 
 test "a hem of 0 ends at the corner itself" {
-  expect cuts_of(sail_of([(0, 0, 0), (3000, 0, 0), (0, 4000, 250)])) == [
+  expect cuts_of(sail_of([(0, 0), (3000, 0), (0, 4000)], hems: [0, 0, 250])) == [
     "foot (0, 0) to (3000, 0)",
     "leech (3000, 0) to (0, 4000)",
     "head (0, 4000) to (-250, 4000)",
@@ -49,7 +51,7 @@ test "with no hems, the cut line is the sail's own outline" (seed: u32) {
 
 test "a hollow takes any hem up to its radius, and a round takes any at all" {
   hem: Hem = each(1, 200, 249, 250, 251, 300, 1000)
-  var shape = sail_of([(0, 0, hem), (1000, 0, 0), (1000, 1000, 0), (0, 1000, 0)])
+  var shape = sail_of([(0, 0), (1000, 0), (1000, 1000), (0, 1000)], hems: [hem, 0, 0, 0])
   shape.corners[0].bow.depth = -500
   expect flaw_of(shape) == if hem <= 250 { none } else { some(Flaw.too_tight) }
 
@@ -59,17 +61,12 @@ test "a hollow takes any hem up to its radius, and a round takes any at all" {
 
 test "a lopsided hollow can be too tight at its very end" {
   // Its radius is 51.97 there.
-  var shape = sail_of([(0, 0, 51), (1000, 0, 0), (1000, 1000, 0), (0, 1000, 0)])
+  var shape = sail_of([(0, 0), (1000, 0), (1000, 1000), (0, 1000)], hems: [51, 0, 0, 0])
   shape.corners[0].bow = Bow { depth: -35, deepest_at: each(30, 70) }
   expect flaw_of(shape) is none
 
   shape.corners[0].hem = 52
   expect flaw_of(shape) == :too_tight
-}
-
-// Its throat is at (0, 2000), and points inward if the peak is forward of that.
-fn notched(peak: (Distance, Distance), head: Hem, luff: Hem) -> Sail {
-  sail_of([(0, 0, 0), (3000, 0, 0), (peak.0, peak.1, head), (0, 2000, luff)])
 }
 
 test "at an inward corner, like hems stop where they meet" {
@@ -99,24 +96,24 @@ test "a corner may point inward or outward by next to nothing" {
   length: Distance = each(3000, 10_000, 99_000)
   (head, luff) = (Hem(each(0, 1, 60, 999, 1000)), Hem(each(0, 1, 60, 1000)))
   for (x, y) in [(1, length - 1), (1, length), (1, length + 1), (0, length), (1, length + 20)] {
-    cuts = cuts_of(sail_of([(-1, -length, 0), (5000, 0, 0), (x, y, head), (0, 0, luff)]))
+    cuts = cuts_of(sail_of([(-1, -length), (5000, 0), (x, y), (0, 0)], hems: [0, 0, head, luff]))
     expect cuts.has("throat ({-head}, 0) to ({-luff}, 0)") == (head != luff)
     expect cuts.any(cut => cut.starts_with("luff ({-luff}, 0) to"))
   }
 }
 
 test "in a square notch or a sharper one, an edge with no hem is cut as far as the other's hem" {
-  square = sail_of([(0, 0, 0), (3000, 5000, 0), (-2000, 2000, 0), (0, 2000, 100)])
+  square = sail_of([(0, 0), (3000, 5000), (-2000, 2000), (0, 2000)], hems: [0, 0, 0, 100])
   expect cuts_of(square)[2..4]
     == ["head (-2000, 2000) to (-100, 2000)", "luff (-100, 2000) to (-100, 0)"]
 
-  sharp = sail_of([(0, 0, 0), (1000, 5000, 0), (-2000, 0, 0), (0, 2000, 100)])
+  sharp = sail_of([(0, 0), (1000, 5000), (-2000, 0), (0, 2000)], hems: [0, 0, 0, 100])
   expect cuts_of(sharp)[2..4]
     == ["head (-2000, 0) to (-100, 1900)", "luff (-100, 1900) to (-100, 0)"]
 }
 
 test "a hem can't bury its neighbor's whole cut" {
-  var shape = sail_of([(0, 0, 0), (100, 9000, 0), (-100, 1900, each(0, 10)), (0, 2000, 80)])
+  var shape = sail_of([(0, 0), (100, 9000), (-100, 1900), (0, 2000)], hems: [0, 0, each(0, 10), 80])
   expect flaw_of(shape) is none
 
   shape.corners[3].hem = 300
@@ -124,14 +121,14 @@ test "a hem can't bury its neighbor's whole cut" {
 }
 
 test "even if the cut across their corner would only slit it" {
-  var shape = sail_of([(20, 20, 21), (-39, 38, 0), (60, -31, 3), (50, -18, 21)])
+  var shape = sail_of([(20, 20), (-39, 38), (60, -31), (50, -18)], hems: [21, 0, 3, 21])
   shape.corners[1].bow = Bow { depth: 16, deepest_at: 48 }
   shape.corners[3].bow = Bow { depth: 18, deepest_at: 30 }
   expect flaw_of(shape) == :tangled
 }
 
 test "nor reach across a notch, and out on the far side of the sail" {
-  var thin = sail_of([(0, 0, 0), (100, 2400, 0), (-2000, 0, 0), (0, 2000, 240)])
+  var thin = sail_of([(0, 0), (100, 2400), (-2000, 0), (0, 2000)], hems: [0, 0, 0, 240])
   expect cuts_of(thin)[2] == "head (-2000, 0) to (-240, 1760)"
 
   thin.corners[3].hem = 260
@@ -139,29 +136,22 @@ test "nor reach across a notch, and out on the far side of the sail" {
 }
 
 test "nor be trimmed in a way that cuts off some of the sail, or of a hem" {
-  corners: List<(Distance, Distance, Distance, sail.Deepest, Hem)> = match each(0..3) {
-    0 => [
-      (-368, 1156, 0, 56, 0),
-      (-2186, 904, 365, 61, 692),
-      (610, -786, 1598, 64, 54),
-      (644, -1005, 172, 41, 54),
-    ]
-    1 => [(212, -241, 210, 37, 1), (232, -175, 0, 35, 67), (325, -207, 242, 32, 2)]
-    else => [
-      (-249, 156, 0, 47, 0),
-      (-258, -299, 192, 57, 0),
-      (-4, 280, 0, 50, 984),
-      (-65, 249, 110, 36, 495),
-    ]
-  }
-
-  shape = Sail {
-    corners: corners.map(((x, y, depth, deepest_at, hem)) => Corner {
-      x,
-      y,
-      bow: Bow { depth, deepest_at },
-      hem,
-    }),
+  shape = match each(0..3) {
+    0 => sail_of(
+      [(-368, 1156), (-2186, 904), (610, -786), (644, -1005)],
+      hems: [0, 692, 54, 54],
+      bows: [bow(0, 56), bow(365, 61), bow(1598, 64), bow(172, 41)],
+    )
+    1 => sail_of([(212, -241), (232, -175), (325, -207)], hems: [1, 67, 2], bows: [
+      bow(210, 37),
+      bow(0, 35),
+      bow(242, 32),
+    ])
+    else => sail_of(
+      [(-249, 156), (-258, -299), (-4, 280), (-65, 249)],
+      hems: [0, 0, 984, 495],
+      bows: [bow(0, 47), bow(192, 57), bow(0, 50), bow(110, 36)],
+    )
   }
 
   expect flaw_of(shape) == :tangled
@@ -170,7 +160,7 @@ test "nor be trimmed in a way that cuts off some of the sail, or of a hem" {
 test "nor close the mouth of a notch" {
   // The head and the luff are two claws, whose tips are 200 apart.
   hem: Hem = each(90, 130)
-  var shape = sail_of([(100, 0, 0), (0, 6000, 0), (-100, 0, hem), (0, 3000, hem)])
+  var shape = sail_of([(100, 0), (0, 6000), (-100, 0), (0, 3000)], hems: [0, 0, hem, hem])
   for i, edit corner in shape.corners {
     corner.bow.depth = if i < 2 { 2000 } else { -400 }
   }
@@ -179,7 +169,7 @@ test "nor close the mouth of a notch" {
 }
 
 test "a hollow isn't too tight where its hem is buried" {
-  var shape = sail_of([(0, 0, 0), (3000, 5000, 0), (-2000, 2000, 100), (0, 1000, 60)])
+  var shape = sail_of([(0, 0), (3000, 5000), (-2000, 2000), (0, 1000)], hems: [0, 0, 100, 60])
   shape.corners[3].bow = Bow { depth: -35, deepest_at: 30 }
   expect flaw_of(shape) is none
 
@@ -189,7 +179,7 @@ test "a hollow isn't too tight where its hem is buried" {
 
 test "a horn whose edges close up at its tip can still be hemmed" {
   // At a depth of 937.5, the leech arrives at the head along the luff.
-  var shape = sail_of([(0, 0, 25), (3000, 0, 25), (0, 4000, 25)])
+  var shape = sail_of([(0, 0), (3000, 0), (0, 4000)], hems: [25, 25, 25])
   shape.corners[1].bow.depth = each(-930, -937, -938, -940)
   expect cuts_of(shape).has("head (25, 4000) to (-25, 4000)")
 }

@@ -1,24 +1,21 @@
-fn panels_of(corners: [(Int, Int)], first_seam: Int) -> List<Panel> {
-  segments = geometry.polygon(corners.map(((x, y)) => Point { x, y }))
-  cut([Line { name: "edge", segments }], Cloth { width: 1020, overlap: 20 }, first_seam)
-}
+import ./samples { panels_of }
 
 fn sizes(all: [Panel]) -> List<(Int, Int)> { all.map(panel => (panel.length(), panel.width())) }
 
 test "a triangle is cut into shorter and shorter panels" {
-  all = panels_of([(0, 0), (1500, 0), (0, 3000)], 0)
+  all = panels_of([(0, 0), (1500, 0), (0, 3000)])
   expect sizes(all) == [(1500, 1020), (1000, 1020), (500, 1000)]
   expect all.map(panel => panel.lower.map(seam => seam.length())) == [none, 1000, 500]
   expect all.map(panel => panel.upper.map(seam => seam.length())) == [1000, 500, none]
 }
 
 test "a sail that fits on the cloth is one panel with no seams" {
-  [only] = panels_of([(0, 0), (500, 0), (0, 900)], 0) else panic("expected one panel")
+  [only] = panels_of([(0, 0), (500, 0), (0, 900)]) else panic("expected one panel")
   expect only.lower is none and only.upper is none and only.cuts[0].segments.size == 3
 }
 
 test "the overlap counts toward a panel's length" {
-  expect sizes(panels_of([(0, 0), (2000, 2000), (0, 2000)], 0)) == [(1020, 1020), (2000, 1000)]
+  expect sizes(panels_of([(0, 0), (2000, 2000), (0, 2000)])) == [(1020, 1020), (2000, 1000)]
 }
 
 test "a seam that a hollow interrupts is only as long as its stretches" {
@@ -29,12 +26,12 @@ test "a seam that a hollow interrupts is only as long as its stretches" {
 }
 
 test "a corner that only touches a strip doesn't lengthen its panel" {
-  all = panels_of([(0, 0), (2000, 2000), (9000, 1020), (0, 3000)], 0)
+  all = panels_of([(0, 0), (2000, 2000), (9000, 1020), (0, 3000)])
   expect all[0].length() == 1020
 }
 
 test "a level edge along a seam belongs to the panel that has the sail beside it" {
-  all = panels_of([(0, 0), (5000, 0), (5000, 1000), (400, 1000), (0, 2000)], 0)
+  all = panels_of([(0, 0), (5000, 0), (5000, 1000), (400, 1000), (0, 2000)])
   expect sizes(all) == [(5000, 1020), (400, 1000)]
   expect all[1].lower.map(seam => seam.length()) == 400
 }

@@ -6,9 +6,10 @@ import ./model {
   ModelPanel, is_inside, is_on, model_batten, model_edge, model_outline, model_sure_run,
   model_widened, sides_of, strokes,
 }
-import ./sail { Bow, Corner, Hem, Sail }
+import ./sail { Bow, Corner, Hem }
 import ./samples {
-  each_plan, hemmed_plan, plain_design, random_batten, random_plan, widened_plan, with_least_width,
+  each_plan, hemmed_plan, oblong, plain_design, random_batten, random_plan, sail_of, widened_plan,
+  with_least_width,
 }
 
 fn starter_at(angle: Angle) -> Plan {
@@ -73,13 +74,12 @@ test "so is a sail of a few millimeters, where rounding matters most" (
   has_four: Bool,
   first_seam: FirstSeam,
 ) {
-  corners = places[..if has_four { 4 } else { 3 }].map(((x, y, depth)) => Corner {
-    x,
-    y,
-    bow: Bow { depth: depth / 8 },
-  })
+  used = places[..if has_four { 4 } else { 3 }]
+  shape = sail_of(used.map(((x, y, _)) => (Int(x), Int(y))), bows: used.map(((_, _, depth)) => Bow {
+    depth: depth / 8,
+  }))
 
-  var drawn = Design { ..plain_design(), sail: Sail { corners }, first_seam }
+  var drawn = Design { ..plain_design(), sail: shape, first_seam }
   drawn.cloth.width = 50
   if each(false, true) {
     for i, edit corner in drawn.sail.corners { corner.hem = hems[i] }
@@ -127,8 +127,7 @@ test "a least width gives the model's widths, and its panels for a hem" (seed: u
 test "a joined panel is only for a hem if both of its strips were" {
   // The cut line is 940 high, so the strips are 30, 910 and 30 wide until the last two are joined.
   (top, is_for_hem) = each((10, true), (500, false))
-  corners = [(0, 0), (1000, 0), (1000, top), (0, top)].map(((x, y)) => Corner { x, y })
-  var drawn = Design { ..plain_design(), sail: Sail { corners } }
+  var drawn = Design { ..plain_design(), sail: oblong(1000, top) }
   drawn.sail.corners[2].hem = 940 - top
   drawn.cloth = Cloth { width: 910, overlap: 15, least_width: 400 }
   drawn.first_seam.offset = 15

@@ -1,13 +1,20 @@
-fn sail_of(corners: [(Distance, Distance)]) -> Sail {
-  Sail { corners: corners.map(((x, y)) => Corner { x, y }) }
-}
-
-fn triangle() -> Sail { sail_of([(0, 0), (3000, 0), (0, 4000)]) }
+import ./samples { sail_of, triangle }
 
 fn bowed(edge: Size, bow: Bow) -> Sail {
   var shape = triangle()
   shape.corners[edge].bow = bow
   shape
+}
+
+fn distance_to(curve: [Vector], place: Vector) -> F64 {
+  var least = F64.infinity()
+  for i in 1..curve.size {
+    (from, step) = (curve[i - 1], curve[i] - curve[i - 1])
+    share = ((place - from).dot(step) / step.length_squared()).clamp(0, 1)
+    least = min(least, (from + step * share - place).length())
+  }
+
+  least
 }
 
 test "a straight-edged sail is a triangle" {
@@ -38,17 +45,6 @@ test "a lopsided bow is followed closely at its tight end" {
     belly = 4 * t * (1 - t)
     expect distance_to(foot, Vector { x: 3000 * t - 600 * belly, y: -100 * belly }) <= 0.25
   }
-}
-
-fn distance_to(curve: [Vector], place: Vector) -> F64 {
-  var least = F64.infinity()
-  for i in 1..curve.size {
-    (from, step) = (curve[i - 1], curve[i] - curve[i - 1])
-    share = ((place - from).dot(step) / step.length_squared()).clamp(0, 1)
-    least = min(least, (from + step * share - place).length())
-  }
-
-  least
 }
 
 test "an outline that can't be cut has a flaw" {

@@ -1,17 +1,40 @@
-// Designs that the tests of several modules share.
+// Sails and designs that the tests of several modules share.
 import random
 import ./axes { quarter_turn }
 import ./battens { Batten }
 import ./cloth { Cloth, LeastWidth }
 import ./design { Design, FirstSeam }
+import ./geometry { Line, Point }
+import ./panels { Panel }
 import ./plan { Plan }
-import ./sail { Bow, Corner, Sail }
+import ./sail { Bow, Corner, Distance, Hem, Sail }
+
+// The hems and the bows are in the order of the edges. Any that are left out are 0.
+pub fn sail_of(corners: [(Int, Int)], hems: [Hem] = [], bows: [Bow] = []) -> Sail {
+  var shape = Sail { corners: corners.map(((x, y)) => Corner { x, y }) }
+  for edge, hem in hems { shape.corners[edge].hem = hem }
+  for edge, bow in bows { shape.corners[edge].bow = bow }
+  shape
+}
+
+pub fn triangle(clew: (Int, Int) = (3000, 0), head: (Int, Int) = (0, 4000)) -> Sail {
+  sail_of([(0, 0), clew, head])
+}
+
+pub fn oblong(width: Int, height: Int) -> Sail {
+  sail_of([(0, 0), (width, 0), (width, height), (0, height)])
+}
+
+// The panels of any outline, with seams at every 1000 that lap by 20.
+pub fn panels_of(corners: [(Int, Int)], first_seam: Int = 0) -> List<Panel> {
+  segments = geometry.polygon(corners.map(((x, y)) => Point { x, y }))
+  panels.cut([Line { name: "edge", segments }], Cloth { width: 1020, overlap: 20 }, first_seam)
+}
 
 // A straight-edged sail with level seams at 1000 and 2000, whose measurements are easy to check.
 pub fn plain_design() -> Design {
-  corners = [Corner { x: 0, y: 0 }, Corner { x: 1800, y: 0 }, Corner { x: 0, y: 2400 }]
   Design {
-    sail: Sail { corners },
+    sail: triangle((1800, 0), (0, 2400)),
     battens: [],
     cloth: Cloth { width: 1020, overlap: 20 },
     first_seam: FirstSeam { angle: 0 },
@@ -25,6 +48,16 @@ pub fn with_least_width(take drawn: Design, least_width: LeastWidth) -> Design {
 
 // The starter with no least width, so that its panels are just as they're laid.
 pub fn starter_as_laid() -> Design { with_least_width(Design.starter(), 0) }
+
+// It has the starter's cloth and swing, but no battens and no least width.
+pub fn bare_design(take shape: Sail) -> Design {
+  Design { ..starter_as_laid(), sail: shape, battens: [] }
+}
+
+// The same with level seams.
+pub fn level_design(take shape: Sail, slide: Distance = 0) -> Design {
+  Design { ..bare_design(shape), first_seam: FirstSeam { angle: 0, offset: slide } }
+}
 
 fn between(edit rng: random.Rng, low: Int, high: Int) -> Int { low + rng.below(high - low + 1) }
 

@@ -5,8 +5,11 @@ import ./battens { Batten }
 import ./cloth { Cloth, LeastWidth }
 import ./design { Design, FirstSeam }
 import ./model { model_hem, model_is_lower_edge, model_seams_crossed, model_pocket_warnings }
-import ./sail { Corner, Distance, Sail }
-import ./samples { each_plan, plain_design, random_plan, starter_as_laid, with_least_width }
+import ./sail { Distance }
+import ./samples {
+  bare_design, each_plan, level_design, oblong, plain_design, starter_as_laid, triangle,
+  with_least_width,
+}
 import ./sewing { ListedPanel, read_panels }
 import ./geometry
 import ./axes
@@ -145,13 +148,6 @@ test "the seams can be laid along an edge, or square to it" {
   expect screen_after("ep{right}").contains(" 0.0° to the foot")
 }
 
-// A sail with straight edges and no battens, on the starter's cloth with no least width, and with
-// its tack at (0, 0).
-fn triangle(clew: (Int, Int), head: (Int, Int)) -> Design {
-  corners = [(0, 0), clew, head].map(((x, y)) => Corner { x, y })
-  Design { ..starter_as_laid(), sail: Sail { corners }, battens: [] }
-}
-
 fn plan_after(take drawn: Design, keys: Str) -> Plan {
   typed_into(App.new(Plan.of(drawn)), keys).0.plan.value
 }
@@ -159,7 +155,7 @@ fn plan_after(take drawn: Design, keys: Str) -> Plan {
 fn widths(made: Plan) -> List<Int> { made.panels.map(panel => panel.width()) }
 
 test "p on a straight foot leaves no sliver along it" {
-  made = plan_after(triangle((2700, 150), (0, 5800)), "ep")
+  made = plan_after(bare_design(triangle((2700, 150), (0, 5800))), "ep")
   expect widths(made) == [910, 910, 910, 910, 910, 910, 422]
   expect made.design.first_seam == FirstSeam { angle: 32, offset: -1 }
   expect units.meters(made.cloth_length()) == "10.16 m"
@@ -192,7 +188,7 @@ test "with no edge selected, p starts at the leech and leaves the rest to the fa
 }
 
 test "of two slides that are as near to 0, p takes the positive one" {
-  var drawn = triangle((3000, 0), (0, 4000))
+  var drawn = bare_design(triangle())
   drawn.sail.corners[0].bow.depth = 450
   drawn.cloth.overlap = 10
   made = plan_after(drawn, "ep")
@@ -201,7 +197,7 @@ test "of two slides that are as near to 0, p takes the positive one" {
 }
 
 test "p makes one panel of a sail that fits in one width" {
-  var drawn = triangle((1000, 0), (0, 800))
+  var drawn = bare_design(triangle((1000, 0), (0, 800)))
   drawn.first_seam.offset = 300
   made = plan_after(drawn, "ep")
   expect made.panels.map(panel => (panel.length(), panel.width())) == [(1000, 800)]
@@ -288,10 +284,6 @@ fn hems_of(drawn: Design) -> List<Int> { drawn.sail.corners.map(corner => Int(co
 
 fn lengths(made: Plan) -> List<Int> { made.panels.map(panel => panel.length()) }
 
-fn level_triangle(offset: Distance) -> Design {
-  Design { ..triangle((3000, 0), (0, 4000)), first_seam: FirstSeam { angle: 0, offset } }
-}
-
 test "an edge has keys for its hem, which its box shows, and which can be undone" {
   expect hems_of(design_after("ee..2..,1...,[]")) == [0, 212, 0]
   expect sidebar_of(screen_after("ee2..")).has(", . hem 20 mm")
@@ -301,14 +293,13 @@ test "an edge has keys for its hem, which its box shows, and which can be undone
 
 test "a hem can't go below 0 or above 1000" {
   (keys, hem) = each(("e1,", 0), ("e2.3,", 10), ("e..........1.", 1000))
-  (state, screen) = typed_into(App.new(Plan.of(level_triangle(0))), keys)
+  (state, screen) = typed_into(App.new(Plan.of(level_design(triangle()))), keys)
   expect screen.contains("Not changed: it can't go that far.")
   expect hems_of(state.plan.design) == [hem, 0, 0]
 }
 
 test "a hem that's too wide for its hollow is refused, and so is deepening the hollow" {
-  corners = [(0, 0), (1000, 0), (1000, 1000), (0, 1000)].map(((x, y)) => Corner { x, y })
-  var drawn = Design { ..level_triangle(0), sail: Sail { corners } }
+  var drawn = level_design(oblong(1000, 1000))
   drawn.sail.corners[0].bow.depth = -500
   (keys, depth) = each(("e...", -500), ("e..{down}{down}", -600))
   (state, screen) = typed_into(App.new(Plan.of(drawn)), keys)
@@ -324,7 +315,7 @@ fn marks_of(panel: ListedPanel, name: Str) -> List<(Int, Int)> {
 }
 
 test "the panels and seams include the hems, and the heading has the finished sail" {
-  made = plan_after(level_triangle(100), hem_keys([40, 25, 60]))
+  made = plan_after(level_design(triangle(), 100), hem_keys([40, 25, 60]))
   expect widths(made) == [155, 910, 910, 910, 910, 335]
   expect lengths(made) == [3080, 3016, 2345, 1674, 1002, 331]
 
@@ -347,7 +338,7 @@ test "the panels and seams include the hems, and the heading has the finished sa
 }
 
 test "a sleeve on the luff has the only fold, and stays as a throat comes and goes" {
-  made = plan_after(level_triangle(0), hem_keys([0, 0, 250]))
+  made = plan_after(level_design(triangle()), hem_keys([0, 0, 250]))
   expect widths(made) == [910, 910, 910, 910, 420]
   expect lengths(made) == [3250, 2579, 1908, 1236, 565]
   expect units.meters(made.cloth_length()) == "9.54 m"
@@ -361,7 +352,7 @@ test "a sleeve on the luff has the only fold, and stays as a throat comes and go
 }
 
 test "p starts at the cut line, and a wider hem keeps the slide and warns of its panel" {
-  drawn = plan_after(level_triangle(100), hem_keys([40, 25, 60])).design
+  drawn = plan_after(level_design(triangle(), 100), hem_keys([40, 25, 60])).design
   laid = plan_after(drawn, "ep")
   expect laid.design.first_seam.offset == -40 and widths(laid) == [910, 910, 910, 910, 475]
 
@@ -411,15 +402,10 @@ test "a pocket is marked at a seam that a hem added" {
 }
 
 test "the screen counts the panels for a hem that it has no room to name" {
-  drawn = Design { ..level_triangle(0), cloth: Cloth { width: 200, overlap: 0 } }
+  drawn = Design { ..level_design(triangle()), cloth: Cloth { width: 200, overlap: 0 } }
   screen = screen_of(plan_after(drawn, hem_keys([1000])))
   expect panel_warnings_on(screen)
     == [1, 2, 3].map(number => "! Panel {number} is only for a hem") + ["! and so are 2 more"]
-}
-
-fn level_oblong(width: Int, height: Int, offset: Distance) -> Design {
-  corners = [(0, 0), (width, 0), (width, height), (0, height)].map(((x, y)) => Corner { x, y })
-  Design { ..level_triangle(offset), sail: Sail { corners } }
 }
 
 fn held_to(take drawn: Design, least_width: LeastWidth) -> Plan {
@@ -428,40 +414,44 @@ fn held_to(take drawn: Design, least_width: LeastWidth) -> Plan {
 
 test "the cloth has keys for its least width, which its box shows, and which can be undone" {
   (keys, least_width) = each(("w..2..,1...,[]", 212), ("w..u", 100), ("w..ur", 200))
-  (state, screen) = typed_into(App.new(Plan.of(level_triangle(0))), keys)
-  expect state.plan.design == with_least_width(level_triangle(0), least_width)
+  (state, screen) = typed_into(App.new(Plan.of(level_design(triangle()))), keys)
+  expect state.plan.design == with_least_width(level_design(triangle()), least_width)
   expect sidebar_of(screen).has(", . least {least_width} mm panel width")
 }
 
 test "the least width can't go below 0 or above 1000" {
   (keys, least_width) = each(("w1,", 0), ("w2.3,", 10), ("w..........1.", 1000))
-  (state, screen) = typed_into(App.new(Plan.of(level_triangle(0))), keys)
+  (state, screen) = typed_into(App.new(Plan.of(level_design(triangle()))), keys)
   expect screen.contains("Not changed: it can't go that far.")
   expect state.plan.design.cloth.least_width == least_width
 }
 
 test "a narrow first panel has its seam moved in, and the slide stays" {
-  made = plan_after(level_triangle(10), "w.")
+  made = plan_after(level_design(triangle(), 10), "w.")
   expect widths(made) == [100, 835, 910, 910, 910, 410] and made.design.first_seam.offset == 10
 
   list = panel_list.text(made)
   expect list.count("seam 1/2: 2936 long") == 2 and not list.contains("!")
-  expect widths(plan_after(level_triangle(10), "w.u")) == [25, 910, 910, 910, 910, 410]
+  expect widths(plan_after(level_design(triangle(), 10), "w.u")) == [25, 910, 910, 910, 910, 410]
 }
 
 test "so does a narrow last panel, but not one that's just wide enough" {
-  made = held_to(level_triangle(380), 100)
+  made = held_to(level_design(triangle(), 380), 100)
   expect widths(made) == [395, 910, 910, 910, 850, 100]
   expect panel_list.text(made).count("seam 5/6: 75 long") == 2
-  expect widths(held_to(level_triangle(321), 100)) == [336, 910, 910, 910, 909, 100]
+  expect widths(held_to(level_design(triangle(), 321), 100)) == [336, 910, 910, 910, 909, 100]
 
-  untouched = held_to(level_triangle(320), 100)
+  untouched = held_to(level_design(triangle(), 320), 100)
   expect widths(untouched) == [335, 910, 910, 910, 910, 100]
-  expect panel_list.text(untouched) == panel_list.text(Plan.of(level_triangle(320)))
+  expect panel_list.text(untouched) == panel_list.text(Plan.of(level_design(triangle(), 320)))
 }
 
 test "a pocket is marked at a seam that's moved onto it" {
-  drawn = Design { ..level_oblong(2000, 3000, 10), battens: [Batten { height: 100, length: 800 }] }
+  drawn = Design {
+    ..level_design(oblong(2000, 3000), 10),
+    battens: [Batten { height: 100, length: 800 }],
+  }
+
   (below, on, above) = (held_to(drawn, 200), held_to(drawn, 300), held_to(drawn, 400))
   expect widths(below) == [200, 735, 910, 910, 305] and below.pocket_warnings().is_empty()
   expect widths(on) == [300, 635, 910, 910, 305]
@@ -470,7 +460,7 @@ test "a pocket is marked at a seam that's moved onto it" {
 }
 
 test "a seam is dropped if moving it would leave the neighbor too narrow" {
-  drawn = level_oblong(1000, 500, 100)
+  drawn = level_design(oblong(1000, 500), 100)
   expect widths(held_to(drawn, 0)) == [115, 400] and widths(held_to(drawn, 257)) == [257, 258]
 
   joined = held_to(drawn, each(258, 500))
@@ -479,7 +469,7 @@ test "a seam is dropped if moving it would leave the neighbor too narrow" {
 }
 
 test "panel 1 is widened before the last, and p picks the slide that it always did" {
-  drawn = level_oblong(1000, 940, 15)
+  drawn = level_design(oblong(1000, 940), 15)
   expect widths(held_to(drawn, 0)) == [30, 910, 30]
   expect widths(held_to(drawn, 400)) == [400, 555]
   expect widths(held_to(drawn, 100)) == [100, 770, 100]
@@ -489,7 +479,7 @@ test "panel 1 is widened before the last, and p picks the slide that it always d
 }
 
 test "a panel that's only for a hem still is once it's widened" {
-  made = plan_after(level_triangle(-40), "w." + hem_keys([50, 25, 60]))
+  made = plan_after(level_design(triangle(), -40), "w." + hem_keys([50, 25, 60]))
   expect widths(made) == [100, 835, 910, 910, 910, 475] and lengths(made)[0] == 3080
 
   list = panel_list.text(made)
@@ -516,8 +506,8 @@ fn panel_warnings_on(screen: Str) -> List<Text> {
 
 test "a narrow panel that can't be helped has a warning on the screen and in the list" {
   (made, warning) = each(
-    (held_to(level_oblong(1000, 500, 100), 501), "! Panel 1 is only 500 wide"),
-    (held_to(level_triangle(10), 500), "! Panel 1 is only 25 wide"),
+    (held_to(level_design(oblong(1000, 500), 100), 501), "! Panel 1 is only 500 wide"),
+    (held_to(level_design(triangle(), 10), 500), "! Panel 1 is only 25 wide"),
   )
 
   expect panel_warnings_on(screen_of(made)) == [warning]
@@ -525,7 +515,7 @@ test "a narrow panel that can't be helped has a warning on the screen and in the
 }
 
 test "the screen counts the narrow panels that it has no room to name" {
-  expect panel_warnings_on(screen_of(held_to(level_triangle(10), 1000))) == [
+  expect panel_warnings_on(screen_of(held_to(level_design(triangle(), 10), 1000))) == [
     "! Panel 1 is only 25 wide",
     "! Panel 2 is only 910 wide",
     "! Panel 3 is only 910 wide",
@@ -534,8 +524,7 @@ test "the screen counts the narrow panels that it has no room to name" {
 }
 
 fn hollow_footed(clew_height: Distance, hollow: Int, slide: Distance) -> Design {
-  var drawn = level_triangle(slide)
-  drawn.sail.corners[1].y = clew_height
+  var drawn = level_design(triangle(clew: (3000, clew_height)), slide)
   drawn.sail.corners[0].bow.depth = -hollow
   drawn
 }
@@ -590,7 +579,7 @@ test "pieces share the lines for narrow panels, and a panel that's narrow has on
 }
 
 test "no kind of warning crowds another off the screen" {
-  var drawn = level_triangle(0)
+  var drawn = level_design(triangle())
   drawn.cloth = Cloth { width: 50, overlap: 0, least_width: 100 }
   drawn.sail.corners[0].hem = 1000
   drawn.battens = List.filled(4, Batten { height: 500, length: 800 })
