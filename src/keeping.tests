@@ -2,47 +2,18 @@
 import io
 import json
 import system { FakeDisk }
-import extra/term_ui as ui
-import ./app { App }
 import ./design { Design, FirstSeam }
-import ./ledger { Ledger }
-import ./folder { Folder }
-import ./view
+import ./driver { Driver, right }
 
 with Fs, Disk, FileInfo, FileControl = FakeDisk.new()
 
-type Window { state: App, ledger: Ledger, session: ui.Session, screen: Text = "" }
-
-fn Window.render(edit self, folder: Folder) {
-  edit state = @state
-  edit ledger = @ledger
-  @screen = @session
-    .render((edit provider) => with ui.View = edit provider {
-      view.show(edit state, edit ledger, folder)
-    })
-    .text()
+fn open_jib() -> Driver {
+  var loft = Driver.open("jib")
+  loft.render()
+  loft
 }
 
-fn new_window() -> (Window, Folder) {
-  io.make_folders("jib")
-  folder = Folder.open("jib")
-  (ledger, found) = Ledger.open(folder)
-  var window = Window { state: App.new(found.plan), ledger, session: ui.Session.new((80, 24)) }
-  window.render(folder)
-  (window, folder)
-}
-
-fn Window.press(edit self, folder: Folder, key: Str) {
-  @session.send_keys(key, uses_alt: false)
-  @render(folder)
-}
-
-fn Window.wait(edit self, folder: Folder) {
-  @session.advance(1s)
-  @render(folder)
-}
-
-fn Window.is_asking(self) -> Bool { @screen.contains("Replace the saved design?") }
+fn is_asking(loft: Driver) -> Bool { loft.screen.contains("Replace the saved design?") }
 
 fn text_of(name: Str) -> Text? {
   io.read_text("jib/{name}") catch io.Error { reason: :missing, .. } { return none }
@@ -59,7 +30,7 @@ fn outside_text(choice: u8) -> Text {
   starter_text([266, 316, 450, 460].get(choice % 5) else return "half a desi")
 }
 
-const keys: List<Text> = ["\x1b[C", "u", "s", "s", "s", "y", "y", "q", "n", "\x1bf"]
+const keys: List<Text> = [right, "u", "s", "s", "s", "y", "y", "q", "n", "\x1bf"]
 
 // Keys have two cases, so that they're drawn twice as often.
 type Step = press(u8) | press_again(u8) | wait | put_design(u8) | remove_design
@@ -67,7 +38,7 @@ type Step = press(u8) | press_again(u8) | wait | put_design(u8) | remove_design
 test "whatever happens to the design, the title is true and only a yes replaces another's" (
   steps: List<Step>,
 ) {
-  var (window, folder) = new_window()
+  var loft = open_jib()
 
   // What the window last wrote, and what was there when it last asked.
   var own: Design? = none, asked_about: Text? = none
@@ -78,17 +49,17 @@ test "whatever happens to the design, the title is true and only a yes replaces 
       :put_design(choice) => io.save("jib/design.json", outside_text(choice))
       :remove_design => io.remove("jib/design.json")
       :wait => {
-        window.wait(folder)
-        is_saved = own == some(window.state.plan.design) and design_in("design.json") == own
-        expect window.screen.contains("(saved)") == is_saved
+        loft.wait()
+        is_saved = own == some(loft.app.plan.design) and design_in("design.json") == own
+        expect loft.screen.contains("(saved)") == is_saved
         expect text_of("design.json") == before and text_of("panels.txt") == list
       }
       :press(choice) | :press_again(choice) => {
         key = keys[choice % keys.size]
-        was_asking = window.is_asking()
-        window.press(folder, key)
-        drawn = window.state.plan.design
-        has_saved = window.screen.contains("Saved.") or text_of("design.json") != before
+        was_asking = is_asking(loft)
+        loft.press(key)
+        drawn = loft.app.plan.design
+        has_saved = loft.screen.contains("Saved.") or text_of("design.json") != before
         if is_anothers and not (was_asking and key == "y" and asked_about == before) {
           expect text_of("design.json") == before and text_of("panels.txt") == list
           expect not has_saved
@@ -99,13 +70,13 @@ test "whatever happens to the design, the title is true and only a yes replaces 
           own = drawn
         }
 
-        if window.session.has_quit() {
+        if loft.session.has_quit() {
           is_untouched = own is none and drawn == Design.starter()
           expect key == "n" or is_untouched or design_in("design.json") == some(drawn)
           return
         }
 
-        if window.is_asking() and (key == "y" or not was_asking) {
+        if is_asking(loft) and (key == "y" or not was_asking) {
           expect is_anothers
           asked_about = before
         }
@@ -119,7 +90,7 @@ type DraftStep = other(Step) | put_draft | remove_draft | damage_draft
 test "whatever happens to the files, a second keeps her drawing, and no other draft is lost" (
   steps: List<DraftStep>,
 ) {
-  var (window, folder) = new_window()
+  var loft = open_jib()
   var others = List<Text>()  // the drafts that were copied in, and are owed a file
   for index, step in steps.first_items(60) {
     if step is not :other(_) { others.retain(other => text_of("draft.json") != other) }
@@ -132,21 +103,20 @@ test "whatever happens to the files, a second keeps her drawing, and no other dr
       :damage_draft => io.save("jib/draft.json", "")
       :other(:put_design(choice)) => io.save("jib/design.json", outside_text(choice))
       :other(:remove_design) => io.remove("jib/design.json")
-      :other(:press(choice) | :press_again(choice)) =>
-        window.press(folder, keys[choice % keys.size])
+      :other(:press(choice) | :press_again(choice)) => loft.press(keys[choice % keys.size])
       :other(:wait) => {
-        window.wait(folder)
+        loft.wait()
 
         // She'd get her drawing back, unless it's saved and another's draft is on top of it.
-        drawn = window.state.plan.design
+        drawn = loft.app.plan.design
         expect design_in("draft.json") == some(drawn)
           or (design_in("design.json") else Design.starter()) == drawn
       }
     }
 
-    if window.session.has_quit() { window.ledger.discard_draft(folder) }
+    if loft.session.has_quit() { loft.ledger.discard_draft(loft.folder) }
     kept = io.list_names("jib").filter_map(name => text_of(name))
     expect others.all(other => kept.has(other))
-    if window.session.has_quit() { return }
+    if loft.session.has_quit() { return }
   }
 }

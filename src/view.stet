@@ -12,7 +12,7 @@ import ./panel_list
 import ./plan { Plan }
 import ./units
 
-const sidebar_width = 38
+pub const sidebar_width = 38
 const draft_interval = 1s
 
 // More than this would crowd out the panels. The picture and the list still show them all.

@@ -1,9 +1,11 @@
-// A Session runs the view with no terminal.
-import io
 import system { FakeDisk }
 import ./battens { Batten }
 import ./cloth { Cloth, LeastWidth }
 import ./design { Design, FirstSeam }
+import ./driver {
+  Driver, after, design_after, down, end_key, left, page_down, panel_warnings_on, plan_after,
+  pocket_warnings_on, right, screen_after, screen_of, shift_tab, sidebar_of, typed_into, up,
+}
 import ./model { model_hem, model_is_lower_edge, model_seams_crossed, model_pocket_warnings }
 import ./sail { Distance }
 import ./samples {
@@ -14,41 +16,7 @@ import ./sewing { ListedPanel, read_panels }
 import ./geometry
 import ./axes
 
-const up = "\x1b[A"
-const down = "\x1b[B"
-const right = "\x1b[C"
-const left = "\x1b[D"
-const end_key = "\x1b[F"
-const page_down = "\x1b[6~"
-const shift_tab = "\x1b[Z"
-
 with Fs, Disk, FileInfo, FileControl = FakeDisk.new()
-
-fn new_app() -> App { App.new(Plan.of(Design.starter())) }
-
-fn render(edit session: ui.Session, edit state: App) -> Text {
-  folder = Folder.open(".")
-  var ledger = Ledger.open(folder).0
-  session
-    .render((edit provider) => with ui.View = edit provider {
-      show(edit state, edit ledger, folder)
-    })
-    .text()
-}
-
-// Returns the state and the text on the screen after these keys are typed.
-fn after(keys: Str) -> (App, Text) { typed_into(new_app(), keys) }
-
-fn typed_into(take state: App, keys: Str, rows: Int = 24) -> (App, Text) {
-  var session = ui.Session.new((80, rows))
-  session.send_keys(keys, uses_alt: false)
-  screen = render(edit session, edit state)
-  (state, screen)
-}
-
-fn screen_after(keys: Str) -> Text { after(keys).1 }
-
-fn design_after(keys: Str) -> Design { after(keys).0.plan.design }
 
 test "swinging the seams onto a batten warns of it, and swinging them back doesn't" {
   swung = screen_after(left.repeat(5))
@@ -96,20 +64,20 @@ test "an edit that would spoil the sail is refused, with a reason that lasts unt
 }
 
 test "no keys break a screen of any size" (choices: List<u8>, columns: u8, rows: u8) {
-  var state = new_app(), session = ui.Session.new((Int(columns), Int(rows) / 4))
-  _ = render(edit session, edit state)
+  var loft = Driver.open("jib", (Int(columns), Int(rows) / 4))
+  loft.render()
   for choice in choices.first_items(60) {
-    events = session.active_events()
-    session.send_event(events[choice % events.size])
-    _ = render(edit session, edit state)
-    expect parts.parts_of(state.plan.design).has(state.selected)
+    events = loft.session.active_events()
+    loft.session.send_event(events[choice % events.size])
+    loft.render()
+    expect parts.parts_of(loft.app.plan.design).has(loft.app.selected)
   }
 }
 
 test "a new batten goes in the widest gap, and is selected" {
-  (state, _) = after("bbda")
-  expect state.plan.design.battens.map(batten => batten.height) == [220, 510, 800]
-  expect state.selected == :batten(1)
+  (app, _) = after("bbda")
+  expect app.plan.design.battens.map(batten => batten.height) == [220, 510, 800]
+  expect app.selected == :batten(1)
 }
 
 test "it's like the top batten, and takes the lower of two equal gaps" {
@@ -146,10 +114,6 @@ test "the seams can be laid along an edge, or square to it" {
     == Design { ..Design.starter(), first_seam: FirstSeam { angle: 266, offset: 295 } }
   expect design_after("ep").first_seam.angle == 84
   expect screen_after("ep{right}").contains(" 0.0° to the foot")
-}
-
-fn plan_after(take drawn: Design, keys: Str) -> Plan {
-  typed_into(App.new(Plan.of(drawn)), keys).0.plan.value
 }
 
 fn widths(made: Plan) -> List<Int> { made.panels.map(panel => panel.width()) }
@@ -293,19 +257,19 @@ test "an edge has keys for its hem, which its box shows, and which can be undone
 
 test "a hem can't go below 0 or above 1000" {
   (keys, hem) = each(("e1,", 0), ("e2.3,", 10), ("e..........1.", 1000))
-  (state, screen) = typed_into(App.new(Plan.of(level_design(triangle()))), keys)
+  (app, screen) = typed_into(level_design(triangle()), keys)
   expect screen.contains("Not changed: it can't go that far.")
-  expect hems_of(state.plan.design) == [hem, 0, 0]
+  expect hems_of(app.plan.design) == [hem, 0, 0]
 }
 
 test "a hem that's too wide for its hollow is refused, and so is deepening the hollow" {
   var drawn = level_design(oblong(1000, 1000))
   drawn.sail.corners[0].bow.depth = -500
   (keys, depth) = each(("e...", -500), ("e..{down}{down}", -600))
-  (state, screen) = typed_into(App.new(Plan.of(drawn)), keys)
+  (app, screen) = typed_into(drawn, keys)
   expect screen.contains("Not changed: a hollow is too tight for its hem.")
-  expect hems_of(state.plan.design) == [200, 0, 0, 0]
-  expect state.plan.design.sail.corners[0].bow.depth == depth
+  expect hems_of(app.plan.design) == [200, 0, 0, 0]
+  expect app.plan.design.sail.corners[0].bow.depth == depth
 }
 
 fn marks_of(panel: ListedPanel, name: Str) -> List<(Int, Int)> {
@@ -414,16 +378,16 @@ fn held_to(take drawn: Design, least_width: LeastWidth) -> Plan {
 
 test "the cloth has keys for its least width, which its box shows, and which can be undone" {
   (keys, least_width) = each(("w..2..,1...,[]", 212), ("w..u", 100), ("w..ur", 200))
-  (state, screen) = typed_into(App.new(Plan.of(level_design(triangle()))), keys)
-  expect state.plan.design == with_least_width(level_design(triangle()), least_width)
+  (app, screen) = typed_into(level_design(triangle()), keys)
+  expect app.plan.design == with_least_width(level_design(triangle()), least_width)
   expect sidebar_of(screen).has(", . least {least_width} mm panel width")
 }
 
 test "the least width can't go below 0 or above 1000" {
   (keys, least_width) = each(("w1,", 0), ("w2.3,", 10), ("w..........1.", 1000))
-  (state, screen) = typed_into(App.new(Plan.of(level_design(triangle()))), keys)
+  (app, screen) = typed_into(level_design(triangle()), keys)
   expect screen.contains("Not changed: it can't go that far.")
-  expect state.plan.design.cloth.least_width == least_width
+  expect app.plan.design.cloth.least_width == least_width
 }
 
 test "a narrow first panel has its seam moved in, and the slide stays" {
@@ -492,16 +456,12 @@ test "a panel that's only for a hem still is once it's widened" {
 test "the starter's least width widens its sliver, and is saved with it" {
   expect sidebar_of(screen_after("w")).has(", . least 100 mm panel width")
 
-  (state, _) = after(left.repeat(5) + "s")
-  expect widths(state.plan.value) == [100, 828, 910, 910, 910, 910, 910, 428]
+  (app, _) = after(left.repeat(5) + "s")
+  expect widths(app.plan.value) == [100, 828, 910, 910, 910, 910, 910, 428]
 
   (ledger, found) = Ledger.open(Folder.open("."))
-  expect ledger.has_saved(state.plan.design) and found.plan.panels == state.plan.panels
+  expect ledger.has_saved(app.plan.design) and found.plan.panels == app.plan.panels
   expect panel_warnings_on(screen_of(found.plan)).is_empty()
-}
-
-fn panel_warnings_on(screen: Str) -> List<Text> {
-  sidebar_of(screen).filter(line => line.starts_with("!"))
 }
 
 test "a narrow panel that can't be helped has a warning on the screen and in the list" {
@@ -583,7 +543,7 @@ test "no kind of warning crowds another off the screen" {
   drawn.cloth = Cloth { width: 50, overlap: 0, least_width: 100 }
   drawn.sail.corners[0].hem = 1000
   drawn.battens = List.filled(4, Batten { height: 500, length: 800 })
-  screen = typed_into(App.new(Plan.of(drawn)), "b").1
+  screen = typed_into(drawn, "b").1
   expect pocket_warnings_on(screen).size == 4
     and screen.count("60/61") == 4
     and screen.contains("steps")
@@ -623,18 +583,6 @@ test "the list can be read before it's saved" {
   expect screen_after("l{end_key}").contains("PANEL 7")
 }
 
-// The lines to the right of the picture, without their borders and padding.
-fn sidebar_of(screen: Str) -> List<Text> {
-  screen.lines().map(line => {
-    chars = line.pad_end(80).char_list()[80 - sidebar_width..].filter(char => char != '│')
-    chars.map(char => "{char}").join("").words().list().join(" ")
-  })
-}
-
-fn pocket_warnings_on(screen: Str) -> List<Text> {
-  sidebar_of(screen).filter(line => line.starts_with("X "))
-}
-
 fn table_on(screen: Str) -> List<Text> {
   table = screen.cut_text("upper seam").1 else panic("expected the table")
   sidebar_of(table).filter(line => line.get(0)?.is_digit() else false)
@@ -646,8 +594,6 @@ fn plan_with_crossings(count: Size) -> Plan {
   slats.push(Batten { height: 200, length: 300 })
   Plan.of(Design { ..plain_design(), battens: slats })
 }
-
-fn screen_of(take made: Plan, rows: Int = 24) -> Text { typed_into(App.new(made), "", rows).1 }
 
 test "four warnings are shown in full, and a fifth makes it three and a count" {
   named = [1, 2, 3, 4].map(number => "X Batten {number} crosses seam 1/2")
@@ -691,12 +637,12 @@ test "the table agrees with the list, and has an X for each seam that's crossed"
 }
 
 test "a long table scrolls down to its first panel" {
-  var state = new_app(), session = ui.Session.new((80, 24))
-  session.send_keys("w" + left.repeat(6))
-  expect not table_on(render(edit session, edit state)).any(row => row.starts_with("1 "))
+  var loft = Driver.open("jib")
+  loft.press("w" + left.repeat(6))
+  expect not table_on(loft.screen).any(row => row.starts_with("1 "))
 
-  session.send_keys(page_down.repeat(3))
-  expect table_on(render(edit session, edit state)).any(row => row.starts_with("1 "))
+  loft.press(page_down.repeat(3))
+  expect table_on(loft.screen).any(row => row.starts_with("1 "))
 }
 
 test "the title totals the sail and its cloth" {
@@ -726,18 +672,9 @@ test "the title always says whether the sail is saved" (
   spare_columns: u8,
   is_saved: Bool,
 ) {
-  path: Path = "./{"a".repeat(max(name_size / 2, 1))}"
-  io.make_folders(path)
-  folder = Folder.open(path)
-  var state = new_app(), ledger = Ledger.open(folder).0
-  var session = ui.Session.new((60 + Int(spare_columns), 24))
-  if is_saved { session.send_keys("s") }
-
-  frame = session.render((edit provider) => with ui.View = edit provider {
-    show(edit state, edit ledger, folder)
-  })
-
-  title = frame.text().lines()[0]
+  var loft = Driver.open("./{"a".repeat(max(name_size / 2, 1))}", (60 + Int(spare_columns), 24))
+  loft.press(if is_saved { "s" } else { "" })
+  title = loft.screen.lines()[0]
   expect title.contains(if is_saved { "(saved)" } else { "(unsaved)" })
   expect title.contains("9.85 m², 7 panels, 13.89 m of cloth")
 }
