@@ -17,6 +17,16 @@ pub const end_key = "\x1b[F"
 pub const page_down = "\x1b[6~"
 pub const shift_tab = "\x1b[Z"
 
+// The keys that select an edge, counting from the foot.
+pub fn select_edge(edge: Size) -> Text { "e".repeat(edge + 1) }
+
+// Selects each edge in turn, and widens its hem from 0.
+pub fn hem_keys(hems: [Size]) -> Text {
+  hems
+    .map(hem => "e3{".".repeat(hem / 100)}2{".".repeat(hem / 10 % 10)}1{".".repeat(hem % 10)}")
+    .join("")
+}
+
 pub data Driver { app: App, ledger: Ledger, folder: Folder, session: ui.Session, screen: Text = "" }
 
 pub fn Driver.open(path: Path, size: (Int, Int) = (80, 24)) -> Driver {

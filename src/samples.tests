@@ -59,6 +59,10 @@ pub fn level_design(take shape: Sail, slide: Distance = 0) -> Design {
   Design { ..bare_design(shape), first_seam: FirstSeam { angle: 0, offset: slide } }
 }
 
+pub fn widths(made: Plan) -> List<Int> { made.panels.map(panel => panel.width()) }
+
+pub fn lengths(made: Plan) -> List<Int> { made.panels.map(panel => panel.length()) }
+
 fn between(edit rng: random.Rng, low: Int, high: Int) -> Int { low + rng.below(high - low + 1) }
 
 fn random_design(edit rng: random.Rng) -> Design {

@@ -79,6 +79,12 @@ pub fn ListedPanel.cuts(self, corner: Vector) -> List<(Vector, Vector)> {
   @lines.filter(line => line.is_cut()).flat_map(line => line.strokes(corner))
 }
 
+pub fn ListedPanel.marks_of(self, name: Str) -> List<(Int, Int)> {
+  @lines
+    .filter(line => line.name == name)
+    .flat_map(line => line.marks.map(mark => (axes.nearest(mark.x), axes.nearest(mark.y))))
+}
+
 // The cloth between two cuts and two levels, with the span of it along each of those levels.
 data Patch { band: Span, bottom: (F64, F64), top: (F64, F64) }
 
