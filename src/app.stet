@@ -22,7 +22,7 @@ pub type App {
   pub readonly selected: Part = :seams,
   pub step: Step = :coarse,
   pub notice: Notice? = none,
-  pub warns_of_list: Bool = false,  // until the first key, whatever the notice is
+  pub is_just_opened: Bool = true,  // until the first key
   pub question: Question? = none,
   pub page: Page? = none,
   past: List<Frozen<Version>> = [],

@@ -120,7 +120,7 @@ test "the starter's least width widens its sliver, and is saved with it" {
   expect widths(app.plan.value) == [100, 828, 910, 910, 910, 910, 910, 428]
 
   (ledger, found) = Ledger.open(Folder.open("."))
-  expect ledger.has_saved(app.plan.design) and found.plan.panels == app.plan.panels
+  expect ledger.status(app.plan.design) == :saved and found.plan.panels == app.plan.panels
   expect panel_warnings_on(screen_of(found.plan)).is_empty()
 }
 

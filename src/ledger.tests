@@ -14,6 +14,18 @@ fn new_folder() -> (Ledger, Folder) {
   (open_jib().0, Folder.open("jib"))
 }
 
+// The design that the next run would show.
+fn reopened() -> Design {
+  (_, found) = open_jib()
+  (found.draft else found.plan).design
+}
+
+fn swung_design() -> Design {
+  var drawn = plain_design()
+  drawn.first_seam.angle = 450
+  drawn
+}
+
 test "a saved design opens again, beside its list" (seed: u32) {
   made = each_plan(seed)
   var (jib, folder) = new_folder()
@@ -47,7 +59,7 @@ test "a starter that was saved before hems opens as saved, and saves the very sa
   io.save("jib/design.json", old_design)
   io.save("jib/panels.txt", old_list)
   var (jib, found) = open_jib()
-  expect found.plan.design == starter_as_laid() and jib.has_saved(starter_as_laid())
+  expect found.plan.design == starter_as_laid() and jib.status(starter_as_laid()) == :saved
 
   jib.save(folder, found.plan)
   expect io.read("jib/panels.txt") == old_list
@@ -62,7 +74,7 @@ test "a sail that was saved before the least width keeps its sliver, and its ver
   io.save("jib/design.json", sliver_design)
   io.save("jib/panels.txt", sliver_list)
   var (jib, found) = open_jib()
-  expect jib.has_saved(found.plan.design) and found.plan.panels[0].width() == 18
+  expect jib.status(found.plan.design) == :saved and found.plan.panels[0].width() == 18
   expect found.plan.design.cloth.least_width == 0 and found.plan.width_warnings().is_empty()
 
   jib.save(folder, found.plan)
@@ -71,11 +83,19 @@ test "a sail that was saved before the least width keeps its sliver, and its ver
 
 test "a draft is kept only while there are unsaved changes" {
   var (jib, folder) = new_folder()
-  jib.keep_draft(folder, plain_design())
+  _ = jib.keep_draft(folder, plain_design())
   expect open_jib().1.draft?.design == some(plain_design())
 
-  jib.keep_draft(folder, Design.starter())
+  _ = jib.keep_draft(folder, Design.starter())
   expect io.list_names("jib").is_empty()
+}
+
+test "another's draft that a save sets aside is reported once, when a draft is next kept" {
+  var (jib, folder) = new_folder()
+  io.save("jib/draft.json", "shopping list")
+  jib.save(folder, Plan.of(plain_design()))
+  expect jib.keep_draft(folder, plain_design()) == "draft-1.json"
+  expect jib.keep_draft(folder, plain_design()) is none
 }
 
 test "a file that's damaged, out of range or not a sail is refused" {
@@ -98,7 +118,7 @@ test "a file that's damaged, out of range or not a sail is refused" {
 test "a power cut during a save loses no work, and leaves no stale list that looks current" {
   var (jib, folder) = new_folder()
   jib.save(folder, starter_plan())
-  jib.keep_draft(folder, plain_design())
+  _ = jib.keep_draft(folder, plain_design())
 
   Disk.power_loss_after = each(0..save_steps)
   jib.save(folder, Plan.of(plain_design())) catch io.Error(_) {}
@@ -107,7 +127,7 @@ test "a power cut during a save loses no work, and leaves no stale list that loo
   (opened, found) = open_jib()
   expect (found.draft else found.plan).design == plain_design()
   if found.plan.design == plain_design() {
-    expected = if opened.has_saved(plain_design()) {
+    expected = if opened.status(plain_design()) == :saved {
       panel_list.text(found.plan)
     } else {
       unfinished_list
@@ -115,18 +135,6 @@ test "a power cut during a save loses no work, and leaves no stale list that loo
 
     expect io.read_text("jib/panels.txt") == expected
   }
-}
-
-// The design that the next run would show.
-fn reopened() -> Design {
-  (_, found) = open_jib()
-  (found.draft else found.plan).design
-}
-
-fn swung_design() -> Design {
-  var drawn = plain_design()
-  drawn.first_seam.angle = 450
-  drawn
 }
 
 // A write that fails may still have replaced its file.
@@ -140,9 +148,9 @@ test "after a save fails at any step, the folder doesn't trust what it last wrot
 
   // She may undo her change before she leaves.
   drawn = each(swung_design(), plain_design())
-  jib.keep_draft(folder, drawn)
+  _ = jib.keep_draft(folder, drawn)
   expect reopened() == drawn
-  if jib.has_saved(drawn) or not jib.is_behind(drawn) {
+  if jib.status(drawn) is not :changed {
     expect open_jib().1.plan.design == drawn
     expect io.read_text("jib/panels.txt") == panel_list.text(Plan.of(drawn))
   }
@@ -151,14 +159,14 @@ test "after a save fails at any step, the folder doesn't trust what it last wrot
 test "a draft that fails at any step doesn't stop the next from being kept" {
   designs = [plain_design(), swung_design(), Design.starter()]
   var (jib, folder) = new_folder()
-  jib.keep_draft(folder, designs[each(0..3)])
+  _ = jib.keep_draft(folder, designs[each(0..3)])
 
   Disk.failing_changes = [each(0..8)]
-  jib.keep_draft(folder, designs[each(0..3)]) catch io.Error(_) {}
+  _ = jib.keep_draft(folder, designs[each(0..3)]) catch io.Error(_) {}
   Disk.failing_changes = []
 
   drawn = designs[each(0..3)]
-  jib.keep_draft(folder, drawn)
+  _ = jib.keep_draft(folder, drawn)
   expect reopened() == drawn
 }
 
@@ -174,11 +182,11 @@ test "an opened sail counts as saved just when its whole list is beside it" (
   cut_short = list.first_bytes(other % list.size)
   for found in [list, panel_list.text(random_plan(other)), copy cut_short, list + "0"] {
     io.save("jib/panels.txt", found)
-    expect open_jib().0.has_saved(made.design) == (found == list)
+    expect open_jib().0.status(made.design) == if found == list { :saved } else { :unlisted }
   }
 
   io.remove("jib/panels.txt")
-  expect not open_jib().0.has_saved(made.design)
+  expect open_jib().0.status(made.design) == :unlisted
 }
 
 test "a save that can't replace the design leaves no list of the changes that are then dropped" {
@@ -215,12 +223,12 @@ test "a design or a list that's a link to another file in the folder is saved th
   name = each("design.json", "panels.txt")
   io.rename("jib/{name}", "jib/second")
   file_details.make_symlink("./second", "jib/{name}")
-  expect open_jib().0.has_saved(plain_design())
+  expect open_jib().0.status(plain_design()) == :saved
 
   before = io.read("jib/second")
   if each(true, false) { io.remove("jib/second") }
   jib.save(folder, Plan.of(swung_design()))
-  expect open_jib().0.has_saved(swung_design()) and io.read("jib/second") != before
+  expect open_jib().0.status(swung_design()) == :saved and io.read("jib/second") != before
 }
 
 test "a file that she's made read-only isn't saved over, and a read-only folder still opens" {
@@ -257,8 +265,8 @@ test "a design that can't be read isn't saved over, and leaves the drawing unsav
   jib.save(folder, Plan.of(plain_design()))
   file_details.chmod("jib/design.json", 0o200)
   expect jib.save(folder, Plan.of(plain_design())) fails io.Error { reason: :denied, .. }
-  expect not jib.has_saved(plain_design())
+  expect jib.status(plain_design()) == :changed
 
   file_details.chmod("jib/design.json", 0o600)
-  expect open_jib().0.has_saved(plain_design())
+  expect open_jib().0.status(plain_design()) == :saved
 }

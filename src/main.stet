@@ -57,7 +57,7 @@ fn finish(edit state: State, folder: Folder, ending: ui.Ending) -> u8 {
   }
 
   drawn = state.app.plan.design
-  state.ledger.keep_draft(folder, drawn) catch e {
+  _ = state.ledger.keep_draft(folder, drawn) catch e {
     Console.print(ledger.to_json(drawn))
     return io.report(1, "loft: can't keep your changes, so the design is printed above: {e}")
   }
@@ -79,7 +79,6 @@ fn main() -> u8 {
 
   (opened, contents) = Ledger.open(folder) catch e { return io.report(1, "loft: {e.message}") }
   var state = State { app: App.new(contents.plan), ledger: opened }
-  state.app.warns_of_list = state.ledger.lacks_list
   if contents.draft is some(draft) { state.app.recover(draft.design) }
 
   ending = run_on_screen(edit state, folder) catch e {

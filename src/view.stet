@@ -4,7 +4,7 @@ import extra/term_ui as ui
 import extra/tui { Key, Run, Style }
 import ./app { App, Notice }
 import ./drawing { selected_style, warning_style }
-import ./ledger { Ledger, Held, Replaced, list_path }
+import ./ledger { Ledger, Held, Replaced, design_file, list_file, list_path }
 import ./folder { Folder }
 import ./parts { Dial, Step }
 import ./pages { Page }
@@ -51,7 +51,7 @@ fn keys_of(dial: Dial, index: Size) -> DialKeys {
 pub fn show(edit state: App, edit ledger: Ledger, folder: Folder) {
   ui.intercept_keys(_ => {
     state.notice = none
-    state.warns_of_list = false
+    state.is_just_opened = false
     false
   })
 
@@ -65,7 +65,7 @@ pub fn show(edit state: App, edit ledger: Ledger, folder: Folder) {
     })
   })
 
-  status_lines(state)
+  status_lines(state, ledger)
   selection_keys(edit state)
   editing_keys(edit state)
   reading_pages(edit state)
@@ -85,7 +85,11 @@ fn saving(edit state: App, edit ledger: Ledger, folder: Folder) {
   if ui.is_pressed(:char('s')) { save(edit state, edit ledger, folder, then_quits: false) }
   if ui.is_pressed(:char('q')) {
     ledger.look(folder)
-    if ledger.is_behind(state.plan.design) { state.question = :save_changes } else { ui.quit() }
+    if ledger.status(state.plan.design) is :changed {
+      state.question = :save_changes
+    } else {
+      ui.quit()
+    }
   }
 
   match copy state.question {
@@ -100,12 +104,12 @@ fn saving(edit state: App, edit ledger: Ledger, folder: Folder) {
 }
 
 fn keep_draft(edit state: App, edit ledger: Ledger, folder: Folder) {
-  ledger.keep_draft(folder, state.plan.design) catch e {
+  set_aside = ledger.keep_draft(folder, state.plan.design) catch e {
     state.notice = Notice { text: "Not saved as a draft: {e}", is_trouble: true }
     return
   }
 
-  if ledger.set_aside.take() is some(name) {
+  if set_aside is some(name) {
     text = "Another draft was put in this folder. It's now {name}."
     state.notice = Notice { text, is_trouble: true }
   }
@@ -116,14 +120,14 @@ fn save(
   edit ledger: Ledger,
   folder: Folder,
   then_quits: Bool,
-  agreed: Held = :nothing,
+  agreed: Held? = none,
 ) {
   state.question = none
   ledger.save(folder, state.plan.value, agreed) catch e {
     match e {
       Replaced(replaced) => {
         state.question = :replace(replaced.found, then_quits)
-        if agreed is not :nothing {
+        if agreed is not none {
           state.notice = Notice { text: "Not saved: it has been changed again.", is_trouble: true }
         }
       }
@@ -157,7 +161,7 @@ fn quit_dialog(edit state: App, edit ledger: Ledger, folder: Folder) {
 fn agrees_to_replace(edit state: App) -> Bool {
   var agrees = false
   ui.dialog("replace", "Replace the saved design?", () => {
-    ui.text("design.json was changed outside this window.")
+    ui.text("{design_file} was changed outside this window.")
     key_hints([("y", "yes, replace it"), ("Esc", "go back")])
     if ui.is_pressed(:escape) or ui.is_pressed(:char('n')) { state.question = none }
     agrees = ui.is_pressed(:char('y'))
@@ -199,7 +203,7 @@ fn title_bar(state: App, ledger: Ledger, folder: Folder) {
   made = state.plan
   area = units.square_meters(made.design.sail.area())
   count = made.panels.size.with_noun("panel", "panels")
-  status = if ledger.has_saved(made.design) { "saved" } else { "unsaved" }
+  status = if ledger.status(made.design) is :saved { "saved" } else { "unsaved" }
   ui.row(gap: 1, padding: (1, 0), style: Style { reverse: true }, () => {
     ui.label("Sail Panel Loft: {folder.path.display()}", width: :fill)
     ui.label("({status})")
@@ -284,13 +288,13 @@ fn table_row(number: Str, length: Str, width: Str, seam: Str) -> Text {
   "{number.pad_start(3)} {length.pad_start(7)} {width.pad_start(6)} {seam.pad_start(11)}"
 }
 
-fn status_lines(state: App) {
+fn status_lines(state: App, ledger: Ledger) {
   if state.notice is some(notice) {
     ui.text(notice.text, style: if notice.is_trouble { warning_style } else { Style {} })
   }
 
-  if state.warns_of_list {
-    ui.text("panels.txt isn't this sail's list. Press s to save a new one.", style: warning_style)
+  if state.is_just_opened and ledger.lacks_list {
+    ui.text("{list_file} isn't this sail's list. Press s to save a new one.", style: warning_style)
   } else if state.notice is none {
     key_hints(main_keys)
   }
