@@ -1,17 +1,12 @@
 // The state of the editor, and what the sailmaker can do to it.
 import ./axes { quarter_turn }
 import ./design { Design }
-import ./ledger { Held }
-import ./pages { Page }
 import ./parts { Dial, Part, Step, parts_of }
 import ./plan { Plan, Refusal }
 import ./sail
 
 // What the last key did, if that needs saying.
 pub data Notice { text: Text, is_trouble: Bool = false }
-
-// `replace` is for a save that found another design in its way.
-pub type Question = save_changes | replace(found: Held, then_quits: Bool)
 
 // A design to go back to, and the part to show when we do.
 data Version { design: Design, selected: Part }
@@ -22,9 +17,6 @@ pub type App {
   pub readonly selected: Part = :seams,
   pub step: Step = :coarse,
   pub notice: Notice? = none,
-  pub is_just_opened: Bool = true,  // until the first key
-  pub question: Question? = none,
-  pub page: Page? = none,
   past: List<Frozen<Version>> = [],
   future: List<Frozen<Version>> = [],
 }

@@ -5,9 +5,9 @@ import extra/term_ui as ui
 import ./app { App }
 import ./design { Design }
 import ./folder { Folder }
-import ./ledger { Ledger }
 import ./plan { Plan }
 import ./view
+import ./window { Window }
 
 pub const up = "\x1b[A"
 pub const down = "\x1b[B"
@@ -27,20 +27,17 @@ pub fn hem_keys(hems: [Size]) -> Text {
     .join("")
 }
 
-pub data Driver { app: App, ledger: Ledger, folder: Folder, session: ui.Session, screen: Text = "" }
+pub data Driver { window: Window, folder: Folder, session: ui.Session, screen: Text = "" }
 
 pub fn Driver.open(path: Path, size: (Int, Int) = (80, 24)) -> Driver {
   io.make_folders(path)
   folder = Folder.open(path)
-  (opened, found) = Ledger.open(folder)
-  Driver { app: App.new(found.plan), ledger: opened, folder, session: ui.Session.new(size) }
+  Driver { window: Window.open(folder), folder, session: ui.Session.new(size) }
 }
 
 pub fn Driver.render(edit self) {
   @screen = @session
-    .render((edit provider) => with ui.View = edit provider {
-      view.show(edit @app, edit @ledger, @folder)
-    })
+    .render((edit provider) => with ui.View = edit provider { view.show(edit @window, @folder) })
     .text()
 }
 
@@ -57,9 +54,9 @@ pub fn Driver.wait(edit self) {
 // Returns the editor and the text on the screen after these keys are typed.
 pub fn typed_into(take drawn: Design, keys: Str, rows: Int = 24) -> (App, Text) {
   var driver = Driver.open(".", (80, rows))
-  driver.app = App.new(Plan.of(drawn))
+  driver.window.app = App.new(Plan.of(drawn))
   driver.press(keys)
-  (driver.app, driver.screen)
+  (driver.window.app, driver.screen)
 }
 
 pub fn plan_after(take drawn: Design, keys: Str) -> Plan { typed_into(drawn, keys).0.plan.value }

@@ -50,7 +50,7 @@ test "whatever happens to the design, the title is true and only a yes replaces 
       :remove_design => io.remove("jib/design.json")
       :wait => {
         loft.wait()
-        is_saved = own == some(loft.app.plan.design) and design_in("design.json") == own
+        is_saved = own == some(loft.window.app.plan.design) and design_in("design.json") == own
         expect loft.screen.contains("(saved)") == is_saved
         expect text_of("design.json") == before and text_of("panels.txt") == list
       }
@@ -58,7 +58,7 @@ test "whatever happens to the design, the title is true and only a yes replaces 
         key = keys[choice % keys.size]
         was_asking = is_asking(loft)
         loft.press(key)
-        drawn = loft.app.plan.design
+        drawn = loft.window.app.plan.design
         has_saved = loft.screen.contains("Saved.") or text_of("design.json") != before
         if is_anothers and not (was_asking and key == "y" and asked_about == before) {
           expect text_of("design.json") == before and text_of("panels.txt") == list
@@ -108,13 +108,13 @@ test "whatever happens to the files, a second keeps her drawing, and no other dr
         loft.wait()
 
         // She'd get her drawing back, unless it's saved and another's draft is on top of it.
-        drawn = loft.app.plan.design
+        drawn = loft.window.app.plan.design
         expect design_in("draft.json") == some(drawn)
           or (design_in("design.json") else Design.starter()) == drawn
       }
     }
 
-    if loft.session.has_quit() { loft.ledger.discard_draft(loft.folder) }
+    if loft.session.has_quit() { loft.window.close(loft.folder, :quit) }
     kept = io.list_names("jib").filter_map(name => text_of(name))
     expect others.all(other => kept.has(other))
     if loft.session.has_quit() { return }

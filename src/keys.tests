@@ -117,6 +117,6 @@ test "no keys break a screen of any size" (choices: List<u8>, columns: u8, rows:
     events = loft.session.active_events()
     loft.session.send_event(events[choice % events.size])
     loft.render()
-    expect parts.parts_of(loft.app.plan.design).has(loft.app.selected)
+    expect parts.parts_of(loft.window.app.plan.design).has(loft.window.app.selected)
   }
 }

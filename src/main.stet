@@ -6,10 +6,10 @@ import io
 import screen_io { ScreenIo }
 import terminal
 import extra/term_ui as ui
-import ./app { App }
-import ./ledger { Ledger }
 import ./folder { Folder }
+import ./ledger
 import ./view
+import ./window { Window }
 
 // Files are changed only through a folder that's held open. Its name may pass to another sail.
 claim never uses files except [
@@ -30,14 +30,12 @@ Options is cli.Cli { folder as "FOLDER" }
 // How long the program has to finish after a signal such as SIGTERM.
 const time_to_stop = 5s
 
-data State { app: App, ledger: Ledger }
-
 // Takes over the terminal, runs the view until it ends, and then puts the terminal back.
-fn run_on_screen(edit state: State, folder: Folder) -> ui.Ending {
+fn run_on_screen(edit window: Window, folder: Folder) -> ui.Ending {
   options = ui.Options { uses_mouse: false, uses_alt: false }
   (ending, received) = terminal.full_screen(time_to_stop, screen => with ScreenIo = screen.io() {
-    ui.run(edit state, options, (edit next, edit provider) => with ui.View = edit provider {
-      view.show(edit next.app, edit next.ledger, folder)
+    ui.run(edit window, options, (edit next, edit provider) => with ui.View = edit provider {
+      view.show(edit next, folder)
     })
   })
 
@@ -46,23 +44,15 @@ fn run_on_screen(edit state: State, folder: Folder) -> ui.Ending {
   ending
 }
 
-// A quit comes after a save or a choice not to save. Any other ending keeps the work as a draft.
-fn finish(edit state: State, folder: Folder, ending: ui.Ending) -> u8 {
-  if ending is :quit {
-    state.ledger.discard_draft(folder) catch e {
-      return io.report(1, "loft: can't remove the draft: {e}")
-    }
+fn finish(edit window: Window, folder: Folder, ending: ui.Ending) -> u8 {
+  window.close(folder, ending) catch e {
+    if ending is :quit { return io.report(1, "loft: can't remove the draft: {e}") }
 
-    return 0
-  }
-
-  drawn = state.app.plan.design
-  _ = state.ledger.keep_draft(folder, drawn) catch e {
-    Console.print(ledger.to_json(drawn))
+    Console.print(ledger.to_json(window.app.plan.design))
     return io.report(1, "loft: can't keep your changes, so the design is printed above: {e}")
   }
 
-  130  // as a shell reports Ctrl-C
+  if ending is :quit { 0 } else { 130 }  // as a shell reports Ctrl-C
 }
 
 fn main() -> u8 {
@@ -77,13 +67,10 @@ fn main() -> u8 {
     return io.report(1, "loft: {e}")
   }
 
-  (opened, contents) = Ledger.open(folder) catch e { return io.report(1, "loft: {e.message}") }
-  var state = State { app: App.new(contents.plan), ledger: opened }
-  if contents.draft is some(draft) { state.app.recover(draft.design) }
-
-  ending = run_on_screen(edit state, folder) catch e {
+  var window = Window.open(folder) catch e { return io.report(1, "loft: {e.message}") }
+  ending = run_on_screen(edit window, folder) catch e {
     return io.report(1, "loft: can't use the terminal: {e}")
   }
 
-  finish(edit state, folder, ending)
+  finish(edit window, folder, ending)
 }

@@ -1,16 +1,16 @@
 // What the screen shows, and what each key does.
-import io
 import extra/term_ui as ui
 import extra/tui { Key, Run, Style }
-import ./app { App, Notice }
+import ./app { App }
 import ./drawing { selected_style, warning_style }
-import ./ledger { Ledger, Held, Replaced, design_file, list_file, list_path }
 import ./folder { Folder }
+import ./ledger { design_file, list_file }
 import ./parts { Dial, Step }
 import ./pages { Page }
 import ./panel_list
 import ./plan { Plan }
 import ./units
+import ./window { Answer, Question, Window }
 
 pub const sidebar_width = 38
 const draft_interval = 1s
@@ -48,162 +48,106 @@ fn keys_of(dial: Dial, index: Size) -> DialKeys {
   if dial is :pocket_width(_) | :hem(_) | :least_width { width_keys } else { dial_keys[index] }
 }
 
-pub fn show(edit state: App, edit ledger: Ledger, folder: Folder) {
+pub fn show(edit window: Window, folder: Folder) {
   ui.intercept_keys(_ => {
-    state.notice = none
-    state.is_just_opened = false
+    window.clear_messages()
     false
   })
 
-  title_bar(state, ledger, folder)
+  title_bar(window, folder)
   ui.row(gap: 1, () => {
-    ui.canvas((edit frame) => drawing.draw(edit frame, state.plan.value, state.selected))
+    made = window.app.plan.value
+    ui.canvas((edit frame) => drawing.draw(edit frame, made, window.app.selected))
     ui.column(width: :fixed(sidebar_width), () => {
-      selected_part(state)
-      warnings(state.plan.value)
-      panel_table(state.plan.value)
+      selected_part(window.app)
+      warnings(made)
+      panel_table(made)
     })
   })
 
-  status_lines(state, ledger)
-  selection_keys(edit state)
-  editing_keys(edit state)
-  reading_pages(edit state)
-  saving(edit state, edit ledger, folder)
+  status_lines(window)
+  selection_keys(edit window.app)
+  editing_keys(edit window.app)
+  window_keys(edit window, folder)
+
+  if window.page is some(page) and page.show() { window.page = none }
+  if window.question is some(question) and ask(question) is some(answer) {
+    window.answer(folder, answer)
+  }
+
+  if ui.every("draft", draft_interval) { window.keep_draft(folder) }
 }
 
-fn reading_pages(edit state: App) {
-  if ui.is_pressed(:char('?')) { state.page = Page.of("Keys", pages.help) }
+fn window_keys(edit window: Window, folder: Folder) {
+  if ui.is_pressed(:char('?')) { window.page = Page.of("Keys", pages.help) }
   if ui.is_pressed(:char('l')) {
-    state.page = Page.of("Panel list", panel_list.text(state.plan.value))
+    window.page = Page.of("Panel list", panel_list.text(window.app.plan.value))
   }
 
-  if state.page is some(page) and page.show() { state.page = none }
+  if ui.is_pressed(:char('s')) { window.save(folder) }
+  if ui.is_pressed(:char('q')) { window.quit_or_ask(folder) }
 }
 
-fn saving(edit state: App, edit ledger: Ledger, folder: Folder) {
-  if ui.is_pressed(:char('s')) { save(edit state, edit ledger, folder, then_quits: false) }
-  if ui.is_pressed(:char('q')) {
-    ledger.look(folder)
-    if ledger.status(state.plan.design) is :changed {
-      state.question = :save_changes
-    } else {
-      ui.quit()
-    }
+// Shows the question, and returns its answer if she has just given one.
+fn ask(question: Question) -> Answer? {
+  var answer: Answer? = none
+  match question {
+    :save_changes => ui.dialog("quit", "Save your changes?", () => {
+      key_hints([("s", "save and quit"), ("n", "don't save"), ("Esc", "go back")])
+      answer = if ui.is_pressed(:char('s')) { :yes } else { pressed_answer() }
+    })
+
+    // `s` isn't a yes here, or pressing it twice would answer the question unread.
+    :replace(_, _) => ui.dialog("replace", "Replace the saved design?", () => {
+      ui.text("{design_file} was changed outside this window.")
+      key_hints([("y", "yes, replace it"), ("Esc", "go back")])
+      answer = pressed_answer()
+    })
   }
 
-  match copy state.question {
-    some(:save_changes) => quit_dialog(edit state, edit ledger, folder)
-    some(:replace(found, then_quits)) => if agrees_to_replace(edit state) {
-      save(edit state, edit ledger, folder, then_quits, agreed: found)
-    }
-    none => {}
-  }
-
-  if ui.every("draft", draft_interval) { keep_draft(edit state, edit ledger, folder) }
+  answer
 }
 
-fn keep_draft(edit state: App, edit ledger: Ledger, folder: Folder) {
-  set_aside = ledger.keep_draft(folder, state.plan.design) catch e {
-    state.notice = Notice { text: "Not saved as a draft: {e}", is_trouble: true }
-    return
-  }
-
-  if set_aside is some(name) {
-    text = "Another draft was put in this folder. It's now {name}."
-    state.notice = Notice { text, is_trouble: true }
-  }
+fn pressed_answer() -> Answer? {
+  if ui.is_pressed(:char('y')) { return :yes }
+  if ui.is_pressed(:char('n')) { return :no }
+  if ui.is_pressed(:escape) { :go_back } else { none }
 }
 
-fn save(
-  edit state: App,
-  edit ledger: Ledger,
-  folder: Folder,
-  then_quits: Bool,
-  agreed: Held? = none,
-) {
-  state.question = none
-  ledger.save(folder, state.plan.value, agreed) catch e {
-    match e {
-      Replaced(replaced) => {
-        state.question = :replace(replaced.found, then_quits)
-        if agreed is not none {
-          state.notice = Notice { text: "Not saved: it has been changed again.", is_trouble: true }
-        }
-      }
-      io.Error(error) => state.notice = Notice { text: "Not saved: {error}", is_trouble: true }
-    }
-
-    return
-  }
-
-  text = match list_path(folder) {
-    some(path) => "Saved. The panel list is in {path.display()}"
-    none => "Saved. This sail's folder has moved, and the panel list is in it."
-  }
-
-  state.notice = Notice { text }
-  if then_quits { ui.quit() }
+fn selection_keys(edit app: App) {
+  if ui.is_pressed(:tab) { app.select_next(1, _ => true) }
+  if ui.is_pressed(:tab, mods: :shift) { app.select_next(-1, _ => true) }
+  if ui.is_pressed(:char('f')) { app.select_next(1, part => part is :seams) }
+  if ui.is_pressed(:char('c')) { app.select_next(1, part => part is :corner(_)) }
+  if ui.is_pressed(:char('e')) { app.select_next(1, part => part is :edge(_)) }
+  if ui.is_pressed(:char('b')) { app.select_next(1, part => part is :batten(_)) }
+  if ui.is_pressed(:char('w')) { app.select_next(1, part => part is :cloth) }
 }
 
-fn quit_dialog(edit state: App, edit ledger: Ledger, folder: Folder) {
-  ui.dialog("quit", "Save your changes?", () => {
-    key_hints([("s", "save and quit"), ("n", "don't save"), ("Esc", "go back")])
-    if ui.is_pressed(:char('n')) { ui.quit() }
-    if ui.is_pressed(:escape) { state.question = none }
-    if ui.is_pressed(:char('s')) or ui.is_pressed(:char('y')) {
-      save(edit state, edit ledger, folder, then_quits: true)
-    }
-  })
-}
-
-// `s` isn't a yes here, or pressing it twice would answer the question unread.
-fn agrees_to_replace(edit state: App) -> Bool {
-  var agrees = false
-  ui.dialog("replace", "Replace the saved design?", () => {
-    ui.text("{design_file} was changed outside this window.")
-    key_hints([("y", "yes, replace it"), ("Esc", "go back")])
-    if ui.is_pressed(:escape) or ui.is_pressed(:char('n')) { state.question = none }
-    agrees = ui.is_pressed(:char('y'))
-  })
-
-  agrees
-}
-
-fn selection_keys(edit state: App) {
-  if ui.is_pressed(:tab) { state.select_next(1, _ => true) }
-  if ui.is_pressed(:tab, mods: :shift) { state.select_next(-1, _ => true) }
-  if ui.is_pressed(:char('f')) { state.select_next(1, part => part is :seams) }
-  if ui.is_pressed(:char('c')) { state.select_next(1, part => part is :corner(_)) }
-  if ui.is_pressed(:char('e')) { state.select_next(1, part => part is :edge(_)) }
-  if ui.is_pressed(:char('b')) { state.select_next(1, part => part is :batten(_)) }
-  if ui.is_pressed(:char('w')) { state.select_next(1, part => part is :cloth) }
-}
-
-fn editing_keys(edit state: App) {
-  for index, dial in state.selected.dials() {
+fn editing_keys(edit app: App) {
+  for index, dial in app.selected.dials() {
     keys = keys_of(dial, index)
-    if ui.is_pressed(keys.down) { state.turn(dial, -1) }
-    if ui.is_pressed(keys.up) { state.turn(dial, 1) }
+    if ui.is_pressed(keys.down) { app.turn(dial, -1) }
+    if ui.is_pressed(keys.up) { app.turn(dial, 1) }
   }
 
-  if ui.is_pressed(:char('a')) { state.add_batten() }
-  if ui.is_pressed(:char('d')) { state.delete_batten() }
-  if ui.is_pressed(:char('t')) { state.toggle_throat() }
-  if ui.is_pressed(:char('p')) { state.lay_seams_parallel() }
-  if ui.is_pressed(:char('x')) { state.lay_seams_square() }
-  if ui.is_pressed(:char('u')) { state.undo() }
-  if ui.is_pressed(:char('r')) { state.redo() }
-  if ui.is_pressed(:char('1')) { state.step = :fine }
-  if ui.is_pressed(:char('2')) { state.step = :medium }
-  if ui.is_pressed(:char('3')) { state.step = :coarse }
+  if ui.is_pressed(:char('a')) { app.add_batten() }
+  if ui.is_pressed(:char('d')) { app.delete_batten() }
+  if ui.is_pressed(:char('t')) { app.toggle_throat() }
+  if ui.is_pressed(:char('p')) { app.lay_seams_parallel() }
+  if ui.is_pressed(:char('x')) { app.lay_seams_square() }
+  if ui.is_pressed(:char('u')) { app.undo() }
+  if ui.is_pressed(:char('r')) { app.redo() }
+  if ui.is_pressed(:char('1')) { app.step = :fine }
+  if ui.is_pressed(:char('2')) { app.step = :medium }
+  if ui.is_pressed(:char('3')) { app.step = :coarse }
 }
 
-fn title_bar(state: App, ledger: Ledger, folder: Folder) {
-  made = state.plan
+fn title_bar(window: Window, folder: Folder) {
+  made = window.app.plan
   area = units.square_meters(made.design.sail.area())
   count = made.panels.size.with_noun("panel", "panels")
-  status = if ledger.status(made.design) is :saved { "saved" } else { "unsaved" }
+  status = if window.status() is :saved { "saved" } else { "unsaved" }
   ui.row(gap: 1, padding: (1, 0), style: Style { reverse: true }, () => {
     ui.label("Sail Panel Loft: {folder.path.display()}", width: :fill)
     ui.label("({status})")
@@ -211,21 +155,21 @@ fn title_bar(state: App, ledger: Ledger, folder: Folder) {
   })
 }
 
-fn selected_part(state: App) {
-  drawn = state.plan.design
-  ui.panel(state.selected.title(drawn), padding: (1, 0), border_style: selected_style, () => {
-    for index, dial in state.selected.dials() {
+fn selected_part(app: App) {
+  drawn = app.plan.design
+  ui.panel(app.selected.title(drawn), padding: (1, 0), border_style: selected_style, () => {
+    for index, dial in app.selected.dials() {
       (name, value) = dial.reading(drawn)
       reading(keys_of(dial, index).label, name, value)
     }
 
-    if state.selected is :seams | :edge(_) {
-      edge = state.reference_edge()
+    if app.selected is :seams | :edge(_) {
+      edge = app.reference_edge()
       angle = units.degrees(drawn.angle_to_cloth(edge))
       reading("p x", "cloth", "{angle} to the {drawn.sail.edge_name(edge)}")
     }
 
-    reading("123", "steps", state.step.name)
+    reading("123", "steps", app.step.name)
   })
 }
 
@@ -288,14 +232,14 @@ fn table_row(number: Str, length: Str, width: Str, seam: Str) -> Text {
   "{number.pad_start(3)} {length.pad_start(7)} {width.pad_start(6)} {seam.pad_start(11)}"
 }
 
-fn status_lines(state: App, ledger: Ledger) {
-  if state.notice is some(notice) {
+fn status_lines(window: Window) {
+  if window.app.notice is some(notice) {
     ui.text(notice.text, style: if notice.is_trouble { warning_style } else { Style {} })
   }
 
-  if state.is_just_opened and ledger.lacks_list {
+  if window.warns_of_list() {
     ui.text("{list_file} isn't this sail's list. Press s to save a new one.", style: warning_style)
-  } else if state.notice is none {
+  } else if window.app.notice is none {
     key_hints(main_keys)
   }
 }
