@@ -5,7 +5,6 @@ import ./battens { Batten }
 import ./cloth { Cloth }
 import ./design { Design }
 import ./driver { Driver, after, design_after, down, left, right, screen_after, shift_tab, up }
-import ./parts
 
 with Fs, Disk, FileInfo, FileControl = FakeDisk.new()
 
@@ -29,6 +28,13 @@ test "an edge can be bowed from a round to a hollow" {
 test "a batten has keys for its tilt and its pocket" {
   batten = design_after("b]]..,{up}").battens[0]
   expect (batten.tilt, batten.pocket_width, batten.height) == (100, 55, 270)
+}
+
+test "no two of a part's dials share their keys" {
+  for part in parts.parts_of(Design.starter()) {
+    pairs = part.dials().map(dial => pair_for(dial))
+    expect pairs.all(pair => pairs.count(other => other == pair) == 1)
+  }
 }
 
 test "narrower cloth makes more panels" {

@@ -46,7 +46,7 @@ pub type Dial =
   | overlap
   | least_width
 
-// Left and Right turn the first of these, and Down and Up turn the second.
+// In the order that the part's box shows them.
 pub fn Part.dials(self) -> List<Dial> {
   match self {
     :seams => [:swing, :slide]

@@ -1,16 +1,14 @@
-// What the screen shows, and what each key does.
+// What the screen shows.
 import extra/term_ui as ui
-import extra/tui { Key, Run, Style }
+import extra/tui { Run, Style }
 import ./app { App }
 import ./drawing { selected_style, warning_style }
 import ./folder { Folder }
-import ./ledger { design_file, list_file }
-import ./parts { Dial, Step }
-import ./pages { Page }
-import ./panel_list
+import ./keys
+import ./ledger { list_file }
 import ./plan { Plan }
 import ./units
-import ./window { Answer, Question, Window }
+import ./window { Window }
 
 pub const sidebar_width = 38
 const draft_interval = 1s
@@ -19,34 +17,6 @@ const draft_interval = 1s
 const max_warnings_shown = 4
 
 const muted = Style { dim: true }
-
-const main_keys = [
-  ("f", "seam"),
-  ("c", "corner"),
-  ("e", "edge"),
-  ("b", "batten"),
-  ("w", "cloth"),
-  ("l", "list"),
-  ("s", "save"),
-  ("q", "quit"),
-  ("?", "help"),
-]
-
-data DialKeys { label: Text, down: Key, up: Key }
-
-// In the order of `Part.dials`.
-const dial_keys: List<DialKeys> = [
-  DialKeys { label: "← →", down: :left, up: :right },
-  DialKeys { label: "↓ ↑", down: :down, up: :up },
-  DialKeys { label: "[ ]", down: :char('['), up: :char(']') },
-]
-
-// These narrow and widen a pocket, a hem or the least width, wherever its dial comes.
-const width_keys = DialKeys { label: ", .", down: :char(','), up: :char('.') }
-
-fn keys_of(dial: Dial, index: Size) -> DialKeys {
-  if dial is :pocket_width(_) | :hem(_) | :least_width { width_keys } else { dial_keys[index] }
-}
 
 pub fn show(edit window: Window, folder: Folder) {
   ui.intercept_keys(_ => {
@@ -66,81 +36,14 @@ pub fn show(edit window: Window, folder: Folder) {
   })
 
   status_lines(window)
-  selection_keys(edit window.app)
-  editing_keys(edit window.app)
-  window_keys(edit window, folder)
+  keys.handle(edit window, folder)
 
   if window.page is some(page) and page.show() { window.page = none }
-  if window.question is some(question) and ask(question) is some(answer) {
+  if window.question is some(question) and question.show() is some(answer) {
     window.answer(folder, answer)
   }
 
   if ui.every("draft", draft_interval) { window.keep_draft(folder) }
-}
-
-fn window_keys(edit window: Window, folder: Folder) {
-  if ui.is_pressed(:char('?')) { window.page = Page.of("Keys", pages.help) }
-  if ui.is_pressed(:char('l')) {
-    window.page = Page.of("Panel list", panel_list.text(window.app.plan.value))
-  }
-
-  if ui.is_pressed(:char('s')) { window.save(folder) }
-  if ui.is_pressed(:char('q')) { window.quit_or_ask(folder) }
-}
-
-// Shows the question, and returns its answer if she has just given one.
-fn ask(question: Question) -> Answer? {
-  var answer: Answer? = none
-  match question {
-    :save_changes => ui.dialog("quit", "Save your changes?", () => {
-      key_hints([("s", "save and quit"), ("n", "don't save"), ("Esc", "go back")])
-      answer = if ui.is_pressed(:char('s')) { :yes } else { pressed_answer() }
-    })
-
-    // `s` isn't a yes here, or pressing it twice would answer the question unread.
-    :replace(_, _) => ui.dialog("replace", "Replace the saved design?", () => {
-      ui.text("{design_file} was changed outside this window.")
-      key_hints([("y", "yes, replace it"), ("Esc", "go back")])
-      answer = pressed_answer()
-    })
-  }
-
-  answer
-}
-
-fn pressed_answer() -> Answer? {
-  if ui.is_pressed(:char('y')) { return :yes }
-  if ui.is_pressed(:char('n')) { return :no }
-  if ui.is_pressed(:escape) { :go_back } else { none }
-}
-
-fn selection_keys(edit app: App) {
-  if ui.is_pressed(:tab) { app.select_next(1, _ => true) }
-  if ui.is_pressed(:tab, mods: :shift) { app.select_next(-1, _ => true) }
-  if ui.is_pressed(:char('f')) { app.select_next(1, part => part is :seams) }
-  if ui.is_pressed(:char('c')) { app.select_next(1, part => part is :corner(_)) }
-  if ui.is_pressed(:char('e')) { app.select_next(1, part => part is :edge(_)) }
-  if ui.is_pressed(:char('b')) { app.select_next(1, part => part is :batten(_)) }
-  if ui.is_pressed(:char('w')) { app.select_next(1, part => part is :cloth) }
-}
-
-fn editing_keys(edit app: App) {
-  for index, dial in app.selected.dials() {
-    keys = keys_of(dial, index)
-    if ui.is_pressed(keys.down) { app.turn(dial, -1) }
-    if ui.is_pressed(keys.up) { app.turn(dial, 1) }
-  }
-
-  if ui.is_pressed(:char('a')) { app.add_batten() }
-  if ui.is_pressed(:char('d')) { app.delete_batten() }
-  if ui.is_pressed(:char('t')) { app.toggle_throat() }
-  if ui.is_pressed(:char('p')) { app.lay_seams_parallel() }
-  if ui.is_pressed(:char('x')) { app.lay_seams_square() }
-  if ui.is_pressed(:char('u')) { app.undo() }
-  if ui.is_pressed(:char('r')) { app.redo() }
-  if ui.is_pressed(:char('1')) { app.step = :fine }
-  if ui.is_pressed(:char('2')) { app.step = :medium }
-  if ui.is_pressed(:char('3')) { app.step = :coarse }
 }
 
 fn title_bar(window: Window, folder: Folder) {
@@ -158,9 +61,9 @@ fn title_bar(window: Window, folder: Folder) {
 fn selected_part(app: App) {
   drawn = app.plan.design
   ui.panel(app.selected.title(drawn), padding: (1, 0), border_style: selected_style, () => {
-    for index, dial in app.selected.dials() {
+    for dial in app.selected.dials() {
       (name, value) = dial.reading(drawn)
-      reading(keys_of(dial, index).label, name, value)
+      reading(keys.pair_for(dial).label, name, value)
     }
 
     if app.selected is :seams | :edge(_) {
@@ -173,9 +76,9 @@ fn selected_part(app: App) {
   })
 }
 
-fn reading(keys: Str, name: Str, value: Str) {
+fn reading(label: Str, name: Str, value: Str) {
   runs: List<Run> = [
-    Run { text: keys.pad_end(5), style: selected_style },
+    Run { text: label.pad_end(5), style: selected_style },
     Run { text: name.pad_end(8), style: muted },
     Run { text: value },
   ]
@@ -240,13 +143,6 @@ fn status_lines(window: Window) {
   if window.warns_of_list() {
     ui.text("{list_file} isn't this sail's list. Press s to save a new one.", style: warning_style)
   } else if window.app.notice is none {
-    key_hints(main_keys)
+    keys.show_hints(keys.main_keys)
   }
-}
-
-fn key_hints(hints: [(Str, Str)]) {
-  ui.styled_text(hints.flat_map(((key, meaning)) => {
-    runs: List<Run> = [Run { text: key, style: selected_style }, Run { text: " {meaning}  " }]
-    runs
-  }))
 }

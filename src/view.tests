@@ -9,6 +9,8 @@ import ./driver {
 import ./model { model_pocket_warnings, model_seams_crossed }
 import ./samples { each_plan, level_design, plain_design, triangle }
 import ./sewing { read_panels }
+import ./panel_list
+import ./pages
 
 with Fs, Disk, FileInfo, FileControl = FakeDisk.new()
 

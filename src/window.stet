@@ -5,11 +5,7 @@ import ./app { App, Notice }
 import ./folder { Folder }
 import ./ledger { Held, Ledger, Replaced, Status }
 import ./pages { Page }
-
-// `replace` is for a save that found another design in its way.
-pub type Question = save_changes | replace(found: Held, then_quits: Bool)
-
-pub type Answer = yes | no | go_back
+import ./questions { Answer, Question }
 
 pub type Window {
   pub app: App,
