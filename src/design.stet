@@ -42,13 +42,7 @@ pub fn Design.cloth_axes(self) -> Axes {
 }
 
 // The cuts around the sail and its hems, along and across the cloth.
-pub fn Design.cuts(self) -> List<Line> {
-  if @sail.has_hems() {
-    CutLine.around(@sail).lines(@cloth_axes())
-  } else {
-    @sail.edges(@cloth_axes())
-  }
-}
+pub fn Design.cuts(self) -> List<Line> { CutLine.around(@sail).lines(@cloth_axes()) }
 
 // The edges that have a hem, as they were drawn. They're measured as the cuts are.
 pub fn Design.folds(self) -> List<Line> {

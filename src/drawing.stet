@@ -22,8 +22,8 @@ const dash_spacing = 10.0
 // Maps the floor to the dots of a frame.
 data Camera { target: Vector, center: Vector, scale: F64 }
 
-fn Camera.fit(shape: Sail, frame: Frame) -> Camera {
-  outline = geometry.joined(CutLine.around(shape).lines(Axes.floor()))
+fn Camera.fit(cut_line: CutLine, frame: Frame) -> Camera {
+  outline = geometry.joined(cut_line.lines(Axes.floor()))
   (xs, ys) = (geometry.reach(outline), geometry.height(outline))
 
   // Rounding the bounds outward keeps the picture still while a corner moves a little.
@@ -89,14 +89,14 @@ fn Picture.paint(self, edit frame: Frame) {
 
 pub fn draw(edit frame: Frame, made: Plan, selected: Part) {
   var picture = Picture {
-    camera: Camera.fit(made.design.sail, frame),
+    camera: Camera.fit(made.cut_line, frame),
     grid: Dots.new(frame.columns, frame.rows),
   }
 
   draw_seams(edit picture, made)
   if selected is :seams { draw_first_seam(edit picture, made) }
   number_panels(edit picture, made)
-  draw_outline(edit picture, made.design.sail, selected)
+  draw_outline(edit picture, made, selected)
 
   // These come last, so that nothing can hide a crossing's mark.
   draw_pockets(edit picture, made, selected)
@@ -142,8 +142,9 @@ fn number_panels(edit picture: Picture, made: Plan) {
   }
 }
 
-fn draw_outline(edit picture: Picture, shape: Sail, selected: Part) {
-  if shape.has_hems() { picture.line(CutLine.around(shape).places(), cut_style) }
+fn draw_outline(edit picture: Picture, made: Plan, selected: Part) {
+  shape = made.design.sail
+  if shape.has_hems() { picture.line(made.cut_line.places(), cut_style) }
   for edge in 0..shape.corners.size { draw_edge(edit picture, shape, edge, Style {}) }
   if selected is :edge(edge) { draw_edge(edit picture, shape, edge, selected_style) }
   if selected is :corner(corner) {

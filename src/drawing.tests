@@ -81,7 +81,7 @@ test "there's an X at every crossing and nowhere else, whatever is selected" (
   made = each_plan(seed)
   choices = parts.parts_of(made.design)
   frame = frame_of(made, (256 - Int(columns), 64 - Int(rows) / 4), choices[seed % choices.size])
-  camera = Camera.fit(made.design.sail, frame)
+  camera = Camera.fit(made.cut_line, frame)
   var crossings = List<Vector>()
   for pocket in made.pockets {
     for panel in made.panels[1..] {
@@ -108,7 +108,7 @@ fn expect_line(cells: [Cell], from: Vector, to: Vector) {
 test "every pocket and every seam is drawn" (seed: u32) {
   made = each_plan(seed)
   frame = frame_of(made, (80, 40), :cloth)
-  (camera, cells) = (Camera.fit(made.design.sail, frame), inked_cells(frame))
+  (camera, cells) = (Camera.fit(made.cut_line, frame), inked_cells(frame))
   for (from, to) in made.pockets.flat_map(pocket => sides_of(pocket)) {
     expect_line(cells, camera.dot_on_cloth(made, from), camera.dot_on_cloth(made, to))
   }
@@ -138,7 +138,7 @@ test "the selected first seam is drawn where it ends up, and not at all if it's 
   expect line.is_empty() == (level is none)
 
   y = level else return
-  (_, row) = dots.cell_of(Camera.fit(drawn.sail, frame).dot(Vector { x: 0, y }))
+  (_, row) = dots.cell_of(Camera.fit(made.cut_line, frame).dot(Vector { x: 0, y }))
   expect line.all(cell => cell.row == row)
 }
 
@@ -146,7 +146,7 @@ test "a pocket is red only if it crosses a seam" {
   slats = [Batten { height: 500, length: 600 }, Batten { height: 200, length: 300 }]
   made = Plan.of(Design { ..plain_design(), battens: slats })
   frame = frame_of(made, (80, 40), :cloth)
-  camera = Camera.fit(made.design.sail, frame)
+  camera = Camera.fit(made.cut_line, frame)
   colors = made.pockets.filter_map(pocket => {
     tip = camera.dot_on_cloth(made, sides_of(pocket)[1].0)
     inked_cells(frame).first_where(cell => cell.is_near(tip, 0))?.style.color
@@ -158,7 +158,7 @@ test "a pocket is red only if it crosses a seam" {
 test "all of the cut line is in the picture" (seed: u32) {
   made = hemmed_plan(seed)
   frame = frame_of(made, (40, 20), :cloth)
-  (camera, cells) = (Camera.fit(made.design.sail, frame), inked_cells(frame))
+  (camera, cells) = (Camera.fit(made.cut_line, frame), inked_cells(frame))
   baseline = made.design.cloth_axes()
   for side in geometry.joined(made.cuts) {
     expect_line(cells, camera.dot(baseline.place(side.from)), camera.dot(baseline.place(side.to)))

@@ -99,6 +99,12 @@ pub fn CutLine.places(self) -> List<Vector> { @cuts.join([]) + @cuts[0][..1] }
 
 // The cuts in order, as measured from these axes. Each has its edge's name, or its corner's.
 pub fn CutLine.lines(self, baseline: Axes) -> List<Line> {
+  // Tracing would give the same, and a test says so. But a proof can't follow its floats, and it's
+  // proved that a sail with no hems is cut on its own outline.
+  if @shape.has_hems() { @traced(baseline) } else { @shape.edges(baseline) }
+}
+
+fn CutLine.traced(self, baseline: Axes) -> List<Line> {
   var lines = List<Line>()
   for edge, cut in @cuts {
     points = cut.map(place => baseline.measure(place))

@@ -45,7 +45,7 @@ test "a hem of 0 ends at the corner itself" {
 
 test "with no hems, the cut line is the sail's own outline" (seed: u32) {
   drawn = random_plan(seed).design
-  expect CutLine.around(drawn.sail).lines(drawn.cloth_axes())
+  expect CutLine.around(drawn.sail).traced(drawn.cloth_axes())
     == drawn.sail.edges(drawn.cloth_axes())
 }
 

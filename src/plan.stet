@@ -11,12 +11,14 @@ import ./pieces
 
 pub type Plan {
   pub readonly design: Design,
+  pub readonly cut_line: CutLine,
   // These three are measured from the design's cloth axes.
   pub readonly cuts: List<Line>,  // along each edge's hem, and across the corners between them
   pub readonly panels: List<Panel>,
   pub readonly pockets: List<Pocket>,
 }
   // The panels are cut from the design's own cut line. With no hems, that's the sail's outline.
+  claim identical(@cut_line, CutLine.around(@design.sail))
   claim @cuts == @design.cuts()
   claim if every corner in @design.sail.corners { corner.hem == 0 } {
     @cuts == @design.sail.edges(@design.cloth_axes())
@@ -83,9 +85,11 @@ pub fn Plan.of(take drawn: Design) -> Plan {
       or any batten in (old drawn).battens { (old drawn).pocket_on_cloth(batten) is none })
 
   if drawn.sail.flaw() is some(flaw) { fail Refusal { reason: flaw.message } }
-  if CutLine.around(drawn.sail).flaw() is some(flaw) { fail Refusal { reason: flaw.message } }
 
-  cuts = drawn.cuts()
+  cut_line = CutLine.around(drawn.sail)
+  if cut_line.flaw() is some(flaw) { fail Refusal { reason: flaw.message } }
+
+  cuts = cut_line.lines(drawn.cloth_axes())
   all = panels.cut(cuts, drawn.cloth, drawn.first_seam.offset)
   prove every point: Point {
     if geometry.is_within(geometry.joined(cuts), point) {
@@ -102,7 +106,7 @@ pub fn Plan.of(take drawn: Design) -> Plan {
     pockets.push(Pocket.on(all, corners))
   }
 
-  Plan { design: drawn, cuts, panels: all, pockets }
+  Plan { design: drawn, cut_line, cuts, panels: all, pockets }
 }
 
 // The length of cloth that the panels take if they're cut end to end.
