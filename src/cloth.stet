@@ -121,7 +121,11 @@ pub fn Cloth.panel_strips(self, sail: Span, first_seam: Int) -> List<Span> {
     strip.high - strip.low >= min(laid[i].high - laid[i].low, @least_width)
   }
 
-  var strips = @strips(sail, first_seam)
+  @widened(@strips(sail, first_seam))
+}
+
+// Holds each end of the strips, as they're first laid, to the least width.
+pub fn Cloth.widened(self, take strips: List<Span>) -> List<Span> {
   @widen_end(edit strips, :below)
   @widen_end(edit strips, :above)
   strips

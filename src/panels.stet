@@ -13,6 +13,7 @@ pub fn Seam.length(self) -> Int { @stretches.sum(stretch => stretch.length()) }
 // All of the sail that lies in one strip of cloth.
 pub data Panel {
   strip: Span,
+  as_laid: Span,     // the strip before the least width moved or dropped a seam
   reach: Span,       // along the cloth
   cuts: List<Line>,  // its share of each of the sail's cuts, which may be nothing
   lower: Seam?,
@@ -65,11 +66,18 @@ pub fn cut(cuts: [Line], roll: Cloth, first_seam: Int) -> List<Panel> {
     == roll.panel_strips(geometry.height(geometry.joined(cuts)), first_seam)
 
   outline = geometry.joined(cuts)
-  strips = roll.panel_strips(geometry.height(outline), first_seam)
+  laid = roll.strips(geometry.height(outline), first_seam)
+  strips = roll.widened(laid)
+  prove strips == roll.panel_strips(geometry.height(outline), first_seam)
+
   all = List.filled_by(strips.size, i => {
     shares = cuts.map(line => share_of(line, strips[i]))
+
+    // Only the last seam can be dropped, so only the last panel can be two strips.
+    last_laid = if i + 1 < strips.size { i } else { laid.size - 1 }
     Panel {
       strip: strips[i],
+      as_laid: Span { low: laid[i].low, high: laid[last_laid].high },
       reach: geometry.reach(geometry.joined(shares)),
       cuts: shares,
       lower: if i > 0 { seam_between(strips[i - 1], strips[i], outline) } else { none },

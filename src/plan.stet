@@ -4,7 +4,7 @@ import ./battens { Pocket }
 import ./cloth
 import ./coverage
 import ./design { Design }
-import ./geometry { Line, Point, Span }
+import ./geometry { Line, Point }
 import ./hems { CutLine }
 import ./panels { Panel }
 import ./pieces
@@ -138,31 +138,24 @@ pub fn Plan.pocket_warnings(self) -> List<Text> {
   lines
 }
 
-// The strips as they're first laid, before the least width moves or drops a seam.
-fn Plan.laid_strips(self) -> List<Span> {
-  @design.cloth.strips(geometry.height(geometry.joined(@cuts)), @design.first_seam.offset)
-}
-
 // Where the first seam ends up, across the cloth, or none if the least width dropped it.
 pub fn Plan.first_seam_level(self) -> Int? {
-  offset = @design.first_seam.offset
-  below = @laid_strips()[1..].find_where(strip => strip.low == offset) else return offset
-  @panels.get(below + 1)?.strip.low
+  (offset, overlap) = (@design.first_seam.offset, @design.cloth.overlap)
+
+  // It began a panel, unless it's off the sail or that panel was joined to the one below.
+  panel = @panels.first_where(panel => panel.as_laid.low <= offset < panel.as_laid.high - overlap)
+    else return offset
+  if panel.as_laid.low == offset { panel.strip.low } else { none }
 }
 
 // A line for each panel that the sail wouldn't need without its hems. That's judged as they're
 // first laid, since a moved seam can give such a panel some of the sail.
 pub fn Plan.hem_warnings(self) -> List<Text> {
   finished = geometry.height(@design.sail.outline(@design.cloth_axes()))
-  laid = @laid_strips()
-  are_spare = List.filled_by(laid.size, index => cloth.is_spare(laid, index, finished))
+  laid = @panels.map(panel => panel.as_laid)
   var lines = List<Text>()
-  for index in 0..@panels.size {
-    // Only the last panel can be a joined one.
-    end = if index + 1 == @panels.size { laid.size } else { index + 1 }
-    if are_spare[index..end].all(is_spare => is_spare) {
-      lines.push("Panel {index + 1} is only for a hem")
-    }
+  for index in 0..laid.size {
+    if cloth.is_spare(laid, index, finished) { lines.push("Panel {index + 1} is only for a hem") }
   }
 
   lines

@@ -124,6 +124,26 @@ test "a least width gives the model's widths, and its panels for a hem" (seed: u
   expect as_model(made) == model_widened(as_model(laid), made.design.cloth)
 }
 
+test "the first seam ends up where the least width puts it" (seed: u32, choice: u8, beyond: Bool) {
+  var drawn = widened_plan(seed).design
+  laid = Plan.of(with_least_width(drawn, 0)).panels
+
+  // This is the same layout, with another of its seams as the first, or one that's off the sail.
+  step = if beyond { laid.size } else { choice % laid.size }
+  if laid.size > 1 {
+    drawn.first_seam.offset = laid[1].strip.low + (step - 1) * drawn.cloth.pitch()
+  }
+
+  made = Plan.of(drawn)
+  level: Int? = if not (1 <= step < laid.size) {
+    Int(drawn.first_seam.offset)
+  } else {
+    made.panels.get(step)?.strip.low
+  }
+
+  expect made.first_seam_level() == level
+}
+
 test "a joined panel is only for a hem if both of its strips were" {
   // The cut line is 940 high, so the strips are 30, 910 and 30 wide until the last two are joined.
   (top, is_for_hem) = each((10, true), (500, false))
