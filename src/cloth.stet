@@ -19,39 +19,34 @@ pub spec fn Cloth.is_in_step(self, first_seam: Int, y: Int) -> Bool {
   (y - first_seam).floor_mod(@width - @overlap) == 0
 }
 
+// Nothing of the band is left bare, even between one millimeter and the next.
+pub spec fn cover(strips: [Span], band: Span) -> Bool {
+  every y in band.low..band.high {
+    any strip in strips { strip.low <= y and y + 1 <= strip.high }
+  }
+}
+
 // Covers the band `sail` with strips, from the bottom up. Each strip but the first begins at a
 // seam, and the strip before it carries on past that seam by the overlap. The seams are in step
 // with the line at `first_seam`, which may be off the sail.
 pub fn Cloth.strips(self, sail: Span, first_seam: Int) -> List<Span> {
   require sail.low < sail.high
 
-  // No strip is wider than the cloth.
+  // Steps: The strips fit on the cloth, and cover just the sail.
   claim every strip in result { 0 < strip.high - strip.low <= @width }
-
-  // Nothing is left bare, even between one millimeter and the next.
-  claim every y in sail.low..=sail.high {
-    any strip in result { strip.low <= y <= strip.high }
-  }
-
-  claim every y in sail.low..sail.high {
-    any strip in result { strip.low <= y and y + 1 <= strip.high }
-  }
-
+  claim cover(result, sail)
   claim result.size > 0 and result[0].low == sail.low and result[result.size - 1].high == sail.high
 
-  // Neighbors share exactly the overlap, and the seams follow at the width less the overlap.
+  // Steps: Neighbors share exactly the overlap, and the seams follow in step with the first.
   claim every i in 1..result.size { result[i - 1].high - result[i].low == @overlap }
+  claim every i in 1..result.size { @is_in_step(first_seam, result[i].low) }
   claim every i in 2..result.size { result[i].low - result[i - 1].low == @width - @overlap }
   claim result.size == 1
     or result[result.size - 1].low - result[1].low == (result.size - 2) * (@width - @overlap)
 
-  // It takes at least this many strips to span the sail.
+  // Steps: It takes at least this many strips to span the sail, and a tip gets one of its own only
+  // if it doesn't fit in the overlap.
   claim sail.high - sail.low <= result.size * (@width - @overlap) + @overlap
-
-  // Every seam is in step with the first.
-  claim every i in 1..result.size { @is_in_step(first_seam, result[i].low) }
-
-  // A tip gets a strip of its own only if it doesn't fit in the overlap.
   claim every i in 1..result.size { result[i - 1].high < result[i].high }
   claim every i in 1..result.size { result[i - 1].low < result[i].low }
 
@@ -83,43 +78,35 @@ pub fn Cloth.strips(self, sail: Span, first_seam: Int) -> List<Span> {
 pub fn Cloth.panel_strips(self, sail: Span, first_seam: Int) -> List<Span> {
   require sail.low < sail.high
 
-  // They still fit on the cloth, lap by just the overlap, and leave nothing bare.
-  claim every strip in result { 0 < strip.high - strip.low <= @width }
-  claim every i in 1..result.size { result[i - 1].high - result[i].low == @overlap }
-  claim result.size > 0 and result[0].low == sail.low and result[result.size - 1].high == sail.high
-  claim every y in sail.low..=sail.high {
-    any strip in result { strip.low <= y <= strip.high }
-  }
-
-  claim every y in sail.low..sail.high {
-    any strip in result { strip.low <= y and y + 1 <= strip.high }
-  }
-
-  // It still takes at least this many strips to span the sail.
-  claim sail.high - sail.low <= result.size * (@width - @overlap) + @overlap
-
-  // Nothing changes unless a strip is too narrow.
   spec laid = @strips(sail, first_seam)
-  claim if every strip in laid { strip.high - strip.low >= @least_width } { result == laid }
+  spec last = result.size - 1
 
-  // Only the last seam can be dropped, and a seam only moves to give an end just the least width.
+  // Rule: Only the last seam can be dropped, and a seam only moves to give an end just the least
+  // width. No strip is left too narrow that wasn't before.
   claim laid.size - 1 <= result.size <= laid.size
   claim every i in 1..result.size { result[i].low == laid[i].low or @is_set_in(result, i) }
+  claim every i, strip in result {
+    strip.high - strip.low >= min(laid[i].high - laid[i].low, @least_width)
+  }
+
+  // Rule: A narrow end that's left can neither take enough from its neighbor nor be joined to it.
+  claim last == 0 or @is_settled(result[last], result[last - 1])
+  claim last == 0 or result[0].high - result[0].low >= @least_width or @is_settled(laid[0], laid[1])
+
+  // Steps: What the rules of a Plan need of `strips` is still so, and nothing changes unless a
+  // strip is too narrow.
+  claim every strip in result { 0 < strip.high - strip.low <= @width }
+  claim cover(result, sail)
+  claim result.size > 0 and result[0].low == sail.low and result[result.size - 1].high == sail.high
+  claim every i in 1..result.size { result[i - 1].high - result[i].low == @overlap }
   claim every i in 2..result.size {
     @is_set_in(result, i - 1)
       or @is_set_in(result, i)
       or result[i].low - result[i - 1].low == @width - @overlap
   }
 
-  // A narrow end that's left can neither take enough from its neighbor nor be joined to it.
-  spec last = result.size - 1
-  claim last == 0 or @is_settled(result[last], result[last - 1])
-  claim last == 0 or result[0].high - result[0].low >= @least_width or @is_settled(laid[0], laid[1])
-
-  // No strip is left too narrow that wasn't before.
-  claim every i, strip in result {
-    strip.high - strip.low >= min(laid[i].high - laid[i].low, @least_width)
-  }
+  claim sail.high - sail.low <= result.size * (@width - @overlap) + @overlap
+  claim if every strip in laid { strip.high - strip.low >= @least_width } { result == laid }
 
   @widened(@strips(sail, first_seam))
 }
@@ -181,11 +168,11 @@ pub fn is_spare(strips: [Span], index: Size, sail: Span) -> Bool {
 pub fn Cloth.first_seam_from(self, sail: Span, side: Side) -> Int {
   require sail.low < sail.high
 
-  // The strip on that side is a full width, unless the whole sail is narrower.
+  // Steps: The strip on that side is a full width, unless the whole sail is narrower.
   spec laid = @strips(sail, result)
   claim laid[if side is :below { 0 } else { laid.size - 1 }].length() == min(@width, sail.length())
 
-  // No other place gives fewer strips.
+  // Step: No other place gives fewer strips.
   claim every other: Distance { laid.size <= @strips(sail, other).size } by {
     // With one strip fewer, even full widths wouldn't span the sail.
     prove laid.size == 1 or (laid.size - 1) * (@width - @overlap) + @overlap < sail.high - sail.low

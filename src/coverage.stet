@@ -1,8 +1,18 @@
-// The proof that every point of the sail is on a panel. Some panel's strip has the point's row.
-// That panel has a cut along the side to the point's left, and one along the side to its right, and
-// it's long enough for both.
+// The proof of rule 2, that every point of the sail is on a panel. Some panel's strip has the
+// point's row. That panel has a cut along the side to the point's left, and one along the side to
+// its right, and it's long enough for both.
+import ./cloth
 import ./geometry { Line, Point, Segment, Span }
 import ./panels { Panel, has_sail_in, is_cut_from, leave_no_gap }
+
+// The panels cover whatever their strips do.
+pub proof fn strips_leave_no_gap(all: [Panel], strips: [Span], outline: [Segment], band: Span) {
+  require all.size == strips.size, every i, strip in strips { all[i].strip == strip }
+  require every side in outline { band.has(side.from.y) and band.has(side.to.y) }
+  require band.low < band.high, cloth.cover(strips, band)
+
+  claim leave_no_gap(all, outline)
+}
 
 pub proof fn point_is_on_a_panel(all: [Panel], cuts: [Line], point: Point) {
   require leave_no_gap(all, cuts.flat_map(line => line.segments))

@@ -85,7 +85,7 @@ pub fn Design.angle_to_cloth(self, edge: Size) -> Int {
 
 // Swings the seams to this angle from an edge. They point aft, so that panel 1 is the lowest.
 pub fn Design.align_seams(edit self, edge: Size, angle: Int) {
-  // She may have slid them to clear her pockets.
+  // Rule: The slide stays, since she may have set it to clear her pockets.
   claim @first_seam.offset == old @first_seam.offset
 
   line = axes.angle_of(@sail.chord(edge)) + angle
@@ -95,14 +95,14 @@ pub fn Design.align_seams(edit self, edge: Size, angle: Int) {
 // Swings the seams parallel to an edge, and slides them so that the cloth starts with a full width
 // on that edge's side of the cut line.
 pub fn Design.lay_cloth_along(edit self, edge: Size) {
-  // No other slide at that swing takes fewer strips.
+  // Rule 7: No other slide at that swing takes fewer strips, even if the least width would join
+  // some.
   claim every other: Distance {
     if @cloth.strips(@band(), other) returns strips {
       @cloth.strips(@band(), @first_seam.offset).size <= strips.size
     }
   }
 
-  // Nor does one whose panels the least width would join.
   claim every other: Distance {
     if @cloth.panel_strips(@band(), other) returns strips {
       @cloth.panel_strips(@band(), @first_seam.offset).size <= strips.size

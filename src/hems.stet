@@ -18,6 +18,8 @@ pub type CutLine {
 }
 
 pub fn CutLine.around(shape: Sail) -> CutLine {
+  claim result.shape == shape
+
   cuts = List.filled_by(shape.corners.size, edge => whole_cut(shape, edge))
   var line = CutLine { shape, cuts }
   for edge in 0..shape.corners.size {
@@ -99,6 +101,8 @@ pub fn CutLine.places(self) -> List<Vector> { @cuts.join([]) + @cuts[0][..1] }
 
 // The cuts in order, as measured from these axes. Each has its edge's name, or its corner's.
 pub fn CutLine.lines(self, baseline: Axes) -> List<Line> {
+  claim @shape.has_hems() or result == @shape.edges(baseline)
+
   // Tracing would give the same, and a test says so. But a proof can't follow its floats, and it's
   // proved that a sail with no hems is cut on its own outline.
   if @shape.has_hems() { @traced(baseline) } else { @shape.edges(baseline) }

@@ -11,7 +11,8 @@ import ./ledger
 import ./view
 import ./window { Window }
 
-// Files are changed only through a folder that's held open. Its name may pass to another sail.
+// Rule 6: Files are changed only through a folder that's held open, since its name may pass to
+// another sail.
 claim never uses files except [
   files.read,
   io.make_folders,

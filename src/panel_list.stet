@@ -116,7 +116,7 @@ fn sides_on(panel: Panel, corners: [Point]) -> List<Segment> {
 
 // `below` is the index of the lower of the seam's two panels.
 fn seam_lines(made: Plan, panel: Panel, side: Str, seam: Seam, below: Size) -> List<Text> {
-  // The seam has one line, and then there's one for each pocket that crosses it.
+  // Rule 4: The seam has one line, and then there's one for each pocket that crosses it.
   claim result.size == 1 + made.pockets.count(pocket => pocket.crossings.has(below))
 
   name = seam_name(below)
@@ -158,7 +158,8 @@ fn mark_rows(panel: Panel, name: Str, segments: [Segment]) -> List<Text> {
 }
 
 fn mark_row(panel: Panel, name: Str, point: Point) -> Text {
-  proved require panel.has(point)  // No mark in the list is off its panel.
+  // Rule: No mark in the list is off its panel.
+  proved require panel.has(point)
 
   table_row(name, "{panel.along(point.x)}", "{panel.across(point.y)}")
 }

@@ -1,6 +1,7 @@
 // Cuts a sail's outline into panels. The outline is measured along and across the cloth. It's the
 // cut line, so here the sail includes its hems, and has a cut along each edge or across a corner.
 import ./cloth { Cloth }
+import ./coverage
 import ./geometry { Line, Point, Segment, Span }
 
 // Where two panels lap. `overlap` is the band that both cover. The seam's line is the bottom of
@@ -23,7 +24,11 @@ pub data Panel {
 pub fn Panel.length(self) -> Int { @reach.length() }
 
 // This includes both overlaps.
-pub fn Panel.width(self) -> Int { @strip.length() }
+pub fn Panel.width(self) -> Int {
+  claim result == @strip.high - @strip.low
+
+  @strip.length()
+}
 
 // The point is on the oblong of cloth that the panel is cut from.
 pub spec fn Panel.has(self, point: Point) -> Bool {
@@ -45,17 +50,10 @@ pub fn Panel.across(self, y: Int) -> Int {
 
 // The panels from the bottom up. The cuts have to make a closed, counterclockwise outline.
 pub fn cut(cuts: [Line], roll: Cloth, first_seam: Int) -> List<Panel> {
-  // No panel is wider than the cloth, and no cut strays off it.
+  // Steps toward the rules of a Plan, which holds these panels.
   claim every panel in result { 0 < panel.strip.high - panel.strip.low <= roll.width }
   claim every panel in result {
     every line in panel.cuts { stays_in(line, panel.strip) }
-  }
-
-  // Every point that's level with some of the outline is in a panel's strip.
-  claim every side in geometry.joined(cuts) {
-    every y in min(side.from.y, side.to.y)..=max(side.from.y, side.to.y) {
-      any panel in result { panel.strip.low <= y <= panel.strip.high }
-    }
   }
 
   claim leave_no_gap(result, geometry.joined(cuts))
@@ -89,36 +87,20 @@ pub fn cut(cuts: [Line], roll: Cloth, first_seam: Int) -> List<Panel> {
     }
   })
 
-  proof strips_leave_no_gap(all, strips, outline, geometry.height(outline))
+  proof coverage.strips_leave_no_gap(all, strips, outline, geometry.height(outline))
   all
 }
 
-// The panels cover whatever their strips do.
-proof fn strips_leave_no_gap(all: [Panel], strips: [Span], outline: [Segment], band: Span) {
-  require all.size == strips.size, every i, strip in strips { all[i].strip == strip }
-  require every side in outline { band.has(side.from.y) and band.has(side.to.y) }
-  require every y in band.low..=band.high {
-    any strip in strips { strip.low <= y <= strip.high }
-  }
-
-  require every y in band.low..band.high {
-    any strip in strips { strip.low <= y and y + 1 <= strip.high }
-  }
-
-  claim leave_no_gap(all, outline)
-  claim every side in outline {
-    every y in min(side.from.y, side.to.y)..=max(side.from.y, side.to.y) {
-      any panel in all { panel.strip.low <= y <= panel.strip.high }
-    }
-  }
-}
-
-// Each millimeter that the outline rises or falls is all in one panel's strip.
+// Every level that the outline reaches is in a panel's strip, even that of a level side. So is all
+// of each millimeter that it rises or falls.
 pub spec fn leave_no_gap(all: [Panel], outline: [Segment]) -> Bool {
   every side in outline {
-    every row in min(side.from.y, side.to.y)..max(side.from.y, side.to.y) {
-      any panel in all { panel.strip.low <= row < panel.strip.high }
-    }
+    (every y in min(side.from.y, side.to.y)..=max(side.from.y, side.to.y) {
+      any panel in all { panel.strip.low <= y <= panel.strip.high }
+    })
+      and every row in min(side.from.y, side.to.y)..max(side.from.y, side.to.y) {
+        any panel in all { panel.strip.low <= row < panel.strip.high }
+      }
   }
 }
 

@@ -1,5 +1,8 @@
-// A design with its panels and pockets worked out. The screen and the saved list both show a Plan,
-// so its claims are the program's rules.
+// A design with its panels and pockets worked out. The screen and the saved list both show a Plan.
+//
+// In every module, a claim that's under a comment beginning "Rule" is one that the sailmaker relies
+// on, and README.md lists it. A number is its rule's in NOTES.md. Any other claim is a step in the
+// proof of those.
 import ./battens { Pocket }
 import ./cloth
 import ./coverage
@@ -17,54 +20,27 @@ pub type Plan {
   pub readonly panels: List<Panel>,
   pub readonly pockets: List<Pocket>,
 }
-  // The panels are cut from the design's own cut line. With no hems, that's the sail's outline.
-  claim identical(@cut_line, CutLine.around(@design.sail))
-  claim @cuts == @design.cuts()
-  claim if every corner in @design.sail.corners { corner.hem == 0 } {
-    @cuts == @design.sail.edges(@design.cloth_axes())
+  // Rule 1: No panel, with its overlaps and hems, is wider than the cloth, and no cut strays off
+  // it.
+  claim every panel in @panels {
+    0 < panel.strip.high - panel.strip.low <= @design.cloth.width
   }
-
-  // No panel, with its overlaps and hems, is wider than the cloth.
-  claim every panel in @panels { panel.strip.high - panel.strip.low <= @design.cloth.width }
-  claim every panel in @panels { 0 < panel.width() <= @design.cloth.width }
   claim every panel in @panels {
     every line in panel.cuts { panels.stays_in(line, panel.strip) }
   }
 
-  // Every point inside the cut line belongs to a panel, both across the cloth and along it.
-  claim every side in geometry.joined(@cuts) {
-    every y in min(side.from.y, side.to.y)..=max(side.from.y, side.to.y) {
-      any panel in @panels { panel.strip.low <= y <= panel.strip.high }
-    }
-  }
-
+  // Rule 2: Every point inside the cut line belongs to a panel, both across the cloth and along it.
+  claim panels.leave_no_gap(@panels, geometry.joined(@cuts))
   claim every point: Point {
     if geometry.is_within(geometry.joined(@cuts), point) {
       any panel in @panels { panel.has(point) }
     }
   }
 
-  // No panel is cut short, or loses any of its share of a cut.
-  claim every panel in @panels { panels.is_cut_from(panel, @cuts) }
-
-  // Neighbors have the same seam, and so list the same length for it.
+  // Rule 3: Neighbors have the same seam, and so list the same length for it.
   claim panels.share_seams(@panels)
 
-  // The seams follow the first at the cloth's width, less the overlap, except where an end
-  // panel has just the least width.
-  claim panels.follow_first_seam(@panels, @design.cloth, @design.first_seam.offset)
-
-  // There's a panel for each strip that it takes to cover the sail, and no other.
-  claim @panels.map(panel => panel.strip)
-    == @design.cloth.panel_strips(@design.band(), @design.first_seam.offset)
-
-  // The least width changes nothing unless a panel would be under it.
-  claim if @design.cloth.strips(@design.band(), @design.first_seam.offset) returns laid {
-    (any strip in laid { strip.high - strip.low < @design.cloth.least_width })
-      or @panels.map(panel => panel.strip) == laid
-  }
-
-  // Each batten has its own pocket, which is marked at every seam that it crosses.
+  // Rule 4: Each batten has its own pocket, which is marked at every seam that it crosses.
   claim @pockets.size == @design.battens.size
   claim every i, batten in @design.battens {
     @design.pocket_on_cloth(batten) == some(@pockets[i].corners)
@@ -72,13 +48,37 @@ pub type Plan {
 
   claim every pocket in @pockets { battens.is_rightly_marked(pocket, @panels) }
 
+  // Rule 5: Each panel has its whole share of the cut line. With no hems, that's the sail's
+  // outline.
+  claim every panel in @panels { panels.is_cut_from(panel, @cuts) }
+  claim if every corner in @design.sail.corners { corner.hem == 0 } {
+    @cuts == @design.sail.edges(@design.cloth_axes())
+  }
+
+  // Rule 10: The least width changes nothing unless a panel would be under it.
+  claim if @design.cloth.strips(@design.band(), @design.first_seam.offset) returns laid {
+    (any strip in laid { strip.high - strip.low < @design.cloth.least_width })
+      or @panels.map(panel => panel.strip) == laid
+  }
+
+  // Rule: The seams follow the first at the cloth's width, less the overlap, except where an end
+  // panel has just the least width.
+  claim panels.follow_first_seam(@panels, @design.cloth, @design.first_seam.offset)
+
+  // Steps: The cut line and the strips are the design's own, so the rules above are about her sail,
+  // and those of `Cloth.panel_strips` and `Design.lay_cloth_along` are about these panels.
+  claim identical(@cut_line, CutLine.around(@design.sail))
+  claim @cuts == @design.cuts()
+  claim @panels.map(panel => panel.strip)
+    == @design.cloth.panel_strips(@design.band(), @design.first_seam.offset)
+
 // Why a design can't be built.
 pub data Refusal { reason: LogLine }
 
 pub fn Plan.of(take drawn: Design) -> Plan {
+  // Rule: It's her design, which is refused just when the sail or its hems have a flaw, or a pocket
+  // is off it.
   claim if succeeds { result.design == old drawn }
-
-  // It's refused just when the sail or its hems have a flaw, or a pocket is off it.
   claim fails
     == ((old drawn).sail.flaw() is not none
       or CutLine.around((old drawn).sail).flaw() is not none
@@ -118,6 +118,7 @@ pub fn seam_name(panel: Size) -> Text { "{panel + 1}/{panel + 2}" }
 
 // A line for each pocket that crosses any seam.
 pub fn Plan.pocket_warnings(self) -> List<Text> {
+  // Rule 4: Just those pockets get a warning, which has the batten's number.
   claim result.size == @pockets.count(pocket => not pocket.crossings.is_empty())
   claim every i, pocket in @pockets {
     pocket.crossings.is_empty() or any line in result { line.starts_with("Batten {i + 1} crosses") }
@@ -163,6 +164,7 @@ pub fn Plan.hem_warnings(self) -> List<Text> {
 
 // A line for each panel that's still under the least width, or else has a piece that is.
 pub fn Plan.width_warnings(self) -> List<Text> {
+  // Rule 9: Just those panels get a warning, which has the number and the width.
   spec least = @design.cloth.least_width
   claim result.size == @panels.count(panel => pieces.narrowest(panel) < least)
   claim every i, panel in @panels {
