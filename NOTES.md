@@ -20,9 +20,12 @@
 
 ### The sail and its hems
 - No coordinate, bow, batten or cloth width is over 100 m. Cloth is at least 50 mm wide, and the
-  overlap is at most half of its width.
+  overlap is at most half of its width. A hem or the least width is from 0 to 1000 mm, and is 0 in a
+  file that doesn't give it.
 - A bowed edge is a parabola, which is deepest between 30% and 70% of the way along.
-- A corner points inward if its two curves do where they meet, whatever their chords do.
+- A hem is measured square to its edge's curve, and ends square to it. A corner is cut straight from
+  one hem's end to the other's, unless it points inward, where the cut follows the outside of both.
+  It points inward if its two curves do where they meet, whatever their chords do.
 - An edit is refused, with the reason, if the edges would cross, the sail would be flat or inside
   out, a pocket would be off the sail, or a hem couldn't be cut. A file with such a sail is refused
   and left alone.
@@ -32,16 +35,21 @@
 
 ### Seams and panels
 - A seam's line is the lower edge of the upper panel. The lower panel runs past it by the overlap.
-- The first seam swings about the tack, and can slide away from it. The others follow on both sides.
-- A tip of the sail that fits in an overlap gets no panel of its own. Any wider sliver is laid as
-  one. Each end is then held to the least width just once, even if that's more than the cloth's width.
-- The picture's line for the selected first seam moves in with that seam, and isn't drawn if the
-  seam is dropped. The slide still says where it was first laid.
-- A sail that fits in one width has no seams to place, so `p` takes the slide nearest to 0 of all
-  that leave it one panel.
-- A strip that a hollow edge parts is still one panel, whose length includes the gap. Its seam is
-  listed in stretches, and the seam's length leaves the gap out. Pieces that meet only at a point, on
-  the panel's very side, count as apart.
+- The other seams follow on both sides of the first, even if that's off the sail. A tip that fits in
+  an overlap gets no panel of its own, and any wider sliver is laid as one.
+- Of the slides that give the panels for `p`, it takes the nearest to 0, and the positive one at a
+  tie. A sail that fits in one width is one panel. One `u` undoes both the swing and the slide.
+- The least width is applied once the panels are laid, to panel 1 and then to the last, once each.
+  The other seams, the swing and the slide stay put. It has no say in the slide for `p`, so in a sail
+  of two panels it can narrow that full width. It may be more than the cloth's width.
+- The picture, the list and the crossings follow the seams as they end up, so the selected first seam
+  isn't drawn if it's dropped. A panel that was only for a hem keeps that warning when it's widened,
+  and a joined one has it only if both did.
+- A panel that's in pieces is still one panel, whose length includes the gap. Its seam is listed in
+  stretches, and the seam's length leaves the gap out. Pieces that meet only at a point count as apart.
+- A piece is measured as a panel is, across the cloth and with its overlaps and hems. A panel that's
+  wide enough gets one warning, for its narrowest piece. No seam moves for a piece, and none is left
+  off, even if it's all in an overlap.
 - The cloth needed is the sum of the panels' lengths, with no nesting.
 
 ### Pockets, marks and warnings
@@ -57,16 +65,16 @@
   kind that doesn't fit ends with a count. The list has them all.
 
 ### Files
-- A folder is made when it's first opened, and only one copy of the program can have it open. A file
-  may be a link to another in the folder, but isn't followed once the folder has moved.
-- Unsaved changes go to `draft.json` every second, and at Ctrl-C or a signal, but not at Ctrl-Z. The
-  next run recovers them, and undoing that drops the draft. Quitting with unsaved changes asks first.
+- A folder is made when it's first opened, and never again by that window. Only one copy of the
+  program can have it open. A file may be a link to another in the folder, but isn't followed once the
+  folder has moved.
+- The draft is also written at Ctrl-C or a signal, but not at Ctrl-Z. Undoing a recovery drops it.
 - `panels.txt` is written only by a save. One that fails or is cut short leaves the old design or the
   new, beside either that design's list or a line that says to save again. If it got past its draft
   and its question, the open sail counts as unsaved until a save works, even if its edits are undone.
-- A saved design that's opened without its own `panels.txt` shows as unsaved, and has a warning until
-  the first key, below any other message. That alone isn't an unsaved change, and nor is an
-  untouched starter.
+- A saved design that's opened without the very list that it would be saved with shows as unsaved,
+  and has a warning until the first key, below any other message. Like an untouched starter, it gets
+  no draft and no question at `q`.
 - A design counts as replaced if it differs, other than in spacing, from the one that this window
   last read or wrote, or if it turns up in a folder that had none. A yes to replacing it is for that
   design alone, so she's asked again if it has changed again. If it can't be read, the save fails.

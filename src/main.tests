@@ -5,14 +5,13 @@ import extra/tui
 import ./battens { Batten }
 import ./cloth { Cloth }
 import ./design { Design }
+import ./driver { down, left, right }
 import ./panel_list
 import ./plan { Plan }
 import server/scenarios {
   HostProcess, becomes_true, main_host, read_file, remove_file, run_command, start_command, wait,
   write_file,
 }
-
-const right = "\x1b[C"
 
 const replace_question = "Replace the saved design?"
 const recovered = "Recovered your unsaved changes. Press u to undo them."
@@ -180,6 +179,36 @@ test "a sail is saved with its list, and opens again" with scenarios {
     expect has_in("jib/panels.txt", "laid at 31.6°")
     expect read_file("jib/draft.json") is none
     expect leave(open_jib("31.6°"), "q") == 0
+  })
+}
+
+test "the example in README.md runs as it's shown" with scenarios {
+  scenarios.run(main, autostart: false, () => {
+    loft = open_jib("26.6°")
+    press(loft, "cc{right}ee2..3f{left.repeat(5)}", "Batten 3 crosses seam 6/7")
+    press(loft, down, "No pocket crosses a seam.")
+    expect leave(loft, "sq") == 0
+    expect has_in(
+      "jib/panels.txt",
+      """
+        Sail: foot 2838, leech 6154, luff 5802, area 10.16 m²
+        Hems: foot 0, leech 20, luff 0
+        Cloth: 910 wide, 15 overlap, laid at 1.6°
+        Cut: 7 panels from 13.57 m of cloth
+        """,
+    )
+
+    expect has_in(
+      "jib/panels.txt",
+      """
+        PANEL 6: 1182 long, 910 wide
+          Lower seam 5/6: 1182 long, 0 across, 0 to 1182 along
+          Upper seam 6/7: 518 long, 895 across, 46 to 564 along
+                       along  across
+          leech         1182       0
+                        1163      31
+        """,
+    )
   })
 }
 
