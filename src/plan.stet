@@ -1,8 +1,8 @@
 // A design with its panels and pockets worked out. The screen and the saved list both show a Plan.
 //
 // In every module, a claim that's under a comment beginning "Rule" is one that the sailmaker relies
-// on, and README.md lists it. A number is its rule's in NOTES.md. Any other claim is a step in the
-// proof of those.
+// on, and README.md lists it. A number names the rule in NOTES.md that it proves some or all of.
+// Any other claim is a step in those proofs.
 import ./battens { Pocket }
 import ./cloth
 import ./coverage
@@ -20,8 +20,7 @@ pub type Plan {
   pub readonly panels: List<Panel>,
   pub readonly pockets: List<Pocket>,
 }
-  // Rule 1: No panel, with its overlaps and hems, is wider than the cloth, and no cut strays off
-  // it.
+  // Rule 1: No panel, with its overlaps and hems, is wider than the cloth, or has a cut off it.
   claim every panel in @panels {
     0 < panel.strip.high - panel.strip.low <= @design.cloth.width
   }
@@ -48,8 +47,7 @@ pub type Plan {
 
   claim every pocket in @pockets { battens.is_rightly_marked(pocket, @panels) }
 
-  // Rule 5: Each panel has its whole share of the cut line. With no hems, that's the sail's
-  // outline.
+  // Rule 5: Each panel has its whole share of the cut line, which with no hems is the outline.
   claim every panel in @panels { panels.is_cut_from(panel, @cuts) }
   claim if every corner in @design.sail.corners { corner.hem == 0 } {
     @cuts == @design.sail.edges(@design.cloth_axes())
